@@ -1,0 +1,6 @@
+# Voice Command Reliability Diary
+
+Collects the UDP reports of a voice-controlled apartment's recognizer, hub and appliances.
+
+    stet build
+    tmp/main --reports 127.0.0.1:7400 --data data

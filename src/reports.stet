@@ -1,0 +1,15 @@
+// What the recognizer, the hub and the appliances tell the server.
+
+// A device and a state of it, such as "lamp" and "on".
+pub data Goal { target: Text, state: Text }
+
+pub type Event =
+  | garbled(phrase: Text)            // The recognizer couldn't make a command of what it heard.
+  | heard(phrase: Text, goal: Goal)  // The recognizer understood a command.
+  | sent(Goal)                       // The hub sent an order to a device.
+  | reported(Goal)                   // A device said what state it's in.
+
+pub data Report { at: Moment, event: Event }
+
+// Each sender numbers its own reports. The numbers say nothing about another sender's.
+pub data Origin { sender: Text, sequence: Int }

@@ -1,0 +1,49 @@
+const noon = Moment.from_seconds(43_200)
+
+fn parse_fields(fields: Str) -> Report { parse("\{\"from\":\"a\",\"seq\":1,{fields}}", noon).1 }
+
+fn lamp(state: Str) -> Goal { Goal { target: "lamp", state } }
+
+test "each kind of report is read" {
+  expect parse_fields(`"kind":"heard","phrase":"lamp on","target":"lamp","state":"on"`)
+    == Report { at: noon, event: :heard("lamp on", lamp("on")) }
+  expect parse_fields(`"kind":"heard","phrase":"lamb on"`).event == :garbled("lamb on")
+  expect parse_fields(`"kind":"heard","phrase":""`).event == :garbled("")
+  expect parse_fields(`"kind":"sent","target":"lamp","state":"on"`).event == :sent(lamp("on"))
+  expect parse_fields(`"kind":"state","target":"lamp","state":"off","volts":3`).event
+    == :reported(lamp("off"))
+}
+
+test "case and spacing don't matter" {
+  expect parse_fields(`"kind":"heard","phrase":" Lamp\n ON","target":"LAMP ","state":"On"`).event
+    == :heard("lamp on", lamp("on"))
+}
+
+test "a report that was held up is timed by its age" {
+  expect parse_fields(`"kind":"heard","phrase":"x","age_ms":1500`).at == noon - 1.5s
+}
+
+test "a malformed report is refused" {
+  fields = each(
+    `"kind":"heard"`,
+    `"kind":"heard","phrase":"x","target":"lamp"`,
+    `"kind":"heard","phrase":"\u001b[2J"`,
+    `"kind":"heard","phrase":"x","age_ms":-1`,
+    `"kind":"heard","phrase":"x","age_ms":604800001`,
+    `"kind":"sent","target":" ","state":"on"`,
+    `"kind":"state","target":"lamp"`,
+    `"kind":"other","target":"lamp","state":"on"`,
+  )
+  expect parse_fields(fields) fails Malformed { .. }
+}
+
+test "a datagram may be as long as the limit, and no longer" {
+  report = `{"from":"a","seq":1,"kind":"heard","phrase":"x"}`
+  expect parse(report.pad_end(2_048), noon).0 == Origin { sender: "a", sequence: 1 }
+  expect parse(report.pad_end(2_049), noon) fails Malformed { .. }
+}
+
+test "any text is refused, or is safe to print on one line" (phrase: Text) {
+  report = parse_fields("\"kind\":\"heard\",\"phrase\":{json.quote(phrase)}") catch _ { return }
+  expect report.event is :garbled(text) and text.bytes.all(byte => byte >= ' ')
+}
