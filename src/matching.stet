@@ -79,3 +79,21 @@ pub fn Ask.window(self, reports: [Report]) -> (Size, Size) {
   end = reports.partition_point(report => report.at <= @deadline)
   (start, end)
 }
+
+// For an ask that got no answer, returns the last state that the same stage gave for the same
+// target in its place, leaving out the reports that answered other asks.
+pub fn Matching.spare(self, ask: Ask, reports: [Report]) -> Text? {
+  (start, end) = ask.window(reports)
+  for position in reverse start..end {
+    if @is_taken[position] { continue }
+    match (ask.expected, reports[position].event) {
+      (:sent(wanted), :sent(given)) | (:reported(wanted), :reported(given)) => if given.target
+          == wanted.target {
+        return given.state
+      }
+      else => {}
+    }
+  }
+
+  none
+}

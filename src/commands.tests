@@ -1,0 +1,93 @@
+import ./stories { second, story }
+
+fn linked(text: Str, now: F64 = 9_999.0) -> List<Command> {
+  link(story(text), Waits {}, second(now))
+}
+
+fn outcomes(text: Str, now: F64 = 9_999.0) -> List<Outcome> {
+  linked(text, now).map(command => command.outcome)
+}
+
+fn labels(text: Str) -> List<Bool> { linked(text).map(command => command.is_ambiguous) }
+
+test "three reports become one command" {
+  expect linked("0 heard lamp on; 1 sent lamp on; 2 state lamp on") == [
+    Command {
+      at: second(0.0),
+      goal: Goal { target: "lamp", state: "on" },
+      phrase: "lamp on",
+      ordered: second(1.0),
+      outcome: :confirmed(2, second(2.0)),
+    },
+  ]
+}
+
+test "a failure is put down to the stage where the trail ends" {
+  expect outcomes("0 heard lamp on") == [:failed(:not_sent)]
+  expect outcomes("0 heard lamp on; 1 sent lamp on") == [:failed(:no_response)]
+  expect outcomes("0 heard lamp on; 1 sent lamp on; 2 state fan on") == [:failed(:no_response)]
+  expect outcomes(
+    "0 heard blinds up; 1 sent blinds up; 2 state blinds moving; 9 state blinds stuck"
+  ) == [:failed(:wrong_state("stuck"))]
+}
+
+test "if the hub sends the wrong order, the device that obeys it isn't blamed" {
+  expect outcomes("0 heard lamp on; 1 sent lamp off; 2 state lamp off")
+    == [:failed(:wrong_order("off")), :confirmed(2, second(2.0))]
+}
+
+test "a report for a later command isn't taken for a wrong state" {
+  expect outcomes("0 heard fan on; 0 sent fan on; 5 heard fan low; 5 sent fan low; 6 state fan low")
+    == [:failed(:no_response), :confirmed(4, second(6.0))]
+}
+
+test "the device's word is enough if the hub's report was lost" {
+  expect outcomes("0 heard lamp on; 2 state lamp on") == [:confirmed(1, second(2.0))]
+}
+
+test "the device's time runs from the hub's order" {
+  expect outcomes("0 heard lamp on; 5 sent lamp on; 25 state lamp on")
+    == [:confirmed(2, second(25.0))]
+  expect outcomes("0 heard lamp on; 5 sent lamp on; 25.5 state lamp on") == [:failed(:no_response)]
+}
+
+test "nothing is blamed while there's still time" {
+  expect outcomes("0 heard lamp on; 1 sent lamp on", now: 21.0) == [:waiting]
+  expect outcomes("0 heard lamp on; 1 sent lamp on", now: 21.5) == [:failed(:no_response)]
+  expect outcomes("0 heard lamp on; 1 sent lamp off", now: 20.0) == [:waiting, :waiting]
+}
+
+test "a device that was in that state within the hour neither succeeds nor is blamed" {
+  expect outcomes("0 state lamp on; 3600 heard lamp on; 3600 sent lamp on") == [:already_so]
+  expect outcomes("0 state lamp on; 3601 heard lamp on; 3601 sent lamp on")
+    == [:failed(:no_response)]
+  expect outcomes("0 state lamp on; 1 state lamp off; 9 heard lamp on; 9 sent lamp on")
+    == [:failed(:no_response)]
+}
+
+test "the hub's report may overtake the recognizer's" {
+  text = "0 sent lamp on; 0.25 heard lamp on; 1 state lamp on"
+  expect outcomes(text) == [:confirmed(2, second(1.0))] and labels(text) == [false]
+}
+
+test "a state that's reported before its command is an ambiguous match" {
+  expect labels("0 state lamp on; 0.25 heard lamp on; 0.5 sent lamp on") == [true]
+  expect labels("0 heard lamp on; 1 state lamp on; 3 sent lamp on") == [true]
+  expect labels("0 heard lamp on; 1 state lamp on; 1.25 sent lamp on") == [false]
+}
+
+test "a timer's order competes with a spoken one for the device's report" {
+  text = "0 heard lamp on; 0 sent lamp on; 10 sent lamp on; 11 state lamp on"
+  expect outcomes(text) == [:failed(:no_response), :confirmed(3, second(11.0))]
+  expect labels(text) == [true, true]
+}
+
+test "a try that the hub sent is preferred to a later one that it didn't" {
+  text = "0 heard lamp on; 0 sent lamp on; 8 heard lamp on; 9 state lamp on"
+  expect outcomes(text) == [:confirmed(3, second(9.0)), :failed(:not_sent)]
+  expect labels(text) == [true, true]
+}
+
+test "one order for two quick tries is ambiguous" {
+  expect labels("0 heard lamp on; 3 heard lamp on; 4 sent lamp on") == [true, true]
+}

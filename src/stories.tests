@@ -1,0 +1,24 @@
+// Writes a test's reports as a story, such as "0 heard lamp on; 0.1 sent lamp on; 1 state lamp on".
+// Each begins with its time in seconds. The phrase for a command is its target and its state.
+import ./reports { Event, Goal, Report }
+
+pub fn second(seconds: F64) -> Moment {
+  Moment.epoch() + (Duration.from_float_seconds(seconds) else panic("not a time"))
+}
+
+pub fn story(text: Str) -> List<Report> {
+  text.split(';').filter(line => not line.is_blank()).map(line => {
+    (time, rest) = line.trim().cut(' ')
+    Report { at: second(time.to_float() else panic("no time")), event: event(rest else "") }
+  })
+}
+
+fn event(text: Str) -> Event {
+  match text.words().list() {
+    ["garbled", ..] => :garbled(text.trim_prefix("garbled").trim())
+    ["heard", target, state] => :heard("{target} {state}", Goal { target, state })
+    ["sent", target, state] => :sent(Goal { target, state })
+    ["state", target, state] => :reported(Goal { target, state })
+    else => panic("not an event")
+  }
+}
