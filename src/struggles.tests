@@ -1,0 +1,141 @@
+import ./commands { Waits }
+import ./stories { second, story }
+
+fn tasks_in(text: Str, now: F64 = 9_999.0) -> List<Task> {
+  reports = story(text)
+  find_tasks(reports, commands.link(reports, Waits {}, second(now)), default_retry_gap)
+}
+
+fn phrases(text: Str) -> Text {
+  tasks_in(text).map(task => task.attempts.map(attempt => attempt.phrase).join(", ")).join(" | ")
+}
+
+fn endings(text: Str, now: F64 = 9_999.0) -> List<Ending> {
+  tasks_in(text, now).map(task => task.ending())
+}
+
+test "three tries at the same thing are one task with three attempts" {
+  text = "0 heard lamp on; 25 heard lamp on; 50 heard lamp on; 50 sent lamp on; 51 state lamp on"
+  expect phrases(text) == "lamp on, lamp on, lamp on"
+  expect endings(text) == [:done(51s)]
+}
+
+test "a try after a longer pause begins a new task" {
+  expect phrases("0 heard lamp on; 30 heard lamp on; 60.5 heard lamp on")
+    == "lamp on, lamp on | lamp on"
+}
+
+test "a command for another device doesn't interrupt a task" {
+  expect phrases("0 heard lamp on; 5 heard fan on; 10 heard lamp on") == "lamp on, lamp on | fan on"
+}
+
+test "a reversal is part of the task, which is done when the last wish is met" {
+  misheard = "0 heard lamp off; 1 state lamp off; 5 heard lamp on"
+  expect phrases(misheard) == "lamp off, lamp on"
+  expect endings(misheard) == [:not_done]
+  expect endings("{misheard}; 6 state lamp on") == [:done(6s)]
+}
+
+test "a success that was reversed doesn't finish the task" {
+  expect endings(
+    "0 heard lamp on; 1 state lamp on; 5 heard lamp off; 6 state lamp off; 9 heard lamp on"
+  ) == [:not_done]
+}
+
+test "asking again after a success only undoes it if the device has changed since" {
+  expect endings("0 heard lamp on; 1 state lamp on; 5 heard lamp on") == [:done(1s)]
+  expect endings("0 heard lamp on; 1 state lamp on; 2 state lamp off; 5 heard lamp on")
+    == [:not_done]
+}
+
+test "a task is done when a slow device first reports" {
+  expect endings("0 heard bed up; 4 heard bed up; 9 state bed up; 13 state bed up") == [:done(9s)]
+}
+
+test "a task may be waiting, or have nothing to do" {
+  expect endings("0 heard lamp on", now: 3.0) == [:waiting]
+  expect endings("0 state lamp on; 9 heard lamp on") == [:already_so]
+}
+
+test "phrases that weren't understood join the command that follows, as a labeled guess" {
+  text = "0 garbled lamb; 20 garbled ramp; 40 heard lamp on; 41 state lamp on"
+  expect phrases(text) == "lamb, ramp, lamp on"
+  expect endings(text) == [:done(41s)]
+  expect tasks_in(text)[0].attempts.map(attempt => attempt.is_ambiguous()) == [true, true, false]
+}
+
+test "a phrase that wasn't understood continues a failure, and not a success" {
+  expect phrases("0 heard lamp on; 25 garbled lamb; 50 garbled ramp") == "lamp on, lamb, ramp"
+  expect phrases("0 heard lamp on; 1 state lamp on; 25 garbled lamb") == "lamp on | lamb"
+}
+
+test "three tries that were never understood are one task too" {
+  text = "0 garbled a; 5 garbled b; 10 garbled c; 99 garbled d"
+  expect phrases(text) == "a, b, c | d"
+  expect endings(text) == [:not_done, :not_done]
+}
+
+test "an order that nobody spoke isn't a task" {
+  expect phrases("0 sent lamp on; 1 state lamp on") == ""
+}
+
+// With few devices, states and pauses, the reports often compete.
+type Kind = garbled | heard | sent | reported
+
+table Pause | time: Duration {
+  tie       | 0s
+  tiny      | 400ms
+  short     | 3s
+  long      | 18s
+  quiet     | 31s
+}
+
+data Step { pause: Pause, kind: Kind, is_lamp: Bool, is_on: Bool }
+
+fn reports_of(steps: [Step]) -> List<Report> {
+  var reports = List<Report>(), at = Moment.epoch()
+  for i, step in steps {
+    at += step.pause.time
+    goal = Goal {
+      target: if step.is_lamp { "lamp" } else { "fan" },
+      state: if step.is_on { "on" } else { "off" },
+    }
+
+    reports.push(Report {
+      at,
+      event: match step.kind {
+        :garbled => :garbled("{i}")
+        :heard => :heard("{i}", goal)
+        :sent => :sent(goal)
+        :reported => :reported(goal)
+      },
+    })
+  }
+
+  reports
+}
+
+test "whatever is reported, each phrase is in one task, and a done task has its evidence" (
+  steps: List<Step>,
+) {
+  reports = reports_of(steps)
+  linked = commands.link(reports, Waits {}, second(999_999.0))
+  found = find_tasks(reports, linked, default_retry_gap)
+
+  var spoken = List<Text>()
+  for i, step in steps {
+    if step.kind is :garbled | :heard { spoken.push("{i}") }
+  }
+
+  expect found.flat_map(task => task.attempts.map(attempt => attempt.phrase)).sorted()
+    == spoken.sorted()
+  expect linked.count(command => command.ordered is not none)
+    == steps.count(step => step.kind is :sent)
+  for task in found {
+    :done(took) = task.ending() else continue
+    goal = task.goal() else panic("a task that's done has a goal")
+    expect reports.any(report => {
+      report.event == :reported(goal) and max(report.at, task.began()) == task.began() + took
+    })
+  }
+}
