@@ -15,6 +15,16 @@ pub type Failure =
   | no_response
   | wrong_state(state: Text)
 
+pub type Stage = recognizer | hub | device
+
+pub fn Failure.stage(self) -> Stage {
+  match self {
+    :not_understood => :recognizer
+    :not_sent | :wrong_order(_) => :hub
+    :no_response | :wrong_state(_) => :device
+  }
+}
+
 pub type Outcome =
   | confirmed(position: Size, at: Moment)  // by the report at this position
   | waiting

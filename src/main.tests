@@ -1,17 +1,18 @@
 // These tests run the real main on a simulated network, disk and clock.
 import server/scenarios {
-  count_files_containing, power_loss, set_disk_fault, start, udp_connect_to, write_bytes,
+  close, power_loss, set_disk_fault, start, udp_connect_to, wait, write_bytes,
 }
 
 with scenarios
 
-fn with_server(scenario: fn()) {
-  scenarios.run(main, settings: ["--reports", "127.0.0.1:8090"], scenario)
+fn with_server(flags: [Str] = [], scenario: fn()) {
+  settings: List<Str> = ["--reports", "127.0.0.1:8091", "--port", "8090"]
+  scenarios.run(main, settings: settings + flags, scenario)
 }
 
 // Returns the reply, which is empty if there wasn't one.
 fn send(sender: Str, datagram: Str) -> Text {
-  udp_connect_to(sender, 8090)
+  udp_connect_to(sender, 8091)
   write_bytes(sender, datagram, 5s).bytes().utf8_lossy().trim_end()
 }
 
@@ -19,34 +20,80 @@ fn report(sender: Str, sequence: Int, fields: Str) -> Text {
   send(sender, "\{\"from\":\"{sender}\",\"seq\":{sequence},{fields}}")
 }
 
+const heard = `"kind":"heard","phrase":"Lamp on","target":"lamp","state":"on"`
+const sent = `"kind":"sent","target":"lamp","state":"on"`
 const lamp_is_on = `"kind":"state","target":"lamp","state":"on"`
 
-fn is_saved(text: Str) -> Bool { count_files_containing(text) > 0 }
+// Returns the answer's lines, without its heading or the empty line that ends it.
+fn ask(question: Str) -> List<Text> {
+  text = write_bytes("reader", "{question}\n", 10s).bytes().utf8_lossy()
+  close("reader")
+  expect text.ends_with("\n\n")
+  text.trim_end().lines()[1..].map(line => "{line}")
+}
+
+test "three tries are one task, and each failure has its stage" {
+  with_server(scenario: () => {
+    expect report("mic", 1, heard) == "ok 1"
+    wait(25s)
+    expect report("mic", 2, heard) == "ok 2" and report("hub", 1, sent) == "ok 1"
+    wait(25s)
+    expect report("mic", 3, heard) == "ok 3" and report("hub", 2, sent) == "ok 2"
+    expect report("lamp", 1, lamp_is_on) == "ok 1"
+    expect ask("summary") == [
+      "1 task, with 3 attempts.",
+      "Done after more tries: 1 task.",
+      "Failed at the hub: 1 attempt.",
+      "Failed at the device: 1 attempt.",
+    ]
+  })
+}
+
+test "a command waits as long as the flag says, and a late report can still confirm it" {
+  with_server(["--device-wait", "1m"], () => {
+    expect report("mic", 1, heard) == "ok 1" and report("hub", 1, sent) == "ok 1"
+    wait(50s)
+    expect ask("summary")[1..] == ["Still waiting: 1 task."]
+    wait(20s)
+    expect ask("summary")[1..] == ["Not done: 1 task.", "Failed at the device: 1 attempt."]
+    expect report("lamp", 1, "{lamp_is_on},\"age_ms\":65000") == "ok 1"
+    expect ask("summary")[1..] == ["Done at the first try: 1 task."]
+  })
+}
+
+test "a line that isn't a question gets help, and he can try again" {
+  with_server(scenario: () => {
+    text = write_bytes("reader", "summer he\nSummary.\n", 10s).bytes().utf8_lossy()
+    expect text.starts_with("Say summary for") and text.ends_with("Nothing to report.\n\n")
+  })
+}
 
 test "an acknowledged report survives a power failure" {
-  with_server(() => {
-    expect report("lamp", 7, lamp_is_on) == "ok 7"
+  with_server(scenario: () => {
+    expect report("mic", 7, heard) == "ok 7"
     power_loss()
     start([])
-    expect is_saved("lamp")
+    expect ask("summary")[0] == "1 task, with 1 attempt."
   })
 }
 
 test "a report that can't be saved isn't acknowledged" {
-  with_server(() => {
+  with_server(scenario: () => {
     set_disk_fault(:full)
-    expect report("lamp", 1, lamp_is_on) == "retry 1"
+    expect report("mic", 1, heard) == "retry 1"
+    expect ask("summary") == ["Nothing to report."]
     set_disk_fault(:ok)
-    expect report("lamp", 1, lamp_is_on) == "ok 1"
-    expect is_saved("lamp")
+    expect report("mic", 1, heard) == "ok 1"
+    expect ask("summary")[0] == "1 task, with 1 attempt."
   })
 }
 
 test "a malformed report is told why, in no more bytes than it had" {
-  with_server(() => {
-    expect report("lamp", 1, `"kind":"state","target":"lamp"`) == `bad "state": is missing`
-    expect send("lamp", `{"a"`) == "bad"
-    expect send("lamp", "ok 1") == ""
-    expect not is_saved("lamp")
+  with_server(scenario: () => {
+    expect report("mic", 1, `"kind":"heard","phrase":"x","target":"lamp"`)
+      == `bad "state": is missing`
+    expect send("mic", `{"a"`) == "bad"
+    expect send("mic", "ok 1") == ""
+    expect ask("summary") == ["Nothing to report."]
   })
 }

@@ -1,0 +1,96 @@
+// Words the answers. They're sentences and not tables, so that a screen reader can speak them.
+import ./commands { Stage }
+import ./diary { Diary }
+import ./questions { Period, Question }
+import ./struggles { Attempt, Task }
+
+pub fn answer(question: Question, diary: Diary) -> List<Text> {
+  lines = match question.topic {
+    :summary => summary(diary.tasks)
+  }
+
+  [heading(question.period)] + if lines.is_empty() { ["Nothing to report."] } else { lines }
+}
+
+fn heading(period: Period) -> Text {
+  if period.first == period.last {
+    "On {period.first}:"
+  } else {
+    "From {period.first} to {period.last}:"
+  }
+}
+
+fn summary(tasks: [Task]) -> List<Text> {
+  if tasks.is_empty() { return [] }
+  attempts = tasks.flat_map(task => task.attempts)
+  var lines: List<Text> = [
+    "{tasks.size.with_noun("task", "tasks")}, with {attempts.size.with_noun("attempt", "attempts")}.",
+  ]
+
+  for result in TaskResult.all {
+    tally = Tally.of_tasks(tasks, task => result_of(task) == result)
+    if tally.count > 0 { lines.push("{result.label}: {tally.text("task", "tasks")}.") }
+  }
+
+  for stage in Stage.all {
+    tally = Tally.of_attempts(attempts, attempt => failed_at(attempt, stage))
+    if tally.count > 0 {
+      lines.push("Failed at the {stage.name}: {tally.text("attempt", "attempts")}.")
+    }
+  }
+
+  lines
+}
+
+table TaskResult | label: Str {
+  first_try      | "Done at the first try"
+  struggle       | "Done after more tries"
+  not_done       | "Not done"
+  already_so     | "Not confirmed, but already in that state"
+  waiting        | "Still waiting"
+}
+
+fn result_of(task: Task) -> TaskResult {
+  match task.ending() {
+    :done(_) => if task.attempts.size == 1 { :first_try } else { :struggle }
+    :not_done => :not_done
+    :already_so => :already_so
+    :waiting => :waiting
+  }
+}
+
+fn failed_at(attempt: Attempt, stage: Stage) -> Bool {
+  attempt.outcome() is :failed(failure) and failure.stage() == stage
+}
+
+// A count that says how much of it rests on ambiguous matches.
+data Tally { count: Int = 0, ambiguous: Int = 0 }
+
+fn Tally.add(edit self, is_ambiguous: Bool) {
+  @count += 1
+  if is_ambiguous { @ambiguous += 1 }
+}
+
+fn Tally.of_tasks(tasks: [Task], counts: fn(Task) -> Bool) -> Tally {
+  var tally = Tally {}
+  for task in tasks {
+    if counts(task) { tally.add(task.is_ambiguous()) }
+  }
+
+  tally
+}
+
+// A guess about which task a phrase belongs to casts no doubt on whether it was understood.
+fn Tally.of_attempts(attempts: [Attempt], counts: fn(Attempt) -> Bool) -> Tally {
+  var tally = Tally {}
+  for attempt in attempts {
+    if counts(attempt) { tally.add(attempt.command?.is_ambiguous else false) }
+  }
+
+  tally
+}
+
+fn Tally.text(self, singular: Str, plural: Str) -> Text {
+  label = if @ambiguous > 0 { " ({@ambiguous} ambiguous)" } else { "" }
+  "{@count.with_noun(singular, plural)}{label}"
+}

@@ -1,0 +1,52 @@
+// Serves the diary over TCP. Each line is a question, and each answer ends with an empty line.
+import cores
+import net
+import server/listener
+import server/store
+import ./answers
+import ./diary { Diary, Settings }
+import ./questions { Question }
+import ./state { database }
+
+const max_line_size = 256
+const max_reports = 1_000_000  // in one question's period
+
+// Dictating the next question can take a while.
+pub const options: listener.Options = listener.Options { idle_timeout: 30m, shutdown_timeout: 4s }
+
+// A line that isn't a question doesn't close the connection, since it was probably misheard, and
+// no question changes anything.
+pub fn handle_connection(edit connection: listener.Connection, settings: Settings) {
+  loop {
+    connection.mark_idle()  // A shutdown doesn't wait for a connection that is between requests.
+    line = connection.read_line(max_line_size).utf8_lossy()
+    now = Clock.now()
+    lines = match questions.parse(line, settings.zone.to_local(now).date) {
+      some(question) => look_up(question, settings, now, max_reports)
+      none => questions.help()
+    }
+
+    connection.send("{lines.join("\n")}\n\n")
+  }
+}
+
+// The protocol has no message for the end of a connection.
+pub fn send_goodbye(_socket: net.Conn, _reason: listener.EndReason) {}
+
+fn look_up(question: Question, settings: Settings, now: Moment, limit: Size) -> List<Text> {
+  (start, end) = diary.bounds(question.period, settings.zone)
+  reports = store.read_state(database.state(), state => {
+    state.reports_between(start - diary.margin, end + diary.margin, limit + 1)
+  }) catch e {
+    Log.line("can't read the reports: {e}")
+    return ["Sorry, the saved reports can't be read."]
+  }
+
+  if reports.size > limit {
+    return ["Sorry, that's too many reports. Ask for fewer days."]
+  }
+
+  // Reports are timed as they're received, so this work mustn't hold up the collector's core.
+  cores.compute(() => answers.answer(question, Diary(reports, question.period, settings, now)))
+    else ["Sorry, the server is busy or stopping."]
+}
