@@ -1,12 +1,14 @@
 // Words the answers. They're sentences and not tables, so that a screen reader can speak them.
 import ./commands { Stage }
-import ./diary { Diary }
+import ./diary { Diary, Settings }
+import ./entries
 import ./questions { Period, Question }
 import ./struggles { Attempt, Task }
 
-pub fn answer(question: Question, diary: Diary) -> List<Text> {
+pub fn answer(question: Question, diary: Diary, settings: Settings) -> List<Text> {
   lines = match question.topic {
     :summary => summary(diary.tasks)
+    :diary => diary.tasks.flat_map(task => entries.describe(task, settings.zone))
   }
 
   [heading(question.period)] + if lines.is_empty() { ["Nothing to report."] } else { lines }

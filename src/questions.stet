@@ -6,6 +6,7 @@ pub data Period { first: time.Date, last: time.Date }
 
 pub table Topic | help: Str {
   summary       | "how many tasks were done, and at what stage attempts failed"
+  diary         | "every task, and what became of each attempt"
 }
 
 pub data Question { topic: Topic, period: Period }

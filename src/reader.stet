@@ -47,6 +47,7 @@ fn look_up(question: Question, settings: Settings, now: Moment, limit: Size) -> 
   }
 
   // Reports are timed as they're received, so this work mustn't hold up the collector's core.
-  cores.compute(() => answers.answer(question, Diary(reports, question.period, settings, now)))
-    else ["Sorry, the server is busy or stopping."]
+  cores.compute(
+    () => answers.answer(question, Diary(reports, question.period, settings, now), settings)
+  ) else ["Sorry, the server is busy or stopping."]
 }

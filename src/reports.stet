@@ -3,6 +3,8 @@
 // A device and a state of it, such as "lamp" and "on".
 pub data Goal { target: Text, state: Text }
 
+pub fn Goal.text(self) -> Text { "{@target} {@state}" }
+
 pub type Event =
   | garbled(phrase: Text)            // The recognizer couldn't make a command of what it heard.
   | heard(phrase: Text, goal: Goal)  // The recognizer understood a command.

@@ -1,0 +1,54 @@
+import time
+import zone { Zone }
+import ./commands { Waits }
+import ./questions { Topic }
+import ./stories { second, story }
+
+fn answer_on(day: time.Day, topic: Topic, text: Str, local: Zone = Zone.new_utc()) -> List<Text> {
+  date = time.Date { year: 1970, month: 1, day }
+  period = Period { first: date, last: date }
+  settings = Settings { waits: Waits {}, retry_gap: 30s, zone: local }
+  diary = Diary(story(text), period, settings, second(999_999.0))
+  copy answer(Question { topic, period }, diary, settings)[1..]
+}
+
+fn ask(topic: Topic, text: Str) -> List<Text> { answer_on(1, topic, text) }
+
+const struggle = """
+  0 garbled lamb on;
+  5 heard lamp on; 5 sent lamp on;
+  12 heard lamp on; 12 sent lamp on; 12.5 state lamp on;
+  """
+
+test "the summary counts tasks and stages, and says what's ambiguous" {
+  expect ask(:summary, "{struggle} 100 heard fan on; 200 heard lamp on") == [
+    "3 tasks, with 5 attempts.",
+    "Done after more tries: 1 task (1 ambiguous).",
+    "Not done: 1 task.",
+    "Not confirmed, but already in that state: 1 task.",
+    "Failed at the recognizer: 1 attempt.",
+    "Failed at the hub: 1 attempt.",
+    "Failed at the device: 1 attempt (1 ambiguous).",
+  ]
+}
+
+test "the diary tells each attempt's story, and labels the ambiguous ones" {
+  expect ask(:diary, "{struggle} 100 heard fan on; 101 state fan on; 200 garbled hm") == [
+    "1970-01-01 00:00:00, lamp on: done in 12.5 seconds, 3 attempts.",
+    `  1. "lamb on": the recognizer didn't understand. Ambiguous: only timing puts it in this task.`,
+    `  2. "lamp on", taken as lamp on: the device didn't respond. Ambiguous match.`,
+    `  3. "lamp on", taken as lamp on: confirmed. Ambiguous match.`,
+    "1970-01-01 00:01:40, fan on: done in 1.0 seconds, 1 attempt.",
+    `  1. "fan on", taken as fan on: confirmed, though the hub reported no order.`,
+    "1970-01-01 00:03:20, unknown command: not done, 1 attempt.",
+    `  1. "hm": the recognizer didn't understand.`,
+  ]
+}
+
+test "a task that crosses midnight is whole, on the local day that it began" {
+  paris = zone.parse_posix("CET-1") else panic("not a zone")
+  text = "82790 heard lamp on; 82815 heard lamp on; 82816 state lamp on"
+  expect answer_on(1, :diary, text, paris)[0]
+    == "1970-01-01 23:59:50, lamp on: done in 26.0 seconds, 2 attempts."
+  expect answer_on(2, :diary, text, paris) == ["Nothing to report."]
+}

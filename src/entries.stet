@@ -1,0 +1,62 @@
+// Words one task's entry in the diary.
+import zone { Zone }
+import ./commands { Failure }
+import ./struggles { Attempt, Task }
+
+// Returns a line for the task, and then one for each attempt.
+pub fn describe(task: Task, local: Zone) -> List<Text> {
+  began = local.format("%Y-%m-%d %H:%M:%S", task.began())
+  name = task.goal().map(goal => goal.text()) else "unknown command"
+  ending = match task.ending() {
+    :done(took) => "done in {seconds(took)}"
+    :waiting => "still waiting"
+    :already_so => "not confirmed"
+    :not_done => "not done"
+  }
+
+  var lines: List<Text> = [
+    "{began}, {name}: {ending}, {task.attempts.size.with_noun("attempt", "attempts")}.",
+  ]
+  for i, attempt in task.attempts {
+    lines.push("  {i + 1}. \"{attempt.phrase}\"{fate(attempt)}.{doubt(attempt)}")
+  }
+
+  lines
+}
+
+pub fn seconds(time: Duration) -> Text { "{time.float_seconds().to_fixed(1)} seconds" }
+
+fn fate(attempt: Attempt) -> Text {
+  meaning = attempt.goal().map(goal => ", taken as {goal.text()}") else ""
+  outcome = match attempt.outcome() {
+    :confirmed(_, _) => if attempt.command?.ordered is none {
+      "confirmed, though the hub reported no order"
+    } else {
+      "confirmed"
+    }
+    :waiting => "still waiting"
+    :already_so => "not confirmed, but it was already in that state"
+    :failed(failure) => describe_failure(failure)
+  }
+
+  "{meaning}: {outcome}"
+}
+
+pub fn describe_failure(failure: Failure) -> Text {
+  match failure {
+    :not_understood => "the recognizer didn't understand"
+    :not_sent => "the hub sent no order"
+    :wrong_order(state) => "the hub sent {state} instead"
+    :no_response => "the device didn't respond"
+    :wrong_state(state) => "the device reported {state} instead"
+  }
+}
+
+fn doubt(attempt: Attempt) -> Str {
+  if not attempt.is_ambiguous() { return "" }
+  if attempt.command is none {
+    " Ambiguous: only timing puts it in this task."
+  } else {
+    " Ambiguous match."
+  }
+}
