@@ -3,11 +3,15 @@ import ./commands { Stage }
 import ./diary { Diary, Settings }
 import ./entries
 import ./questions { Period, Question }
+import ./rankings
 import ./struggles { Attempt, Task }
+import ./tally { Tally }
 
 pub fn answer(question: Question, diary: Diary, settings: Settings) -> List<Text> {
   lines = match question.topic {
     :summary => summary(diary.tasks)
+    :failures => rankings.failures(diary.tasks)
+    :devices => rankings.devices(diary.orders)
     :diary => diary.tasks.flat_map(task => entries.describe(task, settings.zone))
   }
 
@@ -30,12 +34,12 @@ fn summary(tasks: [Task]) -> List<Text> {
   ]
 
   for result in TaskResult.all {
-    tally = Tally.of_tasks(tasks, task => result_of(task) == result)
+    tally = count_tasks(tasks, task => result_of(task) == result)
     if tally.count > 0 { lines.push("{result.label}: {tally.text("task", "tasks")}.") }
   }
 
   for stage in Stage.all {
-    tally = Tally.of_attempts(attempts, attempt => failed_at(attempt, stage))
+    tally = count_attempts(attempts, attempt => failed_at(attempt, stage))
     if tally.count > 0 {
       lines.push("Failed at the {stage.name}: {tally.text("attempt", "attempts")}.")
     }
@@ -65,15 +69,7 @@ fn failed_at(attempt: Attempt, stage: Stage) -> Bool {
   attempt.outcome() is :failed(failure) and failure.stage() == stage
 }
 
-// A count that says how much of it rests on ambiguous matches.
-data Tally { count: Int = 0, ambiguous: Int = 0 }
-
-fn Tally.add(edit self, is_ambiguous: Bool) {
-  @count += 1
-  if is_ambiguous { @ambiguous += 1 }
-}
-
-fn Tally.of_tasks(tasks: [Task], counts: fn(Task) -> Bool) -> Tally {
+fn count_tasks(tasks: [Task], counts: fn(Task) -> Bool) -> Tally {
   var tally = Tally {}
   for task in tasks {
     if counts(task) { tally.add(task.is_ambiguous()) }
@@ -83,16 +79,11 @@ fn Tally.of_tasks(tasks: [Task], counts: fn(Task) -> Bool) -> Tally {
 }
 
 // A guess about which task a phrase belongs to casts no doubt on whether it was understood.
-fn Tally.of_attempts(attempts: [Attempt], counts: fn(Attempt) -> Bool) -> Tally {
+fn count_attempts(attempts: [Attempt], counts: fn(Attempt) -> Bool) -> Tally {
   var tally = Tally {}
   for attempt in attempts {
     if counts(attempt) { tally.add(attempt.command?.is_ambiguous else false) }
   }
 
   tally
-}
-
-fn Tally.text(self, singular: Str, plural: Str) -> Text {
-  label = if @ambiguous > 0 { " ({@ambiguous} ambiguous)" } else { "" }
-  "{@count.with_noun(singular, plural)}{label}"
 }

@@ -52,3 +52,34 @@ test "a task that crosses midnight is whole, on the local day that it began" {
     == "1970-01-01 23:59:50, lamp on: done in 26.0 seconds, 2 attempts."
   expect answer_on(2, :diary, text, paris) == ["Nothing to report."]
 }
+
+test "commands are ranked by their failures, and one that never failed is left out" {
+  text = """
+    {struggle} 100 heard fan on; 101 sent fan off; 200 garbled hm;
+    300 heard door open; 301 state door open
+    """
+  expect ask(:failures, text) == [
+    "lamp on: 2 of 3 attempts failed.",
+    "  1 time (1 ambiguous), the recognizer didn't understand.",
+    "  1 time (1 ambiguous), the device didn't respond.",
+    "fan on: 1 of 1 attempt failed.",
+    "  1 time, the hub sent off instead.",
+    "unknown command: 1 of 1 attempt failed.",
+    "  1 time, the recognizer didn't understand.",
+  ]
+}
+
+test "devices are ranked by the orders that they failed, spoken or not" {
+  text = """
+    {struggle} 100 sent blinds up; 101 state blinds stuck; 200 sent blinds up; 300 sent blinds up;
+    400 heard lamp off; 401 sent lamp off; 403 state lamp off; 500 sent lamp off; 600 heard fan on
+    """
+  expect ask(:devices, text) == [
+    "blinds: obeyed 0 orders of 3.",
+    "  2 times, the device didn't respond.",
+    "  1 time, the device reported stuck instead.",
+    "lamp: obeyed 2 orders (1 ambiguous) of 4, typically in 2.0 seconds.",
+    "  1 time (1 ambiguous), the device didn't respond.",
+    "  1 time, it was already in that state or still has time.",
+  ]
+}

@@ -6,7 +6,6 @@ import ./struggles { Attempt, Task }
 // Returns a line for the task, and then one for each attempt.
 pub fn describe(task: Task, local: Zone) -> List<Text> {
   began = local.format("%Y-%m-%d %H:%M:%S", task.began())
-  name = task.goal().map(goal => goal.text()) else "unknown command"
   ending = match task.ending() {
     :done(took) => "done in {seconds(took)}"
     :waiting => "still waiting"
@@ -15,7 +14,7 @@ pub fn describe(task: Task, local: Zone) -> List<Text> {
   }
 
   var lines: List<Text> = [
-    "{began}, {name}: {ending}, {task.attempts.size.with_noun("attempt", "attempts")}.",
+    "{began}, {task.name()}: {ending}, {task.attempts.size.with_noun("attempt", "attempts")}.",
   ]
   for i, attempt in task.attempts {
     lines.push("  {i + 1}. \"{attempt.phrase}\"{fate(attempt)}.{doubt(attempt)}")

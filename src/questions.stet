@@ -6,6 +6,8 @@ pub data Period { first: time.Date, last: time.Date }
 
 pub table Topic | help: Str {
   summary       | "how many tasks were done, and at what stage attempts failed"
+  failures      | "which commands fail, and how"
+  devices       | "which devices ignore orders"
   diary         | "every task, and what became of each attempt"
 }
 

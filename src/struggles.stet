@@ -32,6 +32,8 @@ pub fn Task.began(self) -> Moment { @attempts[0].at }
 // What he wanted is what he asked for last, since a reversal corrects what came before it.
 pub fn Task.goal(self) -> Goal? { @attempts.filter_map(attempt => attempt.goal()).last() }
 
+pub fn Task.name(self) -> Text { @goal().map(goal => goal.text()) else "unknown command" }
+
 pub fn Task.is_ambiguous(self) -> Bool { @attempts.any(attempt => attempt.is_ambiguous()) }
 
 // A task takes from his first word until the device reports what he finally asked for.

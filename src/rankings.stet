@@ -1,0 +1,93 @@
+// The answers that rank commands and devices, with the worst first. Ties go by name.
+import ./commands { Command, Failure }
+import ./entries { describe_failure, seconds }
+import ./struggles { Task }
+import ./tally { Tally }
+
+// How many attempts or orders there were, and how they failed.
+data Record { total: Int = 0, failures: Map<Failure, Tally> = Map() }
+
+fn Record.add_failure(edit self, failure: Failure, is_ambiguous: Bool) {
+  @failures.get_or_insert(failure, Tally {}).add(is_ambiguous)
+}
+
+fn Record.failed(self) -> Int { @failures.values().sum(tally => tally.count) }
+
+fn Record.details(self) -> List<Text> {
+  @failures.entry_list().sorted_by(entry => -entry.value.count).map(entry => {
+    "  {entry.value.text("time", "times")}, {describe_failure(entry.key)}."
+  })
+}
+
+// Which commands fail, and how. A phrase that wasn't understood counts against its task's goal.
+pub fn failures(tasks: [Task]) -> List<Text> {
+  var records = Map<Text, Record>()
+  for task in tasks {
+    task_name = task.name()
+    for attempt in task.attempts {
+      name = attempt.goal().map(goal => goal.text()) else task_name
+      edit record = records.get_or_insert(name, Record {})
+      record.total += 1
+      if attempt.outcome() is :failed(failure) {
+        record.add_failure(failure, attempt.is_ambiguous())
+      }
+    }
+  }
+
+  records.retain((_, record) => record.failed() > 0)
+  records.entry_list()
+    .sorted_by(entry => (-entry.value.failed(), entry.key[..]))
+    .flat_map(entry => {
+      attempts = entry.value.total.with_noun("attempt", "attempts")
+      ["{entry.key}: {entry.value.failed()} of {attempts} failed."] + entry.value.details()
+    })
+}
+
+data Device {
+  record: Record = Record {},
+  obeyed: Tally = Tally {},
+  delays: List<Duration> = [],  // only from the matches that are sure
+}
+
+// Which devices ignore orders. A device only answers for the orders that the hub sent it.
+pub fn devices(orders: [Command]) -> List<Text> {
+  var by_target = Map<Text, Device>()
+  for order in orders {
+    ordered = order.ordered else panic("an order was sent")
+    edit device = by_target.get_or_insert(order.goal.target, Device {})
+    device.record.total += 1
+    match order.outcome {
+      :confirmed(_, at) => {
+        device.obeyed.add(order.is_ambiguous)
+
+        // The device's report may have overtaken the hub's.
+        if not order.is_ambiguous { device.delays.push(max(at - ordered, 0s)) }
+      }
+      :failed(failure) => device.record.add_failure(failure, order.is_ambiguous)
+      :waiting | :already_so => {}
+    }
+  }
+
+  by_target.entry_list()
+    .sorted_by(entry => (-entry.value.record.failed(), entry.key[..]))
+    .flat_map(entry => entry.value.describe(entry.key))
+}
+
+fn Device.describe(self, name: Str) -> List<Text> {
+  speed = median(@delays).map(delay => ", typically in {seconds(delay)}") else ""
+  var lines: List<Text> = [
+    "{name}: obeyed {@obeyed.text("order", "orders")} of {@record.total}{speed}.",
+  ]
+  lines.append(@record.details())
+  undecided = @record.total - @obeyed.count - @record.failed()
+  if undecided > 0 {
+    lines.push(
+      "  {undecided.with_noun("time", "times")}, it was already in that state or still has time."
+    )
+  }
+
+  lines
+}
+
+// Of two in the middle, this takes the longer, so that it's a time that was really measured.
+fn median(times: [Duration]) -> Duration? { times.sorted().get(times.size / 2) }
