@@ -12,6 +12,7 @@ pub fn answer(question: Question, diary: Diary, settings: Settings) -> List<Text
     :summary => summary(diary.tasks)
     :failures => rankings.failures(diary.tasks)
     :devices => rankings.devices(diary.orders)
+    :times => rankings.times(diary.tasks)
     :diary => diary.tasks.flat_map(task => entries.describe(task, settings.zone))
   }
 

@@ -8,6 +8,7 @@ pub table Topic | help: Str {
   summary       | "how many tasks were done, and at what stage attempts failed"
   failures      | "which commands fail, and how"
   devices       | "which devices ignore orders"
+  times         | "how long each task really takes"
   diary         | "every task, and what became of each attempt"
 }
 

@@ -89,5 +89,41 @@ fn Device.describe(self, name: Str) -> List<Text> {
   lines
 }
 
+data Effort {
+  done: Tally = Tally {},
+  times: List<Duration> = [],
+  tasks: Int = 0,
+  attempts: Int = 0,
+}
+
+// How long each task takes, counting every try. Those that were never done come first.
+pub fn times(tasks: [Task]) -> List<Text> {
+  var by_name = Map<Text, Effort>()
+  for task in tasks {
+    edit effort = by_name.get_or_insert(task.name(), Effort {})
+    effort.tasks += 1
+    effort.attempts += task.attempts.size
+    if task.ending() is :done(took) {
+      effort.done.add(task.is_ambiguous())
+      effort.times.push(took)
+    }
+  }
+
+  by_name.entry_list()
+    .map(entry => (-(median(entry.value.times) else forever), entry.value.describe(entry.key)))
+    .sorted()
+    .map(((_, line)) => line)
+}
+
+fn Effort.describe(self, name: Str) -> Text {
+  durations = match (median(@times), @times.max()) {
+    (some(typical), some(worst)) => " Typically {seconds(typical)}, and at worst {seconds(worst)}."
+    else => ""
+  }
+
+  attempts = @attempts.with_noun("attempt", "attempts")
+  "{name}: {@done.text("task", "tasks")} done of {@tasks}, in {attempts}.{durations}"
+}
+
 // Of two in the middle, this takes the longer, so that it's a time that was really measured.
 fn median(times: [Duration]) -> Duration? { times.sorted().get(times.size / 2) }
