@@ -1,5 +1,6 @@
 // Words the answers. They're sentences and not tables, so that a screen reader can speak them.
 import ./commands { Stage }
+import ./confusions
 import ./diary { Diary, Settings }
 import ./entries
 import ./questions { Period, Question }
@@ -11,6 +12,7 @@ pub fn answer(question: Question, diary: Diary, settings: Settings) -> List<Text
   lines = match question.topic {
     :summary => summary(diary.tasks)
     :failures => rankings.failures(diary.tasks)
+    :phrases => confusions.describe(diary.tasks, settings.retry_gap)
     :devices => rankings.devices(diary.orders)
     :times => rankings.times(diary.tasks)
     :diary => diary.tasks.flat_map(task => entries.describe(task, settings.zone))

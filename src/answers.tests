@@ -95,3 +95,27 @@ test "tasks are ranked by how long they take, from the first try" {
     "lamp off: 1 task done of 1, in 1 attempt. Typically 1.0 seconds, and at worst 1.0 seconds.",
   ]
 }
+
+test "phrases that were garbled or reversed are counted, with what he said next" {
+  text = """
+    {struggle} 100 garbled lamb on; 105 heard lamp on; 200 heard door open; 203 heard door shut;
+    300 garbled hm
+    """
+  expect ask(:phrases, text) == [
+    `"lamb on" wasn't understood, 2 times. You may have meant "lamp on".`,
+    `"door open" was taken as door open and quickly changed, 1 time. You may have meant "door shut".`,
+    `"hm" wasn't understood, 1 time.`,
+  ]
+}
+
+test "a command that's taken back and given to another device was a misheard name" {
+  trouble = `"fan on" was taken as fan on and quickly changed, 1 time.`
+  expect ask(:phrases, "0 heard fan on; 3 heard fan off; 6 heard lamp on")
+    == [trouble + ` You may have meant "lamp on".`]
+  expect ask(:phrases, "0 heard fan on; 3 heard fan off; 34 heard lamp on")
+    == [trouble + ` You may have meant "fan off".`]
+}
+
+test "a plain repetition isn't a confusion" {
+  expect ask(:phrases, "0 heard fan on; 3 heard fan on") == ["Nothing to report."]
+}

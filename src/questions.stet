@@ -7,6 +7,7 @@ pub data Period { first: time.Date, last: time.Date }
 pub table Topic | help: Str {
   summary       | "how many tasks were done, and at what stage attempts failed"
   failures      | "which commands fail, and how"
+  phrases       | "which phrases get confused"
   devices       | "which devices ignore orders"
   times         | "how long each task really takes"
   diary         | "every task, and what became of each attempt"

@@ -1,0 +1,70 @@
+// Finds the phrases that get confused. Nobody reports what he really said, so the evidence is what
+// he said next.
+import ./reports { Goal }
+import ./struggles { Task }
+
+data Confusion {
+  phrase: Text,
+  taken_as: Goal?,  // This is none if the phrase wasn't understood.
+  meant: Text?,     // the phrase that he went on to say
+}
+
+// The most frequent come first.
+pub fn describe(tasks: [Task], retry_gap: Duration) -> List<Text> {
+  var counts = Map<Confusion, Int>()
+  for i, task in tasks {
+    for confusion in confusions_in(task, tasks.get(i + 1), retry_gap) {
+      counts.increment(confusion)
+    }
+  }
+
+  counts
+    .map((confusion, count) => (-count, confusion.sentence(count)))
+    .sorted()
+    .map(((_, line)) => line)
+}
+
+fn confusions_in(task: Task, next_task: read Task?, retry_gap: Duration) -> List<Confusion> {
+  var found = List<Confusion>(), next_phrase: Text? = none, next_goal: Goal? = none
+  for attempt in reverse task.attempts {
+    goal = attempt.goal() else {
+      found.push(Confusion { phrase: attempt.phrase, taken_as: none, meant: next_phrase })
+      continue
+    }
+
+    if next_goal is some(later) and later != goal {
+      meant = for_another_device(goal, task, next_task, retry_gap) else next_phrase
+      found.push(Confusion { phrase: attempt.phrase, taken_as: goal, meant })
+    }
+
+    next_phrase = attempt.phrase
+    next_goal = goal
+  }
+
+  found
+}
+
+// If he takes back "fan on" and at once says "lamp on", it was the device's name that was misheard.
+fn for_another_device(
+  mistake: Goal,
+  task: Task,
+  next_task: read Task?,
+  retry_gap: Duration,
+) -> Text? {
+  next = try next_task
+  retry = try next.attempts.first_where(attempt => attempt.command is not none)
+  goal = try retry.goal()
+  is_quick = next.began() - task.attempts[task.attempts.size - 1].at <= retry_gap
+  was_taken_back = task.goal() != mistake
+  if is_quick and was_taken_back and goal.state == mistake.state { retry.phrase } else { none }
+}
+
+fn Confusion.sentence(self, count: Int) -> Text {
+  trouble = match @taken_as {
+    some(goal) => "was taken as {goal.text()} and quickly changed"
+    none => "wasn't understood"
+  }
+
+  guess = @meant.map(phrase => " You may have meant \"{phrase}\".") else ""
+  "\"{@phrase}\" {trouble}, {count.with_noun("time", "times")}.{guess}"
+}
