@@ -38,7 +38,8 @@ fn handle_datagram(socket: net.Socket, datagram: Datagram) {
   reply = tasks.uncanceled(save_timeout, () => save(datagram))
 
   // A sender's address can be forged, so a reply is never longer than what it answers.
-  _ = Udp.reply(socket, datagram.sender, "{reply.first_bytes(datagram.bytes.size - 1)}\n")
+  line = "{reply.first_bytes(datagram.bytes.size - 1)}\n"
+  _ = as_cleanup(() => Udp.reply(socket, datagram.sender, line))
 }
 
 // Returns the reply.

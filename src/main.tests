@@ -1,6 +1,8 @@
 // These tests run the real main on a simulated network, disk and clock.
+import tasks
 import server/scenarios {
-  close, power_loss, set_disk_fault, start, udp_connect_to, wait, write_bytes,
+  checkpoint, close, power_loss, send_sigterm, set_disk_fault, start, udp_connect_to, wait,
+  write_bytes,
 }
 
 with scenarios
@@ -95,5 +97,78 @@ test "a malformed report is told why, in no more bytes than it had" {
     expect send("mic", `{"a"`) == "bad"
     expect send("mic", "ok 1") == ""
     expect ask("summary") == ["Nothing to report."]
+  })
+}
+
+test "a report that's delivered twice at once, and again after a restart, confirms one command" {
+  with_server(scenario: () => {
+    for number in [1, 2] {
+      _ = (report("mic", number, heard), report("hub", number, sent))
+    }
+
+    datagram = "\{\"from\":\"lamp\",\"seq\":1,{lamp_is_on}}"
+    replies = simulate(only: [], () => tasks.map_index(2, i => send("route-{i}", datagram)))
+    expect replies == ["ok 1", "ok 1"]
+
+    power_loss()
+    start([])
+    expect send("lamp", datagram) == "ok 1"
+    wait(30s)
+    expect ask("devices") == [
+      "lamp: obeyed 1 order (1 ambiguous) of 2.",
+      "  1 time (1 ambiguous), the device didn't respond.",
+    ]
+  })
+}
+
+test "a command's three reports are linked in whatever order they're saved" {
+  with_server(scenario: () => {
+    senders = [("lamp", lamp_is_on), ("hub", sent), ("mic", heard)]
+    replies =
+      simulate(only: [], () => tasks.map(senders, ((name, fields)) => report(name, 1, fields)))
+    expect replies == ["ok 1", "ok 1", "ok 1"]
+    expect ask("diary")[1].starts_with(`  1. "lamp on", taken as lamp on: confirmed.`)
+  })
+}
+
+test "a slow disk doesn't make a device look slow" {
+  with_server(scenario: () => {
+    set_disk_fault(:slow(1s))
+    _ = tasks.all(
+      () => report("mic", 1, heard),
+      () => {
+        wait(300ms)
+        report("lamp", 1, lamp_is_on)
+      },
+    )
+    expect ask("diary")[0].ends_with("done in 0.3 seconds, 1 attempt.")
+  })
+}
+
+test "a shutdown waits for a report that's being saved" {
+  with_server(scenario: () => {
+    since = checkpoint()
+    set_disk_fault(:slow(1s))
+    (reply, _) = tasks.all(
+      () => report("mic", 1, heard),
+      () => {
+        wait(100ms)
+        send_sigterm()
+      },
+    )
+    expect reply == "ok 1" and since.exit_codes() == [0]
+  })
+}
+
+// This runs many times, with a crash, a power loss or a bad disk at each write and sync in turn.
+test "whatever fails, an acknowledged report is kept, and one that's sent again counts once" {
+  with_server(scenario: () => {
+    if simulate(() => report("mic", 1, heard)) != "ok 1" {
+      expect report("mic", 1, heard) == "ok 1"
+    }
+
+    power_loss()
+    start([])
+    expect ask("summary")[0] == "1 task, with 1 attempt."
   })
 }

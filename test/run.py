@@ -1,0 +1,105 @@
+#!/usr/bin/env python3
+"""Runs the built server on real sockets, with months of commands and the largest report.
+
+The test runner sets PROGRAM and PORT.
+"""
+import json
+import os
+import socket
+import subprocess
+import time
+
+PORT = int(os.environ["PORT"])
+TASKS = int(os.environ.get("TASKS", 10_000))  # Each is five reports.
+BATCH = 100  # This many reports fit in the socket's buffer.
+REPORTS = ("127.0.0.1", PORT + 1)
+
+
+def start():
+    server = subprocess.Popen(
+        [os.environ["PROGRAM"], "--reports", "%s:%d" % REPORTS, "--port", str(PORT)],
+        stdout=subprocess.PIPE,
+        env={**os.environ, "TZ": "UTC"},
+    )
+    assert server.stdout.readline().startswith(b"ready"), "the server didn't start"
+    return server
+
+
+def ask(question):
+    with socket.create_connection(("127.0.0.1", PORT), timeout=120) as connection:
+        connection.sendall(question.encode() + b"\n")
+        lines = []
+        for line in connection.makefile():
+            if line == "\n":
+                return lines[1:]
+            lines.append(line.rstrip("\n"))
+    raise AssertionError(f"the answer to {question} was cut short")
+
+
+def deliver(sender, reports):
+    """Sends (time, report) pairs until each is acknowledged, as a real sender should."""
+    waiting = {report["seq"]: (at, report) for at, report in reports}
+    for _ in range(20):
+        for at, report in waiting.values():
+            age_ms = round((time.time() - at) * 1000)
+            sender.send(json.dumps({**report, "age_ms": age_ms}).encode())
+        try:
+            while waiting:
+                word, number = sender.recv(99).split()
+                if word == b"ok":
+                    waiting.pop(int(number), None)
+            return
+        except socket.timeout:
+            pass
+    raise AssertionError("some reports were never acknowledged")
+
+
+def history():
+    """In each task, the device ignores the first order and obeys the second."""
+    first = time.time() - 6 * 86_400
+    for task in range(TASKS):
+        began = first + task * 2
+        goal = {"target": f"lamp {task % 100}", "state": ["on", "off"][task // 100 % 2]}
+        heard = {"from": "mic", "kind": "heard", "phrase": "switch the lamp", **goal}
+        sent = {"from": "hub", "kind": "sent", **goal}
+        state = {"from": goal["target"], "kind": "state", **goal}
+        steps = [(0, heard), (1, sent), (25, heard), (26, sent), (28, state)]
+        for step, (delay, report) in enumerate(steps):
+            yield began + delay, {**report, "seq": task * 5 + step}
+
+
+server = start()
+try:
+    sender = socket.socket(socket.AF_INET, socket.SOCK_DGRAM)
+    sender.connect(REPORTS)
+    sender.settimeout(5)
+    reports = list(history())
+    for at in range(0, len(reports), BATCH):
+        deliver(sender, reports[at : at + BATCH])
+    deliver(sender, reports[:BATCH])  # These copies mustn't count.
+
+    server.kill()
+    server.wait()
+    server = start()
+    summary = ask("summary year")
+    assert summary == [
+        f"{TASKS:,} tasks, with {2 * TASKS:,} attempts.",
+        f"Done after more tries: {TASKS:,} tasks.",
+        f"Failed at the device: {TASKS:,} attempts.",
+    ], summary
+    sizes = {"failures": 400, "phrases": 1, "devices": 200, "times": 200, "diary": 3 * TASKS}
+    for topic, size in sizes.items():
+        assert len(ask(f"{topic} year")) == size, topic
+
+    longest = b'{"from":"mic","seq":0,"kind":"heard","phrase":"'.ljust(2046, b"a") + b'"}'
+    sender = socket.socket(socket.AF_INET, socket.SOCK_DGRAM)
+    sender.settimeout(20)
+    sender.sendto(longest, REPORTS)
+    assert sender.recv(99) == b"ok 0\n"
+    sender.sendto(longest.ljust(9000), REPORTS)
+    assert sender.recv(99).startswith(b"bad ")
+
+    server.terminate()
+    assert server.wait(20) == 0, "the server didn't stop cleanly"
+finally:
+    server.kill()
