@@ -39,7 +39,8 @@ pub fn failures(tasks: [Task]) -> List<Text> {
     .sorted_by(entry => (-entry.value.failed(), entry.key[..]))
     .flat_map(entry => {
       attempts = entry.value.total.with_noun("attempt", "attempts")
-      ["{entry.key}: {entry.value.failed()} of {attempts} failed."] + entry.value.details()
+      ["{entry.key}: {entry.value.failed().with_commas()} of {attempts} failed."]
+        + entry.value.details()
     })
 }
 
@@ -76,7 +77,7 @@ pub fn devices(orders: [Command]) -> List<Text> {
 fn Device.describe(self, name: Str) -> List<Text> {
   speed = median(@delays).map(delay => ", typically in {seconds(delay)}") else ""
   var lines: List<Text> = [
-    "{name}: obeyed {@obeyed.text("order", "orders")} of {@record.total}{speed}.",
+    "{name}: obeyed {@obeyed.text("order", "orders")} of {@record.total.with_commas()}{speed}.",
   ]
   lines.append(@record.details())
   undecided = @record.total - @obeyed.count - @record.failed()
@@ -122,7 +123,7 @@ fn Effort.describe(self, name: Str) -> Text {
   }
 
   attempts = @attempts.with_noun("attempt", "attempts")
-  "{name}: {@done.text("task", "tasks")} done of {@tasks}, in {attempts}.{durations}"
+  "{name}: {@done.text("task", "tasks")} done of {@tasks.with_commas()}, in {attempts}.{durations}"
 }
 
 // Of two in the middle, this takes the longer, so that it's a time that was really measured.

@@ -22,7 +22,7 @@ pub fn handle_connection(edit connection: listener.Connection, settings: Setting
     line = connection.read_line(max_line_size).utf8_lossy()
     now = Clock.now()
     lines = match questions.parse(line, settings.zone.to_local(now).date) {
-      some(question) => look_up(question, settings, now, max_reports)
+      some(question) => look_up(question, settings, now)
       none => questions.help()
     }
 
@@ -33,16 +33,16 @@ pub fn handle_connection(edit connection: listener.Connection, settings: Setting
 // The protocol has no message for the end of a connection.
 pub fn send_goodbye(_socket: net.Conn, _reason: listener.EndReason) {}
 
-fn look_up(question: Question, settings: Settings, now: Moment, limit: Size) -> List<Text> {
+fn look_up(question: Question, settings: Settings, now: Moment) -> List<Text> {
   (start, end) = diary.bounds(question.period, settings.zone)
   reports = store.read_state(database.state(), state => {
-    state.reports_between(start - diary.margin, end + diary.margin, limit + 1)
+    state.reports_between(start - diary.margin, end + diary.margin, max_reports + 1)
   }) catch e {
     Log.line("can't read the reports: {e}")
     return ["Sorry, the saved reports can't be read."]
   }
 
-  if reports.size > limit {
+  if reports.size > max_reports {
     return ["Sorry, that's too many reports. Ask for fewer days."]
   }
 

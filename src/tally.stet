@@ -7,9 +7,11 @@ pub fn Tally.add(edit self, is_ambiguous: Bool) {
 }
 
 pub fn Tally.text(self, singular: Str, plural: Str) -> Text {
-  label = if @ambiguous > 0 { " ({@ambiguous} ambiguous)" } else { "" }
+  label = if @ambiguous > 0 { " ({@ambiguous.with_commas()} ambiguous)" } else { "" }
   "{@count.with_noun(singular, plural)}{label}"
 }
 
 expect Tally { count: 1 }.text("try", "tries") == "1 try"
-expect Tally { count: 3, ambiguous: 2 }.text("try", "tries") == "3 tries (2 ambiguous)"
+
+expect Tally { count: 3_000, ambiguous: 2_000 }.text("try", "tries")
+  == "3,000 tries (2,000 ambiguous)"

@@ -31,7 +31,7 @@ def ask(question):
         lines = []
         for line in connection.makefile():
             if line == "\n":
-                return lines[1:]
+                return [line for line in lines if not line.endswith(":")]  # Drop the heading.
             lines.append(line.rstrip("\n"))
     raise AssertionError(f"the answer to {question} was cut short")
 
@@ -98,6 +98,9 @@ try:
     assert sender.recv(99) == b"ok 0\n"
     sender.sendto(longest.ljust(9000), REPORTS)
     assert sender.recv(99).startswith(b"bad ")
+    if 5 * TASKS + 1 > 1_000_000:
+        assert ask("summary year") == ["Sorry, that's too many reports. Ask for fewer days."]
+        assert ask("summary today")[0] == "1 task, with 1 attempt."
 
     server.terminate()
     assert server.wait(20) == 0, "the server didn't stop cleanly"
