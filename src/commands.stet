@@ -42,6 +42,8 @@ pub data Command {
 
 // The reports are in order of time, and so are the commands that this returns.
 pub fn link(reports: [Report], waits: Waits, now: Moment) -> List<Command> {
+  require matching.is_in_order(reports)
+
   var commands = link_orders(reports, waits)
   asks = commands.map(command => command.ask_of_device(waits))
   states = matching.pair(asks, reports)
@@ -65,6 +67,8 @@ pub fn link(reports: [Report], waits: Waits, now: Moment) -> List<Command> {
 // Returns a command for each phrase that was understood, and for each order that follows none.
 // An order of that kind, as from a timer, may be what a device's report is about.
 fn link_orders(reports: [Report], waits: Waits) -> List<Command> {
+  proved require matching.in_order(reports)
+
   var commands = List<Command>()
   for report in reports {
     if report.event is :heard(phrase, goal) {
@@ -84,7 +88,7 @@ fn link_orders(reports: [Report], waits: Waits) -> List<Command> {
   }
 
   for position, report in reports {
-    if report.event is :sent(goal) and not orders.is_taken[position] {
+    if report.event is :sent(goal) and orders.owners[position] is none {
       commands.push(Command { at: report.at, goal, ordered: report.at })
     }
   }

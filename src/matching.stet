@@ -13,68 +13,204 @@ pub data Ask {
   has_priority: Bool = true,  // Without it, the ask only gets a report that no other needs.
 }
 
-// What each ask was given, in the order of the asks. An answer is a position in the reports.
-pub data Matching { answers: List<Size?>, is_ambiguous: List<Bool>, is_taken: List<Bool> }
-
-// The asks and the reports are both in order of time.
-pub fn pair(asks: [Ask], reports: [Report]) -> Matching {
-  // When reports are too few, the latest tries get them, since he tried again for want of an
-  // effect.
-  latest_first = List.filled_by(asks.size, i => asks.size - 1 - i)
-  winners = assign(asks, reports, latest_first.sorted_by(i => not asks[i].has_priority))
-
-  // The winners then choose again from the earliest on, since like orders are obeyed in turn.
-  earliest_first = List.filled_by(asks.size, i => i)
-  answers = assign(asks, reports, earliest_first.sorted_by(i => winners[i] is none))
-
-  var is_taken = List.filled(reports.size, false)
-  for answer in answers {
-    if answer is some(position) { is_taken[position] = true }
-  }
-
-  Matching { answers, is_ambiguous: find_ambiguous(asks, reports, answers), is_taken }
+// An answer is a position in the reports, and an owner is a position in the asks.
+pub data Matching {
+  answers: List<Size?>,      // for each ask
+  is_ambiguous: List<Bool>,  // for each ask
+  owners: List<Size?>,       // for each report
 }
 
-// Gives each ask, in its turn, the first report that fits it and is still free.
-fn assign(asks: [Ask], reports: [Report], turns: [Int]) -> List<Size?> {
-  var answers = List<Size?>.filled(asks.size, none), is_taken = List.filled(reports.size, false)
-  for turn in turns {
-    ask = asks[turn]
-    (start, end) = ask.window(reports)
-    for position in start..end {
-      if not is_taken[position] and reports[position].event == ask.expected {
-        answers[turn] = position
-        is_taken[position] = true
-        break
+pub spec fn in_order(reports: [Report]) -> Bool {
+  every i in 0..reports.size, j in i..reports.size { reports[i].at <= reports[j].at }
+}
+
+pub fn is_in_order(reports: [Report]) -> Bool {
+  claim result == in_order(reports)
+
+  for next in 1..reports.size {
+    invariant every i in 0..min(next, reports.size), j in i..min(next, reports.size) {
+      reports[i].at <= reports[j].at
+    }
+
+    if reports[next - 1].at > reports[next].at { return false }
+  }
+
+  true
+}
+
+spec fn is_in_time(ask: Ask, report: Report) -> Bool { ask.at - 500ms <= report.at <= ask.deadline }
+
+pub spec fn fits(ask: Ask, report: Report) -> Bool {
+  report.event == ask.expected and is_in_time(ask, report)
+}
+
+// Whether the report at `position` fits an ask that had no answer yet when it came.
+pub spec fn was_awaited(ask: Ask, answer: Size?, reports: [Report], position: Int) -> Bool {
+  0 <= position < reports.size
+    and fits(ask, reports[position])
+    and if answer is some(own) { position < own } else { true }
+}
+
+// Each answer fits its ask, and each report answers its one owner and no other ask.
+pub spec fn is_sound(asks: [Ask], reports: [Report], answers: [Size?], owners: [Size?]) -> Bool {
+  answers.size == asks.size
+    and owners.size == reports.size
+    and (every i in 0..asks.size {
+      if answers[i] is some(position) {
+        position < reports.size and fits(asks[i], reports[position]) and owners[position] == i
       }
+    })
+    and (every position in 0..reports.size {
+      if owners[position] is some(i) { i < asks.size and answers[i] == position }
+    })
+}
+
+// The asks are in order of time too.
+pub fn pair(asks: [Ask], reports: [Report]) -> Matching {
+  proved require in_order(reports)
+  claim is_sound(asks, reports, result.answers, result.owners)
+  claim result.is_ambiguous.size == asks.size
+
+  // An ask only goes without a report that it awaited if another has it, and then both are labeled.
+  claim every i in 0..asks.size, position in 0..reports.size {
+    if was_awaited(asks[i], result.answers[i], reports, position) {
+      result.is_ambiguous[i]
+        and result.owners[position] is some(rival)
+        and result.is_ambiguous[rival]
     }
   }
 
-  answers
+  // When reports are too few, the latest tries get them, since he tried again for want of an
+  // effect.
+  everyone = List.filled_by(asks.size, i => Size(i))
+  (wins, _) = assign(asks, reports, everyone.reversed().sorted_by(i => not asks[i].has_priority))
+
+  // The winners then choose again from the earliest on, since like orders are obeyed in turn.
+  (answers, owners) = assign(asks, reports, everyone.filter(i => wins[i] is not none))
+  Matching { answers, is_ambiguous: find_ambiguous(asks, reports, answers, owners), owners }
+}
+
+// Gives each ask the first report that fits it and is still free. Those in `first` choose first.
+// Returns the answers and the owners.
+fn assign(asks: [Ask], reports: [Report], first: [Size]) -> (List<Size?>, List<Size?>) {
+  proved require in_order(reports)
+  claim is_sound(asks, reports, result.0, result.1)
+  claim every i in 0..asks.size, position in 0..reports.size {
+    if was_awaited(asks[i], result.0[i], reports, position) { result.1[position] is not none }
+  }
+
+  var answers = List<Size?>.filled(asks.size, none), owners = List<Size?>.filled(reports.size, none)
+  for turn in 0..first.size + asks.size {
+    invariant is_sound(asks, reports, answers, owners)
+    invariant every i in 0..asks.size, position in 0..reports.size {
+      has_chosen = answers[i] is not none or i < turn - first.size
+      if has_chosen and was_awaited(asks[i], answers[i], reports, position) {
+        owners[position] is not none
+      }
+    }
+
+    chooser = if turn < first.size { first[turn] } else { turn - first.size }
+    if answers[chooser] is none and first_free(asks[chooser], reports, owners) is some(position) {
+      answers[chooser] = position
+      owners[position] = chooser
+    }
+  }
+
+  (answers, owners)
+}
+
+fn first_free(ask: Ask, reports: [Report], owners: [Size?]) -> Size? {
+  proved require in_order(reports) and owners.size == reports.size
+  claim if result is some(position) {
+    position < reports.size and fits(ask, reports[position]) and owners[position] is none
+  }
+
+  claim every position in 0..reports.size {
+    if was_awaited(ask, result, reports, position) { owners[position] is not none }
+  }
+
+  (start, end) = ask.window(reports)
+  for position in start..end {
+    if owners[position] is none and reports[position].event == ask.expected { return position }
+  }
+
+  none
 }
 
 // If a report that went to one ask came while another was waiting for the same, both are ambiguous.
-fn find_ambiguous(asks: [Ask], reports: [Report], answers: [Size?]) -> List<Bool> {
-  var is_ambiguous = List.filled(asks.size, false), is_missed = List.filled(reports.size, false)
-  for i, ask in asks {
-    (start, end) = ask.window(reports)
-    for position in start..(answers[i] else end) {
-      if reports[position].event == ask.expected {
-        is_ambiguous[i] = true
-        is_missed[position] = true
-      }
+fn find_ambiguous(asks: [Ask], reports: [Report], answers: [Size?], owners: [Size?]) -> List<Bool> {
+  proved require in_order(reports) and is_sound(asks, reports, answers, owners)
+  claim result.size == asks.size
+  claim every i in 0..asks.size, position in 0..reports.size {
+    if was_awaited(asks[i], answers[i], reports, position) and owners[position] is some(rival) {
+      result[i] and result[rival]
     }
   }
 
-  for i, answer in answers {
-    if answer is some(position) and is_missed[position] { is_ambiguous[i] = true }
+  var labels = List.filled(asks.size, false)
+  for waiter, ask in asks {
+    invariant labels.size == asks.size
+    invariant every i in 0..waiter, position in 0..reports.size {
+      if was_awaited(asks[i], answers[i], reports, position) and owners[position] is some(rival) {
+        labels[i] and labels[rival]
+      }
+    }
+
+    label_rivals(edit labels, waiter, ask, answers[waiter], reports, owners)
   }
 
-  is_ambiguous
+  labels
+}
+
+fn label_rivals(
+  edit labels: List<Bool>,
+  waiter: Size,
+  ask: Ask,
+  answer: Size?,
+  reports: [Report],
+  owners: [Size?],
+) {
+  proved require in_order(reports) and owners.size == reports.size
+  claim labels.size == old labels.size
+  claim every i in 0..labels.size {
+    if (old labels)[i] { labels[i] }
+  }
+
+  claim every position in 0..reports.size {
+    if was_awaited(ask, answer, reports, position) and owners[position] is some(rival) {
+      waiter < labels.size and rival < labels.size and labels[waiter] and labels[rival]
+    }
+  }
+
+  (start, end) = ask.window(reports)
+  for next in start..(answer else end) {
+    invariant labels.size == old labels.size
+    invariant every i in 0..labels.size {
+      if (old labels)[i] { labels[i] }
+    }
+
+    invariant every position in 0..next {
+      if was_awaited(ask, answer, reports, position) and owners[position] is some(rival) {
+        waiter < labels.size and rival < labels.size and labels[waiter] and labels[rival]
+      }
+    }
+
+    if owners[next] is some(rival) and reports[next].event == ask.expected {
+      labels[waiter] = true
+      labels[rival] = true
+    }
+  }
 }
 
 // Returns the range of positions of the reports that came in time.
 pub fn Ask.window(self, reports: [Report]) -> (Size, Size) {
+  claim result.1 <= reports.size
+  claim if in_order(reports) {
+    every position in 0..reports.size {
+      (result.0 <= position < result.1) == is_in_time(self, reports[position])
+    }
+  }
+
   start = reports.partition_point(report => report.at < @at - max_overtake)
   end = reports.partition_point(report => report.at <= @deadline)
   (start, end)
@@ -85,7 +221,7 @@ pub fn Ask.window(self, reports: [Report]) -> (Size, Size) {
 pub fn Matching.spare(self, ask: Ask, reports: [Report]) -> Text? {
   (start, end) = ask.window(reports)
   for position in reverse start..end {
-    if @is_taken[position] { continue }
+    if @owners[position] is not none { continue }
     match (ask.expected, reports[position].event) {
       (:sent(wanted), :sent(given)) | (:reported(wanted), :reported(given)) => if given.target
           == wanted.target {
