@@ -36,73 +36,180 @@ pub data Command {
   goal: Goal,
   phrase: Text? = none,     // This is none for an order that nobody was heard to give.
   ordered: Moment? = none,  // when the hub sent it
-  outcome: Outcome = :waiting,
+  outcome: Outcome,
   is_ambiguous: Bool = false,
+}
+
+// A command that has been followed as far as the hub.
+data Request {
+  at: Moment,
+  goal: Goal,
+  phrase: Text? = none,
+  ordered: Moment? = none,
+  wrong_order: Text? = none,  // the state that the hub sent in place of this one
+  is_ambiguous: Bool = false,
+}
+
+// The position of the report that confirmed a command.
+spec fn confirmation(command: Command) -> Size? {
+  if command.outcome is :confirmed(position, _) { position } else { none }
+}
+
+spec fn deadline(command: Command, waits: Waits) -> Moment {
+  (command.ordered else command.at) + waits.device
+}
+
+// Whether the report says that the command's device is in the state that it asked for, in time.
+spec fn could_confirm(report: Report, command: Command, waits: Waits) -> Bool {
+  report.event is :reported(goal)
+    and goal == command.goal
+    and command.at - 500ms <= report.at <= deadline(command, waits)
+}
+
+// Whether the report at `position` could confirm a command that nothing had confirmed before it.
+spec fn was_awaited(command: Command, reports: [Report], position: Int, waits: Waits) -> Bool {
+  0 <= position < reports.size
+    and could_confirm(reports[position], command, waits)
+    and if confirmation(command) is some(own) { position < own } else { true }
 }
 
 // The reports are in order of time, and so are the commands that this returns.
 pub fn link(reports: [Report], waits: Waits, now: Moment) -> List<Command> {
   require matching.is_in_order(reports)
 
-  var commands = link_orders(reports, waits)
-  asks = commands.map(command => command.ask_of_device(waits))
+  // **Success.** A command succeeds only when its device reports the requested state in time.
+  claim every i in 0..result.size {
+    if result[i].outcome is :confirmed(position, at) {
+      position < reports.size
+        and could_confirm(reports[position], result[i], waits)
+        and at == reports[position].at
+    }
+  }
+
+  // **One report, one command.** No report confirms two commands.
+  claim every i in 0..result.size, j in 0..i {
+    confirmation(result[i]) is none or confirmation(result[i]) != confirmation(result[j])
+  }
+
+  // **No false blame.** A command only goes without a report that it awaited if that report
+  // confirmed another, and then both are labeled ambiguous.
+  claim every i in 0..result.size, position in 0..reports.size {
+    if was_awaited(result[i], reports, position, waits) {
+      result[i].is_ambiguous and any j in 0..result.size {
+        confirmation(result[j]) == position and result[j].is_ambiguous
+      }
+    }
+  }
+
+  // **No early blame.** A command hasn't failed while the hub or the device still has time.
+  claim every i in 0..result.size {
+    if result[i].outcome is :failed(_) {
+      now > result[i].at + waits.hub and now > deadline(result[i], waits)
+    }
+  }
+
+  requests = link_orders(reports, waits)
+  asks = requests.map(request => request.ask_of_device(waits))
   states = matching.pair(asks, reports)
-  var known = KnownStates {}
-  for i, edit command in commands {
-    known.catch_up(reports, command.at)
-    if states.is_ambiguous[i] { command.is_ambiguous = true }
+  var commands = List<Command>(), known = KnownStates {}
+  for i, request in requests {
+    invariant commands.size == i
+    invariant every done in 0..i {
+      is_settled(
+        commands[done],
+        asks[done],
+        states.answers[done],
+        states.is_ambiguous[done],
+        reports,
+        waits,
+        now,
+      )
+    }
+
+    known.catch_up(reports, request.at)
+    var command = Command {
+      at: request.at,
+      goal: request.goal,
+      phrase: request.phrase,
+      ordered: request.ordered,
+      outcome: :waiting,
+      is_ambiguous: request.is_ambiguous or states.is_ambiguous[i],
+    }
+
     if states.answers[i] is some(position) {
       command.outcome = :confirmed(position, reports[position].at)
-      if command.came_after(reports[position]) { command.is_ambiguous = true }
-    } else if command.has_time_left(waits, now) {
-      command.outcome = :waiting
-    } else if command.outcome is :waiting {
-      command.outcome = command.explain_silence(states.spare(asks[i], reports), known)
+      if request.came_after(reports[position]) { command.is_ambiguous = true }
+    } else if not request.has_time_left(waits, now) {
+      command.outcome = request.explain_silence(states.spare(asks[i], reports), known)
     }
+
+    commands.push(command)
   }
 
   commands
 }
 
-// Returns a command for each phrase that was understood, and for each order that follows none.
+// Whether a command says what the matcher found for its ask.
+spec fn is_settled(
+  command: Command,
+  ask: Ask,
+  answer: Size?,
+  is_ambiguous: Bool,
+  reports: [Report],
+  waits: Waits,
+  now: Moment,
+) -> Bool {
+  ask.expected == :reported(command.goal)
+    and ask.at == command.at
+    and ask.deadline == deadline(command, waits)
+    and confirmation(command) == answer
+    and (command.is_ambiguous or not is_ambiguous)
+    and match command.outcome {
+      :confirmed(position, at) => position < reports.size and at == reports[position].at
+      :failed(_) => now > command.at + waits.hub and now > ask.deadline
+      :waiting | :already_so => true
+    }
+}
+
+// Returns a request for each phrase that was understood, and for each order that follows none.
 // An order of that kind, as from a timer, may be what a device's report is about.
-fn link_orders(reports: [Report], waits: Waits) -> List<Command> {
+fn link_orders(reports: [Report], waits: Waits) -> List<Request> {
   proved require matching.in_order(reports)
 
-  var commands = List<Command>()
+  var requests = List<Request>()
   for report in reports {
     if report.event is :heard(phrase, goal) {
-      commands.push(Command { at: report.at, goal, phrase })
+      requests.push(Request { at: report.at, goal, phrase })
     }
   }
 
-  asks = commands.map(command => command.ask_of_hub(waits))
+  asks = requests.map(request => request.ask_of_hub(waits))
   orders = matching.pair(asks, reports)
-  for i, edit command in commands {
-    command.is_ambiguous = orders.is_ambiguous[i]
+  for i, edit request in requests {
+    request.is_ambiguous = orders.is_ambiguous[i]
     if orders.answers[i] is some(position) {
-      command.ordered = reports[position].at
-    } else if orders.spare(asks[i], reports) is some(state) {
-      command.outcome = :failed(:wrong_order(state))
+      request.ordered = reports[position].at
+    } else {
+      request.wrong_order = orders.spare(asks[i], reports)
     }
   }
 
   for position, report in reports {
     if report.event is :sent(goal) and orders.owners[position] is none {
-      commands.push(Command { at: report.at, goal, ordered: report.at })
+      requests.push(Request { at: report.at, goal, ordered: report.at })
     }
   }
 
-  commands.sort_by(command => command.at)
-  commands
+  requests.sort_by(request => request.at)
+  requests
 }
 
-fn Command.ask_of_hub(self, waits: Waits) -> Ask {
+fn Request.ask_of_hub(self, waits: Waits) -> Ask {
   Ask { expected: :sent(@goal), at: @at, deadline: @at + waits.hub }
 }
 
 // A command with no order still asks, since the network may have lost only the hub's report.
-fn Command.ask_of_device(self, waits: Waits) -> Ask {
+fn Request.ask_of_device(self, waits: Waits) -> Ask {
   Ask {
     expected: :reported(@goal),
     at: @at,
@@ -111,17 +218,18 @@ fn Command.ask_of_device(self, waits: Waits) -> Ask {
   }
 }
 
-fn Command.has_time_left(self, waits: Waits, now: Moment) -> Bool {
+fn Request.has_time_left(self, waits: Waits, now: Moment) -> Bool {
   now <= @at + waits.hub or now <= (@ordered else @at) + waits.device
 }
 
 // Such a report may have overtaken the command on the network, or may have had another cause.
-fn Command.came_after(self, report: Report) -> Bool {
+fn Request.came_after(self, report: Report) -> Bool {
   report.at < @at or (@ordered is some(ordered) and report.at < ordered - matching.max_overtake)
 }
 
 // `other_state` is what the device reported in place of the state that was asked for.
-fn Command.explain_silence(self, other_state: Text?, known: KnownStates) -> Outcome {
+fn Request.explain_silence(self, other_state: Text?, known: KnownStates) -> Outcome {
+  if @wrong_order is some(state) { return :failed(:wrong_order(state)) }
   if other_state is none and known.holds(@goal, @at) { return :already_so }
   if @ordered is none { return :failed(:not_sent) }
   if other_state is some(state) { :failed(:wrong_state(state)) } else { :failed(:no_response) }
