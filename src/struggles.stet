@@ -38,6 +38,13 @@ pub fn Task.is_ambiguous(self) -> Bool { @attempts.any(attempt => attempt.is_amb
 
 // A task takes from his first word until the device reports what he finally asked for.
 pub fn Task.ending(self) -> Ending {
+  // A task is never done unless a device confirmed what he finally asked for.
+  claim if result is :done(_) {
+    any attempt in @attempts {
+      attempt.outcome() is :confirmed(_, _) and attempt.goal() == @goal()
+    }
+  }
+
   understood = @attempts.filter(attempt => attempt.command is not none)
   last = understood.last() else return :not_done
   reversal = understood.find_last_where(attempt => attempt.goal() != last.goal())
@@ -69,6 +76,8 @@ pub fn find_tasks(reports: [Report], linked: [Command], gap: Duration) -> List<T
 }
 
 fn list_attempts(reports: [Report], linked: [Command]) -> List<Attempt> {
+  claim in_order(result)
+
   var attempts = List<Attempt>()
   for report in reports {
     if report.event is :garbled(phrase) {
@@ -88,6 +97,9 @@ fn list_attempts(reports: [Report], linked: [Command]) -> List<Attempt> {
 // A phrase that wasn't understood was probably a try at the command that quickly followed it, or
 // else another try at one that hadn't worked.
 fn guess_targets(edit attempts: List<Attempt>, gap: Duration) {
+  claim attempts.size == old attempts.size
+  claim every i in 0..attempts.size { attempts[i].at == (old attempts)[i].at }
+
   for i in reverse 1..attempts.size {
     if attempts[i - 1].target is none and attempts[i].at - attempts[i - 1].at <= gap {
       attempts[i - 1].target = attempts[i].target
@@ -100,10 +112,37 @@ fn guess_targets(edit attempts: List<Attempt>, gap: Duration) {
   }
 }
 
+spec fn in_order(attempts: [Attempt]) -> Bool {
+  every i in 0..attempts.size, j in i..attempts.size { attempts[i].at <= attempts[j].at }
+}
+
+spec fn quickly_follows(later: Attempt, earlier: Attempt, gap: Duration) -> Bool {
+  later.target == earlier.target and later.at - earlier.at <= gap
+}
+
+// An attempt is in the same task as each one for the same target that it quickly follows. If there
+// is no such attempt, it begins a task of its own.
+spec fn is_grouped(attempts: [Attempt], firsts: [Size], gap: Duration) -> Bool {
+  firsts.size <= attempts.size
+    and (every i in 0..firsts.size, j in 0..i {
+      if quickly_follows(attempts[i], attempts[j], gap) { firsts[i] == firsts[j] }
+    })
+    and (every i in 0..firsts.size {
+      firsts[i] <= i
+        and attempts[firsts[i]].target == attempts[i].target
+        and (firsts[i] == i or any j in 0..i { quickly_follows(attempts[i], attempts[j], gap) })
+    })
+}
+
 // For each attempt, returns the position of the one that began its task.
 fn first_attempts(attempts: [Attempt], gap: Duration) -> List<Size> {
+  proved require in_order(attempts)
+  claim is_grouped(attempts, result, gap) and result.size == attempts.size
+
   var firsts = List<Size>()
   for i in 0..attempts.size {
+    invariant firsts.size == i and is_grouped(attempts, firsts, gap)
+
     firsts.push(if previous_try(attempts, i, gap) is some(previous) { firsts[previous] } else { i })
   }
 
@@ -112,6 +151,12 @@ fn first_attempts(attempts: [Attempt], gap: Duration) -> List<Size> {
 
 // Finds the attempt that the one at `i` quickly repeats or reverses.
 fn previous_try(attempts: [Attempt], i: Size, gap: Duration) -> Size? {
+  proved require in_order(attempts) and i < attempts.size
+  claim if result is some(j) { j < i and quickly_follows(attempts[i], attempts[j], gap) }
+  claim every j in 0..i {
+    if quickly_follows(attempts[i], attempts[j], gap) { result is some(latest) and j <= latest }
+  }
+
   for earlier in reverse 0..i {
     if attempts[i].at - attempts[earlier].at > gap { break }
     if attempts[earlier].target == attempts[i].target { return earlier }
