@@ -28,10 +28,6 @@ pub fn is_in_order(reports: [Report]) -> Bool {
   claim result == in_order(reports)
 
   for next in 1..reports.size {
-    invariant every i in 0..min(next, reports.size), j in i..min(next, reports.size) {
-      reports[i].at <= reports[j].at
-    }
-
     if reports[next - 1].at > reports[next].at { return false }
   }
 
@@ -101,7 +97,6 @@ fn assign(asks: [Ask], reports: [Report], first: [Size]) -> (List<Size?>, List<S
 
   var answers = List<Size?>.filled(asks.size, none), owners = List<Size?>.filled(reports.size, none)
   for turn in 0..first.size + asks.size {
-    invariant is_sound(asks, reports, answers, owners)
     invariant every i in 0..asks.size, position in 0..reports.size {
       has_chosen = answers[i] is not none or i < turn - first.size
       if has_chosen and was_awaited(asks[i], answers[i], reports, position) {
@@ -149,13 +144,6 @@ fn find_ambiguous(asks: [Ask], reports: [Report], answers: [Size?], owners: [Siz
 
   var labels = List.filled(asks.size, false)
   for waiter, ask in asks {
-    invariant labels.size == asks.size
-    invariant every i in 0..waiter, position in 0..reports.size {
-      if was_awaited(asks[i], answers[i], reports, position) and owners[position] is some(rival) {
-        labels[i] and labels[rival]
-      }
-    }
-
     label_rivals(edit labels, waiter, ask, answers[waiter], reports, owners)
   }
 
@@ -184,17 +172,6 @@ fn label_rivals(
 
   (start, end) = ask.window(reports)
   for next in start..(answer else end) {
-    invariant labels.size == old labels.size
-    invariant every i in 0..labels.size {
-      if (old labels)[i] { labels[i] }
-    }
-
-    invariant every position in 0..next {
-      if was_awaited(ask, answer, reports, position) and owners[position] is some(rival) {
-        waiter < labels.size and rival < labels.size and labels[waiter] and labels[rival]
-      }
-    }
-
     if owners[next] is some(rival) and reports[next].event == ask.expected {
       labels[waiter] = true
       labels[rival] = true

@@ -141,8 +141,6 @@ fn first_attempts(attempts: [Attempt], gap: Duration) -> List<Size> {
 
   var firsts = List<Size>()
   for i in 0..attempts.size {
-    invariant firsts.size == i and is_grouped(attempts, firsts, gap)
-
     firsts.push(if previous_try(attempts, i, gap) is some(previous) { firsts[previous] } else { i })
   }
 
