@@ -70,6 +70,14 @@ test "a line that isn't a question gets help, and he can try again" {
   })
 }
 
+test "the calendar's first and last days can be asked about" {
+  with_server(scenario: () => {
+    expect report("mic", 1, heard) == "ok 1"
+    for day in ["0000-01-01", "9999-12-31"] { expect ask("diary {day}") == ["Nothing to report."] }
+    expect ask("summary 700000 days")[0] == "1 task, with 1 attempt."
+  })
+}
+
 test "an acknowledged report survives a power failure" {
   with_server(scenario: () => {
     expect report("mic", 7, heard) == "ok 7"
