@@ -15,3 +15,17 @@ SPEC.md is a brief, so these are decisions for the owner to confirm.
 4. Three quick tries at the same thing are one task with three attempts, and no try is lost or counted twice.
 5. Nothing is blamed for a command while there's still time for it to work.
 6. A report that the server has acknowledged is still in my diary after a crash or a power cut.
+
+## Other rules
+- Any other state for the same device within the retry gap is a reversal, even if he meant it. The task's goal is what he asked for last.
+- A phrase that wasn't understood joins the command that quickly follows it, or else an unconfirmed one just before it. That's a guess, and is labeled ambiguous.
+- A report may come up to half a second before the one that caused it. A device's report that comes before the words, or over half a second before the order, is an ambiguous match.
+- A try that the hub sent gets a contested report before one that it didn't. When there are reports enough, like tries get them in order.
+- An order that nobody spoke, as from a timer, isn't a task, but it counts for its device and competes for its reports.
+- A device is "already in that state" if its latest report says so, and is at most an hour old.
+- A task or an order belongs to the day that it began. Linking looks two hours beyond a period, so a struggle that runs on past that is cut there.
+- A week, a month and a year are the last 7, 30 and 365 days, including today.
+- "Typically" is the median. A device's speed leaves out ambiguous matches.
+- Reports are timed by the server's clock, so setting it can spoil the links around that moment.
+- A reply to a datagram is cut to that datagram's size, and one that doesn't begin with `{` gets none.
+- Reports are kept forever.

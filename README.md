@@ -1,6 +1,90 @@
 # Voice Command Reliability Diary
 
-Collects the UDP reports of a voice-controlled apartment's recognizer, hub and appliances.
+A server for someone who runs their apartment by voice. It collects the separate UDP reports of the recognizer, the hub and the appliances, and links them by target, order and timing. It then says which commands fail and at what stage, which phrases get confused, which devices ignore orders, and how long each task really takes.
+
+## Run it
 
     stet build
     tmp/main --reports 127.0.0.1:7400 --port 7401 --data data
+
+To hear from other machines, give `--reports` an address on the home network. Reports aren't authenticated, so don't expose it further. Questions are answered on `--port`, to this machine only.
+
+In another terminal, with bash, report a struggle with the lamp, and ask about it:
+
+    report() { echo "$1" > /dev/udp/127.0.0.1/7400; }
+    report '{"from":"mic","seq":1,"kind":"heard","phrase":"lamb on","age_ms":12000}'
+    report '{"from":"mic","seq":2,"kind":"heard","phrase":"lamp on","target":"lamp","state":"on","age_ms":8000}'
+    report '{"from":"hub","seq":1,"kind":"sent","target":"lamp","state":"on","age_ms":7900}'
+    report '{"from":"mic","seq":3,"kind":"heard","phrase":"lamp on","target":"lamp","state":"on","age_ms":600}'
+    report '{"from":"hub","seq":2,"kind":"sent","target":"lamp","state":"on","age_ms":500}'
+    report '{"from":"lamp","seq":1,"kind":"state","target":"lamp","state":"on"}'
+    sleep 15
+    ask() { { echo "$*" >&3; sed '/^$/q' <&3; } 3<> /dev/tcp/127.0.0.1/7401; }
+    ask diary today
+
+The answer is in sentences, so that a screen reader can speak it:
+
+    On 2027-01-06:
+    2027-01-06 07:30:05, lamp on: done in 12.0 seconds, 3 attempts.
+      1. "lamb on": the recognizer didn't understand. Ambiguous: only timing puts it in this task.
+      2. "lamp on", taken as lamp on: the device didn't respond. Ambiguous match.
+      3. "lamp on", taken as lamp on: confirmed. Ambiguous match.
+
+## Questions (TCP)
+
+A question is one line, and its answer ends with an empty line. Capitals and a final stop are ignored, so it can be dictated. Any other line gets help.
+
+| Say | To learn |
+|-|-|
+| `summary` | how many tasks were done, and at what stage attempts failed |
+| `failures` | which commands fail, and how |
+| `phrases` | which phrases get confused, and what may have been meant |
+| `devices` | which devices ignore orders, and how fast they obey |
+| `times` | how long each task takes, from the first try to the device's report |
+| `diary` | every task, and what became of each attempt |
+
+Add `today`, `yesterday`, `week` (the default), `month`, `year`, `10 days` or a date such as `2027-01-06`. Days are in the machine's time zone. A question may cover a million reports, which takes about 2 seconds and 600 MB.
+
+## Reports (UDP)
+
+A datagram holds one JSON object, of 2,048 bytes at most. Case and spacing in its texts don't matter.
+
+| Field | |
+|-|-|
+| `from`, `seq` | The sender's name, and its own number for this report, from 0 up. |
+| `kind` | `heard` from the recognizer, `sent` from the hub, or `state` from a device. |
+| `phrase` | What the recognizer heard. |
+| `target`, `state` | The device and its state, as texts. The recognizer leaves out both if it didn't understand. |
+| `age_ms` | Optional: how long ago it happened, up to a week. Otherwise it's timed by its arrival. |
+
+The reply is `ok SEQ` once the report is on disk, `retry SEQ` if it couldn't be saved, or `bad REASON`. A lost report looks like a failure, so a sender should resend until it gets `ok`, with the same `seq` and a fresh `age_ms`. A report with the same sender, number and content as one within five minutes of it is a copy, and is saved only once.
+
+## Timing
+
+| Flag | Default | |
+|-|-|-|
+| `--hub-wait` | 5s | How long the hub has to send an order. |
+| `--device-wait` | 20s | How long a device has to report. Raise it for slow blinds or a bed. |
+| `--retry-gap` | 30s | The longest pause between two tries at one task. |
+
+Each may be up to 10m. Only the reports are saved, so a new value applies to the past too.
+
+## What's proved
+
+For any reports, and the commands that were found in them:
+- A command succeeds only if a report says that its device is in the requested state, in time.
+- One saved report never confirms two commands.
+- A command only goes without a report that could have confirmed it if that report confirmed another, and then both are labeled ambiguous.
+- A command isn't called a failure while the hub or the device still has time.
+- Quick tries at the same device are assigned to the same task, and a try that follows none begins its own.
+- A task is only called done if one of its attempts was confirmed, and asked for what was finally wanted.
+
+## What's only tested
+
+- Reading datagrams, recognizing copies, and keeping acknowledged reports through crashes and power cuts.
+- Turning phrases and orders into commands, choosing between rivals, and naming the stage that failed.
+- That sure matches aren't labeled ambiguous.
+- Guessing the device for a phrase that wasn't understood, and collecting the assigned attempts into tasks with none lost.
+- Periods, durations, totals and the wording of answers.
+
+That a saved report is never changed or removed is checked on every save. test/run.py runs the built server with 50,000 reports, and slow/million.sh with a million.
