@@ -1,8 +1,9 @@
 // These tests run the real main on a simulated network, disk and clock.
 import tasks
+import time
 import server/scenarios {
-  checkpoint, close, power_loss, send_sigterm, set_disk_fault, start, udp_connect_to, wait,
-  write_bytes,
+  checkpoint, close, move_clock, power_loss, send_sigterm, set_disk_fault, start, udp_connect_to,
+  wait, write_bytes,
 }
 
 with scenarios
@@ -25,6 +26,7 @@ fn report(sender: Str, sequence: Int, fields: Str) -> Text {
 const heard = `"kind":"heard","phrase":"Lamp on","target":"lamp","state":"on"`
 const sent = `"kind":"sent","target":"lamp","state":"on"`
 const lamp_is_on = `"kind":"state","target":"lamp","state":"on"`
+const confirmed = `  1. "lamp on", taken as lamp on: confirmed.`
 
 // Returns the answer's lines, without its heading or the empty line that ends it.
 fn ask(question: Str) -> List<Text> {
@@ -60,6 +62,67 @@ test "a command waits as long as the flag says, and a late report can still conf
     expect ask("summary")[1..] == ["Not done: 1 task.", "Failed at the device: 1 attempt."]
     expect report("lamp", 1, "{lamp_is_on},\"age_ms\":65000") == "ok 1"
     expect ask("summary")[1..] == ["Done at the first try: 1 task."]
+  })
+}
+
+// Moves the clock to a time in UTC, which is the scene's zone. A move isn't exact, so this aims for
+// the middle of that second.
+fn set_clock(day_and_time: Str) {
+  move_clock((time.parse("{day_and_time}.5Z") else panic("not a time")) - Clock.now())
+}
+
+test "a struggle that crosses midnight is one task, on the day that it began" {
+  with_server(scenario: () => {
+    set_clock("2027-03-01T23:59:50")
+    expect report("mic", 1, heard) == "ok 1"
+    set_clock("2027-03-02T00:00:15")
+    expect report("mic", 2, heard) == "ok 2" and report("lamp", 1, lamp_is_on) == "ok 1"
+    expect ask("summary yesterday")[..2]
+      == ["1 task, with 2 attempts.", "Done after more tries: 1 task."]
+    expect ask("summary today") == ["Nothing to report."]
+  })
+}
+
+test "a command just before midnight keeps its confirmation, even with the longest waits" {
+  with_server(["--hub-wait", "10m", "--device-wait", "10m"], () => {
+    set_clock("2027-03-01T23:59:59")
+    expect report("mic", 1, heard) == "ok 1"
+    set_clock("2027-03-02T00:09:58")
+    expect report("hub", 1, sent) == "ok 1"
+    set_clock("2027-03-02T00:19:57")
+    expect report("lamp", 1, lamp_is_on) == "ok 1"
+    expect ask("diary yesterday")
+      == ["2027-03-01 23:59:59, lamp on: done in 1198.0 seconds, 1 attempt.", confirmed]
+    expect ask("devices yesterday") == ["lamp: obeyed 1 order of 1, typically in 599.0 seconds."]
+    expect ask("devices today") == ["Nothing to report."]
+  })
+}
+
+test "a device isn't blamed after midnight for a state that it reported in the hour before" {
+  with_server(scenario: () => {
+    set_clock("2027-03-01T23:00:01")
+    expect report("lamp", 1, lamp_is_on) == "ok 1"
+    set_clock("2027-03-02T00:00:00")
+    expect report("mic", 1, heard) == "ok 1" and report("hub", 1, sent) == "ok 1"
+    wait(30s)
+    expect ask("diary today") == [
+      "2027-03-02 00:00:00, lamp on: not confirmed, 1 attempt.",
+      `  1. "lamp on", taken as lamp on: not confirmed, but it was already in that state.`,
+    ]
+    expect ask("diary yesterday") == ["Nothing to report."]
+  })
+}
+
+test "a report just after midnight doesn't confirm a command on each day" {
+  with_server(scenario: () => {
+    set_clock("2027-03-01T23:59:55")
+    expect report("hub", 1, sent) == "ok 1"
+    set_clock("2027-03-02T00:00:05")
+    expect report("hub", 2, sent) == "ok 2" and report("lamp", 1, lamp_is_on) == "ok 1"
+    wait(30s)
+    expect ask("devices yesterday")
+      == ["lamp: obeyed 0 orders of 1.", "  1 time (1 ambiguous), the device didn't respond."]
+    expect ask("devices today") == ["lamp: obeyed 1 order (1 ambiguous) of 1."]
   })
 }
 
