@@ -2,8 +2,8 @@
 import tasks
 import time
 import server/scenarios {
-  checkpoint, close, move_clock, power_loss, send_sigterm, set_disk_fault, start, udp_connect_to,
-  wait, write_bytes,
+  checkpoint, close, move_clock, power_loss, run_command, send_sigterm, set_disk_fault, start,
+  udp_connect_to, wait, write_bytes,
 }
 
 with scenarios
@@ -62,6 +62,57 @@ test "a command waits as long as the flag says, and a late report can still conf
     expect ask("summary")[1..] == ["Not done: 1 task.", "Failed at the device: 1 attempt."]
     expect report("lamp", 1, "{lamp_is_on},\"age_ms\":65000") == "ok 1"
     expect ask("summary")[1..] == ["Done at the first try: 1 task."]
+  })
+}
+
+test "the hub gets as long as its flag says, and 5 seconds without one" {
+  (flags, limit) = each(("", 5s), ("--hub-wait 2s", 2s), ("--hub-wait 15s", 15s))
+  is_in_time = each(true, false)
+  with_server(flags.words().list(), () => {
+    expect report("mic", 1, heard) == "ok 1"
+    wait(if is_in_time { limit - 500ms } else { limit + 500ms })
+    expect report("hub", 1, sent) == "ok 1"
+    wait(30s)
+    stage = if is_in_time { "device" } else { "hub" }
+    expect ask("summary")[2..] == ["Failed at the {stage}: 1 attempt."]
+  })
+}
+
+test "tries are one task up to the pause that its flag says, and 30 seconds without one" {
+  (flags, limit) = each(("", 30s), ("--retry-gap 8s", 8s), ("--retry-gap 1m", 1m))
+  with_server(flags.words().list(), () => {
+    expect report("mic", 1, heard) == "ok 1"
+    wait(limit - 500ms)
+    expect report("mic", 2, heard) == "ok 2"
+    expect ask("summary")[0] == "1 task, with 2 attempts."
+    wait(limit + 500ms)
+    expect report("mic", 3, heard) == "ok 3"
+    expect ask("summary")[0] == "2 tasks, with 3 attempts."
+  })
+}
+
+test "the retry gap's flag also says how soon a misheard name is corrected" {
+  with_server(["--retry-gap", "1m"], () => {
+    for i, state in ["on", "off"] {
+      fields =
+        "\"kind\":\"heard\",\"phrase\":\"fan {state}\",\"target\":\"fan\",\"state\":\"{state}\""
+      expect report("mic", i, fields) == "ok {i}"
+    }
+
+    wait(50s)
+    expect report("mic", 2, heard) == "ok 2"
+    expect ask("phrases")[0].ends_with(`You may have meant "lamp on".`)
+  })
+}
+
+// The longer ones might not fit in the margin that's read around a period.
+test "a wait of nothing, or of over ten minutes, is refused" {
+  flag = each("--hub-wait", "--device-wait", "--retry-gap")
+  with_server(scenario: () => {
+    for value in ["0s", "601s"] {
+      refusal = run_command("--reports 127.0.0.1:8093 --port 8092 {flag} {value}")
+      expect refusal.exit_code == 2 and refusal.stderr.contains("10m at most")
+    }
   })
 }
 

@@ -5,6 +5,7 @@ The test runner sets PROGRAM and PORT.
 """
 import json
 import os
+import pathlib
 import socket
 import subprocess
 import time
@@ -15,11 +16,12 @@ BATCH = 100  # This many reports fit in the socket's buffer.
 REPORTS = ("127.0.0.1", PORT + 1)
 
 
-def start():
+def start(*flags, zone="UTC"):
     server = subprocess.Popen(
-        [os.environ["PROGRAM"], "--reports", "%s:%d" % REPORTS, "--port", str(PORT)],
+        [os.environ["PROGRAM"], "--reports", "%s:%d" % REPORTS, "--port", str(PORT), *flags],
         stdout=subprocess.PIPE,
-        env={**os.environ, "TZ": "UTC"},
+        env={**os.environ, "TZ": zone},
+        umask=0,  # The server has to keep its files private by itself.
     )
     assert server.stdout.readline().startswith(b"ready"), "the server didn't start"
     return server
@@ -68,8 +70,34 @@ def history():
             yield began + delay, {**report, "seq": task * 5 + step}
 
 
-server = start()
+def check_settings():
+    """Checks --data, the machine's time zone, and that others can't get at the diary."""
+    with socket.socket(socket.AF_INET, socket.SOCK_DGRAM) as sender:
+        sender.connect(REPORTS)
+        sender.settimeout(5)
+        midnight = time.time() // 86_400 * 86_400 - 86_400  # yesterday's, in UTC
+        heard = {"from": "mic", "seq": 0, "kind": "heard", "phrase": "hm"}
+        deliver(sender, [(midnight - 1800, heard)])
+    day = time.strftime("%Y-%m-%d", time.gmtime(midnight))
+    entry = ask(f"diary {day}")[0]
+    assert entry.startswith(f"{day} 08:"), entry
+
+    folder = pathlib.Path("elsewhere")
+    assert any(folder.iterdir()) and not os.path.exists("data")
+    for path in [folder, *folder.rglob("*")]:
+        assert path.stat().st_mode & 0o077 == 0, f"others can read {path}"
+    with socket.socket() as outsider:
+        outsider.settimeout(5)
+        assert outsider.connect_ex(("127.0.0.2", PORT)) != 0, "it listens on other addresses"
+
+
+server = start("--data", "elsewhere", zone="JST-9")
 try:
+    check_settings()
+    server.kill()
+    server.wait()
+
+    server = start()
     sender = socket.socket(socket.AF_INET, socket.SOCK_DGRAM)
     sender.connect(REPORTS)
     sender.settimeout(5)
