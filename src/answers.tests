@@ -116,6 +116,26 @@ test "a command that's taken back and given to another device was a misheard nam
     == [trouble + ` You may have meant "fan off".`]
 }
 
+test "a command for another device is no correction if it asks for another state" {
+  expect ask(:phrases, "0 heard fan on; 3 heard fan off; 6 heard lamp {each("off", "dim")}")
+    == [`"fan on" was taken as fan on and quickly changed, 1 time. You may have meant "fan off".`]
+}
+
+test "nor is it one if he went back to the first command" {
+  expect ask(:phrases, "0 heard fan on; 3 heard fan off; 5 heard fan on; 6 heard lamp on") == [
+    `"fan off" was taken as fan off and quickly changed, 1 time. You may have meant "fan on".`,
+    `"fan on" was taken as fan on and quickly changed, 1 time. You may have meant "fan off".`,
+  ]
+}
+
+test "the time to correct a name runs from taking the command back to the next thing he says" {
+  text = "0 heard fan on; 3 heard fan off; 33 garbled lamb; 40 heard lamp on"
+  expect ask(:phrases, text) == [
+    `"fan on" was taken as fan on and quickly changed, 1 time. You may have meant "lamp on".`,
+    `"lamb" wasn't understood, 1 time. You may have meant "lamp on".`,
+  ]
+}
+
 test "a plain repetition isn't a confusion" {
   expect ask(:phrases, "0 heard fan on; 3 heard fan on") == ["Nothing to report."]
 }
