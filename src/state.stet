@@ -33,7 +33,23 @@ pub State is saved_state.Stored {
   fn rules(before: State, after: State, edit tx: saved_state.Tx) {
     reports_are_fixed = after.reports.all_old_rows(before.reports, _ => false)
     tx.guard_rule("a report is never changed or removed", reports_are_fixed)
+
+    saved_once = after.reports.all_changes(before.reports, (key, _, new_row) => {
+      if new_row is some(row) { after.is_unique(key, row) } else { true }
+    })
+
+    tx.guard_rule("a report is saved only once", saved_once)
   }
+}
+
+// Whether no other row is a copy of the one at `key`. This checks `has_copy`, so it doesn't use it.
+fn State.is_unique(self, key: Key, row: Row) -> Bool {
+  @reports
+    .all_by(it => it.origin)
+    .from((row.origin.sender, row.origin.sequence, key.0 - 5m))
+    .through((row.origin.sender, row.origin.sequence, key.0 + 5m))
+    .keys()
+    .all(other => other == key or @reports.get(other) != row)
 }
 
 // The network or a retry can deliver a report twice. Saving both would let it confirm two commands.

@@ -38,3 +38,131 @@ test "reports are read in order of time, from the start and up to the end" {
   for seconds in [30, 10, 40, 20] { state.add("lamp", seconds, seconds) }
   expect state.times(start: 20, end: 40) == [20, 30]
 }
+
+// One sender's name begins with the other's, and the times are at the edges of each other's
+// windows.
+table Sender | text: Str {
+  lamp       | "lamp"
+  lamp_2     | "lamp 2"
+}
+
+table Number | value: Int {
+  zero       | 0
+  one        | 1
+  largest    | 9_223_372_036_854_775_807
+}
+
+table Time    | offset: Duration {
+  start       | 0s
+  just_after  | 1us
+  inside      | 4m
+  edge        | 5m
+  past_edge   | 5m + 1us
+  second_edge | 10m
+  next_day    | 24h
+}
+
+type Content = garbled | heard | other_phrase | sent | on | off | other_target
+
+data Delivery { sender: Sender, number: Number, time: Time, content: Content }
+
+fn Delivery.origin(self) -> Origin { Origin { sender: @sender.text, sequence: @number.value } }
+
+fn Delivery.report(self) -> Report {
+  lamp_on = Goal { target: "lamp", state: "on" }
+  event: Event = match @content {
+    :garbled => :garbled("lamp on")
+    :heard => :heard("lamp on", lamp_on)
+    :other_phrase => :heard("light", lamp_on)
+    :sent => :sent(lamp_on)
+    :on => :reported(lamp_on)
+    :off => :reported(Goal { ..lamp_on, state: "off" })
+    :other_target => :reported(Goal { ..lamp_on, target: "fan" })
+  }
+
+  Report { at: Moment.epoch() + @time.offset, event }
+}
+
+// A delivery may repeat an earlier one at another time, which few would do by chance.
+type Step = fresh(Delivery) | again(earlier: u8, time: Time)
+
+fn deliveries_of(steps: [Step]) -> List<Delivery> {
+  var deliveries = List<Delivery>()
+  for step in steps {
+    match step {
+      :fresh(delivery) => deliveries.push(delivery)
+      :again(earlier, time) => if not deliveries.is_empty() {
+        deliveries.push(Delivery { ..deliveries[Int(earlier) % deliveries.size], time })
+      }
+    }
+  }
+
+  deliveries
+}
+
+fn expect_plain_list(deliveries: [Delivery]) {
+  var state = State {}, kept = List<Delivery>()
+  for delivery in deliveries {
+    state.record(delivery.origin(), delivery.report())
+    is_repeat = kept.any(saved => {
+      saved == Delivery { ..delivery, time: saved.time }
+        and saved.time.offset - 5m <= delivery.time.offset <= saved.time.offset + 5m
+    })
+
+    if not is_repeat { kept.push(delivery) }
+  }
+
+  expect state.reports_between(Moment.epoch(), Moment.epoch() + 48h, 9_999)
+    == kept.map(delivery => delivery.report()).sorted_by(report => report.at)
+}
+
+test "whatever is delivered, the saved reports are those of a plain list without copies" (
+  steps: List<Step>,
+) {
+  expect_plain_list(deliveries_of(steps))
+}
+
+test "a copy is found behind another report with the same number, at any three times" {
+  first = Delivery { sender: :lamp, number: :one, time: each(Time.all), content: :on }
+  other = Delivery { ..first, time: each(Time.all), content: :off }
+  expect_plain_list([first, other, Delivery { ..first, time: each(Time.all) }])
+}
+
+test "no more reports are read than the limit, and those are the earliest" {
+  var state = State {}
+  for seconds in [30, 10, 20] { state.add("lamp", seconds, seconds) }
+  reports = state.reports_between(Moment.epoch(), Moment.from_seconds(99), 2)
+  expect reports.map(report => report.at.seconds()) == [10, 20]
+}
+
+// Makes an edit to a state that has the lamp's first report, and returns the rule that refuses it.
+fn refusal(make_edit: fn(edit State, Key, Row)) -> Text {
+  var before = State {}
+  before.add("lamp", 1, 1_000)
+  (key, row) = before.reports.all().to_list()[0]
+  var after = copy before, tx = saved_state.fake_tx("", Moment.epoch())
+  make_edit(edit after, key, row)
+  saved_state.run_rules(before, after, edit tx)
+  tx.broken_rule.map(rule => "{rule}") else ""
+}
+
+test "the store refuses a copy, even from code that doesn't look for one" {
+  expect refusal(
+    (edit state, key, row) => state.reports.insert((key.0 + each(-5m, 0s, 5m), 1), row)
+  ) == "a report is saved only once"
+}
+
+test "the store takes a report that isn't a copy" {
+  expect refusal((edit state, _, _) => state.add("lamp", 1, each(699, 1_301))) == ""
+  expect refusal((edit state, _, _) => state.add("lamp", 1, 1_000, "off")) == ""
+  expect refusal((edit state, _, _) => state.add("lamp", 2, 1_000)) == ""
+}
+
+test "the store refuses to change or remove a report" {
+  rule = "a report is never changed or removed"
+  expect refusal((edit state, key, _) => state.reports.remove(key)) == rule
+  expect refusal((edit state, key, row) => state.reports.put(key, Row {
+    ..row,
+    event: :garbled(""),
+  })) == rule
+}
