@@ -2,6 +2,7 @@
 // late still finds its place.
 import server/saved_state
 import server/store
+import ./matching
 import ./reports { Event, Origin, Report }
 
 // Senders may number from the start again after a reboot, so a copy has to be this near in time.
@@ -32,7 +33,8 @@ pub const database = saved_state.Database<State>.new()
 pub State is saved_state.Stored {
   fn rules(before: State, after: State, edit tx: saved_state.Tx) {
     reports_are_fixed = after.reports.all_old_rows(before.reports, _ => false)
-    tx.guard_rule("a report is never changed or removed", reports_are_fixed)
+    kept_fixed = tx.keeps_rule("a report is never changed or removed", reports_are_fixed)
+    proved require kept_fixed
 
     saved_once = after.reports.all_changes(before.reports, (key, _, new_row) => {
       if new_row is some(row) { after.is_unique(key, row) } else { true }
@@ -52,26 +54,70 @@ fn State.is_unique(self, key: Key, row: Row) -> Bool {
     .all(other => other == key or @reports.get(other) != row)
 }
 
+// Whether the row at `key` is this report: the same sender, number and content, within 5 minutes.
+spec fn State.has_at(self, key: Key, origin: Origin, report: Report) -> Bool {
+  @reports.row(key) is some(row)
+    and row.origin == origin
+    and row.event == report.event
+    and report.at - 5m <= key.0 <= report.at + 5m
+}
+
 // The network or a retry can deliver a report twice. Saving both would let it confirm two commands.
 pub fn State.record(edit self, origin: Origin, report: Report) {
+  // **Nothing dropped.** A report is only left out if that same report is there already.
+  claim any key: Key { @has_at(key, origin, report) }
+
   if @has_copy(origin, report) { return }
   @reports.insert((report.at, @saved_count), Row { origin, event: report.event })
+  prove @has_at((report.at, @saved_count), origin, report)
   @saved_count += 1
 }
 
+// A proof doesn't know which rows an index on disk gives, so each one is tested in full.
 fn State.has_copy(self, origin: Origin, report: Report) -> Bool {
+  (earliest, latest) = (report.at - copy_window, report.at + copy_window)
   @reports
     .all_by(it => it.origin)
-    .from((origin.sender, origin.sequence, report.at - copy_window))
-    .through((origin.sender, origin.sequence, report.at + copy_window))
-    .any(row => row.value().event == report.event)
+    .from((origin.sender, origin.sequence, earliest))
+    .through((origin.sender, origin.sequence, latest))
+    .to_list()
+    .any(((key, row)) => row == Row { origin, event: report.event } and earliest <= key.0 <= latest)
+}
+
+// Whether the report at `key`, if there is one, is among `found`.
+spec fn State.is_among(self, key: Key, found: [Report]) -> Bool {
+  row = @reports.row(key) else return true
+  any report in found { report.at == key.0 and report.event == row.event }
 }
 
 // Returns the reports from `start` up to `end`, in order of time, and at most `limit` of them.
-pub fn State.reports_between(self, start: Moment, end: Moment, limit: Int) -> List<Report> {
-  @reports.all()
-    .from(start)
-    .before(end)
-    .limit(limit)
-    .map(row => Report { at: row.key().0, event: row.value().event })
+pub fn State.reports_between(self, start: Moment, end: Moment, limit: Size) -> List<Report> {
+  claim matching.in_order(result)
+
+  // **Nothing overlooked.** Short of the limit, every saved report of that time is read,
+  // and there are just as many as were saved.
+  claim result.size == limit or every key: Key {
+    if start <= key.0 < end { @is_among(key, result) }
+  }
+
+  claim result.size == min(limit, @reports.count_in(:between(start, end)))
+
+  var found = List<Report>()
+  for row in @reports.all().from(start).before(end) {
+    invariant found.size <= limit and matching.in_order(found)
+    invariant every key: Key {
+      if _rest.rows_left().has(key) {
+        every report in found { report.at <= key.0 }
+      } else if start <= key.0 < end {
+        @is_among(key, found)
+      }
+    }
+
+    invariant found.size + _rest.rows_left().size() == @reports.count_in(:between(start, end))
+
+    if found.size == limit { break }
+    found.push(Report { at: row.key().0, event: row.value().event })
+  }
+
+  found
 }
