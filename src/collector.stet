@@ -2,7 +2,8 @@
 import net
 import tasks
 import server/rules
-import ./state { database }
+import server/saved_state
+import ./state { State, database }
 import ./wire
 
 // A datagram that's over the protocol's limit is still received, so that its sender can be told.
@@ -14,6 +15,8 @@ data Datagram { sender: net.Peer, arrived: Moment, bytes: List<u8> }
 // Gives each datagram a task of its own, so that a slow save doesn't make the next one look late.
 // Returns when it's canceled, or if the socket fails.
 pub fn collect(socket: net.Socket) {
+  claim never uses Udp.reply except [handle_datagram]
+
   tasks.workers<Datagram>(
     limits: tasks.request_limits,
     () => next_datagram(socket),
@@ -31,6 +34,23 @@ fn next_datagram(socket: net.Socket) -> tasks.Next<Datagram> {
 }
 
 fn handle_datagram(socket: net.Socket, datagram: Datagram) {
+  // **No early receipt.** An "ok" isn't sent until this datagram's report has been recorded, and
+  // the store has said that the change is on disk.
+  claim before Udp.reply(_, _, line) {
+    if line.starts_with("ok") {
+      saved_state.Database.change returned _ and any wire.parse(bytes, arrived) returned parsed {
+        bytes == datagram.bytes
+          and arrived == datagram.arrived
+          and any State.record(_, origin, report) returned _ { (origin, report) == parsed }
+      }
+    }
+  }
+
+  // **No amplifying.** A reply goes to the datagram's sender, and is never longer than it was.
+  claim before Udp.reply(_, peer, line) {
+    peer == datagram.sender and line.size <= datagram.bytes.size
+  }
+
   // Other traffic gets no reply, or two servers could answer each other forever.
   if not datagram.bytes.trim_start().starts_with("\{") { return }
 

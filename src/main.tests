@@ -267,6 +267,20 @@ test "a slow disk doesn't make a device look slow" {
   })
 }
 
+test "a copy isn't acknowledged while the first is still on its way to the disk" {
+  with_server(scenario: () => {
+    set_disk_fault(:slow(1s))
+    datagram = "\{\"from\":\"mic\",\"seq\":1,{heard}}"
+    udp_connect_to("first", 8091)
+    expect write_bytes("first", datagram, 100ms).bytes().is_empty()
+    expect send("second", datagram) == "ok 1"
+    power_loss()
+    set_disk_fault(:ok)
+    start([])
+    expect ask("summary")[0] == "1 task, with 1 attempt."
+  })
+}
+
 test "a shutdown waits for a report that's being saved" {
   with_server(scenario: () => {
     since = checkpoint()
