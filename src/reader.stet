@@ -35,16 +35,14 @@ pub fn send_goodbye(_socket: net.Conn, _reason: listener.EndReason) {}
 
 fn look_up(question: Question, settings: Settings, now: Moment) -> List<Text> {
   (start, end) = diary.bounds(question.period, settings.zone)
-  reports = store.read_state(database.state(), state => {
-    state.reports_between(start - diary.margin, end + diary.margin, max_reports + 1)
+  found = store.read_state(database.state(), state => {
+    state.reports_between(start - diary.margin, end + diary.margin, max_reports)
   }) catch e {
     Log.line("can't read the reports: {e}")
     return ["Sorry, the saved reports can't be read."]
   }
 
-  if reports.size > max_reports {
-    return ["Sorry, that's too many reports. Ask for fewer days."]
-  }
+  reports = found else return ["Sorry, that's too many reports. Ask for fewer days."]
 
   // Reports are timed as they're received, so this work mustn't hold up the collector's core.
   cores.compute(

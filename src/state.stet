@@ -90,17 +90,18 @@ spec fn State.is_among(self, key: Key, found: [Report]) -> Bool {
   any report in found { report.at == key.0 and report.event == row.event }
 }
 
-// Returns the reports from `start` up to `end`, in order of time, and at most `limit` of them.
-pub fn State.reports_between(self, start: Moment, end: Moment, limit: Size) -> List<Report> {
-  claim matching.in_order(result)
+// Returns the reports from `start` up to `end`, in order of time, or none if there are over
+// `limit`.
+pub fn State.reports_between(self, start: Moment, end: Moment, limit: Size) -> List<Report>? {
+  spec count = @reports.count_in(:between(start, end))
+  claim (result is none) == (count > limit)
 
-  // **Nothing overlooked.** Short of the limit, every saved report of that time is read,
-  // and there are just as many as were saved.
-  claim result.size == limit or every key: Key {
-    if start <= key.0 < end { @is_among(key, result) }
+  // **Nothing overlooked.** Every saved report of that time is read, and there are no more.
+  claim if result is some(found) {
+    found.size == count and matching.in_order(found) and every key: Key {
+      if start <= key.0 < end { @is_among(key, found) }
+    }
   }
-
-  claim result.size == min(limit, @reports.count_in(:between(start, end)))
 
   var found = List<Report>()
   for row in @reports.all().from(start).before(end) {
@@ -113,9 +114,9 @@ pub fn State.reports_between(self, start: Moment, end: Moment, limit: Size) -> L
       }
     }
 
-    invariant found.size + _rest.rows_left().size() == @reports.count_in(:between(start, end))
+    invariant found.size + _rest.rows_left().size() == count
 
-    if found.size == limit { break }
+    if found.size == limit { return none }
     found.push(Report { at: row.key().0, event: row.value().event })
   }
 

@@ -6,8 +6,8 @@ fn State.add(edit self, sender: Str, sequence: Int, seconds: Int, state: Str = "
 }
 
 fn State.times(self, start: Int = 0, end: Int = 9_999) -> List<Int> {
-  @reports_between(Moment.from_seconds(start), Moment.from_seconds(end), 99)
-    .map(report => report.at.seconds())
+  reports = @reports_between(Moment.from_seconds(start), Moment.from_seconds(end), 99)
+  (reports else panic("too many")).map(report => report.at.seconds())
 }
 
 test "a copy of a report isn't saved, whether it's timed earlier or later" {
@@ -128,11 +128,11 @@ test "a copy is found behind another report with the same number, at any three t
   expect_plain_list([first, other, Delivery { ..first, time: each(Time.all) }])
 }
 
-test "no more reports are read than the limit, and those are the earliest" {
+test "reports are read up to the limit, and none if there are more" {
   var state = State {}
   for seconds in [30, 10, 20] { state.add("lamp", seconds, seconds) }
-  reports = state.reports_between(Moment.epoch(), Moment.from_seconds(99), 2)
-  expect reports.map(report => report.at.seconds()) == [10, 20]
+  expect state.reports_between(Moment.epoch(), Moment.from_seconds(99), 3)?.size == 3
+  expect state.reports_between(Moment.epoch(), Moment.from_seconds(99), 2) is none
 }
 
 // Makes an edit to a state that has the lamp's first report, and returns the rule that refuses it.
