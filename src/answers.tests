@@ -53,6 +53,39 @@ test "a task that crosses midnight is whole, on the local day that it began" {
   expect answer_on(2, :diary, text, paris) == ["Nothing to report."]
 }
 
+test "what begins at the stroke of midnight belongs to the new day alone" {
+  text = "86400 heard lamp on; 86400 sent lamp on; 86401 state lamp on"
+  expect answer_on(1, each(Topic.all), text) == ["Nothing to report."]
+  expect answer_on(2, :summary, text)[0] == "1 task, with 1 attempt."
+  expect answer_on(2, :devices, text) == ["lamp: obeyed 1 order of 1, typically in 1.0 seconds."]
+}
+
+test "an answer begins with the days that it covers" {
+  first = time.Date { year: 1970, month: 1, day: 1 }
+  expect heading(Period { first, last: first }) == "On 1970-01-01:"
+  expect heading(Period { first, last: time.Date { year: 1970, month: 1, day: 7 } })
+    == "From 1970-01-01 to 1970-01-07:"
+}
+
+test "a command that still has time is blamed in no answer" {
+  text = "999990 heard lamp on; 999991 sent lamp on"
+  expect answer_on(12, :diary, text) == [
+    "1970-01-12 13:46:30, lamp on: still waiting, 1 attempt.",
+    `  1. "lamp on", taken as lamp on: still waiting.`,
+  ]
+  expect answer_on(12, :summary, text) == ["1 task, with 1 attempt.", "Still waiting: 1 task."]
+  expect answer_on(12, :failures, text) == ["Nothing to report."]
+  expect answer_on(12, :devices, text)
+    == ["lamp: obeyed 0 orders of 1.", "  1 time, it was already in that state or still has time."]
+}
+
+test "a report that overtakes its command takes no time, and not less" {
+  expect ask(:devices, "0 heard lamp on; 1 state lamp on; 1.25 sent lamp on")
+    == ["lamp: obeyed 1 order of 1, typically in 0.0 seconds."]
+  expect ask(:diary, "0 state lamp on; 0.25 heard lamp on")[0]
+    == "1970-01-01 00:00:00, lamp on: done in 0.0 seconds, 1 attempt."
+}
+
 test "commands are ranked by their failures, and one that never failed is left out" {
   text = """
     {struggle} 100 heard fan on; 101 sent fan off; 200 garbled hm;

@@ -19,4 +19,5 @@ test "anything else isn't a question" {
   line =
     each("", "hello", "summary 0 days", "summary 2026-02-30", "summary 9223372036854775807 days")
   expect days(line) is none
+  expect days("summary last week") is none
 }

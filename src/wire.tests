@@ -21,6 +21,7 @@ test "case and spacing don't matter" {
 
 test "a report that was held up is timed by its age" {
   expect parse_fields(`"kind":"heard","phrase":"x","age_ms":1500`).at == noon - 1.5s
+  expect parse_fields(`"kind":"heard","phrase":"x","age_ms":604800000`).at == noon - 168h
 }
 
 test "a malformed report is refused" {
