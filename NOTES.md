@@ -20,6 +20,7 @@ SPEC.md is a brief, so these are decisions for the owner to confirm.
 - Any other state for the same device within the retry gap is a reversal, even if he meant it. The task's goal is what he asked for last.
 - A phrase that wasn't understood joins the command that quickly follows it, or else an unconfirmed one just before it. That's a guess, and is labeled ambiguous.
 - A report may come up to half a second before the one that caused it. A device's report that comes before the words, or over half a second before the order, is an ambiguous match.
+- A failure that rests on a wrong order or a wrong state is ambiguous if another command was also waiting to hear of that device.
 - A try that the hub sent gets a contested report before one that it didn't. When there are reports enough, like tries get them in order.
 - An order that nobody spoke, as from a timer, isn't a task, but it counts for its device and competes for its reports.
 - A device is "already in that state" if its latest report says so, and is at most an hour old.

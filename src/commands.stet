@@ -1,5 +1,5 @@
 // Follows each command from the recognizer through the hub to the device, and says how it ended.
-import ./matching { Ask, Matching }
+import ./matching { Ask, Matching, Stray }
 import ./reports { Event, Goal, Report }
 
 // How long a device is taken to stay in the state that it last reported.
@@ -46,7 +46,7 @@ data Request {
   goal: Goal,
   phrase: Text? = none,
   ordered: Moment? = none,
-  wrong_order: Text? = none,  // the state that the hub sent in place of this one
+  wrong_order: Stray? = none,  // what the hub sent in place of this one
   is_ambiguous: Bool = false,
 }
 
@@ -140,7 +140,9 @@ pub fn link(reports: [Report], waits: Waits, now: Moment) -> List<Command> {
       command.outcome = :confirmed(position, reports[position].at)
       if request.came_after(reports[position]) { command.is_ambiguous = true }
     } else if not request.has_time_left(waits, now) {
-      command.outcome = request.explain_silence(states.spare(asks[i], reports), known)
+      (outcome, is_in_doubt) = request.explain_silence(states.spare(asks[i], reports), known)
+      command.outcome = outcome
+      if is_in_doubt { command.is_ambiguous = true }
     }
 
     commands.push(command)
@@ -227,12 +229,17 @@ fn Request.came_after(self, report: Report) -> Bool {
   report.at < @at or (@ordered is some(ordered) and report.at < ordered - matching.max_overtake)
 }
 
-// `other_state` is what the device reported in place of the state that was asked for.
-fn Request.explain_silence(self, other_state: Text?, known: KnownStates) -> Outcome {
-  if @wrong_order is some(state) { return :failed(:wrong_order(state)) }
-  if other_state is none and known.holds(@goal, @at) { return :already_so }
-  if @ordered is none { return :failed(:not_sent) }
-  if other_state is some(state) { :failed(:wrong_state(state)) } else { :failed(:no_response) }
+// `other_state` is what the device reported in place of the state that was asked for. This also
+// returns whether the outcome rests on a report that might have been about another command.
+fn Request.explain_silence(self, other_state: Stray?, known: KnownStates) -> (Outcome, Bool) {
+  if @wrong_order is some(order) {
+    return (:failed(:wrong_order(order.state)), order.is_ambiguous)
+  }
+
+  if other_state is none and known.holds(@goal, @at) { return (:already_so, false) }
+  if @ordered is none { return (:failed(:not_sent), false) }
+  other = other_state else return (:failed(:no_response), false)
+  (:failed(:wrong_state(other.state)), other.is_ambiguous)
 }
 
 // Each device's latest state, among the reports before `next`.

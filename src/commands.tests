@@ -91,3 +91,28 @@ test "a try that the hub sent is preferred to a later one that it didn't" {
 test "one order for two quick tries is ambiguous" {
   expect labels("0 heard lamp on; 3 heard lamp on; 4 sent lamp on") == [true, true]
 }
+
+test "one wrong state that's held against two tries is ambiguous" {
+  text = "0 heard bed up; 0 sent bed up; 3 heard bed up; 3 sent bed up; 5 state bed stuck"
+  expect outcomes(text) == [:failed(:wrong_state("stuck")), :failed(:wrong_state("stuck"))]
+  expect labels(text) == [true, true]
+}
+
+test "one wrong order that's held against two tries is ambiguous" {
+  text = "0 heard lamp on; 1 heard lamp on; 2 sent lamp off"
+  expect outcomes(text)[..2] == [:failed(:wrong_order("off")), :failed(:wrong_order("off"))]
+  expect labels(text) == [true, true, false]
+}
+
+test "a wrong state is ambiguous if it may be a step toward a later command's" {
+  text = "0 sent bed up; 3 sent bed down; 4 state bed moving; 9 state bed down"
+  expect outcomes(text) == [:failed(:wrong_state("moving")), :confirmed(3, second(9.0))]
+  expect labels(text) == [true, false]
+}
+
+test "a wrong state or order is sure if nothing else was waiting to hear of that device" {
+  expect labels("0 sent bed up; 3 sent fan on; 5 state bed stuck") == [false, false]
+  expect labels("0 sent bed up; 1 state bed up; 3 sent bed down; 5 state bed stuck")
+    == [false, false]
+  expect labels("0 heard lamp on; 1 heard fan on; 2 sent lamp off") == [false, false, false]
+}

@@ -18,7 +18,11 @@ pub data Matching {
   answers: List<Size?>,      // for each ask
   is_ambiguous: List<Bool>,  // for each ask
   owners: List<Size?>,       // for each report
+  watchers: List<Size>,      // for each report with no owner, how many asks it might be about
 }
+
+// A state that was given in place of the one that was asked for.
+pub data Stray { state: Text, is_ambiguous: Bool }
 
 pub spec fn in_order(reports: [Report]) -> Bool {
   every i in 0..reports.size, j in i..reports.size { reports[i].at <= reports[j].at }
@@ -83,7 +87,12 @@ pub fn pair(asks: [Ask], reports: [Report]) -> Matching {
 
   // The winners then choose again from the earliest on, since like orders are obeyed in turn.
   (answers, owners) = assign(asks, reports, everyone.filter(i => wins[i] is not none))
-  Matching { answers, is_ambiguous: find_ambiguous(asks, reports, answers, owners), owners }
+  Matching {
+    is_ambiguous: find_ambiguous(asks, reports, answers, owners),
+    watchers: count_watchers(asks, reports, answers, owners),
+    answers,
+    owners,
+  }
 }
 
 // Gives each ask the first report that fits it and is still free. Those in `first` choose first.
@@ -179,6 +188,29 @@ fn label_rivals(
   }
 }
 
+// A report that answers nobody might be about any ask that was waiting to hear of its target.
+fn count_watchers(asks: [Ask], reports: [Report], answers: [Size?], owners: [Size?]) -> List<Size> {
+  var counts = List<Size>.filled(reports.size, 0)
+  for i, ask in asks {
+    (start, end) = ask.window(reports)
+    for next in start..(answers[i] else end) {
+      if owners[next] is none and ask.state_in(reports[next]) is not none { counts[next] += 1 }
+    }
+  }
+
+  counts
+}
+
+// The state that a report gives, if it's from the stage and about the target that the ask awaits.
+fn Ask.state_in(self, report: Report) -> Str? {
+  match (@expected, report.event) {
+    (:sent(wanted), :sent(given)) | (:reported(wanted), :reported(given)) => {
+      if given.target == wanted.target { given.state } else { none }
+    }
+    else => none
+  }
+}
+
 // Returns the range of positions of the reports that came in time.
 pub fn Ask.window(self, reports: [Report]) -> (Size, Size) {
   claim result.1 <= reports.size
@@ -195,16 +227,11 @@ pub fn Ask.window(self, reports: [Report]) -> (Size, Size) {
 
 // For an ask that got no answer, returns the last state that the same stage gave for the same
 // target in its place, leaving out the reports that answered other asks.
-pub fn Matching.spare(self, ask: Ask, reports: [Report]) -> Text? {
+pub fn Matching.spare(self, ask: Ask, reports: [Report]) -> Stray? {
   (start, end) = ask.window(reports)
   for position in reverse start..end {
-    if @owners[position] is not none { continue }
-    match (ask.expected, reports[position].event) {
-      (:sent(wanted), :sent(given)) | (:reported(wanted), :reported(given)) => if given.target
-          == wanted.target {
-        return given.state
-      }
-      else => {}
+    if @owners[position] is none and ask.state_in(reports[position]) is some(state) {
+      return Stray { state, is_ambiguous: @watchers[position] > 1 }
     }
   }
 
