@@ -1,4 +1,5 @@
 // Follows each command from the recognizer through the hub to the device, and says how it ended.
+import ./counting { count_alike, count_one }
 import ./matching { Ask, Matching, Stray }
 import ./reports { Event, Goal, Report }
 
@@ -36,6 +37,7 @@ pub data Command {
   goal: Goal,
   phrase: Text? = none,     // This is none for an order that nobody was heard to give.
   ordered: Moment? = none,  // when the hub sent it
+  order: Size? = none,      // the position of the hub's report
   outcome: Outcome,
   is_ambiguous: Bool = false,
 }
@@ -46,6 +48,7 @@ data Request {
   goal: Goal,
   phrase: Text? = none,
   ordered: Moment? = none,
+  order: Size? = none,
   wrong_order: Stray? = none,  // what the hub sent in place of this one
   is_ambiguous: Bool = false,
 }
@@ -73,9 +76,44 @@ spec fn was_awaited(command: Command, reports: [Report], position: Int, waits: W
     and if confirmation(command) is some(own) { position < own } else { true }
 }
 
+// Whether the report is the phrase that gave this command.
+spec fn was_spoken_as(command: Command, report: Report) -> Bool {
+  report.event is :heard(phrase, goal)
+    and command.phrase == phrase
+    and command.goal == goal
+    and command.at == report.at
+}
+
+// Whether the command's order, if it has one, is the hub's report of that same goal, in time. A
+// command that nobody spoke is nothing but its order.
+spec fn has_real_order(command: Command, reports: [Report], waits: Waits) -> Bool {
+  position = command.order else return command.ordered is none and command.phrase is not none
+  position < reports.size
+    and reports[position].event == :sent(command.goal)
+    and command.ordered == reports[position].at
+    and if command.phrase is none {
+      command.at == reports[position].at
+    } else {
+      command.at - 500ms <= reports[position].at <= command.at + waits.hub
+    }
+}
+
 // The reports are in order of time, and so are the commands that this returns.
 pub fn link(reports: [Report], waits: Waits, now: Moment) -> List<Command> {
   require matching.is_in_order(reports)
+
+  // **Every phrase, once.** Each phrase that was understood is one command, and none is made up.
+  claim every said: Report {
+    if said.event is :heard(_, _) {
+      result.count(command => was_spoken_as(command, said)) == reports.count_of(said)
+    }
+  }
+
+  // **Every order, once.** Each order that the hub sent belongs to one command, which asked for it.
+  claim every command in result { has_real_order(command, reports, waits) }
+  claim every position, report in reports {
+    if report.event is :sent(_) { result.count(command => command.order == position) == 1 }
+  }
 
   // **Success.** A command succeeds only when its device reports the requested state in time.
   claim every i in 0..result.size {
@@ -114,6 +152,7 @@ pub fn link(reports: [Report], waits: Waits, now: Moment) -> List<Command> {
   var commands = List<Command>(), known = KnownStates {}
   for i, request in requests {
     invariant commands.size == i
+    invariant every done in 0..i { requests[done].became(commands[done]) }
     invariant every done in 0..i {
       is_settled(
         commands[done],
@@ -132,6 +171,7 @@ pub fn link(reports: [Report], waits: Waits, now: Moment) -> List<Command> {
       goal: request.goal,
       phrase: request.phrase,
       ordered: request.ordered,
+      order: request.order,
       outcome: :waiting,
       is_ambiguous: request.is_ambiguous or states.is_ambiguous[i],
     }
@@ -146,6 +186,28 @@ pub fn link(reports: [Report], waits: Waits, now: Moment) -> List<Command> {
     }
 
     commands.push(command)
+  }
+
+  prove every said: Report {
+    commands.count(command => was_spoken_as(command, said)) == phrase_count(requests, said)
+  } by {
+    count_alike(
+      commands,
+      command => was_spoken_as(command, said),
+      requests,
+      request => was_spoken_as(request.command(), said),
+    )
+  }
+
+  prove every position in 0..reports.size {
+    commands.count(command => command.order == position) == order_count(requests, position)
+  } by {
+    count_alike(
+      commands,
+      command => command.order == position,
+      requests,
+      request => request.order == position,
+    )
   }
 
   commands
@@ -173,36 +235,125 @@ spec fn is_settled(
     }
 }
 
+// The command that a request is, before its device is heard from.
+spec fn Request.command(self) -> Command {
+  Command {
+    at: @at,
+    goal: @goal,
+    phrase: @phrase,
+    ordered: @ordered,
+    order: @order,
+    outcome: :waiting,
+  }
+}
+
+spec fn Request.became(self, command: Command) -> Bool {
+  @at == command.at
+    and @goal == command.goal
+    and @phrase == command.phrase
+    and @ordered == command.ordered
+    and @order == command.order
+}
+
+spec fn phrase_count(requests: [Request], said: Report) -> Int {
+  requests.count(request => was_spoken_as(request.command(), said))
+}
+
+spec fn order_count(requests: [Request], position: Int) -> Int {
+  requests.count(request => request.order == position)
+}
+
+spec fn has_each_phrase(requests: [Request], reports: [Report]) -> Bool {
+  every said: Report {
+    if said.event is :heard(_, _) { phrase_count(requests, said) == reports.count_of(said) }
+  }
+}
+
 // Returns a request for each phrase that was understood, and for each order that follows none.
 // An order of that kind, as from a timer, may be what a device's report is about.
 fn link_orders(reports: [Report], waits: Waits) -> List<Request> {
   proved require matching.in_order(reports)
-
-  var requests = List<Request>()
-  for report in reports {
-    if report.event is :heard(phrase, goal) {
-      requests.push(Request { at: report.at, goal, phrase })
-    }
+  claim has_each_phrase(result, reports)
+  claim every request in result { has_real_order(request.command(), reports, waits) }
+  claim every position, report in reports {
+    if report.event is :sent(_) { order_count(result, position) == 1 }
   }
 
+  var requests = spoken_requests(reports)
   asks = requests.map(request => request.ask_of_hub(waits))
   orders = matching.pair(asks, reports)
+  spec spoken = requests
   for i, edit request in requests {
     request.is_ambiguous = orders.is_ambiguous[i]
     if orders.answers[i] is some(position) {
       request.ordered = reports[position].at
+      request.order = position
     } else {
       request.wrong_order = orders.spare(asks[i], reports)
     }
   }
 
+  prove every i in 0..requests.size {
+    requests[i].at == spoken[i].at
+      and requests[i].goal == spoken[i].goal
+      and requests[i].phrase == spoken[i].phrase
+      and requests[i].order == orders.answers[i]
+      and has_real_order(requests[i].command(), reports, waits)
+  }
+
+  prove every said: Report { phrase_count(requests, said) == phrase_count(spoken, said) } by {
+    count_alike(
+      requests,
+      request => was_spoken_as(request.command(), said),
+      spoken,
+      request => was_spoken_as(request.command(), said),
+    )
+  }
+
+  prove every position in 0..reports.size {
+    order_count(requests, position) == Int(orders.owners[position] is not none)
+  } by {
+    if orders.owners[position] is some(owner) {
+      count_one(requests, owner, request => request.order == position)
+    }
+  }
+
   for position, report in reports {
+    invariant has_each_phrase(requests, reports)
+    invariant every request in requests { has_real_order(request.command(), reports, waits) }
+    invariant every other in 0..reports.size {
+      order_count(requests, other) == Int(
+        orders.owners[other] is not none or (other < position and reports[other].event is :sent(_))
+      )
+    }
+
     if report.event is :sent(goal) and orders.owners[position] is none {
-      requests.push(Request { at: report.at, goal, ordered: report.at })
+      requests.push(Request { at: report.at, goal, ordered: report.at, order: position })
     }
   }
 
   requests.sort_by(request => request.at)
+  requests
+}
+
+fn spoken_requests(reports: [Report]) -> List<Request> {
+  claim has_each_phrase(result, reports)
+  claim every request in result {
+    request.phrase is not none
+      and request.order is none
+      and request.ordered is none
+      and request.wrong_order is none
+  }
+
+  var requests = List<Request>()
+  for position, report in reports {
+    invariant has_each_phrase(requests, reports[..position])
+
+    if report.event is :heard(phrase, goal) {
+      requests.push(Request { at: report.at, goal, phrase })
+    }
+  }
+
   requests
 }
 

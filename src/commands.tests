@@ -17,6 +17,7 @@ test "three reports become one command" {
       goal: Goal { target: "lamp", state: "on" },
       phrase: "lamp on",
       ordered: second(1.0),
+      order: 1,
       outcome: :confirmed(2, second(2.0)),
     },
   ]
