@@ -1,5 +1,6 @@
 // Pairs requests with the reports that answer them, by content, timing and order. It serves both
 // stages, since a phrase waits for the hub's order as an order waits for the device's state.
+import ./counting { count_one, count_two }
 import ./reports { Event, Report }
 
 // Reports come from different machines, so an answer can overtake its request by this much.
@@ -51,6 +52,40 @@ pub spec fn was_awaited(ask: Ask, answer: Size?, reports: [Report], position: In
     and if answer is some(own) { position < own } else { true }
 }
 
+// Whether the report at `position` is the ask's answer, or might have been.
+pub spec fn could_take(ask: Ask, answer: Size?, reports: [Report], position: Int) -> Bool {
+  answer == position or was_awaited(ask, answer, reports, position)
+}
+
+pub spec fn is_taker(
+  asks: [Ask],
+  answers: [Size?],
+  i: Int,
+  reports: [Report],
+  position: Int,
+) -> Bool {
+  0 <= i < min(asks.size, answers.size) and could_take(asks[i], answers[i], reports, position)
+}
+
+pub spec fn taker_count(asks: [Ask], answers: [Size?], reports: [Report], position: Int) -> Int {
+  range_list(0, asks.size).count(i => is_taker(asks, answers, i, reports, position))
+}
+
+// Whether the ask at `i` and another wanted the same report, which one of them got.
+spec fn has_rival(
+  asks: [Ask],
+  reports: [Report],
+  answers: [Size?],
+  owners: [Size?],
+  i: Int,
+) -> Bool {
+  any waiter in 0..asks.size, position in 0..reports.size {
+    was_awaited(asks[waiter], answers[waiter], reports, position)
+      and owners[position] is some(owner)
+      and (i == waiter or i == owner)
+  }
+}
+
 // Each answer fits its ask, and each report answers its one owner and no other ask.
 pub spec fn is_sound(asks: [Ask], reports: [Report], answers: [Size?], owners: [Size?]) -> Bool {
   answers.size == asks.size
@@ -80,6 +115,14 @@ pub fn pair(asks: [Ask], reports: [Report]) -> Matching {
     }
   }
 
+  // An ask is labeled exactly if a report that it could take could have gone to another.
+  claim every i in 0..asks.size {
+    result.is_ambiguous[i] == any position in 0..reports.size {
+      could_take(asks[i], result.answers[i], reports, position)
+        and taker_count(asks, result.answers, reports, position) > 1
+    }
+  }
+
   // When reports are too few, the latest tries get them, since he tried again for want of an
   // effect.
   everyone = List.filled_by(asks.size, i => Size(i))
@@ -87,11 +130,46 @@ pub fn pair(asks: [Ask], reports: [Report]) -> Matching {
 
   // The winners then choose again from the earliest on, since like orders are obeyed in turn.
   (answers, owners) = assign(asks, reports, everyone.filter(i => wins[i] is not none))
+  is_ambiguous = find_ambiguous(asks, reports, answers, owners)
+  prove every position in 0..reports.size {
+    (taker_count(asks, answers, reports, position) > 1)
+      == any i in 0..asks.size { was_awaited(asks[i], answers[i], reports, position) }
+  } by {
+    takers_are_rivals(asks, reports, answers, owners, position)
+  }
+
   Matching {
-    is_ambiguous: find_ambiguous(asks, reports, answers, owners),
+    is_ambiguous,
     watchers: count_watchers(asks, reports, answers, owners),
     answers,
     owners,
+  }
+}
+
+// A report has several takers exactly if an ask had to go without it.
+proof fn takers_are_rivals(
+  asks: [Ask],
+  reports: [Report],
+  answers: [Size?],
+  owners: [Size?],
+  position: Int,
+) {
+  require is_sound(asks, reports, answers, owners), 0 <= position < reports.size
+  require every i in 0..asks.size {
+    if was_awaited(asks[i], answers[i], reports, position) { owners[position] is not none }
+  }
+
+  claim (taker_count(asks, answers, reports, position) > 1)
+    == any i in 0..asks.size { was_awaited(asks[i], answers[i], reports, position) }
+
+  everyone = range_list(0, asks.size)
+  if owners[position] is some(owner) {
+    if everyone.find_where(i => i != owner and is_taker(asks, answers, i, reports, position))
+        is some(waiter) {
+      count_two(everyone, owner, waiter, i => is_taker(asks, answers, i, reports, position))
+    } else {
+      count_one(everyone, owner, i => is_taker(asks, answers, i, reports, position))
+    }
   }
 }
 
@@ -151,8 +229,17 @@ fn find_ambiguous(asks: [Ask], reports: [Report], answers: [Size?], owners: [Siz
     }
   }
 
+  claim every i in 0..asks.size {
+    if result[i] { has_rival(asks, reports, answers, owners, i) }
+  }
+
   var labels = List.filled(asks.size, false)
   for waiter, ask in asks {
+    invariant labels.size == asks.size
+    invariant every i in 0..asks.size {
+      if labels[i] { has_rival(asks, reports, answers, owners, i) }
+    }
+
     label_rivals(edit labels, waiter, ask, answers[waiter], reports, owners)
   }
 
@@ -168,6 +255,7 @@ fn label_rivals(
   owners: [Size?],
 ) {
   proved require in_order(reports) and owners.size == reports.size
+  proved require if answer is some(own) { own < reports.size and fits(ask, reports[own]) }
   claim labels.size == old labels.size
   claim every i in 0..labels.size {
     if (old labels)[i] { labels[i] }
@@ -176,6 +264,16 @@ fn label_rivals(
   claim every position in 0..reports.size {
     if was_awaited(ask, answer, reports, position) and owners[position] is some(rival) {
       waiter < labels.size and rival < labels.size and labels[waiter] and labels[rival]
+    }
+  }
+
+  claim every i in 0..labels.size {
+    if labels[i] and not (old labels)[i] {
+      any position in 0..reports.size {
+        was_awaited(ask, answer, reports, position)
+          and owners[position] is some(rival)
+          and (i == waiter or i == rival)
+      }
     }
   }
 
