@@ -89,6 +89,55 @@ spec fn has_real_order(command: Command, reports: [Report], waits: Waits) -> Boo
     }
 }
 
+// Whether the report at `position` is about the command's device, and came while the command was
+// waiting for that stage. The report that ends the wait counts too.
+spec fn was_watching(command: Command, reports: [Report], position: Int, waits: Waits) -> Bool {
+  report = reports.get(position) else return false
+  command.at - 500ms <= report.at and match report.event {
+    :sent(goal) => goal.target == command.goal.target
+      and command.phrase is not none
+      and report.at <= command.at + waits.hub
+      and position <= (command.order else position)
+    :reported(goal) => goal.target == command.goal.target
+      and report.at <= deadline(command, waits)
+      and position <= (confirmation(command) else position)
+    else => false
+  }
+}
+
+// Whether the report at `position` is the command's order or confirmation, or might have been.
+spec fn could_own(command: Command, reports: [Report], position: Int, waits: Waits) -> Bool {
+  was_watching(command, reports, position, waits)
+    and (reports[position].event == :sent(command.goal)
+      or reports[position].event == :reported(command.goal))
+}
+
+// Whether the report at `position` is the wrong order or the wrong state that the command failed
+// by.
+spec fn is_blamed_on(command: Command, reports: [Report], position: Int, waits: Waits) -> Bool {
+  was_watching(command, reports, position, waits)
+    and match (command.outcome, reports[position].event) {
+      (:failed(:wrong_order(state)), :sent(given))
+        | (:failed(:wrong_state(state)), :reported(given)) =>
+          given.state == state and state != command.goal.state
+      else => false
+    }
+}
+
+spec fn claimant_count(commands: [Command], reports: [Report], position: Int, waits: Waits) -> Int {
+  commands.count(command => could_own(command, reports, position, waits))
+}
+
+spec fn watcher_count(commands: [Command], reports: [Report], position: Int, waits: Waits) -> Int {
+  commands.count(command => was_watching(command, reports, position, waits))
+}
+
+// Whether the confirmation came before the words, or over half a second before the order.
+spec fn was_confirmed_early(command: Command) -> Bool {
+  command.outcome is :confirmed(_, at)
+    and (at < command.at or at < (command.ordered else at) - 500ms)
+}
+
 // The reports are in order of time, and so are the commands that this returns.
 pub fn link(reports: [Report], waits: Waits, now: Moment) -> List<Command> {
   require matching.is_in_order(reports)
@@ -130,6 +179,42 @@ pub fn link(reports: [Report], waits: Waits, now: Moment) -> List<Command> {
     }
   }
 
+  // **Doubt is labeled.** A command is ambiguous if an order or a state that could be its own could
+  // also be another's, or if its confirmation came too early.
+  claim every command in result, position in 0..reports.size {
+    if could_own(command, reports, position, waits)
+        and claimant_count(result, reports, position, waits) > 1 {
+      command.is_ambiguous
+    }
+  }
+
+  claim every command in result {
+    if was_confirmed_early(command) { command.is_ambiguous }
+  }
+
+  // **No blame on a guess.** A wrong order or state was really reported, and the command is
+  // ambiguous unless it alone was waiting to hear of that device.
+  claim every command in result {
+    if command.outcome is :failed(:wrong_order(_) | :wrong_state(_)) {
+      any position in 0..reports.size {
+        is_blamed_on(command, reports, position, waits)
+          and (command.is_ambiguous or watcher_count(result, reports, position, waits) <= 1)
+      }
+    }
+  }
+
+  // **A sure match isn't labeled.** A command is only ambiguous for one of those three reasons.
+  claim every command in result {
+    if command.is_ambiguous and not was_confirmed_early(command) {
+      any position in 0..reports.size {
+        (could_own(command, reports, position, waits)
+            and claimant_count(result, reports, position, waits) > 1)
+          or (is_blamed_on(command, reports, position, waits)
+            and watcher_count(result, reports, position, waits) > 1)
+      }
+    }
+  }
+
   // **No early blame.** A command hasn't failed while the hub or the device still has time.
   claim every i in 0..result.size {
     if result[i].outcome is :failed(_) {
@@ -144,6 +229,10 @@ pub fn link(reports: [Report], waits: Waits, now: Moment) -> List<Command> {
   for i, request in requests {
     invariant commands.size == i
     invariant every done in 0..i { requests[done].became(commands[done]) }
+    invariant every done in 0..i {
+      is_labeled(commands[done], requests[done], states, done, reports, waits)
+    }
+
     invariant every done in 0..i {
       is_settled(
         commands[done],
@@ -201,7 +290,90 @@ pub fn link(reports: [Report], waits: Waits, now: Moment) -> List<Command> {
     )
   }
 
+  prove every i in 0..commands.size, position in 0..reports.size {
+    if reports[position].event is :sent(_) {
+      could_own(commands[i], reports, position, waits)
+          == could_own(requests[i].command(), reports, position, waits)
+        and was_watching(commands[i], reports, position, waits)
+          == was_watching(requests[i].command(), reports, position, waits)
+    } else {
+      could_own(commands[i], reports, position, waits)
+          == matching.is_taker(asks, states.answers, i, reports, position)
+        and was_watching(commands[i], reports, position, waits)
+          == matching.is_watcher(asks, states.answers, i, reports, position)
+    }
+  }
+
+  prove every position in 0..reports.size {
+    if reports[position].event is :sent(_) {
+      claimant_count(commands, reports, position, waits)
+          == hub_claimants(requests, reports, position, waits)
+        and watcher_count(commands, reports, position, waits)
+          == hub_watchers(requests, reports, position, waits)
+    }
+  } by {
+    count_alike(
+      commands,
+      command => could_own(command, reports, position, waits),
+      requests,
+      request => could_own(request.command(), reports, position, waits),
+    )
+    count_alike(
+      commands,
+      command => was_watching(command, reports, position, waits),
+      requests,
+      request => was_watching(request.command(), reports, position, waits),
+    )
+  }
+
+  prove every position in 0..reports.size {
+    if reports[position].event is not :sent(_) {
+      claimant_count(commands, reports, position, waits)
+          == matching.taker_count(asks, states.answers, reports, position)
+        and watcher_count(commands, reports, position, waits)
+          == matching.watcher_count(asks, states.answers, reports, position)
+    }
+  } by {
+    everyone = range_list(0, asks.size)
+    count_alike(
+      commands,
+      command => could_own(command, reports, position, waits),
+      everyone,
+      i => matching.is_taker(asks, states.answers, i, reports, position),
+    )
+    count_alike(
+      commands,
+      command => was_watching(command, reports, position, waits),
+      everyone,
+      i => matching.is_watcher(asks, states.answers, i, reports, position),
+    )
+  }
+
   commands
+}
+
+// Whether a command has the labels that the two stages gave it, and no other.
+spec fn is_labeled(
+  command: Command,
+  request: Request,
+  states: Matching,
+  i: Size,
+  reports: [Report],
+  waits: Waits,
+) -> Bool {
+  has_rival = request.is_ambiguous or states.is_ambiguous.get(i) == true
+  match command.outcome {
+    :failed(:wrong_order(state)) => request.wrong_order is some(stray)
+      and stray.state == state
+      and command.is_ambiguous == (has_rival or stray.is_ambiguous)
+    :failed(:wrong_state(_)) => any position in 0..reports.size {
+      is_blamed_on(command, reports, position, waits)
+        and position < min(states.owners.size, states.watchers.size)
+        and states.owners[position] is none
+        and command.is_ambiguous == (has_rival or states.watchers[position] > 1)
+    }
+    else => command.is_ambiguous == (has_rival or was_confirmed_early(command))
+  }
 }
 
 // Whether a command says what the matcher found for its ask.

@@ -23,7 +23,7 @@ pub data Matching {
 }
 
 // A state that was given in place of the one that was asked for.
-pub data Stray { state: Text, is_ambiguous: Bool }
+pub data Stray { position: Size, state: Text, is_ambiguous: Bool }
 
 pub spec fn in_order(reports: [Report]) -> Bool {
   every i in 0..reports.size, j in i..reports.size { reports[i].at <= reports[j].at }
@@ -39,7 +39,9 @@ pub fn is_in_order(reports: [Report]) -> Bool {
   true
 }
 
-spec fn is_in_time(ask: Ask, report: Report) -> Bool { ask.at - 500ms <= report.at <= ask.deadline }
+pub spec fn is_in_time(ask: Ask, report: Report) -> Bool {
+  ask.at - 500ms <= report.at <= ask.deadline
+}
 
 pub spec fn fits(ask: Ask, report: Report) -> Bool {
   report.event == ask.expected and is_in_time(ask, report)
@@ -69,6 +71,33 @@ pub spec fn is_taker(
 
 pub spec fn taker_count(asks: [Ask], answers: [Size?], reports: [Report], position: Int) -> Int {
   range_list(0, asks.size).count(i => is_taker(asks, answers, i, reports, position))
+}
+
+// Whether the report is from the stage and about the target that the ask awaits, in any state.
+pub spec fn is_about(ask: Ask, report: Report) -> Bool {
+  match (ask.expected, report.event) {
+    (:sent(wanted), :sent(given)) | (:reported(wanted), :reported(given)) =>
+      given.target == wanted.target
+    else => false
+  }
+}
+
+pub spec fn is_watcher(
+  asks: [Ask],
+  answers: [Size?],
+  i: Int,
+  reports: [Report],
+  position: Int,
+) -> Bool {
+  0 <= i < min(asks.size, answers.size)
+    and 0 <= position < reports.size
+    and is_about(asks[i], reports[position])
+    and is_in_time(asks[i], reports[position])
+    and position <= (answers[i] else position)
+}
+
+pub spec fn watcher_count(asks: [Ask], answers: [Size?], reports: [Report], position: Int) -> Int {
+  range_list(0, asks.size).count(i => is_watcher(asks, answers, i, reports, position))
 }
 
 // Whether the ask at `i` and another wanted the same report, which one of them got.
@@ -112,6 +141,7 @@ pub fn pair(asks: [Ask], reports: [Report]) -> Matching {
       result.is_ambiguous[i]
         and result.owners[position] is some(rival)
         and result.is_ambiguous[rival]
+        and taker_count(asks, result.answers, reports, position) > 1
     }
   }
 
@@ -120,6 +150,13 @@ pub fn pair(asks: [Ask], reports: [Report]) -> Matching {
     result.is_ambiguous[i] == any position in 0..reports.size {
       could_take(asks[i], result.answers[i], reports, position)
         and taker_count(asks, result.answers, reports, position) > 1
+    }
+  }
+
+  claim result.watchers.size == reports.size
+  claim every position in 0..reports.size {
+    if result.owners[position] is none {
+      result.watchers[position] == watcher_count(asks, result.answers, reports, position)
     }
   }
 
@@ -288,10 +325,36 @@ fn label_rivals(
 
 // A report that answers nobody might be about any ask that was waiting to hear of its target.
 fn count_watchers(asks: [Ask], reports: [Report], answers: [Size?], owners: [Size?]) -> List<Size> {
+  proved require in_order(reports) and is_sound(asks, reports, answers, owners)
+  claim result.size == reports.size
+  claim every position in 0..reports.size {
+    if owners[position] is none {
+      result[position] == watcher_count(asks, answers, reports, position)
+    }
+  }
+
   var counts = List<Size>.filled(reports.size, 0)
   for i, ask in asks {
+    invariant counts.size == reports.size
+    invariant every position in 0..reports.size {
+      if owners[position] is none {
+        counts[position]
+          == range_list(0, i).count(done => is_watcher(asks, answers, done, reports, position))
+      }
+    }
+
+    spec before = counts
     (start, end) = ask.window(reports)
     for next in start..(answers[i] else end) {
+      invariant counts.size == reports.size
+      invariant every position in 0..reports.size {
+        if owners[position] is none {
+          counts[position]
+            == before[position]
+              + Int(position < next and is_watcher(asks, answers, i, reports, position))
+        }
+      }
+
       if owners[next] is none and ask.state_in(reports[next]) is not none { counts[next] += 1 }
     }
   }
@@ -326,10 +389,23 @@ pub fn Ask.window(self, reports: [Report]) -> (Size, Size) {
 // For an ask that got no answer, returns the last state that the same stage gave for the same
 // target in its place, leaving out the reports that answered other asks.
 pub fn Matching.spare(self, ask: Ask, reports: [Report]) -> Stray? {
+  proved require in_order(reports)
+    and @owners.size == reports.size
+    and @watchers.size == reports.size
+  claim if result is some(stray) {
+    stray.position < reports.size
+      and @owners[stray.position] is none
+      and is_about(ask, reports[stray.position])
+      and is_in_time(ask, reports[stray.position])
+      and reports[stray.position].event is :sent(goal) | :reported(goal)
+      and goal.state == stray.state
+      and stray.is_ambiguous == (@watchers[stray.position] > 1)
+  }
+
   (start, end) = ask.window(reports)
   for position in reverse start..end {
     if @owners[position] is none and ask.state_in(reports[position]) is some(state) {
-      return Stray { state, is_ambiguous: @watchers[position] > 1 }
+      return Stray { position, state, is_ambiguous: @watchers[position] > 1 }
     }
   }
 
