@@ -138,6 +138,30 @@ spec fn was_confirmed_early(command: Command) -> Bool {
     and (at < command.at or at < (command.ordered else at) - 500ms)
 }
 
+spec fn has_fitting_outcome(command: Command, waits: Waits, now: Moment) -> Bool {
+  has_time = now <= command.at + waits.hub or now <= deadline(command, waits)
+  match command.outcome {
+    :confirmed(_, _) => true
+    :waiting => has_time
+    :already_so => not has_time
+    :failed(:not_sent | :wrong_order(_)) => command.ordered is none
+    :failed(:no_response | :wrong_state(_)) => command.ordered is not none
+    :failed(:not_understood) => false
+  }
+}
+
+// Whether the report at `position` gives this state, and is that device's last one before `until`.
+spec fn is_latest_state(reports: [Report], position: Int, goal: Goal, until: Moment) -> Bool {
+  0 <= position < reports.size
+    and reports[position].event == :reported(goal)
+    and reports[position].at < until
+    and every later in position + 1..reports.size {
+      if reports[later].event is :reported(other) and other.target == goal.target {
+        reports[later].at >= until
+      }
+    }
+}
+
 // The reports are in order of time, and so are the commands that this returns.
 pub fn link(reports: [Report], waits: Waits, now: Moment) -> List<Command> {
   require matching.is_in_order(reports)
@@ -176,6 +200,13 @@ pub fn link(reports: [Report], waits: Waits, now: Moment) -> List<Command> {
       result[i].is_ambiguous and any j in 0..result.size {
         confirmation(result[j]) == position and result[j].is_ambiguous
       }
+    }
+  }
+
+  // Likewise, a phrase only goes without an order that fits it if another phrase could claim that.
+  claim every command in result, position in 0..reports.size {
+    if reports[position].event is :sent(_) and could_own(command, reports, position, waits) {
+      command.order == position or claimant_count(result, reports, position, waits) > 1
     }
   }
 
@@ -222,6 +253,23 @@ pub fn link(reports: [Report], waits: Waits, now: Moment) -> List<Command> {
     }
   }
 
+  // **The right stage.** The hub is only blamed for a command that it didn't send, and a device
+  // for one that it did. A command only waits while there's time.
+  claim every command in result { has_fitting_outcome(command, waits, now) }
+
+  // **No false excuse.** A device is only "already in that state" if it said so in the hour before
+  // the command, and had said nothing else since.
+  claim every command in result {
+    if command.outcome is :already_so {
+      any position in 0..reports.size {
+        is_latest_state(reports, position, command.goal, command.at)
+          and command.at - reports[position].at <= 1h
+      }
+    }
+  }
+
+  claim every i in 0..result.size, j in i..result.size { result[i].at <= result[j].at }
+
   requests = link_orders(reports, waits)
   asks = requests.map(request => request.ask_of_device(waits))
   states = matching.pair(asks, reports)
@@ -244,6 +292,19 @@ pub fn link(reports: [Report], waits: Waits, now: Moment) -> List<Command> {
         now,
       )
     }
+
+    invariant every command in commands { has_fitting_outcome(command, waits, now) }
+    invariant every command in commands {
+      if command.outcome is :already_so {
+        any position in 0..reports.size {
+          is_latest_state(reports, position, command.goal, command.at)
+            and command.at - reports[position].at <= 1h
+        }
+      }
+    }
+
+    invariant known.has_read(reports)
+    invariant known.next == 0 or (i > 0 and reports[known.next - 1].at < requests[i - 1].at)
 
     known.catch_up(reports, request.at)
     var command = Command {
@@ -433,8 +494,30 @@ fn Request.explain_silence(self, other_state: Stray?, known: KnownStates) -> (Ou
 // Each device's latest state, among the reports before `next`.
 type KnownStates { latest: Map<Text, (Text, Moment)> = Map(), next: Size = 0 }
 
+spec fn KnownStates.has_read(self, reports: [Report]) -> Bool {
+  @next <= reports.size and every target: Text {
+    if @latest.get(target) is some((state, since)) {
+      any position in 0..@next {
+        reports[position].event is :reported(goal)
+          and goal.target == target
+          and goal.state == state
+          and reports[position].at == since
+          and every later in position + 1..@next {
+            if reports[later].event is :reported(other) { other.target != target }
+          }
+      }
+    }
+  }
+}
+
 fn KnownStates.catch_up(edit self, reports: [Report], until: Moment) {
+  proved require @has_read(reports) and (@next == 0 or reports[@next - 1].at < until)
+  claim @has_read(reports) and (@next == 0 or reports[@next - 1].at < until)
+  claim @next == reports.size or reports[@next].at >= until
+
   while @next < reports.size and reports[@next].at < until {
+    invariant @has_read(reports) and (@next == 0 or reports[@next - 1].at < until)
+
     report = reports[@next]
     if report.event is :reported(goal) { @latest[goal.target] = (goal.state, report.at) }
     @next += 1

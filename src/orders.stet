@@ -92,6 +92,7 @@ spec fn compete_alike(a: [Request], b: [Request], reports: [Report], waits: Wait
 // An order of that kind, as from a timer, may be what a device's report is about.
 fn link_orders(reports: [Report], waits: Waits) -> List<Request> {
   proved require matching.in_order(reports)
+  claim every i in 0..result.size, j in i..result.size { result[i].at <= result[j].at }
   claim has_each_phrase(result, reports)
   claim every request in result { has_real_order(request.command(), reports, waits) }
   claim every position, report in reports {
