@@ -68,7 +68,7 @@ spec fn was_awaited(command: Command, reports: [Report], position: Int, waits: W
 }
 
 // Whether the report is the phrase that gave this command.
-spec fn was_spoken_as(command: Command, report: Report) -> Bool {
+pub spec fn was_spoken_as(command: Command, report: Report) -> Bool {
   report.event is :heard(phrase, goal)
     and command.phrase == phrase
     and command.goal == goal

@@ -1,5 +1,6 @@
 // Groups what the resident said into tasks. A task is one struggle to get something done.
-import ./commands { Command, Outcome }
+import ./commands { Command, Outcome, Waits }
+import ./counting { count_alike }
 import ./matching
 import ./reports { Goal, Report }
 
@@ -65,27 +66,190 @@ pub fn Task.ending(self) -> Ending {
   }
 }
 
+// Whether the attempt is what the recognizer reported.
+spec fn was_said_as(attempt: Attempt, report: Report) -> Bool {
+  attempt.at == report.at and match (report.event, attempt.command) {
+    (:garbled(phrase), none) => attempt.phrase == phrase
+    (:heard(phrase, goal), some(command)) => attempt.phrase == phrase and command.goal == goal
+    else => false
+  }
+}
+
+// How many attempts a report should give, if `linked` has the commands.
+spec fn attempts_due(said: Report, reports: [Report], linked: [Command]) -> Int {
+  if said.event is :garbled(_) {
+    reports.count_of(said)
+  } else {
+    linked.count(command => commands.was_spoken_as(command, said))
+  }
+}
+
+spec fn attempt_count(tasks: [Task], said: Report) -> Int {
+  tasks.sum(task => task.attempts.count(attempt => was_said_as(attempt, said)))
+}
+
+// Whether an attempt that was understood has one of the linked commands, with its time and target.
+spec fn is_faithful(attempt: Attempt, linked: [Command]) -> Bool {
+  command = attempt.command else return true
+  linked.has(command)
+    and command.phrase == attempt.phrase
+    and command.at == attempt.at
+    and attempt.target == command.goal.target
+}
+
+spec fn quickly_follows(later: Attempt, earlier: Attempt, gap: Duration) -> Bool {
+  later.target == earlier.target and earlier.at <= later.at and later.at - earlier.at <= gap
+}
+
+spec fn is_one_struggle(attempts: [Attempt], gap: Duration) -> Bool {
+  every i in 1..attempts.size { quickly_follows(attempts[i], attempts[i - 1], gap) }
+}
+
+spec fn are_apart(some_tries: [Attempt], other_tries: [Attempt], gap: Duration) -> Bool {
+  every a in some_tries, b in other_tries {
+    not quickly_follows(a, b, gap) and not quickly_follows(b, a, gap)
+  }
+}
+
+// **Every try, once.** From the reports to the tasks, each phrase becomes exactly one attempt.
+pub proof fn no_try_is_lost_or_doubled(
+  reports: [Report],
+  waits: Waits,
+  now: Moment,
+  gap: Duration,
+  said: Report,
+) {
+  require matching.in_order(reports), said.event is :garbled(_) | :heard(_, _)
+  claim if commands.link(reports, waits, now) returns linked
+      and find_tasks(reports, linked, gap) returns tasks {
+    attempt_count(tasks, said) == reports.count_of(said)
+  }
+}
+
 // `linked` has the commands in these reports. The tasks are in the order that they began.
 pub fn find_tasks(reports: [Report], linked: [Command], gap: Duration) -> List<Task> {
+  claim every said: Report {
+    attempt_count(result, said) == attempts_due(said, reports, linked)
+  }
+
+  claim every task in result, attempt in task.attempts { is_faithful(attempt, linked) }
+
+  // **One struggle, one task.** Quick tries at the same device are never in different tasks.
+  claim every i in 0..result.size, j in 0..i {
+    are_apart(result[i].attempts, result[j].attempts, gap)
+  }
+
+  // **One task, one struggle.** Each try in a task quickly follows the last, at the same device.
+  claim every task in result { is_one_struggle(task.attempts, gap) }
+  claim every i in 1..result.size { result[i - 1].attempts[0].at <= result[i].attempts[0].at }
+
   var attempts = list_attempts(reports, linked)
+  spec listed = attempts
   guess_targets(edit attempts, gap)
+  prove every said: Report {
+    attempts.count(attempt => was_said_as(attempt, said))
+      == listed.count(attempt => was_said_as(attempt, said))
+  } by {
+    count_alike(
+      attempts,
+      attempt => was_said_as(attempt, said),
+      listed,
+      attempt => was_said_as(attempt, said),
+    )
+  }
+
+  group(attempts, gap)
+}
+
+// Puts each attempt with the one that began its task.
+fn group(take attempts: List<Attempt>, gap: Duration) -> List<Task> {
+  proved require in_order(attempts)
+  claim every said: Report {
+    attempt_count(result, said) == (old attempts).count(attempt => was_said_as(attempt, said))
+  }
+
+  claim every task in result, attempt in task.attempts { (old attempts).has(attempt) }
+  claim every i in 0..result.size, j in 0..i {
+    are_apart(result[i].attempts, result[j].attempts, gap)
+  }
+
+  claim every task in result { is_one_struggle(task.attempts, gap) }
+  claim every i in 1..result.size { result[i - 1].attempts[0].at <= result[i].attempts[0].at }
+
+  spec all = attempts
   firsts = first_attempts(attempts, gap)
   var by_first = Map<Size, List<Attempt>>()
-  for i, attempt in take attempts { by_first.get_or_insert(firsts[i], []).push(attempt) }
-  by_first.map((_, members) => Task { attempts: members })
+  for i, attempt in take attempts {
+    invariant every said: Report {
+      by_first.entry_list().sum(entry => entry.value.count(member => was_said_as(member, said)))
+        == all[..i].count(member => was_said_as(member, said))
+    }
+
+    invariant every first, members in by_first {
+      first < i and members.size > 0 and members[0] == all[first] and is_one_struggle(members, gap)
+    }
+
+    invariant every first, members in by_first {
+      every member in members {
+        any k in 0..i { firsts[k] == first and all[k] == member }
+      }
+    }
+
+    invariant every k in 0..i {
+      by_first.get(firsts[k]) is some(members)
+        and members.last() is some(last)
+        and all[k].at <= last.at
+    }
+
+    invariant every k in 1..by_first.size {
+      by_first.entry_list()[k - 1].key < by_first.entry_list()[k].key
+    }
+
+    by_first.get_or_insert(firsts[i], []).push(attempt)
+  }
+
+  spec groups = by_first.entry_list()
+  prove every i in 0..groups.size, j in 0..i { groups[j].key < groups[i].key }
+  prove every i in 0..groups.size, j in 0..i { are_apart(groups[i].value, groups[j].value, gap) }
+
+  var tasks = List<Task>()
+  for _, members in take by_first {
+    invariant tasks.size <= groups.size
+      and every i in 0..tasks.size { tasks[i].attempts == groups[i].value }
+
+    tasks.push(Task { attempts: members })
+  }
+
+  prove tasks.size == groups.size
+  tasks
 }
 
 fn list_attempts(reports: [Report], linked: [Command]) -> List<Attempt> {
   claim in_order(result)
+  claim every attempt in result { is_faithful(attempt, linked) }
+  claim every said: Report {
+    result.count(attempt => was_said_as(attempt, said)) == attempts_due(said, reports, linked)
+  }
 
   var attempts = List<Attempt>()
-  for report in reports {
+  for position, report in reports {
+    invariant every said: Report {
+      attempts.count(attempt => was_said_as(attempt, said))
+        == attempts_due(said, reports[..position], [])
+    }
+
     if report.event is :garbled(phrase) {
       attempts.push(Attempt { at: report.at, phrase, command: none, target: none })
     }
   }
 
-  for command in linked {
+  for i, command in linked {
+    invariant every attempt in attempts { is_faithful(attempt, linked) }
+    invariant every said: Report {
+      attempts.count(attempt => was_said_as(attempt, said))
+        == attempts_due(said, reports, linked[..i])
+    }
+
     phrase = command.phrase else continue
     attempts.push(Attempt { at: command.at, phrase, command, target: command.goal.target })
   }
@@ -98,7 +262,10 @@ fn list_attempts(reports: [Report], linked: [Command]) -> List<Attempt> {
 // else another try at one that hadn't worked.
 fn guess_targets(edit attempts: List<Attempt>, gap: Duration) {
   claim attempts.size == old attempts.size
-  claim every i in 0..attempts.size { attempts[i].at == (old attempts)[i].at }
+  claim every i in 0..attempts.size {
+    was = (old attempts)[i]
+    attempts[i] == Attempt { ..was, target: was.target else attempts[i].target }
+  }
 
   for i in reverse 1..attempts.size {
     if attempts[i - 1].target is none and attempts[i].at - attempts[i - 1].at <= gap {
@@ -114,10 +281,6 @@ fn guess_targets(edit attempts: List<Attempt>, gap: Duration) {
 
 spec fn in_order(attempts: [Attempt]) -> Bool {
   every i in 0..attempts.size, j in i..attempts.size { attempts[i].at <= attempts[j].at }
-}
-
-spec fn quickly_follows(later: Attempt, earlier: Attempt, gap: Duration) -> Bool {
-  later.target == earlier.target and later.at - earlier.at <= gap
 }
 
 // An attempt is in the same task as each one for the same target that it quickly follows. If there
