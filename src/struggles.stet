@@ -31,11 +31,41 @@ pub type Ending = done(took: Duration) | waiting | already_so | not_done
 pub fn Task.began(self) -> Moment { @attempts[0].at }
 
 // What he wanted is what he asked for last, since a reversal corrects what came before it.
-pub fn Task.goal(self) -> Goal? { @attempts.filter_map(attempt => attempt.goal()).last() }
+pub fn Task.goal(self) -> Goal? {
+  claim result == last_wish(@attempts)?.goal
+
+  @attempts.filter_map(attempt => attempt.goal()).last()
+}
 
 pub fn Task.name(self) -> Text { @goal().map(goal => goal.text()) else "unknown command" }
 
 pub fn Task.is_ambiguous(self) -> Bool { @attempts.any(attempt => attempt.is_ambiguous()) }
+
+// The last command that was understood.
+spec fn last_wish(attempts: [Attempt]) -> Command? {
+  attempts.last_where(attempt => attempt.command is not none)?.command
+}
+
+// When the attempt at `i` was confirmed, if it was, and he asked for nothing different after it.
+spec fn lasting_success(attempts: [Attempt], i: Int) -> Moment? {
+  command = try attempts.get(i)?.command
+  :confirmed(_, at) = command.outcome else return none
+  is_reversed = any later in i + 1..attempts.size {
+    attempts[later].command is some(other) and other.goal != command.goal
+  }
+
+  if is_reversed { none } else { at }
+}
+
+// Whether a success at that time can be the answer to his last wish, and not what came before it.
+spec fn is_fresh(attempts: [Attempt], at: Moment) -> Bool {
+  attempts.last_where(attempt => attempt.command is not none) is some(last)
+    and at >= last.at - 500ms
+}
+
+spec fn time_until(attempts: [Attempt], at: Moment) -> Duration {
+  if attempts.first() is some(first) and at > first.at { at - first.at } else { 0s }
+}
 
 // A task takes from his first word until the device reports what he finally asked for.
 pub fn Task.ending(self) -> Ending {
@@ -46,10 +76,37 @@ pub fn Task.ending(self) -> Ending {
     }
   }
 
-  understood = @attempts.filter(attempt => attempt.command is not none)
-  last = understood.last() else return :not_done
-  reversal = understood.find_last_where(attempt => attempt.goal() != last.goal())
-  confirmations = understood[(reversal else -1) + 1..].filter_map(attempt => attempt.confirmed_at())
+  // **Really done.** That success wasn't reversed. If he asked again later, the device was still in
+  // that state. The task took from his first word until that success.
+  claim if result is :done(took) {
+    any i in 0..@attempts.size {
+      lasting_success(@attempts, i) is some(at)
+        and (is_fresh(@attempts, at) or last_wish(@attempts)?.outcome == some(:already_so))
+        and took == time_until(@attempts, at)
+    }
+  }
+
+  // **Done is said.** Any such success finishes the task. Of those that answer his last wish, the
+  // first one sets the time.
+  claim every i in 0..@attempts.size {
+    if lasting_success(@attempts, i) is some(at) {
+      if is_fresh(@attempts, at) {
+        result is :done(took) and took <= time_until(@attempts, at)
+      } else if last_wish(@attempts)?.outcome == some(:already_so) {
+        result is :done(took) and took >= time_until(@attempts, at)
+      }
+    }
+  }
+
+  // A task that isn't done ends as his last wish did, so it hasn't failed while that has time.
+  claim match (result, last_wish(@attempts)?.outcome) {
+    (:done(_), _) | (:waiting, some(:waiting)) | (:already_so, some(:already_so)) => true
+    (:not_done, some(:failed(_)) | none) => true
+    else => false
+  }
+
+  last = @attempts.last_where(attempt => attempt.command is not none) else return :not_done
+  confirmations = @confirmations_since_reversal(last.goal())
 
   // If he asked again after a confirmation, it only stands if the device was still in that state.
   timely = confirmations.filter(at => at >= last.at - matching.max_overtake).min()
@@ -64,6 +121,37 @@ pub fn Task.ending(self) -> Ending {
     :confirmed(_, _) => panic("a confirmation of the last attempt is timely")
     :failed(_) => :not_done
   }
+}
+
+fn Task.confirmations_since_reversal(self, goal: Goal?) -> List<Moment> {
+  proved require goal == last_wish(@attempts)?.goal
+  claim every at in result {
+    any i in 0..@attempts.size { lasting_success(@attempts, i) == at }
+  }
+
+  claim every i in 0..@attempts.size {
+    if lasting_success(@attempts, i) is some(at) { result.has(at) }
+  }
+
+  var confirmations = List<Moment>()
+  for i, attempt in reverse @attempts {
+    invariant every later in i..@attempts.size {
+      if @attempts[later].command is some(command) { command.goal == goal }
+    }
+
+    invariant every at in confirmations {
+      any k in 0..@attempts.size { lasting_success(@attempts, k) == at }
+    }
+
+    invariant every k in i..@attempts.size {
+      if lasting_success(@attempts, k) is some(at) { confirmations.has(at) }
+    }
+
+    if attempt.command is not none and attempt.goal() != goal { break }
+    if attempt.confirmed_at() is some(at) { confirmations.push(at) }
+  }
+
+  confirmations
 }
 
 // Whether the attempt is what the recognizer reported.
