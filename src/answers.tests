@@ -1,8 +1,8 @@
 import time
 import zone { Zone }
-import ./commands { Waits }
+import ./commands { Command, Waits }
 import ./questions { Topic }
-import ./stories { second, story }
+import ./stories { Step, reports_of, second, story }
 
 fn answer_on(day: time.Day, topic: Topic, text: Str, local: Zone = Zone.new_utc()) -> List<Text> {
   date = time.Date { year: 1970, month: 1, day }
@@ -171,4 +171,55 @@ test "the time to correct a name runs from taking the command back to the next t
 
 test "a plain repetition isn't a confusion" {
   expect ask(:phrases, "0 heard fan on; 3 heard fan on") == ["Nothing to report."]
+}
+
+// The first whole number in each of the lines that has `marker`, added up.
+fn total(lines: [Text], marker: Str) -> Int {
+  lines.filter(line => line.contains(marker)).sum(line => {
+    line.words().filter_map(word => word.replace(",", "").to_int()).first() else panic("no number")
+  })
+}
+
+// The proofs end at the commands and the tasks, so this follows them into the sentences.
+test "whatever is reported, the answers tell of each try, failure and doubt once" (
+  steps: List<Step>,
+  seconds_later: u8,
+) {
+  reports = reports_of(steps)
+  now = (reports.last()?.at else Moment.epoch()) + Duration.from_seconds(seconds_later % 32)
+  day = time.Date { year: 1970, month: 1, day: 1 }
+  period = Period { first: day, last: time.Date { ..day, month: 12 } }
+  settings = Settings { waits: Waits {}, retry_gap: 30s, zone: Zone.new_utc() }
+  diary = Diary(reports, period, settings, now)
+  [summary_lines, failures, _, devices, times, told] = Topic.all.map(
+    topic => copy answer(Question { topic, period }, diary, settings)[1..]
+  ) else panic("a new topic")
+
+  linked = commands.link(reports, Waits {}, now)
+  spoken = linked.filter(command => command.phrase is not none)
+  garbled = steps.count(step => step.kind is :garbled)
+  expect told.count(line => line.starts_with("  ")) == spoken.size + garbled
+  for command in spoken {
+    line =
+      told.first_where(line => line.contains("\"{command.phrase else ""}\"")) else panic("lost")
+    expect line.contains(": confirmed") == (command.outcome is :confirmed(_, _))
+    expect line.contains(": still waiting") == (command.outcome is :waiting)
+    expect line.ends_with(" Ambiguous match.") == command.is_ambiguous
+  }
+
+  at_hub = spoken.count(command => command.outcome is :failed(:not_sent | :wrong_order(_)))
+  at_device = spoken.count(command => command.outcome is :failed(:no_response | :wrong_state(_)))
+  expect total(summary_lines, "Failed at the recognizer") == garbled
+  expect total(summary_lines, "Failed at the hub") == at_hub
+  expect total(summary_lines, "Failed at the device") == at_device
+  expect total(failures, " failed.") == garbled + at_hub + at_device
+
+  expect total(summary_lines, ", with ") == told.count(line => line.starts_with("1970"))
+  expect total(summary_lines[1..], " task") == total(summary_lines, ", with ")
+  expect total(summary_lines, "Done ") == told.count(line => line.contains(": done in "))
+  expect total(summary_lines, "Done ") == total(times, " done of ")
+
+  orders = linked.filter(command => command.ordered is not none)
+  expect total(devices, "obeyed") == orders.count(order => order.outcome is :confirmed(_, _))
+  expect total(devices, ", the device ") == orders.count(order => order.outcome is :failed(_))
 }

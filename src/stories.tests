@@ -22,3 +22,39 @@ fn event(text: Str) -> Event {
     else => panic("not an event")
   }
 }
+
+// With few devices, states and pauses, the reports often compete.
+pub type Kind = garbled | heard | sent | reported
+
+pub table Pause | time: Duration {
+  tie           | 0s
+  tiny          | 400ms
+  short         | 3s
+  long          | 18s
+  quiet         | 31s
+}
+
+pub data Step { pause: Pause, kind: Kind, is_lamp: Bool, is_on: Bool }
+
+pub fn reports_of(steps: [Step]) -> List<Report> {
+  var reports = List<Report>(), at = Moment.epoch()
+  for i, step in steps {
+    at += step.pause.time
+    goal = Goal {
+      target: if step.is_lamp { "lamp" } else { "fan" },
+      state: if step.is_on { "on" } else { "off" },
+    }
+
+    reports.push(Report {
+      at,
+      event: match step.kind {
+        :garbled => :garbled("{i}")
+        :heard => :heard("{i}", goal)
+        :sent => :sent(goal)
+        :reported => :reported(goal)
+      },
+    })
+  }
+
+  reports
+}

@@ -1,5 +1,5 @@
 import ./commands { Waits }
-import ./stories { second, story }
+import ./stories { Step, reports_of, second, story }
 
 fn tasks_in(text: Str, now: F64 = 9_999.0) -> List<Task> {
   reports = story(text)
@@ -77,42 +77,6 @@ test "three tries that were never understood are one task too" {
 
 test "an order that nobody spoke isn't a task" {
   expect phrases("0 sent lamp on; 1 state lamp on") == ""
-}
-
-// With few devices, states and pauses, the reports often compete.
-type Kind = garbled | heard | sent | reported
-
-table Pause | time: Duration {
-  tie       | 0s
-  tiny      | 400ms
-  short     | 3s
-  long      | 18s
-  quiet     | 31s
-}
-
-data Step { pause: Pause, kind: Kind, is_lamp: Bool, is_on: Bool }
-
-fn reports_of(steps: [Step]) -> List<Report> {
-  var reports = List<Report>(), at = Moment.epoch()
-  for i, step in steps {
-    at += step.pause.time
-    goal = Goal {
-      target: if step.is_lamp { "lamp" } else { "fan" },
-      state: if step.is_on { "on" } else { "off" },
-    }
-
-    reports.push(Report {
-      at,
-      event: match step.kind {
-        :garbled => :garbled("{i}")
-        :heard => :heard("{i}", goal)
-        :sent => :sent(goal)
-        :reported => :reported(goal)
-      },
-    })
-  }
-
-  reports
 }
 
 test "whatever is reported, each phrase is in one task, and a done task has its evidence" (
