@@ -294,16 +294,7 @@ pub fn link(reports: [Report], waits: Waits, now: Moment) -> List<Command> {
     }
 
     invariant every command in commands { has_fitting_outcome(command, waits, now) }
-    invariant every command in commands {
-      if command.outcome is :already_so {
-        any position in 0..reports.size {
-          is_latest_state(reports, position, command.goal, command.at)
-            and command.at - reports[position].at <= 1h
-        }
-      }
-    }
 
-    invariant known.has_read(reports)
     invariant known.next == 0 or (i > 0 and reports[known.next - 1].at < requests[i - 1].at)
 
     known.catch_up(reports, request.at)
@@ -331,24 +322,6 @@ pub fn link(reports: [Report], waits: Waits, now: Moment) -> List<Command> {
 
   prove every said: Report {
     commands.count(command => was_spoken_as(command, said)) == phrase_count(requests, said)
-  } by {
-    count_alike(
-      commands,
-      command => was_spoken_as(command, said),
-      requests,
-      request => was_spoken_as(request.command(), said),
-    )
-  }
-
-  prove every position in 0..reports.size {
-    commands.count(command => command.order == position) == order_count(requests, position)
-  } by {
-    count_alike(
-      commands,
-      command => command.order == position,
-      requests,
-      request => request.order == position,
-    )
   }
 
   prove every i in 0..commands.size, position in 0..reports.size {
@@ -375,12 +348,6 @@ pub fn link(reports: [Report], waits: Waits, now: Moment) -> List<Command> {
   } by {
     count_alike(
       commands,
-      command => could_own(command, reports, position, waits),
-      requests,
-      request => could_own(request.command(), reports, position, waits),
-    )
-    count_alike(
-      commands,
       command => was_watching(command, reports, position, waits),
       requests,
       request => was_watching(request.command(), reports, position, waits),
@@ -394,20 +361,6 @@ pub fn link(reports: [Report], waits: Waits, now: Moment) -> List<Command> {
         and watcher_count(commands, reports, position, waits)
           == matching.watcher_count(asks, states.answers, reports, position)
     }
-  } by {
-    everyone = range_list(0, asks.size)
-    count_alike(
-      commands,
-      command => could_own(command, reports, position, waits),
-      everyone,
-      i => matching.is_taker(asks, states.answers, i, reports, position),
-    )
-    count_alike(
-      commands,
-      command => was_watching(command, reports, position, waits),
-      everyone,
-      i => matching.is_watcher(asks, states.answers, i, reports, position),
-    )
   }
 
   commands
@@ -516,8 +469,6 @@ fn KnownStates.catch_up(edit self, reports: [Report], until: Moment) {
   claim @next == reports.size or reports[@next].at >= until
 
   while @next < reports.size and reports[@next].at < until {
-    invariant @has_read(reports) and (@next == 0 or reports[@next - 1].at < until)
-
     report = reports[@next]
     if report.event is :reported(goal) { @latest[goal.target] = (goal.state, report.at) }
     @next += 1

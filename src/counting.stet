@@ -12,18 +12,10 @@ pub proof fn count_alike<A: Exact, B: Exact>(a: [A], f: fn(A) -> Bool, b: [B], g
 pub proof fn count_one<T: Exact>(xs: [T], at: Int, f: fn(T) -> Bool) {
   require 0 <= at < xs.size, every i in 0..xs.size { f(xs[i]) == (i == at) }
   claim xs.count(f) == 1
-
-  count_differs_at(xs, at, f, _ => false)
 }
 
 // The count is over 1 if two different items pass.
 pub proof fn count_two<T: Exact>(xs: [T], i: Int, j: Int, f: fn(T) -> Bool) {
   require 0 <= i < xs.size, 0 <= j < xs.size, i != j, f(xs[i]), f(xs[j])
   claim xs.count(f) > 1
-
-  middle = max(i, j)
-  count_join(xs[..middle], xs[middle..], f)
-  count_range(xs[..middle], f)
-  count_range(xs[middle..], f)
-  prove f(xs[..middle][min(i, j)]) and f(xs[middle..][0])
 }

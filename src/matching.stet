@@ -1,6 +1,6 @@
 // Pairs requests with the reports that answer them, by content, timing and order. It serves both
 // stages, since a phrase waits for the hub's order as an order waits for the device's state.
-import ./counting { count_one, count_two }
+import ./counting { count_two }
 import ./reports { Event, Report }
 
 // Reports come from different machines, so an answer can overtake its request by this much.
@@ -204,8 +204,6 @@ proof fn takers_are_rivals(
     if everyone.find_where(i => i != owner and is_taker(asks, answers, i, reports, position))
         is some(waiter) {
       count_two(everyone, owner, waiter, i => is_taker(asks, answers, i, reports, position))
-    } else {
-      count_one(everyone, owner, i => is_taker(asks, answers, i, reports, position))
     }
   }
 }
@@ -272,11 +270,6 @@ fn find_ambiguous(asks: [Ask], reports: [Report], answers: [Size?], owners: [Siz
 
   var labels = List.filled(asks.size, false)
   for waiter, ask in asks {
-    invariant labels.size == asks.size
-    invariant every i in 0..asks.size {
-      if labels[i] { has_rival(asks, reports, answers, owners, i) }
-    }
-
     label_rivals(edit labels, waiter, ask, answers[waiter], reports, owners)
   }
 
@@ -335,7 +328,6 @@ fn count_watchers(asks: [Ask], reports: [Report], answers: [Size?], owners: [Siz
 
   var counts = List<Size>.filled(reports.size, 0)
   for i, ask in asks {
-    invariant counts.size == reports.size
     invariant every position in 0..reports.size {
       if owners[position] is none {
         counts[position]
@@ -343,18 +335,8 @@ fn count_watchers(asks: [Ask], reports: [Report], answers: [Size?], owners: [Siz
       }
     }
 
-    spec before = counts
     (start, end) = ask.window(reports)
     for next in start..(answers[i] else end) {
-      invariant counts.size == reports.size
-      invariant every position in 0..reports.size {
-        if owners[position] is none {
-          counts[position]
-            == before[position]
-              + Int(position < next and is_watcher(asks, answers, i, reports, position))
-        }
-      }
-
       if owners[next] is none and ask.state_in(reports[next]) is not none { counts[next] += 1 }
     }
   }

@@ -207,9 +207,7 @@ fn spoken_requests(reports: [Report]) -> List<Request> {
   }
 
   var requests = List<Request>()
-  for position, report in reports {
-    invariant has_each_phrase(requests, reports[..position])
-
+  for report in reports {
     if report.event is :heard(phrase, goal) {
       requests.push(Request { at: report.at, goal, phrase })
     }

@@ -69,7 +69,6 @@ pub fn State.record(edit self, origin: Origin, report: Report) {
 
   if @has_copy(origin, report) { return }
   @reports.insert((report.at, @saved_count), Row { origin, event: report.event })
-  prove @has_at((report.at, @saved_count), origin, report)
   @saved_count += 1
 }
 

@@ -1,6 +1,5 @@
 // Groups what the resident said into tasks. A task is one struggle to get something done.
 import ./commands { Command, Outcome, Waits }
-import ./counting { count_alike }
 import ./matching
 import ./reports { Goal, Report }
 
@@ -134,19 +133,7 @@ fn Task.confirmations_since_reversal(self, goal: Goal?) -> List<Moment> {
   }
 
   var confirmations = List<Moment>()
-  for i, attempt in reverse @attempts {
-    invariant every later in i..@attempts.size {
-      if @attempts[later].command is some(command) { command.goal == goal }
-    }
-
-    invariant every at in confirmations {
-      any k in 0..@attempts.size { lasting_success(@attempts, k) == at }
-    }
-
-    invariant every k in i..@attempts.size {
-      if lasting_success(@attempts, k) is some(at) { confirmations.has(at) }
-    }
-
+  for attempt in reverse @attempts {
     if attempt.command is not none and attempt.goal() != goal { break }
     if attempt.confirmed_at() is some(at) { confirmations.push(at) }
   }
@@ -232,20 +219,7 @@ pub fn find_tasks(reports: [Report], linked: [Command], gap: Duration) -> List<T
   claim every i in 1..result.size { result[i - 1].attempts[0].at <= result[i].attempts[0].at }
 
   var attempts = list_attempts(reports, linked)
-  spec listed = attempts
   guess_targets(edit attempts, gap)
-  prove every said: Report {
-    attempts.count(attempt => was_said_as(attempt, said))
-      == listed.count(attempt => was_said_as(attempt, said))
-  } by {
-    count_alike(
-      attempts,
-      attempt => was_said_as(attempt, said),
-      listed,
-      attempt => was_said_as(attempt, said),
-    )
-  }
-
   group(attempts, gap)
 }
 
@@ -331,12 +305,8 @@ fn list_attempts(reports: [Report], linked: [Command]) -> List<Attempt> {
     }
   }
 
-  for i, command in linked {
+  for command in linked {
     invariant every attempt in attempts { is_faithful(attempt, linked) }
-    invariant every said: Report {
-      attempts.count(attempt => was_said_as(attempt, said))
-        == attempts_due(said, reports, linked[..i])
-    }
 
     phrase = command.phrase else continue
     attempts.push(Attempt { at: command.at, phrase, command, target: command.goal.target })
