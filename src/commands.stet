@@ -1,5 +1,5 @@
 // Follows each command from the recognizer through the hub to the device, and says how it ended.
-part orders
+part orders, link_proofs
 
 import ./counting { count_alike, count_one }
 import ./matching { Ask, Matching, Stray }
@@ -138,6 +138,7 @@ spec fn was_confirmed_early(command: Command) -> Bool {
     and (at < command.at or at < (command.ordered else at) - 500ms)
 }
 
+// Whether the outcome suits how far the command got, and whether it still has time.
 spec fn has_fitting_outcome(command: Command, waits: Waits, now: Moment) -> Bool {
   has_time = now <= command.at + waits.hub or now <= deadline(command, waits)
   match command.outcome {
@@ -294,7 +295,6 @@ pub fn link(reports: [Report], waits: Waits, now: Moment) -> List<Command> {
     }
 
     invariant every command in commands { has_fitting_outcome(command, waits, now) }
-
     invariant known.next == 0 or (i > 0 and reports[known.next - 1].at < requests[i - 1].at)
 
     known.catch_up(reports, request.at)
@@ -324,92 +324,8 @@ pub fn link(reports: [Report], waits: Waits, now: Moment) -> List<Command> {
     commands.count(command => was_spoken_as(command, said)) == phrase_count(requests, said)
   }
 
-  prove every i in 0..commands.size, position in 0..reports.size {
-    if reports[position].event is :sent(_) {
-      could_own(commands[i], reports, position, waits)
-          == could_own(requests[i].command(), reports, position, waits)
-        and was_watching(commands[i], reports, position, waits)
-          == was_watching(requests[i].command(), reports, position, waits)
-    } else {
-      could_own(commands[i], reports, position, waits)
-          == matching.is_taker(asks, states.answers, i, reports, position)
-        and was_watching(commands[i], reports, position, waits)
-          == matching.is_watcher(asks, states.answers, i, reports, position)
-    }
-  }
-
-  prove every position in 0..reports.size {
-    if reports[position].event is :sent(_) {
-      claimant_count(commands, reports, position, waits)
-          == hub_claimants(requests, reports, position, waits)
-        and watcher_count(commands, reports, position, waits)
-          == hub_watchers(requests, reports, position, waits)
-    }
-  } by {
-    count_alike(
-      commands,
-      command => was_watching(command, reports, position, waits),
-      requests,
-      request => was_watching(request.command(), reports, position, waits),
-    )
-  }
-
-  prove every position in 0..reports.size {
-    if reports[position].event is not :sent(_) {
-      claimant_count(commands, reports, position, waits)
-          == matching.taker_count(asks, states.answers, reports, position)
-        and watcher_count(commands, reports, position, waits)
-          == matching.watcher_count(asks, states.answers, reports, position)
-    }
-  }
-
+  proof commands_compete_as_asks(commands, requests, asks, states, reports, waits)
   commands
-}
-
-// Whether a command has the labels that the two stages gave it, and no other.
-spec fn is_labeled(
-  command: Command,
-  request: Request,
-  states: Matching,
-  i: Size,
-  reports: [Report],
-  waits: Waits,
-) -> Bool {
-  has_rival = request.is_ambiguous or states.is_ambiguous.get(i) == true
-  match command.outcome {
-    :failed(:wrong_order(state)) => request.wrong_order is some(stray)
-      and stray.state == state
-      and command.is_ambiguous == (has_rival or stray.is_ambiguous)
-    :failed(:wrong_state(_)) => any position in 0..reports.size {
-      is_blamed_on(command, reports, position, waits)
-        and position < min(states.owners.size, states.watchers.size)
-        and states.owners[position] is none
-        and command.is_ambiguous == (has_rival or states.watchers[position] > 1)
-    }
-    else => command.is_ambiguous == (has_rival or was_confirmed_early(command))
-  }
-}
-
-// Whether a command says what the matcher found for its ask.
-spec fn is_settled(
-  command: Command,
-  ask: Ask,
-  answer: Size?,
-  is_ambiguous: Bool,
-  reports: [Report],
-  waits: Waits,
-  now: Moment,
-) -> Bool {
-  ask.expected == :reported(command.goal)
-    and ask.at == command.at
-    and ask.deadline == deadline(command, waits)
-    and confirmation(command) == answer
-    and (command.is_ambiguous or not is_ambiguous)
-    and match command.outcome {
-      :confirmed(position, at) => position < reports.size and at == reports[position].at
-      :failed(_) => now > command.at + waits.hub and now > ask.deadline
-      :waiting | :already_so => true
-    }
 }
 
 // A command with no order still asks, since the network may have lost only the hub's report.
@@ -446,22 +362,6 @@ fn Request.explain_silence(self, other_state: Stray?, known: KnownStates) -> (Ou
 
 // Each device's latest state, among the reports before `next`.
 type KnownStates { latest: Map<Text, (Text, Moment)> = Map(), next: Size = 0 }
-
-spec fn KnownStates.has_read(self, reports: [Report]) -> Bool {
-  @next <= reports.size and every target: Text {
-    if @latest.get(target) is some((state, since)) {
-      any position in 0..@next {
-        reports[position].event is :reported(goal)
-          and goal.target == target
-          and goal.state == state
-          and reports[position].at == since
-          and every later in position + 1..@next {
-            if reports[later].event is :reported(other) { other.target != target }
-          }
-      }
-    }
-  }
-}
 
 fn KnownStates.catch_up(edit self, reports: [Report], until: Moment) {
   proved require @has_read(reports) and (@next == 0 or reports[@next - 1].at < until)

@@ -12,82 +12,6 @@ data Request {
   is_ambiguous: Bool = false,
 }
 
-// The command that a request is, before its device is heard from.
-spec fn Request.command(self) -> Command {
-  Command {
-    at: @at,
-    goal: @goal,
-    phrase: @phrase,
-    ordered: @ordered,
-    order: @order,
-    outcome: :waiting,
-  }
-}
-
-spec fn Request.became(self, command: Command) -> Bool {
-  @at == command.at
-    and @goal == command.goal
-    and @phrase == command.phrase
-    and @ordered == command.ordered
-    and @order == command.order
-}
-
-spec fn phrase_count(requests: [Request], said: Report) -> Int {
-  requests.count(request => was_spoken_as(request.command(), said))
-}
-
-spec fn order_count(requests: [Request], position: Int) -> Int {
-  requests.count(request => request.order == position)
-}
-
-spec fn has_each_phrase(requests: [Request], reports: [Report]) -> Bool {
-  every said: Report {
-    if said.event is :heard(_, _) { phrase_count(requests, said) == reports.count_of(said) }
-  }
-}
-
-spec fn hub_claimants(requests: [Request], reports: [Report], position: Int, waits: Waits) -> Int {
-  requests.count(request => could_own(request.command(), reports, position, waits))
-}
-
-spec fn hub_watchers(requests: [Request], reports: [Report], position: Int, waits: Waits) -> Int {
-  requests.count(request => was_watching(request.command(), reports, position, waits))
-}
-
-// Whether the request's labels are right, given all the requests that compete for the hub's orders.
-spec fn Request.is_judged(self, all: [Request], reports: [Report], waits: Waits) -> Bool {
-  @is_ambiguous == (any position in 0..reports.size {
-    reports[position].event is :sent(_)
-      and could_own(@command(), reports, position, waits)
-      and hub_claimants(all, reports, position, waits) > 1
-  })
-    and (every position in 0..reports.size {
-      if reports[position].event is :sent(_) and could_own(@command(), reports, position, waits) {
-        @order == position or hub_claimants(all, reports, position, waits) > 1
-      }
-    })
-    and if @wrong_order is some(stray) {
-      @order is none
-        and was_watching(@command(), reports, stray.position, waits)
-        and reports[stray.position].event is :sent(given)
-        and given.state == stray.state
-        and given.state != @goal.state
-        and stray.is_ambiguous == (hub_watchers(all, reports, stray.position, waits) > 1)
-    } else {
-      true
-    }
-}
-
-// Whether two lists have as many requests waiting for each of the hub's orders.
-spec fn compete_alike(a: [Request], b: [Request], reports: [Report], waits: Waits) -> Bool {
-  every position in 0..reports.size {
-    if reports[position].event is :sent(_) {
-      hub_claimants(a, reports, position, waits) == hub_claimants(b, reports, position, waits)
-        and hub_watchers(a, reports, position, waits) == hub_watchers(b, reports, position, waits)
-    }
-  }
-}
-
 // Returns a request for each phrase that was understood, and for each order that follows none.
 // An order of that kind, as from a timer, may be what a device's report is about.
 fn link_orders(reports: [Report], waits: Waits) -> List<Request> {
@@ -140,38 +64,7 @@ fn link_orders(reports: [Report], waits: Waits) -> List<Request> {
     }
   }
 
-  prove every i in 0..requests.size, position in 0..reports.size {
-    if reports[position].event is :sent(_) {
-      could_own(requests[i].command(), reports, position, waits)
-          == matching.is_taker(asks, orders.answers, i, reports, position)
-        and was_watching(requests[i].command(), reports, position, waits)
-          == matching.is_watcher(asks, orders.answers, i, reports, position)
-    }
-  }
-
-  prove every position in 0..reports.size {
-    if reports[position].event is :sent(_) {
-      hub_claimants(requests, reports, position, waits)
-          == matching.taker_count(asks, orders.answers, reports, position)
-        and hub_watchers(requests, reports, position, waits)
-          == matching.watcher_count(asks, orders.answers, reports, position)
-    }
-  } by {
-    everyone = range_list(0, asks.size)
-    count_alike(
-      requests,
-      request => could_own(request.command(), reports, position, waits),
-      everyone,
-      i => matching.is_taker(asks, orders.answers, i, reports, position),
-    )
-    count_alike(
-      requests,
-      request => was_watching(request.command(), reports, position, waits),
-      everyone,
-      i => matching.is_watcher(asks, orders.answers, i, reports, position),
-    )
-  }
-
+  proof requests_compete_as_asks(requests, asks, orders, reports, waits)
   spec judged = requests
   prove every request in requests { request.is_judged(judged, reports, waits) }
 
