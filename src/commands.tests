@@ -58,6 +58,12 @@ test "nothing is blamed while there's still time" {
   expect outcomes("0 heard lamp on; 1 sent lamp off", now: 20.0) == [:waiting, :waiting]
 }
 
+test "the hub has its time even if that's longer than a device's" {
+  reports = story("0 heard lamp on")
+  expect link(reports, Waits { hub: 1m }, second(60.0))[0].outcome == :waiting
+  expect link(reports, Waits { hub: 1m }, second(60.5))[0].outcome == :failed(:not_sent)
+}
+
 test "a device that was in that state within the hour neither succeeds nor is blamed" {
   expect outcomes("0 state lamp on; 3600 heard lamp on; 3600 sent lamp on") == [:already_so]
   expect outcomes("0 state lamp on; 3601 heard lamp on; 3601 sent lamp on")

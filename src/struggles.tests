@@ -69,6 +69,17 @@ test "a phrase that wasn't understood continues a failure, and not a success" {
   expect phrases("0 heard lamp on; 1 state lamp on; 25 garbled lamb") == "lamp on | lamb"
 }
 
+test "a phrase that wasn't understood joins a command up to the retry gap away, and no further" {
+  expect phrases("0 garbled lamb; 30 heard lamp on") == "lamb, lamp on"
+  expect phrases("0 garbled lamb; 30.5 heard lamp on") == "lamb | lamp on"
+  expect phrases("0 heard lamp on; 30 garbled lamb") == "lamp on, lamb"
+  expect phrases("0 heard lamp on; 30.5 garbled lamb") == "lamp on | lamb"
+}
+
+test "between two commands, it joins the one that follows" {
+  expect phrases("0 heard fan on; 1 garbled lamb; 20 heard lamp on") == "fan on | lamb, lamp on"
+}
+
 test "three tries that were never understood are one task too" {
   text = "0 garbled a; 5 garbled b; 10 garbled c; 99 garbled d"
   expect phrases(text) == "a, b, c | d"
