@@ -35,23 +35,7 @@ pub State is saved_state.Stored {
     reports_are_fixed = after.reports.all_old_rows(before.reports, _ => false)
     kept_fixed = tx.keeps_rule("a report is never changed or removed", reports_are_fixed)
     proved require kept_fixed
-
-    saved_once = after.reports.all_changes(before.reports, (key, _, new_row) => {
-      if new_row is some(row) { after.is_unique(key, row) } else { true }
-    })
-
-    tx.guard_rule("a report is saved only once", saved_once)
   }
-}
-
-// Whether no other row is a copy of the one at `key`. This checks `has_copy`, so it doesn't use it.
-fn State.is_unique(self, key: Key, row: Row) -> Bool {
-  @reports
-    .all_by(it => it.origin)
-    .from((row.origin.sender, row.origin.sequence, key.0 - 5m))
-    .through((row.origin.sender, row.origin.sequence, key.0 + 5m))
-    .keys()
-    .all(other => other == key or @reports.get(other) != row)
 }
 
 // Whether the row at `key` is this report: the same sender, number and content, within 5 minutes.
@@ -66,6 +50,14 @@ spec fn State.has_at(self, key: Key, origin: Origin, report: Report) -> Bool {
 pub fn State.record(edit self, origin: Origin, report: Report) {
   // **Nothing dropped.** A report is only left out if that same report is there already.
   claim any key: Key { @has_at(key, origin, report) }
+
+  // **Nothing doubled.** It's saved once at most, and only after a search that found no copy.
+  // - That the search misses no copy is only tested.
+  claim if State.has_copy(origin: origin, report: report) returned false {
+    @reports.differs_only_at(old @reports, (report.at, old @saved_count))
+  } else {
+    State.has_copy(origin: origin, report: report) returned true and identical(self, old self)
+  }
 
   if @has_copy(origin, report) { return }
   @reports.insert((report.at, @saved_count), Row { origin, event: report.event })

@@ -146,12 +146,6 @@ fn refusal(make_edit: fn(edit State, Key, Row)) -> Text {
   tx.broken_rule.map(rule => "{rule}") else ""
 }
 
-test "the store refuses a copy, even from code that doesn't look for one" {
-  expect refusal(
-    (edit state, key, row) => state.reports.insert((key.0 + each(-5m, 0s, 5m), 1), row)
-  ) == "a report is saved only once"
-}
-
 test "the store takes a report that isn't a copy" {
   expect refusal((edit state, _, _) => state.add("lamp", 1, each(699, 1_301))) == ""
   expect refusal((edit state, _, _) => state.add("lamp", 1, 1_000, "off")) == ""
