@@ -243,6 +243,15 @@ test "a report that's delivered twice at once, and again after a restart, confir
   })
 }
 
+test "a report that's delivered three times at once is saved once" {
+  with_server(scenario: () => {
+    datagram = "\{\"from\":\"mic\",\"seq\":1,{heard}}"
+    replies = simulate(only: [], () => tasks.map_index(3, i => send("route-{i}", datagram)))
+    expect replies == ["ok 1", "ok 1", "ok 1"]
+    expect ask("summary")[0] == "1 task, with 1 attempt."
+  })
+}
+
 test "a command's three reports are linked in whatever order they're saved" {
   with_server(scenario: () => {
     senders = [("lamp", lamp_is_on), ("hub", sent), ("mic", heard)]
