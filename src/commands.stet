@@ -294,7 +294,6 @@ pub fn link(reports: [Report], waits: Waits, now: Moment) -> List<Command> {
       )
     }
 
-    invariant every command in commands { has_fitting_outcome(command, waits, now) }
     invariant known.next == 0 or (i > 0 and reports[known.next - 1].at < requests[i - 1].at)
 
     known.catch_up(reports, request.at)

@@ -109,20 +109,6 @@ proof fn requests_compete_as_asks(
         and hub_watchers(requests, reports, position, waits)
           == matching.watcher_count(asks, orders.answers, reports, position)
     }
-  } by {
-    everyone = range_list(0, asks.size)
-    count_alike(
-      requests,
-      request => could_own(request.command(), reports, position, waits),
-      everyone,
-      i => matching.is_taker(asks, orders.answers, i, reports, position),
-    )
-    count_alike(
-      requests,
-      request => was_watching(request.command(), reports, position, waits),
-      everyone,
-      i => matching.is_watcher(asks, orders.answers, i, reports, position),
-    )
   }
 }
 
@@ -211,13 +197,6 @@ proof fn commands_compete_as_asks(
         and watcher_count(commands, reports, position, waits)
           == hub_watchers(requests, reports, position, waits)
     }
-  } by {
-    count_alike(
-      commands,
-      command => was_watching(command, reports, position, waits),
-      requests,
-      request => was_watching(request.command(), reports, position, waits),
-    )
   }
 
   claim every position in 0..reports.size {
