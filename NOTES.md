@@ -6,6 +6,7 @@ SPEC.md is a brief, so these are decisions for the owner to confirm.
 - **Which try gets a report that fits several?** The latest, since he tried again because nothing had happened. All that were waiting for it are labeled ambiguous.
 - **Does a command succeed if the hub's report is missing?** Yes, if the device reports the requested state, because UDP may have lost the hub's report.
 - **What if the device was already in that state, and says nothing?** That isn't a success, as the spec says, but the device isn't accused of ignoring the order.
+- **How late can a copy be?** Five minutes, since a sender may use its numbers again after a reboot. One that's resent later than that with no fresh `age_ms` looks like a new report, and could confirm a second command, against rule 2. Closing that needs numbers that are never used again, or a boot number in each report.
 - **Who may write and read?** Anyone who can reach the UDP port can report. The diary holds what he says at home, so it's only served to this machine.
 
 ## Rules that must always hold
@@ -18,6 +19,7 @@ SPEC.md is a brief, so these are decisions for the owner to confirm.
 
 ## Other rules
 - Any other state for the same device within the retry gap is a reversal, even if he meant it. The task's goal is what he asked for last.
+- A task that's done stays done if the device changes afterward, unless he asks again within the retry gap.
 - A phrase that wasn't understood joins the command that quickly follows it, or else an unconfirmed one just before it. That's a guess, and is labeled ambiguous.
 - A report may come up to half a second before the one that caused it. A device's report that comes before the words, or over half a second before the order, is an ambiguous match.
 - A failure that rests on a wrong order or a wrong state is ambiguous if another command was also waiting to hear of that device.

@@ -71,20 +71,40 @@ Each may be up to 10m. Only the reports are saved, so a new value applies to the
 
 ## What's proved
 
-For any reports, and the commands that were found in them:
+**Saving**
+- A report isn't acknowledged until it has been recorded and the store has said that it's on disk. A reply goes to its sender, and is never longer than the datagram.
+- A report is left out only if the same one is saved already. It's saved only after a search for a copy has found none. That the search misses no copy is only tested.
+- A saved report is never changed or removed. That's checked on every save too.
+- A read of a stretch of time gives every report that's saved for it, in order, or is refused if there are over the limit.
+
+These take the store's word for what it does with its tables and its disk.
+
+**Linking,** for any reports that are linked together:
+- Each phrase that was understood is exactly one command. Each of the hub's orders belongs to exactly one command, which asked for that state in time.
 - A command succeeds only if a report says that its device is in the requested state, in time.
 - One saved report never confirms two commands.
-- A command only goes without a report that could have confirmed it if that report confirmed another, and then both are labeled ambiguous.
-- A command isn't called a failure while the hub or the device still has time.
-- Quick tries at the same device are assigned to the same task, and a try that follows none begins its own.
-- A task is only called done if one of its attempts was confirmed, and asked for what was finally wanted.
+- A command only goes without an order or a confirmation that fits it if another command was waiting for that too. Then both are labeled ambiguous. Which of them gets it is only tested.
+- A command is also labeled if its confirmation came before the words, or over half a second before the order. So is one that fails by a wrong order or state, unless that was reported while it alone was waiting to hear of that device. A command is only ever labeled for such a rival or such an early confirmation.
+- A command isn't called a failure while the hub or the device still has time, and isn't left waiting after that.
+- The hub is only blamed for a command that has no order, and a device for one that has. A wrong order or state that's named was really reported.
+- A device is only "already in that state" if its last report before the command said so, within the hour. That it then gets this excuse is only tested.
+
+**Tasks**
+- Each phrase, understood or not, is exactly one attempt in one task.
+- Quick tries at the same device are in the same task, and each try in a task quickly follows the one before, at the same device. For a phrase that wasn't understood the device is a guess, which is only tested.
+- A task is done exactly if an attempt was confirmed, he asked for nothing different afterward, and either that success came no more than half a second before his last command, or that command found the device already in that state. Its time runs from his first word to the first success of the first kind, or if there's none, to the latest of the second.
+- A task that isn't done is waiting, not confirmed or not done, as his last command was.
+
+The proofs are about calls that return. They don't rule out a panic, or running out of memory or time.
 
 ## What's only tested
 
-- Reading datagrams, recognizing copies, and keeping acknowledged reports through crashes and power cuts.
-- Turning phrases and orders into commands, choosing between rivals, and naming the stage that failed.
-- That sure matches aren't labeled ambiguous.
-- Guessing the device for a phrase that wasn't understood, and collecting the assigned attempts into tasks with none lost.
-- Periods, durations, totals and the wording of answers.
+- Reading datagrams and questions, and that a valid report is accepted.
+- Finding every copy, since a proof can't see into an index on disk. It's compared with a plain list on generated deliveries, and tried with copies that come at once and after a restart.
+- That what the store has saved survives crashes, power cuts and a bad disk.
+- The flags, the time zone, which reports are read for a period, and which tasks belong to it, around midnight too.
+- Whether a failure is named as silence or as a wrong order or state, and which one if there were several.
+- Confused phrases, totals, medians, rankings and wording. The diary's lines and the main totals are compared with the linked commands on generated reports.
+- That other users can't read the data folder, and that questions are only answered on 127.0.0.1.
 
-That a saved report is never changed or removed is checked on every save. test/run.py runs the built server with 50,000 reports, and slow/million.sh with a million.
+test/run.py runs the built server with 50,000 reports, and slow/million.sh with a million.
