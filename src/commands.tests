@@ -72,6 +72,27 @@ test "a device that was in that state within the hour neither succeeds nor is bl
     == [:failed(:no_response)]
 }
 
+test "a device that an earlier command then takes out of that state has no excuse" {
+  misheard = "0 state lamp on; 10 heard lamp off"
+  expect outcomes(
+    "{misheard}; 10 sent lamp off; 12 heard lamp on; 12 sent lamp on; 13 state lamp off"
+  )[1] == :failed(:no_response)
+  expect outcomes("{misheard}; 11 heard lamp on; 12 sent lamp off; 13 state lamp off")[1]
+    == :failed(:not_sent)
+}
+
+test "nor has one that left that state before its order was sent" {
+  cause = each("heard", "sent")
+  text = "0 state fan on; 10 heard fan on; 11 {cause} fan off; 12 state fan off; 13 sent fan on"
+  expect outcomes(text)[0] == :failed(:no_response)
+}
+
+test "a device keeps its excuse if it only left that state to obey a later command" {
+  misheard = "0 state lamp on; 10 heard lamp on; 10 sent lamp on"
+  expect outcomes("{misheard}; 12 heard lamp off; 12 sent lamp off; 13 state lamp off")
+    == [:already_so, :confirmed(5, second(13.0))]
+}
+
 test "the hub's report may overtake the recognizer's" {
   text = "0 sent lamp on; 0.25 heard lamp on; 1 state lamp on"
   expect outcomes(text) == [:confirmed(2, second(1.0))] and labels(text) == [false]

@@ -48,6 +48,11 @@ test "asking again after a success only undoes it if the device has changed sinc
     == [:not_done]
 }
 
+test "a task isn't done if he asks again to overrule a timer, and the timer wins" {
+  timer = "0 heard lamp on; 1 state lamp on; 4 sent lamp off"
+  expect endings("{timer}; 5 heard lamp on; 5 sent lamp on; 6 state lamp off") == [:not_done]
+}
+
 test "a task is done when a slow device first reports" {
   expect endings("0 heard bed up; 4 heard bed up; 9 state bed up; 13 state bed up") == [:done(9s)]
 }
