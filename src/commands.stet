@@ -132,10 +132,13 @@ spec fn watcher_count(commands: [Command], reports: [Report], position: Int, wai
   commands.count(command => was_watching(command, reports, position, waits))
 }
 
-// Whether the confirmation came before the words, or over half a second before the order.
+// Whether that time is before the words, or over half a second before the order.
+spec fn is_early(at: Moment, command: Command) -> Bool {
+  at < command.at or at < (command.ordered else at) - 500ms
+}
+
 spec fn was_confirmed_early(command: Command) -> Bool {
-  command.outcome is :confirmed(_, at)
-    and (at < command.at or at < (command.ordered else at) - 500ms)
+  command.outcome is :confirmed(_, at) and is_early(at, command)
 }
 
 // Whether the outcome suits how far the command got, and whether it still has time.
@@ -161,6 +164,22 @@ spec fn is_latest_state(reports: [Report], position: Int, goal: Goal, until: Mom
         reports[later].at >= until
       }
     }
+}
+
+// Whether the report gives the command's device another state, between the words and the deadline.
+spec fn contradicts(report: Report, command: Command, waits: Waits) -> Bool {
+  report.event is :reported(goal)
+    and goal.target == command.goal.target
+    and goal.state != command.goal.state
+    and command.at <= report.at <= deadline(command, waits)
+}
+
+// A device gets its orders as the hub sends them. Where one is missing, only the words can tell.
+spec fn was_given_after(later: Command, earlier: Command) -> Bool {
+  match (later.order, earlier.order) {
+    (some(second), some(first)) => second > first
+    else => later.at > earlier.at
+  }
 }
 
 // The reports are in order of time, and so are the commands that this returns.
@@ -265,6 +284,15 @@ pub fn link(reports: [Report], waits: Waits, now: Moment) -> List<Command> {
       any position in 0..reports.size {
         is_latest_state(reports, position, command.goal, command.at)
           and command.at - reports[position].at <= 1h
+      }
+    }
+  }
+
+  // Nor did it leave that state while the command waited, except afterward, to obey a later one.
+  claim every command in result, position in 0..reports.size {
+    if command.outcome is :already_so and contradicts(reports[position], command, waits) {
+      not is_early(reports[position].at, command) and any other in result {
+        confirmation(other) == position and was_given_after(other, command)
       }
     }
   }
