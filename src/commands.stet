@@ -322,6 +322,12 @@ pub fn link(reports: [Report], waits: Waits, now: Moment) -> List<Command> {
       )
     }
 
+    invariant every done in 0..i {
+      if commands[done].outcome is :already_so {
+        requests[done].keeps_state(requests, states.owners, reports, waits)
+      }
+    }
+
     invariant known.next == 0 or (i > 0 and reports[known.next - 1].at < requests[i - 1].at)
 
     known.catch_up(reports, request.at)
@@ -339,7 +345,9 @@ pub fn link(reports: [Report], waits: Waits, now: Moment) -> List<Command> {
       command.outcome = :confirmed(position, reports[position].at)
       if request.came_after(reports[position]) { command.is_ambiguous = true }
     } else if not request.has_time_left(waits, now) {
-      (outcome, is_in_doubt) = request.explain_silence(states.spare(asks[i], reports), known)
+      has_excuse = known.holds(request.goal, request.at)
+        and not request.was_undone(requests, states.owners, reports, waits)
+      (outcome, is_in_doubt) = request.explain_silence(states.spare(asks[i], reports), has_excuse)
       command.outcome = outcome
       if is_in_doubt { command.is_ambiguous = true }
     }
@@ -374,14 +382,42 @@ fn Request.came_after(self, report: Report) -> Bool {
   report.at < @at or (@ordered is some(ordered) and report.at < ordered - matching.max_overtake)
 }
 
+// Whether the device reported another state while this waited, except to obey a later command. An
+// earlier command may still have been taking effect when he spoke.
+fn Request.was_undone(
+  self,
+  requests: [Request],
+  owners: [Size?],
+  reports: [Report],
+  waits: Waits,
+) -> Bool {
+  proved require matching.in_order(reports)
+  claim result == not @keeps_state(requests, owners, reports, waits)
+
+  (start, end) = @ask_of_device(waits).window(reports)
+  for position in start..end {
+    report = reports[position]
+    :reported(goal) = report.event else continue
+    if report.at < @at or goal.target != @goal.target or goal.state == @goal.state { continue }
+    obeys_later = owners[position] is some(owner) and requests[owner].follows(self)
+    if not obeys_later or @came_after(report) { return true }
+  }
+
+  false
+}
+
+fn Request.follows(self, other: Request) -> Bool {
+  if @order is some(own) and other.order is some(theirs) { own > theirs } else { @at > other.at }
+}
+
 // `other_state` is what the device reported in place of the state that was asked for. This also
 // returns whether the outcome rests on a report that might have been about another command.
-fn Request.explain_silence(self, other_state: Stray?, known: KnownStates) -> (Outcome, Bool) {
+fn Request.explain_silence(self, other_state: Stray?, has_excuse: Bool) -> (Outcome, Bool) {
   if @wrong_order is some(order) {
     return (:failed(:wrong_order(order.state)), order.is_ambiguous)
   }
 
-  if other_state is none and known.holds(@goal, @at) { return (:already_so, false) }
+  if has_excuse { return (:already_so, false) }
   if @ordered is none { return (:failed(:not_sent), false) }
   other = other_state else return (:failed(:no_response), false)
   (:failed(:wrong_state(other.state)), other.is_ambiguous)

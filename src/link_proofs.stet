@@ -209,6 +209,25 @@ proof fn commands_compete_as_asks(
   }
 }
 
+// Whether each other state that the device reported in the request's wait answers a later request.
+spec fn Request.keeps_state(
+  self,
+  requests: [Request],
+  owners: [Size?],
+  reports: [Report],
+  waits: Waits,
+) -> Bool {
+  every position in 0..reports.size {
+    if contradicts(reports[position], @command(), waits) {
+      not is_early(reports[position].at, @command())
+        and position < owners.size
+        and owners[position] is some(owner)
+        and owner < requests.size
+        and was_given_after(requests[owner].command(), @command())
+    }
+  }
+}
+
 // Whether each state that's known is its device's last one, among the reports that were read.
 spec fn KnownStates.has_read(self, reports: [Report]) -> Bool {
   @next <= reports.size and every target: Text {
