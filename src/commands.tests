@@ -138,6 +138,13 @@ test "a wrong state is ambiguous if it may be a step toward a later command's" {
   expect labels(text) == [true, false]
 }
 
+test "a wrong state that's reported before its command is an ambiguous match" {
+  expect labels("0 state lamp off; 0.25 heard lamp on; 0.25 sent lamp on") == [true]
+  expect labels("0 heard lamp on; 1 state lamp off; 4 sent lamp on") == [true]
+  expect labels("0 heard lamp on; 1 state lamp off; 1.5 sent lamp on") == [false]
+  expect labels("0 heard lamp on; 1 state lamp off; 4 sent lamp on; 5 state lamp off") == [false]
+}
+
 test "a wrong state or order is sure if nothing else was waiting to hear of that device" {
   expect labels("0 sent bed up; 3 sent fan on; 5 state bed stuck") == [false, false]
   expect labels("0 sent bed up; 1 state bed up; 3 sent bed down; 5 state bed stuck")
