@@ -141,6 +141,24 @@ spec fn was_confirmed_early(command: Command) -> Bool {
   command.outcome is :confirmed(_, at) and is_early(at, command)
 }
 
+// Whether the report is a state that came too early to be surely about the command.
+spec fn is_early_state(report: Report, command: Command) -> Bool {
+  report.event is :reported(_) and is_early(report.at, command)
+}
+
+// Whether the wrong order or state at `position` can only be about this command.
+spec fn is_sure_blame(
+  command: Command,
+  commands: [Command],
+  reports: [Report],
+  position: Int,
+  waits: Waits,
+) -> Bool {
+  reports.get(position) is some(report)
+    and not is_early_state(report, command)
+    and watcher_count(commands, reports, position, waits) <= 1
+}
+
 // Whether the outcome suits how far the command got, and whether it still has time.
 spec fn has_fitting_outcome(command: Command, waits: Waits, now: Moment) -> Bool {
   has_time = now <= command.at + waits.hub or now <= deadline(command, waits)
@@ -244,12 +262,12 @@ pub fn link(reports: [Report], waits: Waits, now: Moment) -> List<Command> {
   }
 
   // **No blame on a guess.** A wrong order or state was really reported, and the command is
-  // ambiguous unless it alone was waiting to hear of that device.
+  // ambiguous unless it alone was waiting to hear of that device, and the state wasn't too early.
   claim every command in result {
     if command.outcome is :failed(:wrong_order(_) | :wrong_state(_)) {
       any position in 0..reports.size {
         is_blamed_on(command, reports, position, waits)
-          and (command.is_ambiguous or watcher_count(result, reports, position, waits) <= 1)
+          and (command.is_ambiguous or is_sure_blame(command, result, reports, position, waits))
       }
     }
   }
@@ -261,7 +279,7 @@ pub fn link(reports: [Report], waits: Waits, now: Moment) -> List<Command> {
         (could_own(command, reports, position, waits)
             and claimant_count(result, reports, position, waits) > 1)
           or (is_blamed_on(command, reports, position, waits)
-            and watcher_count(result, reports, position, waits) > 1)
+            and not is_sure_blame(command, result, reports, position, waits))
       }
     }
   }
