@@ -84,7 +84,7 @@ These take the store's word for what it does with its tables and its disk.
 - A command succeeds only if a report says that its device is in the requested state, in time.
 - One saved report never confirms two commands.
 - A command only goes without an order or a confirmation that fits it if another command was waiting for that too. Then both are labeled ambiguous. Which of them gets it is only tested.
-- A command is also labeled if its confirmation came before the words, or over half a second before the order. So is one that fails by a wrong order or state, unless that was reported while it alone was waiting to hear of that device. A command is only ever labeled for such a rival or such an early confirmation.
+- A command is also labeled if its confirmation, or the wrong state that it fails by, came before the words or over half a second before the order. So is one that fails by a wrong order or state, unless that was reported while it alone was waiting to hear of that device. A command is only ever labeled for such a rival or such an early report.
 - A command isn't called a failure while the hub or the device still has time, and isn't left waiting after that.
 - The hub is only blamed for a command that has no order, and a device for one that has. A wrong order or state that's named was really reported.
 - A device is only "already in that state" if its last report before the command said so, within the hour, and any other state that it reported while the command waited confirmed a later command. That it then gets this excuse is only tested.

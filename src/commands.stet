@@ -361,7 +361,7 @@ pub fn link(reports: [Report], waits: Waits, now: Moment) -> List<Command> {
 
     if states.answers[i] is some(position) {
       command.outcome = :confirmed(position, reports[position].at)
-      if request.came_after(reports[position]) { command.is_ambiguous = true }
+      if request.came_after(reports[position].at) { command.is_ambiguous = true }
     } else if not request.has_time_left(waits, now) {
       has_excuse = known.holds(request.goal, request.at)
         and not request.was_undone(requests, states.owners, reports, waits)
@@ -377,6 +377,7 @@ pub fn link(reports: [Report], waits: Waits, now: Moment) -> List<Command> {
     commands.count(command => was_spoken_as(command, said)) == phrase_count(requests, said)
   }
 
+  proof later_requests_are_commands(commands, requests, states.owners, reports, waits)
   proof commands_compete_as_asks(commands, requests, asks, states, reports, waits)
   commands
 }
@@ -396,8 +397,8 @@ fn Request.has_time_left(self, waits: Waits, now: Moment) -> Bool {
 }
 
 // Such a report may have overtaken the command on the network, or may have had another cause.
-fn Request.came_after(self, report: Report) -> Bool {
-  report.at < @at or (@ordered is some(ordered) and report.at < ordered - matching.max_overtake)
+fn Request.came_after(self, reported: Moment) -> Bool {
+  reported < @at or (@ordered is some(ordered) and reported < ordered - matching.max_overtake)
 }
 
 // Whether the device reported another state while this waited, except to obey a later command. An
@@ -418,7 +419,7 @@ fn Request.was_undone(
     :reported(goal) = report.event else continue
     if report.at < @at or goal.target != @goal.target or goal.state == @goal.state { continue }
     obeys_later = owners[position] is some(owner) and requests[owner].follows(self)
-    if not obeys_later or @came_after(report) { return true }
+    if not obeys_later or @came_after(report.at) { return true }
   }
 
   false
@@ -429,7 +430,7 @@ fn Request.follows(self, other: Request) -> Bool {
 }
 
 // `other_state` is what the device reported in place of the state that was asked for. This also
-// returns whether the outcome rests on a report that might have been about another command.
+// returns whether the outcome rests on a report that might not have been about this command.
 fn Request.explain_silence(self, other_state: Stray?, has_excuse: Bool) -> (Outcome, Bool) {
   if @wrong_order is some(order) {
     return (:failed(:wrong_order(order.state)), order.is_ambiguous)
@@ -438,7 +439,7 @@ fn Request.explain_silence(self, other_state: Stray?, has_excuse: Bool) -> (Outc
   if has_excuse { return (:already_so, false) }
   if @ordered is none { return (:failed(:not_sent), false) }
   other = other_state else return (:failed(:no_response), false)
-  (:failed(:wrong_state(other.state)), other.is_ambiguous)
+  (:failed(:wrong_state(other.state)), other.is_ambiguous or @came_after(other.at))
 }
 
 // Each device's latest state, among the reports before `next`.

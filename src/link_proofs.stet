@@ -130,7 +130,10 @@ spec fn is_labeled(
       is_blamed_on(command, reports, position, waits)
         and position < min(states.owners.size, states.watchers.size)
         and states.owners[position] is none
-        and command.is_ambiguous == (has_rival or states.watchers[position] > 1)
+        and command.is_ambiguous
+          == (has_rival
+            or states.watchers[position] > 1
+            or is_early_state(reports[position], command))
     }
     else => command.is_ambiguous == (has_rival or was_confirmed_early(command))
   }
@@ -224,6 +227,37 @@ spec fn Request.keeps_state(
         and owners[position] is some(owner)
         and owner < requests.size
         and was_given_after(requests[owner].command(), @command())
+    }
+  }
+}
+
+// The later request that a state answers is the command that it confirmed.
+proof fn later_requests_are_commands(
+  commands: [Command],
+  requests: [Request],
+  owners: [Size?],
+  reports: [Report],
+  waits: Waits,
+) {
+  require requests.size == commands.size
+  require every i, command in commands {
+    requests[i].became(command)
+      and if command.outcome is :already_so {
+        requests[i].keeps_state(requests, owners, reports, waits)
+      } else {
+        true
+      }
+  }
+
+  require every position, owner in owners {
+    if owner is some(i) { i < commands.size and confirmation(commands[i]) == position }
+  }
+
+  claim every command in commands, position in 0..reports.size {
+    if command.outcome is :already_so and contradicts(reports[position], command, waits) {
+      not is_early(reports[position].at, command) and any other in commands {
+        confirmation(other) == position and was_given_after(other, command)
+      }
     }
   }
 }

@@ -23,7 +23,7 @@ pub data Matching {
 }
 
 // A state that was given in place of the one that was asked for.
-pub data Stray { position: Size, state: Text, is_ambiguous: Bool }
+pub data Stray { position: Size, at: Moment, state: Text, is_ambiguous: Bool }
 
 pub spec fn in_order(reports: [Report]) -> Bool {
   every i in 0..reports.size, j in i..reports.size { reports[i].at <= reports[j].at }
@@ -376,6 +376,7 @@ pub fn Matching.spare(self, ask: Ask, reports: [Report]) -> Stray? {
     and @watchers.size == reports.size
   claim if result is some(stray) {
     stray.position < reports.size
+      and stray.at == reports[stray.position].at
       and @owners[stray.position] is none
       and is_about(ask, reports[stray.position])
       and is_in_time(ask, reports[stray.position])
@@ -387,7 +388,12 @@ pub fn Matching.spare(self, ask: Ask, reports: [Report]) -> Stray? {
   (start, end) = ask.window(reports)
   for position in reverse start..end {
     if @owners[position] is none and ask.state_in(reports[position]) is some(state) {
-      return Stray { position, state, is_ambiguous: @watchers[position] > 1 }
+      return Stray {
+        position,
+        at: reports[position].at,
+        state,
+        is_ambiguous: @watchers[position] > 1,
+      }
     }
   }
 
