@@ -75,6 +75,8 @@ test "a command that still has time is blamed in no answer" {
   ]
   expect answer_on(12, :summary, text) == ["1 task, with 1 attempt.", "Still waiting: 1 task."]
   expect answer_on(12, :failures, text) == ["Nothing to report."]
+  expect answer_on(12, :times, text)
+    == ["lamp on: 0 tasks done of 1, in 1 attempt. Still waiting: 1 task."]
   expect answer_on(12, :devices, text)
     == ["lamp: obeyed 0 orders of 1.", "  1 time, it was already in that state or still has time."]
 }
@@ -127,6 +129,16 @@ test "tasks are ranked by how long they take, from the first try" {
     "lamp on: 3 tasks (1 ambiguous) done of 3, in 5 attempts. Typically 3.0 seconds, and at worst 12.5 seconds.",
     "lamp off: 1 task done of 1, in 1 attempt. Typically 1.0 seconds, and at worst 1.0 seconds.",
   ]
+}
+
+test "a task that lost its report to a rival is labeled in the times" {
+  expect ask(:times, "0 heard lamp on; 0 sent lamp on; 2 sent lamp on; 3 state lamp on")
+    == ["lamp on: 0 tasks done of 1, in 1 attempt. Not done: 1 task (1 ambiguous)."]
+}
+
+test "a task that hasn't failed isn't ranked as the slowest" {
+  text = "999900 heard fan on; 999909 state fan on; 999990 heard lamp on"
+  expect answer_on(12, :times, text).map(line => line.cut(':').0) == ["fan on", "lamp on"]
 }
 
 test "phrases that were garbled or reversed are counted, with what he said next" {
