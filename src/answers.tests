@@ -192,6 +192,11 @@ fn total(lines: [Text], marker: Str) -> Int {
   })
 }
 
+// The numbers in all the labels such as "(2 ambiguous)", added up.
+fn total_ambiguous(lines: [Text]) -> Int {
+  total(lines.flat_map(line => line.split('(').map(piece => "{piece}")), " ambiguous)")
+}
+
 // The proofs end at the commands and the tasks, so this follows them into the sentences.
 test "whatever is reported, the answers tell of each try, failure and doubt once" (
   steps: List<Step>,
@@ -234,4 +239,27 @@ test "whatever is reported, the answers tell of each try, failure and doubt once
   orders = linked.filter(command => command.ordered is not none)
   expect total(devices, "obeyed") == orders.count(order => order.outcome is :confirmed(_, _))
   expect total(devices, ", the device ") == orders.count(order => order.outcome is :failed(_))
+}
+
+test "whatever is reported, each answer that counts says how much is in doubt or waiting" (
+  steps: List<Step>,
+  seconds_later: u8,
+) {
+  reports = reports_of(steps)
+  now = (reports.last()?.at else Moment.epoch()) + Duration.from_seconds(seconds_later % 32)
+  linked = commands.link(reports, Waits {}, now)
+  tasks = struggles.find_tasks(reports, linked, 30s)
+
+  orders = linked.filter(command => command.ordered is not none)
+  expect total_ambiguous(rankings.devices(orders)) == orders.count(order => order.is_ambiguous)
+
+  failed = tasks.flat_map(task => task.attempts).filter(attempt => attempt.outcome() is :failed(_))
+  expect total_ambiguous(rankings.failures(tasks))
+    == failed.count(attempt => attempt.is_ambiguous())
+
+  for lines in [summary(tasks).filter(line => line.contains(" task")), rankings.times(tasks)] {
+    expect total_ambiguous(lines) == tasks.count(task => task.is_ambiguous())
+    sentences = lines.flat_map(line => line.split('.').map(sentence => "{sentence}"))
+    expect total(sentences, "Still waiting") == tasks.count(task => task.ending() is :waiting)
+  }
 }
