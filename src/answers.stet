@@ -5,6 +5,7 @@ import ./diary { Diary, Settings }
 import ./entries
 import ./questions { Period, Question }
 import ./rankings
+import ./results { TaskResult, result_of }
 import ./struggles { Attempt, Task }
 import ./tally { Tally }
 
@@ -38,7 +39,7 @@ fn summary(tasks: [Task]) -> List<Text> {
 
   for result in TaskResult.all {
     tally = count_tasks(tasks, task => result_of(task) == result)
-    if tally.count > 0 { lines.push("{result.label}: {tally.text("task", "tasks")}.") }
+    if tally.count > 0 { lines.push(result.sentence(tally)) }
   }
 
   for stage in Stage.all {
@@ -49,23 +50,6 @@ fn summary(tasks: [Task]) -> List<Text> {
   }
 
   lines
-}
-
-table TaskResult | label: Str {
-  first_try      | "Done at the first try"
-  struggle       | "Done after more tries"
-  not_done       | "Not done"
-  already_so     | "Not confirmed, but already in that state"
-  waiting        | "Still waiting"
-}
-
-fn result_of(task: Task) -> TaskResult {
-  match task.ending() {
-    :done(_) => if task.attempts.size == 1 { :first_try } else { :struggle }
-    :not_done => :not_done
-    :already_so => :already_so
-    :waiting => :waiting
-  }
 }
 
 fn failed_at(attempt: Attempt, stage: Stage) -> Bool {

@@ -125,7 +125,7 @@ test "tasks are ranked by how long they take, from the first try" {
     300 heard fan on; 400 heard lamp on; 403 state lamp on
     """
   expect ask(:times, text) == [
-    "fan on: 0 tasks done of 1, in 1 attempt.",
+    "fan on: 0 tasks done of 1, in 1 attempt. Not done: 1 task.",
     "lamp on: 3 tasks (1 ambiguous) done of 3, in 5 attempts. Typically 3.0 seconds, and at worst 12.5 seconds.",
     "lamp off: 1 task done of 1, in 1 attempt. Typically 1.0 seconds, and at worst 1.0 seconds.",
   ]

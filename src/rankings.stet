@@ -1,6 +1,7 @@
 // The answers that rank commands and devices, with the worst first. Ties go by name.
 import ./commands { Command, Failure }
 import ./entries { describe_failure, seconds }
+import ./results { TaskResult, result_of }
 import ./struggles { Task }
 import ./tally { Tally }
 
@@ -47,6 +48,7 @@ pub fn failures(tasks: [Task]) -> List<Text> {
 data Device {
   record: Record = Record {},
   obeyed: Tally = Tally {},
+  undecided: Tally = Tally {},
   delays: List<Duration> = [],  // only from the matches that are sure
 }
 
@@ -65,7 +67,7 @@ pub fn devices(orders: [Command]) -> List<Text> {
         if not order.is_ambiguous { device.delays.push(max(at - ordered, 0s)) }
       }
       :failed(failure) => device.record.add_failure(failure, order.is_ambiguous)
-      :waiting | :already_so => {}
+      :waiting | :already_so => device.undecided.add(order.is_ambiguous)
     }
   }
 
@@ -80,10 +82,9 @@ fn Device.describe(self, name: Str) -> List<Text> {
     "{name}: obeyed {@obeyed.text("order", "orders")} of {@record.total.with_commas()}{speed}.",
   ]
   lines.append(@record.details())
-  undecided = @record.total - @obeyed.count - @record.failed()
-  if undecided > 0 {
+  if @undecided.count > 0 {
     lines.push(
-      "  {undecided.with_noun("time", "times")}, it was already in that state or still has time."
+      "  {@undecided.text("time", "times")}, it was already in that state or still has time."
     )
   }
 
@@ -92,12 +93,13 @@ fn Device.describe(self, name: Str) -> List<Text> {
 
 data Effort {
   done: Tally = Tally {},
+  others: Map<TaskResult, Tally> = Map(),
   times: List<Duration> = [],
   tasks: Int = 0,
   attempts: Int = 0,
 }
 
-// How long each task takes, counting every try. Those that were never done come first.
+// How long each task takes, counting every try. The slowest come first.
 pub fn times(tasks: [Task]) -> List<Text> {
   var by_name = Map<Text, Effort>()
   for task in tasks {
@@ -107,13 +109,20 @@ pub fn times(tasks: [Task]) -> List<Text> {
     if task.ending() is :done(took) {
       effort.done.add(task.is_ambiguous())
       effort.times.push(took)
+    } else {
+      effort.others.get_or_insert(result_of(task), Tally {}).add(task.is_ambiguous())
     }
   }
 
   by_name.entry_list()
-    .map(entry => (-(median(entry.value.times) else forever), entry.value.describe(entry.key)))
+    .map(entry => (-entry.value.slowness(), entry.value.describe(entry.key)))
     .sorted()
     .map(((_, line)) => line)
+}
+
+// A task that was never done is the slowest of all, but only if it has failed.
+fn Effort.slowness(self) -> Duration {
+  median(@times) else if @others.has(:not_done) { forever } else { 0s }
 }
 
 fn Effort.describe(self, name: Str) -> Text {
@@ -122,8 +131,11 @@ fn Effort.describe(self, name: Str) -> Text {
     else => ""
   }
 
+  others =
+    TaskResult.all.filter_map(result => " {result.sentence(try @others.get(result))}").join("")
   attempts = @attempts.with_noun("attempt", "attempts")
-  "{name}: {@done.text("task", "tasks")} done of {@tasks.with_commas()}, in {attempts}.{durations}"
+  done = @done.text("task", "tasks")
+  "{name}: {done} done of {@tasks.with_commas()}, in {attempts}.{durations}{others}"
 }
 
 // Of two in the middle, this takes the longer, so that it's a time that was really measured.
