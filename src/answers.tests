@@ -181,6 +181,11 @@ test "the time to correct a name runs from taking the command back to the next t
   ]
 }
 
+test "a misheard name may be corrected after midnight" {
+  expect ask(:phrases, "86395 heard fan on; 86398 heard fan off; 86403 heard lamp on")
+    == [`"fan on" was taken as fan on and quickly changed, 1 time. You may have meant "lamp on".`]
+}
+
 test "a plain repetition isn't a confusion" {
   expect ask(:phrases, "0 heard fan on; 3 heard fan on") == ["Nothing to report."]
 }

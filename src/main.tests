@@ -134,6 +134,21 @@ test "a struggle that crosses midnight is one task, on the day that it began" {
   })
 }
 
+test "a struggle that runs for hours past midnight loses no try" {
+  with_server(["--retry-gap", "10m"], () => {
+    set_clock("2027-03-01T23:55:00")
+    for number in 0..30 {
+      expect report("mic", number, `"kind":"heard","phrase":"television"`) == "ok {number}"
+      move_clock(9m)
+    }
+
+    expect report("mic", 30, heard) == "ok 30" and report("lamp", 1, lamp_is_on) == "ok 1"
+    expect ask("summary today") == ["Nothing to report."]
+    expect ask("summary yesterday")[..2]
+      == ["1 task, with 31 attempts.", "Done after more tries: 1 task (1 ambiguous)."]
+  })
+}
+
 test "a command just before midnight keeps its confirmation, even with the longest waits" {
   with_server(["--hub-wait", "10m", "--device-wait", "10m"], () => {
     set_clock("2027-03-01T23:59:59")
