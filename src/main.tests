@@ -149,6 +149,51 @@ test "a struggle that runs for hours past midnight loses no try" {
   })
 }
 
+// Each of these is heard `times` times, with `pause` before each.
+table Sound         | target: Str | state: Str | times: Int | pause: Duration {
+  fan_on            | "fan"       | "on"       | 1          | 1m
+  fan_off           | "fan"       | "off"      | 1          | 1m
+  lamp_on           | "lamp"      | "on"       | 1          | 1m
+  lamp_on_later     | "lamp"      | "on"       | 1          | 11m
+  lamp_on_for_hours | "lamp"      | "on"       | 15         | 9m
+  noise_for_hours   | ""          | ""         | 15         | 9m
+}
+
+type Sounds = List<Sound> where 1 <= it.size <= 3
+
+fn Sound.fields(self, phrase: Str) -> Text {
+  goal = if @target.is_empty() { "" } else { ",\"target\":\"{@target}\",\"state\":\"{@state}\"" }
+  "\"kind\":\"heard\",\"phrase\":\"{phrase}\"{goal}"
+}
+
+test "whatever is heard around midnight, two days say the same apart as together" (
+  evening: Sounds,
+  night: Sounds,
+) {
+  with_server(["--retry-gap", "10m"], () => {
+    set_clock("2027-03-01T23:59:30")
+    for sound in evening { move_clock(-sound.pause * sound.times) }
+    var number = 0
+    for sound in evening + night {
+      for _ in 0..sound.times {
+        move_clock(sound.pause)
+        number += 1
+        expect report("mic", number, sound.fields("{number}")) == "ok {number}"
+      }
+    }
+
+    move_clock(1m)
+    for topic in ["diary", "phrases"] {
+      apart = ask("{topic} yesterday") + ask("{topic} today")
+      expect findings(apart) == findings(ask("{topic} 2 days"))
+    }
+  })
+}
+
+fn findings(lines: [Text]) -> List<Text> {
+  lines.filter(line => line != "Nothing to report.").sorted()
+}
+
 test "a command just before midnight keeps its confirmation, even with the longest waits" {
   with_server(["--hub-wait", "10m", "--device-wait", "10m"], () => {
     set_clock("2027-03-01T23:59:59")
