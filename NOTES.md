@@ -26,7 +26,7 @@ SPEC.md is a brief, so these are decisions for the owner to confirm.
 - A try that the hub sent gets a contested report before one that it didn't. When there are reports enough, like tries get them in order.
 - An order that nobody spoke, as from a timer, isn't a task, but it counts for its device and competes for its reports.
 - A device is "already in that state" if its latest report says so, and is at most an hour old. It loses that excuse if it reports another state while the command waits, unless that's to obey a later command.
-- A task or an order belongs to the day that it began. Linking looks two hours beyond a period, so a struggle that runs on past that is cut there.
+- A task or an order belongs to the day that it began, however long it lasts. Linking looks two hours beyond a period, and further while phrases keep coming within the retry gap.
 - A week, a month and a year are the last 7, 30 and 365 days, including today.
 - "Typically" is the median. A device's speed leaves out ambiguous matches.
 - Reports are timed by the server's clock, so setting it can spoil the links around that moment.

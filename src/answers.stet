@@ -13,7 +13,7 @@ pub fn answer(question: Question, diary: Diary, settings: Settings) -> List<Text
   lines = match question.topic {
     :summary => summary(diary.tasks)
     :failures => rankings.failures(diary.tasks)
-    :phrases => confusions.describe(diary.tasks, settings.retry_gap)
+    :phrases => confusions.describe(diary, settings.retry_gap)
     :devices => rankings.devices(diary.orders)
     :times => rankings.times(diary.tasks)
     :diary => diary.tasks.flat_map(task => entries.describe(task, settings.zone))

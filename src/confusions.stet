@@ -1,5 +1,6 @@
 // Finds the phrases that get confused. Nobody reports what he really said, so the evidence is what
 // he said next.
+import ./diary { Diary }
 import ./reports { Goal }
 import ./struggles { Task }
 
@@ -10,12 +11,11 @@ data Confusion {
 }
 
 // The most frequent come first.
-pub fn describe(tasks: [Task], retry_gap: Duration) -> List<Text> {
+pub fn describe(diary: Diary, retry_gap: Duration) -> List<Text> {
   var counts = Map<Confusion, Int>()
-  for i, task in tasks {
-    for confusion in confusions_in(task, tasks.get(i + 1), retry_gap) {
-      counts.increment(confusion)
-    }
+  for i, task in diary.tasks {
+    next_task = diary.tasks.get(i + 1) else diary.later_tasks.first()
+    for confusion in confusions_in(task, next_task, retry_gap) { counts.increment(confusion) }
   }
 
   counts

@@ -5,14 +5,21 @@ import ./questions { Period }
 import ./reports { Report }
 import ./struggles { Task }
 
+// A command and its rivals have all had their reports by this long after the words.
+pub const settling_time = 1h
+
 // Reports from this long before and after a period are read too, so that what happens around
 // midnight is linked as it would be at any other time.
-pub const margin = commands.state_memory + 1h
+pub const margin = commands.state_memory + settling_time
 
 pub data Settings { waits: Waits, retry_gap: Duration, zone: Zone }
 
 // A task or an order belongs to the period in which it began.
-pub data Diary { tasks: List<Task>, orders: List<Command> }
+pub data Diary {
+  tasks: List<Task>,
+  orders: List<Command>,
+  later_tasks: List<Task>,  // The first after the period may correct the last one in it.
+}
 
 // Returns the period's first moment, and the first one after it.
 pub fn bounds(period: Period, local: Zone) -> (Moment, Moment) {
@@ -24,11 +31,23 @@ pub fn bounds(period: Period, local: Zone) -> (Moment, Moment) {
   (local.start_of_day(period.first), end)
 }
 
+// Follows the phrases after `start` until a pause of over `gap`, and returns when that began.
+pub fn last_word_from(start: Moment, reports: [Report], gap: Duration) -> Moment {
+  var last = start
+  for report in reports {
+    is_phrase = report.event is :garbled(_) | :heard(_, _)
+    if is_phrase and last < report.at <= last + gap { last = report.at }
+  }
+
+  last
+}
+
 pub fn Diary.new(reports: [Report], period: Period, settings: Settings, now: Moment) -> Diary {
   (start, end) = bounds(period, settings.zone)
   var linked = commands.link(reports, settings.waits, now)
   var tasks = struggles.find_tasks(reports, linked, settings.retry_gap)
-  tasks.retain(task => start <= task.began() < end)
+  later_tasks = tasks.split_off(tasks.partition_point(task => task.began() < end))
+  tasks.retain(task => task.began() >= start)
   linked.retain(command => command.ordered is not none and start <= command.at < end)
-  Diary { tasks, orders: linked }
+  Diary { tasks, orders: linked, later_tasks }
 }

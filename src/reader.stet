@@ -5,8 +5,9 @@ import server/listener
 import server/store
 import ./answers
 import ./diary { Diary, Settings }
-import ./questions { Question }
-import ./state { database }
+import ./questions { Period, Question }
+import ./reports { Report }
+import ./state { State, database }
 
 const max_line_size = 256
 const max_reports = 1_000_000  // in one question's period
@@ -34,9 +35,8 @@ pub fn handle_connection(edit connection: listener.Connection, settings: Setting
 pub fn send_goodbye(_socket: net.Conn, _reason: listener.EndReason) {}
 
 fn look_up(question: Question, settings: Settings, now: Moment) -> List<Text> {
-  (start, end) = diary.bounds(question.period, settings.zone)
   found = store.read_state(database.state(), state => {
-    state.reports_between(start - diary.margin, end + diary.margin, max_reports)
+    read_reports(state, question.period, settings)
   }) catch e {
     Log.line("can't read the reports: {e}")
     return ["Sorry, the saved reports can't be read."]
@@ -48,4 +48,17 @@ fn look_up(question: Question, settings: Settings, now: Moment) -> List<Text> {
   cores.compute(
     () => answers.answer(question, Diary(reports, question.period, settings, now), settings)
   ) else ["Sorry, the server is busy or stopping."]
+}
+
+// Returns the reports that bear on a period, or none if there are too many. A struggle belongs to
+// the day that it began, so this reads on for as long as one may have lasted.
+fn read_reports(state: State, period: Period, settings: Settings) -> List<Report>? {
+  (start, end) = diary.bounds(period, settings.zone)
+  var beyond = diary.margin
+  loop {
+    reports = try state.reports_between(start - diary.margin, end + beyond, max_reports)
+    last_word = diary.last_word_from(end, reports, settings.retry_gap)
+    if last_word + diary.settling_time <= end + beyond { return reports }
+    beyond *= 2
+  }
 }
