@@ -244,6 +244,14 @@ test "a line that isn't a question gets help, and he can try again" {
   })
 }
 
+test "a line of any length gets help, and he can try again" {
+  ramble = "a".repeat(each(256, 257, 20_000))
+  with_server(scenario: () => {
+    text = write_bytes("reader", "{ramble}\nsummary\n", 10s).bytes().utf8_lossy()
+    expect text.count("Say summary for") == 1 and text.ends_with("Nothing to report.\n\n")
+  })
+}
+
 test "the calendar's first and last days can be asked about" {
   with_server(scenario: () => {
     expect report("mic", 1, heard) == "ok 1"
