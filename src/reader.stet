@@ -20,7 +20,11 @@ pub const options: listener.Options = listener.Options { idle_timeout: 30m, shut
 pub fn handle_connection(edit connection: listener.Connection, settings: Settings) {
   loop {
     connection.mark_idle()  // A shutdown doesn't wait for a connection that is between requests.
-    line = connection.read_line(max_line_size).utf8_lossy()
+    line = connection.read_line(max_line_size).utf8_lossy() catch :too_long {
+      connection.skip_line()
+      ""  // No question is that long.
+    }
+
     now = Clock.now()
     lines = match questions.parse(line, settings.zone.to_local(now).date) {
       some(question) => look_up(question, settings, now)
