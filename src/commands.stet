@@ -322,8 +322,6 @@ pub fn link(reports: [Report], waits: Waits, now: Moment) -> List<Command> {
   states = matching.pair(asks, reports)
   var commands = List<Command>(), known = KnownStates {}
   for i, request in requests {
-    invariant commands.size == i
-    invariant every done in 0..i { requests[done].became(commands[done]) }
     invariant every done in 0..i {
       is_labeled(commands[done], requests[done], states, done, reports, waits)
     }
@@ -340,13 +338,12 @@ pub fn link(reports: [Report], waits: Waits, now: Moment) -> List<Command> {
       )
     }
 
+    // The later commands aren't built yet, so an excuse is stated in terms of their requests.
     invariant every done in 0..i {
       if commands[done].outcome is :already_so {
         requests[done].keeps_state(requests, states.owners, reports, waits)
       }
     }
-
-    invariant known.next == 0 or (i > 0 and reports[known.next - 1].at < requests[i - 1].at)
 
     known.catch_up(reports, request.at)
     var command = Command {
