@@ -4,9 +4,13 @@
 SPEC.md is a brief, so these are decisions for the owner to confirm.
 - **How quick is "quick"?** A repetition or reversal within 30 s of the last try is the same task. The hub gets 5 s to send an order, and a device 20 s to report.
 - **Which try gets a report that fits several?** The latest, since he tried again because nothing had happened. All that were waiting for it are labeled ambiguous.
-- **Does a command succeed if the hub's report is missing?** Yes, if the device reports the requested state, because UDP may have lost the hub's report.
+- **Is a repeated or late order still his?** No, it's taken for a timer's, and gets the device's report. So if the hub sends "lamp on" twice, or after 6 s, his task is "not done" (ambiguous) though the lamp came on. It could count as part of his command instead.
+- **Did a device ignore an order that he took back?** Yes, with no label, even if "bed down" came two seconds after "bed up". The first could be called superseded instead.
+- **Is a task done if an order that he took back lands last?** Yes. After "on", "off" and "on", a slow lamp that reports on and then off leaves the task done (ambiguous), and him in the dark. It could be undone instead.
+- **Does a command succeed if the hub's report is missing?** Yes, if the device reports the requested state, because UDP may have lost the hub's report. That holds, with no label, even if the hub reported the opposite order and a helper then used the switch. It could be labeled, or held against the hub.
 - **What if the device was already in that state, and says nothing?** That isn't a success, as the spec says, but the device isn't accused of ignoring the order.
-- **How late can a copy be?** Five minutes, since a sender may use its numbers again after a reboot. One that's resent later than that with no fresh `age_ms` looks like a new report, and could confirm a second command, against rule 2. Closing that needs numbers that are never used again, or a boot number in each report.
+- **How late can a copy be?** Five minutes, since a sender may use its numbers again after a reboot. One that's resent later than that with no fresh `age_ms` looks like a new report, and could confirm a second command, against rule 2. And if a device reboots within five minutes and sends the same number and state again, that's taken for a copy, so it may be blamed for silence. Closing both needs numbers that are never used again, or a boot number in each report.
+- **Should a runaway sender be cut off?** It isn't, since that would drop evidence. But a flood makes the questions about its day slow or too large for good (see README.md), and each malformed report adds a line to the log. A quota for each sender would limit both.
 - **Who may write and read?** Anyone who can reach the UDP port can report. The diary holds what he says at home, so it's only served to this machine.
 
 ## Rules that must always hold
@@ -29,6 +33,9 @@ SPEC.md is a brief, so these are decisions for the owner to confirm.
 - A task or an order belongs to the day that it began, however long it lasts. Linking looks two hours beyond a period, and further while phrases keep coming within the retry gap.
 - A week, a month and a year are the last 7, 30 and 365 days, including today.
 - "Typically" is the median. A device's speed leaves out ambiguous matches.
+- In `times`, a task that was never done comes first if it has failed, and otherwise last.
+- A command that he took back is put down to a misheard name only if the very next task asks another device for that state.
+- A report is refused if one of its texts has a control character or a mark that changes the direction of text.
 - Reports are timed by the server's clock, so setting it can spoil the links around that moment.
 - A reply to a datagram is cut to that datagram's size, and one that doesn't begin with `{` gets none.
 - Reports are kept forever.

@@ -43,7 +43,7 @@ A question is one line, and its answer ends with an empty line. Capitals and a f
 | `times` | how long each task takes, from the first try to the device's report |
 | `diary` | every task, and what became of each attempt |
 
-Add `today`, `yesterday`, `week` (the default), `month`, `year`, `10 days` or a date such as `2027-01-06`. Days are in the machine's time zone. A question may cover a million reports, which takes about 2 seconds and 600 MB.
+Add `today`, `yesterday`, `week` (the default), `month`, `year`, `10 days` or a date such as `2027-01-06`. Days are in the machine's time zone. A question may cover a million reports, which takes about 2 seconds and 600 MB if they're spread out. The time grows with the square of a burst, so 60,000 orders within a few seconds take about 40 seconds. Reports are still collected meanwhile.
 
 ## Reports (UDP)
 
@@ -102,9 +102,9 @@ The proofs are about calls that return. They don't rule out a panic, or running 
 - Reading datagrams and questions, and that a valid report is accepted.
 - Finding every copy, since a proof can't see into an index on disk. It's compared with a plain list on generated deliveries, and tried with copies that come at once and after a restart.
 - That what the store has saved survives crashes, power cuts and a bad disk.
-- The flags, the time zone, which reports are read for a period, and which tasks belong to it, around midnight too.
+- The flags, the time zone, which reports are read for a period, and which tasks belong to it, around midnight too. On generated nights, two days have to say the same apart as together.
 - Whether a failure is named as silence or as a wrong order or state, and which one if there were several.
-- Confused phrases, totals, medians, rankings and wording. The diary's lines and the main totals are compared with the linked commands on generated reports.
+- Confused phrases, totals, medians, rankings and wording. The diary's lines, the main totals and their labels of doubt are compared with the linked commands on generated reports.
 - That other users can't read the data folder, and that questions are only answered on 127.0.0.1.
 
 test/run.py runs the built server with 50,000 reports, and slow/million.sh with a million.
