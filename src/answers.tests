@@ -190,6 +190,40 @@ test "a plain repetition isn't a confusion" {
   expect ask(:phrases, "0 heard fan on; 3 heard fan on") == ["Nothing to report."]
 }
 
+// The diary's lines, without the time of a task that began at 0.
+fn entries_for(text: Str) -> List<Text> {
+  ask(:diary, text).map(line => line.replace("1970-01-01 00:00:00, ", ""))
+}
+
+fn lamp_on_once(ending: Str, fate: Str) -> List<Text> {
+  ["lamp on: {ending}, 1 attempt.", "  1. \"lamp on\", taken as lamp on: {fate}"]
+}
+
+test "an order that the hub repeats counts once, and is his" {
+  (rest, took) =
+    each(("1.1 sent lamp on; 2 state lamp on", "2.0"), ("1 state lamp on; 1.1 sent lamp on", "1.0"))
+  text = "0 heard lamp on; 0.1 sent lamp on; {rest}"
+  expect entries_for(text) == lamp_on_once("done in {took} seconds", "confirmed. Ambiguous match.")
+  expect ask(:devices, text) == ["lamp: obeyed 1 order (1 ambiguous) of 1."]
+  expect ask(:failures, text) == ["Nothing to report."]
+}
+
+test "an order that the hub sends late is his, and the device's time runs from it" {
+  text = "0 heard lamp on; 8 sent lamp on"
+  reported = each(9, 26)
+  expect entries_for("{text}; {reported} state lamp on") == lamp_on_once(
+    "done in {reported}.0 seconds",
+    "confirmed, though the hub was late. Ambiguous match.",
+  )
+  expect entries_for(text)
+    == lamp_on_once("not done", "the device didn't respond. Ambiguous match.")
+}
+
+test "an order that comes after the wait for the device is a timer's" {
+  expect entries_for("0 heard lamp on; 25 sent lamp on; 26 state lamp on")
+    == lamp_on_once("not done", "the hub sent no order.")
+}
+
 // The first whole number in each of the lines that has `marker`, added up.
 fn total(lines: [Text], marker: Str) -> Int {
   lines.filter(line => line.contains(marker)).sum(line => {
