@@ -75,6 +75,20 @@ pub spec fn was_spoken_as(command: Command, report: Report) -> Bool {
     and command.at == report.at
 }
 
+// Whether the report at `position` is an order for what he asked, sent while his command waited for
+// the device, and at most half a second after the device's first report of that state.
+spec fn could_adopt(command: Command, reports: [Report], position: Int, waits: Waits) -> Bool {
+  order = reports.get(position) else return false
+  command.phrase is not none
+    and order.event == :sent(command.goal)
+    and command.at - 500ms <= order.at <= deadline(command, waits)
+    and every report in reports {
+      if report.event == :reported(command.goal) and report.at >= command.at - 500ms {
+        order.at <= report.at + 500ms
+      }
+    }
+}
+
 // Whether the command's order, if it has one, is the hub's report of that same goal, in time. A
 // command that nobody spoke is nothing but its order.
 spec fn has_real_order(command: Command, reports: [Report], waits: Waits) -> Bool {
@@ -215,6 +229,13 @@ pub fn link(reports: [Report], waits: Waits, now: Moment) -> List<Command> {
   claim every command in result { has_real_order(command, reports, waits) }
   claim every position, report in reports {
     if report.event is :sent(_) { result.count(command => command.order == position) == 1 }
+  }
+
+  // **His order stays his.** An order is only a timer's if it fits none of his commands.
+  claim every timer in result, command in result {
+    if timer.phrase is none and timer.order is some(position) {
+      not could_adopt(command, reports, position, waits)
+    }
   }
 
   // **Success.** A command succeeds only when its device reports the requested state in time.
