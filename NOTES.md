@@ -4,7 +4,7 @@
 SPEC.md is a brief, so these are decisions for the owner to confirm.
 - **How quick is "quick"?** A repetition or reversal within 30 s of the last try is the same task. The hub gets 5 s to send an order, and a device 20 s to report.
 - **Which try gets a report that fits several?** The latest, since he tried again because nothing had happened. All that were waiting for it are labeled ambiguous.
-- **Is a repeated or late order still his?** No, it's taken for a timer's, and gets the device's report. So if the hub sends "lamp on" twice, or after 6 s, his task is "not done" (ambiguous) though the lamp came on. It could count as part of his command instead.
+- **Is a repeated or late order still his?** Yes, if no phrase accounts for it, and it asks for the same thing during his command's wait for the device, at most half a second after the device's first report of that state in that wait. It goes to the latest command that it fits, as an ambiguous match. A repeat counts as one order with the first, and is timed from the first. A late order starts the device's wait afresh. Any other such order is a timer's.
 - **Did a device ignore an order that he took back?** Yes, with no label, even if "bed down" came two seconds after "bed up". The first could be called superseded instead.
 - **Is a task done if an order that he took back lands last?** Yes. After "on", "off" and "on", a slow lamp that reports on and then off leaves the task done (ambiguous), and him in the dark. It could be undone instead.
 - **Does a command succeed if the hub's report is missing?** Yes, if the device reports the requested state, because UDP may have lost the hub's report. That holds, with no label, even if the hub reported the opposite order and a helper then used the switch. It could be labeled, or held against the hub.
@@ -28,6 +28,8 @@ SPEC.md is a brief, so these are decisions for the owner to confirm.
 - A report may come up to half a second before the one that caused it. A device's report that comes before the words, or over half a second before the order, is an ambiguous match.
 - A failure that rests on a wrong order or a wrong state is ambiguous if another command was also waiting to hear of that device.
 - A try that the hub sent gets a contested report before one that it didn't. When there are reports enough, like tries get them in order.
+- A try that has no order is ambiguous if a late one that fits it goes to a later try.
+- An order that's his, even a late or repeated one, isn't held against the hub as a wrong order for another command.
 - An order that nobody spoke, as from a timer, isn't a task, but it counts for its device and competes for its reports.
 - A device is "already in that state" if its latest report says so, and is at most an hour old. It loses that excuse if it reports another state while the command waits, unless that's to obey a later command.
 - A task or an order belongs to the day that it began, however long it lasts. Linking looks two hours beyond a period, and further while phrases keep coming within the retry gap.

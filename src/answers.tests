@@ -132,7 +132,7 @@ test "tasks are ranked by how long they take, from the first try" {
 }
 
 test "a task that lost its report to a rival is labeled in the times" {
-  expect ask(:times, "0 heard lamp on; 0 sent lamp on; 2 sent lamp on; 3 state lamp on")
+  expect ask(:times, "0 sent lamp on; 2 heard lamp on; 3 state lamp on")
     == ["lamp on: 0 tasks done of 1, in 1 attempt. Not done: 1 task (1 ambiguous)."]
 }
 

@@ -37,9 +37,11 @@ pub type Outcome =
 pub data Command {
   at: Moment,
   goal: Goal,
-  phrase: Text? = none,     // This is none for an order that nobody was heard to give.
-  ordered: Moment? = none,  // when the hub sent it
-  order: Size? = none,      // the position of the hub's report
+  phrase: Text? = none,      // This is none for an order that nobody was heard to give.
+  ordered: Moment? = none,   // when the hub sent it
+  order: Size? = none,       // the position of the hub's report
+  is_late: Bool = false,     // whether that came after the hub's time
+  repeats: List<Size> = [],  // the positions of its reports of sending it again
   outcome: Outcome,
   is_ambiguous: Bool = false,
 }
@@ -89,18 +91,59 @@ spec fn could_adopt(command: Command, reports: [Report], position: Int, waits: W
     }
 }
 
-// Whether the command's order, if it has one, is the hub's report of that same goal, in time. A
-// command that nobody spoke is nothing but its order.
+// Whether the command's order, if it has one, is the hub's report of that same goal, in time, and
+// so is each repeat. A command that nobody spoke is nothing but its order.
 spec fn has_real_order(command: Command, reports: [Report], waits: Waits) -> Bool {
-  position = command.order else return command.ordered is none and command.phrase is not none
+  position = command.order
+    else return command.ordered is none
+      and command.phrase is not none
+      and not has_adopted_any(command)
+
   position < reports.size
     and reports[position].event == :sent(command.goal)
     and command.ordered == reports[position].at
-    and if command.phrase is none {
+    and (every repeat in command.repeats {
+      repeat > position and could_adopt(command, reports, repeat, waits)
+    })
+    and if command.is_late {
+      command.at + waits.hub < reports[position].at <= command.at + waits.device
+        and could_adopt(command, reports, position, waits)
+    } else if command.phrase is none {
       command.at == reports[position].at
     } else {
       command.at - 500ms <= reports[position].at <= command.at + waits.hub
     }
+}
+
+spec fn has_order(command: Command, position: Int) -> Bool {
+  command.order == position or has_adopted(command, position)
+}
+
+// Whether the report at `position` is the command's late order, or a repeat of its order.
+spec fn has_adopted(command: Command, position: Int) -> Bool {
+  (command.is_late and command.order == position)
+    or any repeat in command.repeats { repeat == position }
+}
+
+spec fn has_adopted_any(command: Command) -> Bool { command.is_late or command.repeats.size > 0 }
+
+// Whether the command could have adopted the order at `position`, and had no order before it.
+spec fn lacked_order(command: Command, reports: [Report], position: Int, waits: Waits) -> Bool {
+  could_adopt(command, reports, position, waits)
+    and if command.order is some(own) { position < own } else { true }
+}
+
+// Whether another command adopted an order that this one lacked.
+spec fn lost_late_order(
+  command: Command,
+  commands: [Command],
+  reports: [Report],
+  waits: Waits,
+) -> Bool {
+  any position in 0..reports.size {
+    lacked_order(command, reports, position, waits)
+      and any other in commands { has_adopted(other, position) }
+  }
 }
 
 // Whether the report at `position` is about the command's device, and came while the command was
@@ -228,13 +271,20 @@ pub fn link(reports: [Report], waits: Waits, now: Moment) -> List<Command> {
   // **Every order, once.** Each order that the hub sent belongs to one command, which asked for it.
   claim every command in result { has_real_order(command, reports, waits) }
   claim every position, report in reports {
-    if report.event is :sent(_) { result.count(command => command.order == position) == 1 }
+    if report.event is :sent(_) { result.count(command => has_order(command, position)) == 1 }
   }
 
   // **His order stays his.** An order is only a timer's if it fits none of his commands.
   claim every timer in result, command in result {
     if timer.phrase is none and timer.order is some(position) {
       not could_adopt(command, reports, position, waits)
+    }
+  }
+
+  // A late or repeated order goes to the latest command that it fits.
+  claim every owner in result, command in result, position in 0..reports.size {
+    if has_adopted(owner, position) and could_adopt(command, reports, position, waits) {
+      command.at <= owner.at
     }
   }
 
@@ -282,6 +332,13 @@ pub fn link(reports: [Report], waits: Waits, now: Moment) -> List<Command> {
     if was_confirmed_early(command) { command.is_ambiguous }
   }
 
+  // A late or repeated order might have been a timer's, or that of another command that lacked one.
+  claim every command in result {
+    if has_adopted_any(command) or lost_late_order(command, result, reports, waits) {
+      command.is_ambiguous
+    }
+  }
+
   // **No blame on a guess.** A wrong order or state was really reported, and the command is
   // ambiguous unless it alone was waiting to hear of that device, and the state wasn't too early.
   claim every command in result {
@@ -293,10 +350,10 @@ pub fn link(reports: [Report], waits: Waits, now: Moment) -> List<Command> {
     }
   }
 
-  // **A sure match isn't labeled.** A command is only ambiguous for one of those three reasons.
+  // **A sure match isn't labeled.** A command is only ambiguous for one of those reasons.
   claim every command in result {
-    if command.is_ambiguous and not was_confirmed_early(command) {
-      any position in 0..reports.size {
+    if command.is_ambiguous and not was_confirmed_early(command) and not has_adopted_any(command) {
+      lost_late_order(command, result, reports, waits) or any position in 0..reports.size {
         (could_own(command, reports, position, waits)
             and claimant_count(result, reports, position, waits) > 1)
           or (is_blamed_on(command, reports, position, waits)
@@ -373,8 +430,10 @@ pub fn link(reports: [Report], waits: Waits, now: Moment) -> List<Command> {
       phrase: request.phrase,
       ordered: request.ordered,
       order: request.order,
+      is_late: request.is_late,
+      repeats: request.repeats,
       outcome: :waiting,
-      is_ambiguous: request.is_ambiguous or states.is_ambiguous[i],
+      is_ambiguous: request.is_in_doubt() or states.is_ambiguous[i],
     }
 
     if states.answers[i] is some(position) {
@@ -405,13 +464,15 @@ fn Request.ask_of_device(self, waits: Waits) -> Ask {
   Ask {
     expected: :reported(@goal),
     at: @at,
-    deadline: (@ordered else @at) + waits.device,
+    deadline: @deadline(waits),
     has_priority: @ordered is not none,
   }
 }
 
+fn Request.deadline(self, waits: Waits) -> Moment { (@ordered else @at) + waits.device }
+
 fn Request.has_time_left(self, waits: Waits, now: Moment) -> Bool {
-  now <= @at + waits.hub or now <= (@ordered else @at) + waits.device
+  now <= @at + waits.hub or now <= @deadline(waits)
 }
 
 // Such a report may have overtaken the command on the network, or may have had another cause.

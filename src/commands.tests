@@ -105,7 +105,7 @@ test "a state that's reported before its command is an ambiguous match" {
 }
 
 test "a timer's order competes with a spoken one for the device's report" {
-  text = "0 heard lamp on; 0 sent lamp on; 10 sent lamp on; 11 state lamp on"
+  text = "0 sent lamp on; 10 heard lamp on; 10 sent lamp on; 11 state lamp on"
   expect outcomes(text) == [:failed(:no_response), :confirmed(3, second(11.0))]
   expect labels(text) == [true, true]
 }
@@ -150,4 +150,50 @@ test "a wrong state or order is sure if nothing else was waiting to hear of that
   expect labels("0 sent bed up; 1 state bed up; 3 sent bed down; 5 state bed stuck")
     == [false, false]
   expect labels("0 heard lamp on; 1 heard fan on; 2 sent lamp off") == [false, false, false]
+}
+
+// For each command, whose it is and the positions of its orders, as in "his 1 2; timer 4".
+fn orders_in(text: Str) -> Text {
+  linked(text)
+    .map(command => {
+      positions = [command.order].filter_map(order => order) + command.repeats
+      whose = if command.phrase is none { "timer" } else { "his" }
+      whose + positions.map(position => " {position}").join("")
+    })
+    .join("; ")
+}
+
+test "an order is his until the wait for the device ends, which a repeat doesn't put off" {
+  expect orders_in("0 heard lamp on; 20 sent lamp on") == "his 1"
+  expect orders_in("0 heard lamp on; 20.001 sent lamp on") == "his; timer 1"
+  expect orders_in("0 heard lamp on; 1 sent lamp on; 21 sent lamp on; 21.001 sent lamp on")
+    == "his 1 2; timer 3"
+  expect orders_in("0 heard lamp on; 8 sent lamp on; 28 sent lamp on; 28.001 sent lamp on")
+    == "his 1 2; timer 3"
+  expect orders_in("0 heard lamp on; 8 sent {each("lamp off", "fan on")}") == "his; timer 1"
+}
+
+test "an order is a timer's from half a second after the device first reports that state" {
+  obeyed = "0 heard lamp on; 7 state lamp on; 7.25 state lamp on"
+  expect orders_in("{obeyed}; 7.5 sent lamp on; 7.501 sent lamp on") == "his 3; timer 4"
+  expect orders_in("0 heard lamp on; 1 state {each("lamp off", "fan on")}; 8 sent lamp on")
+    == "his 2"
+  expect orders_in("0 state lamp on; 1 heard lamp on; 8 sent lamp on") == "his 2"
+}
+
+test "an order that a phrase accounts for isn't a repeat or a late one" {
+  text = "0 heard lamp on; 0 sent lamp on; 2 heard lamp on; 9 heard lamp on; 9 sent lamp on"
+  expect orders_in(text) == "his 1; his; his 4" and labels(text) == [false, false, false]
+}
+
+test "the latest command gets such an order, and an earlier one that lacked it is labeled too" {
+  late = "0 heard lamp on; 2 heard lamp on; 9 sent lamp on"
+  expect orders_in(late) == "his; his 2" and labels(late) == [true, true]
+  repeated = "0 heard lamp on; 0 sent lamp on; 2 heard lamp on; 2 sent lamp on; 3 sent lamp on"
+  expect orders_in(repeated) == "his 1; his 3 4" and labels(repeated) == [false, true]
+}
+
+test "a repeat of one command's order isn't a wrong order for the next" {
+  expect outcomes("0 heard lamp on; 0 sent lamp on; 1 heard lamp off; 2 sent lamp on")
+    == [:failed(:no_response), :failed(:not_sent)]
 }

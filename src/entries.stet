@@ -1,6 +1,6 @@
 // Words one task's entry in the diary.
 import zone { Zone }
-import ./commands { Failure }
+import ./commands { Command, Failure }
 import ./struggles { Attempt, Task }
 
 // Returns a line for the task, and then one for each attempt.
@@ -28,17 +28,18 @@ pub fn seconds(time: Duration) -> Text { "{time.float_seconds().to_fixed(1)} sec
 fn fate(attempt: Attempt) -> Text {
   meaning = attempt.goal().map(goal => ", taken as {goal.text()}") else ""
   outcome = match attempt.outcome() {
-    :confirmed(_, _) => if attempt.command?.ordered is none {
-      "confirmed, though the hub reported no order"
-    } else {
-      "confirmed"
-    }
+    :confirmed(_, _) => describe_success(attempt.command else panic("a success has a command"))
     :waiting => "still waiting"
     :already_so => "not confirmed, but it was already in that state"
     :failed(failure) => describe_failure(failure)
   }
 
   "{meaning}: {outcome}"
+}
+
+fn describe_success(command: Command) -> Text {
+  if command.ordered is none { return "confirmed, though the hub reported no order" }
+  if command.is_late { "confirmed, though the hub was late" } else { "confirmed" }
 }
 
 pub fn describe_failure(failure: Failure) -> Text {

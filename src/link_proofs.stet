@@ -9,6 +9,8 @@ spec fn Request.command(self) -> Command {
     phrase: @phrase,
     ordered: @ordered,
     order: @order,
+    is_late: @is_late,
+    repeats: @repeats,
     outcome: :waiting,
   }
 }
@@ -19,6 +21,8 @@ spec fn Request.became(self, command: Command) -> Bool {
     and @phrase == command.phrase
     and @ordered == command.ordered
     and @order == command.order
+    and @is_late == command.is_late
+    and @repeats == command.repeats
 }
 
 spec fn phrase_count(requests: [Request], said: Report) -> Int {
@@ -121,7 +125,7 @@ spec fn is_labeled(
   reports: [Report],
   waits: Waits,
 ) -> Bool {
-  has_rival = request.is_ambiguous or states.is_ambiguous.get(i) == true
+  has_rival = request.is_in_doubt() or states.is_ambiguous.get(i) == true
   match command.outcome {
     :failed(:wrong_order(state)) => request.wrong_order is some(stray)
       and stray.state == state

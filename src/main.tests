@@ -73,8 +73,16 @@ test "the hub gets as long as its flag says, and 5 seconds without one" {
     wait(if is_in_time { limit - 500ms } else { limit + 500ms })
     expect report("hub", 1, sent) == "ok 1"
     wait(30s)
-    stage = if is_in_time { "device" } else { "hub" }
-    expect ask("summary")[2..] == ["Failed at the {stage}: 1 attempt."]
+    label = if is_in_time { "" } else { " (1 ambiguous)" }
+    expect ask("summary")[2..] == ["Failed at the device: 1 attempt{label}."]
+    expect report("lamp", 1, "{lamp_is_on},\"age_ms\":29000") == "ok 1"
+    fate = if is_in_time {
+      "confirmed"
+    } else {
+      "confirmed, though the hub was late. Ambiguous match"
+    }
+
+    expect ask("diary")[1..] == ["  1. \"lamp on\", taken as lamp on: {fate}."]
   })
 }
 

@@ -8,8 +8,16 @@ data Request {
   phrase: Text? = none,
   ordered: Moment? = none,
   order: Size? = none,
+  is_late: Bool = false,
+  repeats: List<Size> = [],
   wrong_order: Stray? = none,  // what the hub sent in place of this one
-  is_ambiguous: Bool = false,
+  is_ambiguous: Bool = false,  // whether it had a rival in the hub's time
+  lost_order: Bool = false,    // whether a later request adopted an order that this one lacked
+}
+
+// A late or repeated order might have been a timer's.
+fn Request.is_in_doubt(self) -> Bool {
+  @is_ambiguous or @lost_order or @is_late or not @repeats.is_empty()
 }
 
 // Returns a request for each phrase that was understood, and for each order that follows none.
@@ -27,16 +35,20 @@ fn link_orders(reports: [Report], waits: Waits) -> List<Request> {
 
   var requests = spoken_requests(reports)
   asks = requests.map(request => request.ask_of_hub(waits))
-  orders = matching.pair(asks, reports)
+  timely = matching.pair(asks, reports)
   spec spoken = requests
   for i, edit request in requests {
-    request.is_ambiguous = orders.is_ambiguous[i]
-    if orders.answers[i] is some(position) {
+    request.is_ambiguous = timely.is_ambiguous[i]
+    if timely.answers[i] is some(position) {
       request.ordered = reports[position].at
       request.order = position
-    } else {
-      request.wrong_order = orders.spare(asks[i], reports)
     }
+  }
+
+  // An order that one request has adopted isn't a wrong order for another.
+  orders = Matching { ..timely, owners: adopt_orders(edit requests, timely.owners, reports, waits) }
+  for i, edit request in requests {
+    if request.order is none { request.wrong_order = orders.spare(asks[i], reports) }
   }
 
   prove every i in 0..requests.size {
@@ -88,6 +100,58 @@ fn link_orders(reports: [Report], waits: Waits) -> List<Request> {
   prove compete_alike(requests, judged, reports, waits)
   prove every request in requests { request.is_judged(judged, reports, waits) }
   requests
+}
+
+// Gives each order that has no owner in `timely` to the latest request that it fits, and returns
+// all the owners.
+fn adopt_orders(
+  edit requests: List<Request>,
+  timely: [Size?],
+  reports: [Report],
+  waits: Waits,
+) -> List<Size?> {
+  var owners = copy timely
+  for i in reverse 0..requests.size { requests[i].adopt(i, edit owners, timely, reports, waits) }
+  owners
+}
+
+// Takes the free orders for this goal until the device has reported it, or its time is up. A late
+// order gives the device more time.
+fn Request.adopt(
+  edit self,
+  index: Size,
+  edit owners: List<Size?>,
+  timely: [Size?],
+  reports: [Report],
+  waits: Waits,
+) {
+  (start, _) = @ask_of_device(waits).window(reports)
+  var obeyed: Moment? = none
+  for position in start..reports.size {
+    report = reports[position]
+    if report.at > @deadline(waits) { break }
+    if obeyed is some(at) and report.at > at + matching.max_overtake { break }
+    if obeyed is none and report.event is :reported(goal) and goal == @goal { obeyed = report.at }
+    is_spare = timely[position] is none and report.event is :sent(goal) and goal == @goal
+    if not is_spare { continue }
+
+    if owners[position] is none {
+      owners[position] = index
+      @add_order(position, report.at)
+    } else if @order is none {
+      @lost_order = true
+    }
+  }
+}
+
+fn Request.add_order(edit self, position: Size, at: Moment) {
+  if @order is none {
+    @order = position
+    @ordered = at
+    @is_late = true
+  } else {
+    @repeats.push(position)
+  }
 }
 
 fn spoken_requests(reports: [Report]) -> List<Request> {

@@ -109,7 +109,7 @@ test "whatever is reported, each phrase is in one task, and a done task has its 
 
   expect found.flat_map(task => task.attempts.map(attempt => attempt.phrase)).sorted()
     == spoken.sorted()
-  expect linked.count(command => command.ordered is not none)
+  expect linked.sum(command => Int(command.ordered is not none) + command.repeats.size)
     == steps.count(step => step.kind is :sent)
   for task in found {
     :done(took) = task.ending() else continue
