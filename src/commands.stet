@@ -9,7 +9,7 @@ import ./reports { Event, Goal, Report }
 pub const state_memory = 1h
 
 // How long each stage gets.
-pub data Waits { hub: Duration = 5s, device: Duration = 20s }
+pub data Waits { hub: Duration = 5s, device: Duration = 20s } where hub >= 0s and device >= 0s
 
 pub type Failure =
   | not_understood
@@ -454,6 +454,7 @@ pub fn link(reports: [Report], waits: Waits, now: Moment) -> List<Command> {
     commands.count(command => was_spoken_as(command, said)) == phrase_count(requests, said)
   }
 
+  proof commands_keep_orders(commands, requests, reports, waits)
   proof later_requests_are_commands(commands, requests, states.owners, reports, waits)
   proof commands_compete_as_asks(commands, requests, asks, states, reports, waits)
   commands

@@ -30,7 +30,7 @@ spec fn phrase_count(requests: [Request], said: Report) -> Int {
 }
 
 spec fn order_count(requests: [Request], position: Int) -> Int {
-  requests.count(request => request.order == position)
+  requests.count(request => has_order(request.command(), position))
 }
 
 spec fn has_each_phrase(requests: [Request], reports: [Report]) -> Bool {
@@ -89,11 +89,13 @@ proof fn requests_compete_as_asks(
   reports: [Report],
   waits: Waits,
 ) {
-  require asks.size == requests.size,
+  require matching.in_order(reports),
+    asks.size == requests.size,
     matching.is_sound(asks, reports, orders.answers, orders.owners)
   require every i, request in requests {
     request.phrase is not none
-      and request.order == orders.answers[i]
+      and request.timely_order() == orders.answers[i]
+      and has_real_order(request.command(), reports, waits)
       and asks[i] == request.ask_of_hub(waits)
   }
 
@@ -113,6 +115,230 @@ proof fn requests_compete_as_asks(
         and hub_watchers(requests, reports, position, waits)
           == matching.watcher_count(asks, orders.answers, reports, position)
     }
+  }
+}
+
+// Whether these are phrases in order of time, with nothing from the hub yet.
+spec fn are_unanswered(requests: [Request]) -> Bool {
+  (every i in 0..requests.size, j in i..requests.size { requests[i].at <= requests[j].at })
+    and every request in requests {
+      request.phrase is not none
+        and request.order is none
+        and request.ordered is none
+        and request.wrong_order is none
+        and not request.is_in_doubt()
+    }
+}
+
+spec fn Request.timely_order(self) -> Size? {
+  if @is_late { none } else { @order }
+}
+
+// Whether the request has adopted nothing yet, and left no order free that came in the hub's time.
+spec fn Request.may_adopt(self, timely: [Size?], reports: [Report], waits: Waits) -> Bool {
+  @phrase is not none
+    and not has_adopted_any(@command())
+    and not @lost_order
+    and has_real_order(@command(), reports, waits)
+    and timely.size == reports.size
+    and every position in 0..reports.size {
+      if reports[position].event is :sent(_) and could_own(@command(), reports, position, waits) {
+        timely[position] is not none
+      }
+    }
+}
+
+// Whether the request is `before`, but for what it has adopted or lost.
+spec fn Request.extends(self, before: Request, reports: [Report], waits: Waits) -> Bool {
+  @at == before.at
+    and @goal == before.goal
+    and @phrase == before.phrase
+    and @wrong_order == before.wrong_order
+    and @is_ambiguous == before.is_ambiguous
+    and @timely_order() == before.order
+    and has_real_order(@command(), reports, waits)
+}
+
+// Whether the request has taken just the orders before `end` that fit it and were free in `before`.
+spec fn Request.took_orders(
+  self,
+  end: Int,
+  index: Size,
+  owners: [Size?],
+  before: [Size?],
+  timely: [Size?],
+  reports: [Report],
+  waits: Waits,
+) -> Bool {
+  owners.size == reports.size
+    and before.size == reports.size
+    and timely.size == reports.size
+    and (every position in 0..reports.size {
+      has_adopted(@command(), position)
+        == (position < end
+          and timely[position] is none
+          and before[position] is none
+          and could_adopt(@command(), reports, position, waits))
+    })
+    and (every position in 0..reports.size {
+      owners[position]
+        == if has_adopted(@command(), position) { some(index) } else { before[position] }
+    })
+    and @lost_order == any position in 0..reports.size {
+      position < end
+        and timely[position] is none
+        and lacked_order(@command(), reports, position, waits)
+    }
+}
+
+// Whether `owners` is `timely`, with some free reports given to requests from `first` up to `end`.
+spec fn adds_owners(owners: [Size?], timely: [Size?], first: Int, end: Int) -> Bool {
+  owners.size == timely.size and every position in 0..owners.size {
+    owners[position] == timely[position]
+      or (timely[position] is none and owners[position] is some(owner) and first <= owner < end)
+  }
+}
+
+// Whether each order that fits the request at `index`, and had no owner in `timely`, is that
+// request's or a later one's.
+spec fn Request.has_its_share(
+  self,
+  index: Int,
+  owners: [Size?],
+  timely: [Size?],
+  reports: [Report],
+  waits: Waits,
+) -> Bool {
+  owners.size == reports.size
+    and timely.size == reports.size
+    and (every position in 0..reports.size {
+      has_adopted(@command(), position) == (timely[position] is none and owners[position] == index)
+    })
+    and (every position in 0..reports.size {
+      if timely[position] is none and could_adopt(@command(), reports, position, waits) {
+        owners[position] is some(owner) and owner >= index
+      }
+    })
+    and @lost_order == any position in 0..reports.size {
+      timely[position] is none and lacked_order(@command(), reports, position, waits)
+    }
+}
+
+// Whether no order that fits the request went to a timer or was adopted by an earlier request, and
+// it knows if it lost one.
+spec fn Request.adopted_fairly(self, all: [Request], reports: [Report], waits: Waits) -> Bool {
+  (every other in all, position in 0..reports.size {
+    if could_adopt(@command(), reports, position, waits) {
+      (other.phrase is not none or other.order != position)
+        and (@at <= other.at or not has_adopted(other.command(), position))
+    }
+  })
+    and @lost_order == any position in 0..reports.size {
+      lacked_order(@command(), reports, position, waits)
+        and any other in all { has_adopted(other.command(), position) }
+    }
+}
+
+// If each request has its share, then each order with an owner is one request's, and fairly so.
+proof fn shares_are_fair(
+  requests: [Request],
+  owners: [Size?],
+  timely: [Size?],
+  reports: [Report],
+  waits: Waits,
+) {
+  require timely.size == reports.size, adds_owners(owners, timely, 0, requests.size)
+  require every i in 0..requests.size, j in i..requests.size { requests[i].at <= requests[j].at }
+  require every i, request in requests {
+    request.phrase is not none and request.has_its_share(i, owners, timely, reports, waits)
+  }
+
+  require every i in 0..requests.size, position in 0..reports.size {
+    (requests[i].timely_order() == position) == (timely[position] == i)
+  }
+
+  require every owner in timely {
+    if owner is some(i) { i < requests.size }
+  }
+
+  claim every request in requests { request.adopted_fairly(requests, reports, waits) }
+  claim every position in 0..reports.size {
+    order_count(requests, position) == Int(owners[position] is not none)
+  } by {
+    if owners[position] is some(owner) {
+      count_one(requests, owner, request => has_order(request.command(), position))
+    }
+  }
+
+  prove every i in 0..requests.size, position in 0..reports.size {
+    if lacked_order(requests[i].command(), reports, position, waits) {
+      (timely[position] is none) == any other in requests { has_adopted(other.command(), position) }
+    }
+  } by {
+    if timely[position] is none and owners[position] is some(owner) {
+      prove owner < requests.size and has_adopted(requests[owner].command(), position)
+    }
+  }
+}
+
+// Whether `all` is the spoken requests, and timers' orders that have no owner.
+spec fn adds_timers(all: [Request], spoken: [Request], owners: [Size?]) -> Bool {
+  (every request in spoken { all.has(request) }) and every request in all {
+    spoken.has(request)
+      or (request.phrase is none
+        and not request.is_in_doubt()
+        and request.order is some(position)
+        and position < owners.size
+        and owners[position] is none)
+  }
+}
+
+proof fn timers_adopt_nothing(
+  all: [Request],
+  spoken: [Request],
+  owners: [Size?],
+  reports: [Report],
+  waits: Waits,
+) {
+  require owners.size == reports.size, adds_timers(all, spoken, owners)
+  require every request in spoken { request.adopted_fairly(spoken, reports, waits) }
+  require every request in spoken, position in 0..reports.size {
+    if could_adopt(request.command(), reports, position, waits) { owners[position] is not none }
+  }
+
+  claim every request in all { request.adopted_fairly(all, reports, waits) }
+}
+
+// The commands have the orders that their requests had.
+proof fn commands_keep_orders(
+  commands: [Command],
+  requests: [Request],
+  reports: [Report],
+  waits: Waits,
+) {
+  require requests.size == commands.size
+  require every i, command in commands { requests[i].became(command) }
+  require every request in requests { request.adopted_fairly(requests, reports, waits) }
+  claim every position in 0..reports.size {
+    commands.count(command => has_order(command, position)) == order_count(requests, position)
+  } by {
+    count_alike(
+      commands,
+      command => has_order(command, position),
+      requests,
+      request => has_order(request.command(), position),
+    )
+  }
+
+  claim every other in commands, command in commands, position in 0..reports.size {
+    if could_adopt(command, reports, position, waits) {
+      (other.phrase is not none or other.order != position)
+        and (command.at <= other.at or not has_adopted(other, position))
+    }
+  }
+
+  claim every i, command in commands {
+    requests[i].lost_order == lost_late_order(command, commands, reports, waits)
   }
 }
 

@@ -32,11 +32,57 @@ fn link_orders(reports: [Report], waits: Waits) -> List<Request> {
   }
 
   claim every request in result { request.is_judged(result, reports, waits) }
+  claim every request in result { request.adopted_fairly(result, reports, waits) }
 
   var requests = spoken_requests(reports)
+  owners = give_orders(edit requests, reports, waits)
+  spec judged = requests
+  for position, report in reports {
+    invariant compete_alike(requests, judged, reports, waits)
+    invariant every request in requests { request.is_judged(judged, reports, waits) }
+    invariant adds_timers(requests, judged, owners)
+    invariant has_each_phrase(requests, reports)
+    invariant every request in requests { has_real_order(request.command(), reports, waits) }
+    invariant every other in 0..reports.size {
+      order_count(requests, other)
+        == Int(owners[other] is not none or (other < position and reports[other].event is :sent(_)))
+    }
+
+    if report.event is :sent(goal) and owners[position] is none {
+      requests.push(Request { at: report.at, goal, ordered: report.at, order: position })
+    }
+  }
+
+  requests.sort_by(request => request.at)
+  prove compete_alike(requests, judged, reports, waits)
+  prove every request in requests { request.is_judged(judged, reports, waits) }
+  proof timers_adopt_nothing(requests, judged, owners, reports, waits)
+  requests
+}
+
+// Gives the hub's orders to the phrases that they follow, and returns each report's owner.
+fn give_orders(edit requests: List<Request>, reports: [Report], waits: Waits) -> List<Size?> {
+  proved require matching.in_order(reports) and are_unanswered(requests)
+  claim every said: Report {
+    phrase_count(requests, said) == phrase_count(old requests, said)
+  }
+
+  claim result.size == reports.size and every position in 0..reports.size {
+    order_count(requests, position) == Int(result[position] is not none)
+  }
+
+  claim every request in requests { has_real_order(request.command(), reports, waits) }
+  claim every request in requests { request.is_judged(requests, reports, waits) }
+  claim every request in requests {
+    request.phrase is not none and request.adopted_fairly(requests, reports, waits)
+  }
+
+  claim every request in requests, position in 0..reports.size {
+    if could_adopt(request.command(), reports, position, waits) { result[position] is not none }
+  }
+
   asks = requests.map(request => request.ask_of_hub(waits))
   timely = matching.pair(asks, reports)
-  spec spoken = requests
   for i, edit request in requests {
     request.is_ambiguous = timely.is_ambiguous[i]
     if timely.answers[i] is some(position) {
@@ -45,61 +91,45 @@ fn link_orders(reports: [Report], waits: Waits) -> List<Request> {
     }
   }
 
+  spec matched = timely
+
   // An order that one request has adopted isn't a wrong order for another.
   orders = Matching { ..timely, owners: adopt_orders(edit requests, timely.owners, reports, waits) }
+  spec adopters = requests
   for i, edit request in requests {
     if request.order is none { request.wrong_order = orders.spare(asks[i], reports) }
   }
 
   prove every i in 0..requests.size {
-    requests[i].at == spoken[i].at
-      and requests[i].goal == spoken[i].goal
-      and requests[i].phrase == spoken[i].phrase
-      and requests[i].order == orders.answers[i]
+    requests[i] == Request { ..adopters[i], wrong_order: requests[i].wrong_order }
+  }
+
+  prove every i in 0..requests.size {
+    requests[i].at == (old requests)[i].at
+      and requests[i].goal == (old requests)[i].goal
+      and requests[i].phrase == (old requests)[i].phrase
+      and requests[i].timely_order() == matched.answers[i]
       and has_real_order(requests[i].command(), reports, waits)
   }
 
-  prove every said: Report { phrase_count(requests, said) == phrase_count(spoken, said) } by {
+  prove every said: Report {
+    phrase_count(requests, said) == phrase_count(old requests, said)
+  } by {
     count_alike(
       requests,
       request => was_spoken_as(request.command(), said),
-      spoken,
+      old requests,
       request => was_spoken_as(request.command(), said),
     )
   }
 
-  prove every position in 0..reports.size {
-    order_count(requests, position) == Int(orders.owners[position] is not none)
-  } by {
-    if orders.owners[position] is some(owner) {
-      count_one(requests, owner, request => request.order == position)
-    }
+  prove every i in 0..requests.size {
+    requests[i].has_its_share(i, orders.owners, matched.owners, reports, waits)
   }
 
-  proof requests_compete_as_asks(requests, asks, orders, reports, waits)
-  spec judged = requests
-  prove every request in requests { request.is_judged(judged, reports, waits) }
-
-  for position, report in reports {
-    invariant compete_alike(requests, judged, reports, waits)
-    invariant every request in requests { request.is_judged(judged, reports, waits) }
-    invariant has_each_phrase(requests, reports)
-    invariant every request in requests { has_real_order(request.command(), reports, waits) }
-    invariant every other in 0..reports.size {
-      order_count(requests, other) == Int(
-        orders.owners[other] is not none or (other < position and reports[other].event is :sent(_))
-      )
-    }
-
-    if report.event is :sent(goal) and orders.owners[position] is none {
-      requests.push(Request { at: report.at, goal, ordered: report.at, order: position })
-    }
-  }
-
-  requests.sort_by(request => request.at)
-  prove compete_alike(requests, judged, reports, waits)
-  prove every request in requests { request.is_judged(judged, reports, waits) }
-  requests
+  proof shares_are_fair(requests, orders.owners, matched.owners, reports, waits)
+  proof requests_compete_as_asks(requests, asks, matched, reports, waits)
+  orders.owners
 }
 
 // Gives each order that has no owner in `timely` to the latest request that it fits, and returns
@@ -110,8 +140,30 @@ fn adopt_orders(
   reports: [Report],
   waits: Waits,
 ) -> List<Size?> {
+  proved require matching.in_order(reports) and timely.size == reports.size
+  proved require every request in requests { request.may_adopt(timely, reports, waits) }
+  claim requests.size == old requests.size and every i in 0..requests.size {
+    requests[i].extends((old requests)[i], reports, waits)
+      and requests[i].has_its_share(i, result, timely, reports, waits)
+  }
+
+  claim adds_owners(result, timely, 0, requests.size)
+
   var owners = copy timely
-  for i in reverse 0..requests.size { requests[i].adopt(i, edit owners, timely, reports, waits) }
+  for i in reverse 0..requests.size {
+    invariant requests.size == old requests.size and adds_owners(owners, timely, i, requests.size)
+    invariant every earlier in 0..i { requests[earlier] == (old requests)[earlier] }
+    invariant every later in i..requests.size {
+      requests[later].extends((old requests)[later], reports, waits)
+    }
+
+    invariant every later in i..requests.size {
+      requests[later].has_its_share(later, owners, timely, reports, waits)
+    }
+
+    requests[i].adopt(i, edit owners, timely, reports, waits)
+  }
+
   owners
 }
 
@@ -125,9 +177,28 @@ fn Request.adopt(
   reports: [Report],
   waits: Waits,
 ) {
+  proved require matching.in_order(reports) and owners.size == reports.size
+  proved require @may_adopt(timely, reports, waits)
+  claim @extends(old self, reports, waits)
+  claim @took_orders(reports.size, index, owners, old owners, timely, reports, waits)
+
   (start, _) = @ask_of_device(waits).window(reports)
   var obeyed: Moment? = none
   for position in start..reports.size {
+    invariant @extends(old self, reports, waits)
+    invariant @took_orders(position, index, owners, old owners, timely, reports, waits)
+    invariant every earlier in start..position {
+      if reports[earlier].event == :reported(@goal) {
+        obeyed is some(at) and at <= reports[earlier].at
+      }
+    }
+
+    invariant if obeyed is some(at) {
+      any earlier in start..position {
+        reports[earlier].event == :reported(@goal) and at == reports[earlier].at
+      }
+    }
+
     report = reports[position]
     if report.at > @deadline(waits) { break }
     if obeyed is some(at) and report.at > at + matching.max_overtake { break }
@@ -155,13 +226,8 @@ fn Request.add_order(edit self, position: Size, at: Moment) {
 }
 
 fn spoken_requests(reports: [Report]) -> List<Request> {
-  claim has_each_phrase(result, reports)
-  claim every request in result {
-    request.phrase is not none
-      and request.order is none
-      and request.ordered is none
-      and request.wrong_order is none
-  }
+  proved require matching.in_order(reports)
+  claim has_each_phrase(result, reports) and are_unanswered(result)
 
   var requests = List<Request>()
   for report in reports {
