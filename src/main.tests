@@ -319,6 +319,62 @@ test "a report that's delivered twice at once, and again after a restart, confir
   })
 }
 
+const lamp_is_off = `"kind":"state","target":"lamp","state":"off"`
+
+// The lamp obeys a command with the first report of its boot 7, and is switched off at 50 seconds.
+// The server restarts, and he asks again at `again`. A second later, this returns.
+fn ask_twice_for_the_lamp(again: Duration) {
+  set_clock("2027-03-01T12:00:00")
+  expect report("mic", 1, heard) == "ok 1" and report("hub", 1, sent) == "ok 1"
+  wait(1s)
+  expect report("lamp", 1, "\"boot\":7,{lamp_is_on}") == "ok 1"
+  wait(49s)
+  expect report("lamp", 2, "\"boot\":7,{lamp_is_off}") == "ok 2"
+  power_loss()
+  start([])
+  move_clock(again - 50s)
+  expect report("mic", 2, heard) == "ok 2" and report("hub", 2, sent) == "ok 2"
+  wait(1s)
+}
+
+// The diary's lines once every wait is over, without the times that the tasks began.
+fn settled_diary() -> List<Text> {
+  wait(30s)
+  ask("diary").map(line => if line.starts_with("2027") { line[21..] } else { line })
+}
+
+test "a copy with a boot number confirms no second command, however late it comes" {
+  with_server(scenario: () => {
+    ask_twice_for_the_lamp(each(310s, 100h))
+    expect report("lamp", 1, "\"boot\":7,{lamp_is_on}") == "ok 1"
+    expect settled_diary() == [
+      "lamp on: done in 1.0 seconds, 1 attempt.",
+      confirmed,
+      "lamp on: not done, 1 attempt.",
+      `  1. "lamp on", taken as lamp on: the device didn't respond.`,
+    ]
+  })
+}
+
+test "a device that reboots may use a number again at once" {
+  with_server(scenario: () => {
+    ask_twice_for_the_lamp(100s)
+    expect report("lamp", 1, "\"boot\":8,{lamp_is_on}") == "ok 1"
+    done = "lamp on: done in 1.0 seconds, 1 attempt."
+    expect settled_diary() == [done, confirmed, done, confirmed]
+  })
+}
+
+test "a report whose boot isn't a whole number from 0 up is refused, and isn't saved" {
+  with_server(scenario: () => {
+    for boot in ["-1", `"seven"`, `"7"`, "7.5", "9223372036854775808", "null", "true", "[7]"] {
+      expect report("mic", 1, "\"boot\":{boot},{heard}").starts_with("bad ")
+    }
+
+    expect ask("summary") == ["Nothing to report."]
+  })
+}
+
 test "a report that's delivered three times at once is saved once" {
   with_server(scenario: () => {
     datagram = "\{\"from\":\"mic\",\"seq\":1,{heard}}"
