@@ -1,4 +1,5 @@
 import ./reports { Goal }
+import ./wire
 
 fn State.add(edit self, sender: Str, sequence: Int, seconds: Int, state: Str = "on") {
   event = Event.reported(Goal { target: "lamp", state })
@@ -52,6 +53,13 @@ table Number | value: Int {
   largest    | 9_223_372_036_854_775_807
 }
 
+table Boot | field: Str {
+  missing  | ""
+  zero     | `"boot":0,`
+  one      | `"boot":1,`
+  largest  | `"boot":9223372036854775807,`
+}
+
 table Time    | offset: Duration {
   start       | 0s
   just_after  | 1us
@@ -64,9 +72,12 @@ table Time    | offset: Duration {
 
 type Content = garbled | heard | other_phrase | sent | on | off | other_target
 
-data Delivery { sender: Sender, number: Number, time: Time, content: Content }
+data Delivery { sender: Sender, boot: Boot, number: Number, time: Time, content: Content }
 
-fn Delivery.origin(self) -> Origin { Origin { sender: @sender.text, sequence: @number.value } }
+fn Delivery.origin(self) -> Origin {
+  fields = "\"from\":\"{@sender.text}\",{@boot.field}\"seq\":{@number.value}"
+  wire.parse("\{{fields},\"kind\":\"heard\",\"phrase\":\"\"}", Moment.epoch()).0
+}
 
 fn Delivery.report(self) -> Report {
   lamp_on = Goal { target: "lamp", state: "on" }
@@ -83,16 +94,17 @@ fn Delivery.report(self) -> Report {
   Report { at: Moment.epoch() + @time.offset, event }
 }
 
-// A delivery may repeat an earlier one at another time, which few would do by chance.
-type Step = fresh(Delivery) | again(earlier: u8, time: Time)
+// A delivery may repeat an earlier one at another time or boot, which few would do by chance.
+type Step = fresh(Delivery) | again(earlier: u8, time: Time, boot: Boot?)
 
 fn deliveries_of(steps: [Step]) -> List<Delivery> {
   var deliveries = List<Delivery>()
   for step in steps {
     match step {
       :fresh(delivery) => deliveries.push(delivery)
-      :again(earlier, time) => if not deliveries.is_empty() {
-        deliveries.push(Delivery { ..deliveries[Int(earlier) % deliveries.size], time })
+      :again(earlier, time, boot) => if not deliveries.is_empty() {
+        original = deliveries[Int(earlier) % deliveries.size]
+        deliveries.push(Delivery { ..original, time, boot: boot else original.boot })
       }
     }
   }
@@ -105,8 +117,8 @@ fn expect_plain_list(deliveries: [Delivery]) {
   for delivery in deliveries {
     state.record(delivery.origin(), delivery.report())
     is_repeat = kept.any(saved => {
-      saved == Delivery { ..delivery, time: saved.time }
-        and saved.time.offset - 5m <= delivery.time.offset <= saved.time.offset + 5m
+      is_near = saved.time.offset - 5m <= delivery.time.offset <= saved.time.offset + 5m
+      saved == Delivery { ..delivery, time: saved.time } and (is_near or saved.boot is not :missing)
     })
 
     if not is_repeat { kept.push(delivery) }
@@ -123,9 +135,15 @@ test "whatever is delivered, the saved reports are those of a plain list without
 }
 
 test "a copy is found behind another report with the same number, at any three times" {
-  first = Delivery { sender: :lamp, number: :one, time: each(Time.all), content: :on }
+  boot = each(Boot.missing, Boot.one)
+  first = Delivery { sender: :lamp, boot, number: :one, time: each(Time.all), content: :on }
   other = Delivery { ..first, time: each(Time.all), content: :off }
   expect_plain_list([first, other, Delivery { ..first, time: each(Time.all) }])
+}
+
+test "two reports that differ at most in boot and time are saved as the plain list says" {
+  first = Delivery { sender: :lamp, boot: each(Boot.all), number: :one, time: :start, content: :on }
+  expect_plain_list([first, Delivery { ..first, boot: each(Boot.all), time: each(Time.all) }])
 }
 
 test "reports are read up to the limit, and none if there are more" {
