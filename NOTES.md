@@ -9,13 +9,13 @@ SPEC.md is a brief, so these are decisions for the owner to confirm.
 - **Is a task done if an order that he took back lands last?** Yes. After "on", "off" and "on", a slow lamp that reports on and then off leaves the task done (ambiguous), and him in the dark. It could be undone instead.
 - **Does a command succeed if the hub's report is missing?** Yes, if the device reports the requested state, because UDP may have lost the hub's report. That holds, with no label, even if the hub reported the opposite order and a helper then used the switch. It could be labeled, or held against the hub.
 - **What if the device was already in that state, and says nothing?** That isn't a success, as the spec says, but the device isn't accused of ignoring the order.
-- **How late can a copy be?** Five minutes, since a sender may use its numbers again after a reboot. One that's resent later than that with no fresh `age_ms` looks like a new report, and could confirm a second command, against rule 2. And if a device reboots within five minutes and sends the same number and state again, that's taken for a copy, so it may be blamed for silence. Closing both needs numbers that are never used again, or a boot number in each report.
+- **How late can a copy be?** Any time, if the report has a `boot`. Without one the input can't settle it, so the limit is five minutes. README.md says how that can go wrong.
 - **Should a runaway sender be cut off?** It isn't, since that would drop evidence. But a flood makes the questions about its day slow or too large for good (see README.md), and each malformed report adds a line to the log. A quota for each sender would limit both.
 - **Who may write and read?** Anyone who can reach the UDP port can report. The diary holds what he says at home, so it's only served to this machine.
 
 ## Rules that must always hold
 1. My command counts as a success only if that device reported the state that I asked for, in time.
-2. One device report never confirms two of my commands, even if the network delivers it twice.
+2. One device report never confirms two of my commands, even if the network delivers it twice. If it carries a boot number, that holds however late it's delivered again.
 3. If a report could have belonged to more than one command, I'm told that the match is ambiguous.
 4. Three quick tries at the same thing are one task with three attempts, and no try is lost or counted twice.
 5. Nothing is blamed for a command while there's still time for it to work.
@@ -37,6 +37,7 @@ SPEC.md is a brief, so these are decisions for the owner to confirm.
 - "Typically" is the median. A device's speed leaves out ambiguous matches.
 - In `times`, a task that was never done comes first if it has failed, and otherwise last.
 - A command that he took back is put down to a misheard name only if the very next task asks another device for that state.
+- A `boot` of `null` is refused, like any other that isn't a whole number in range.
 - A report is refused if one of its texts has a control character or a mark that changes the direction of text.
 - Reports are timed by the server's clock, so setting it can spoil the links around that moment.
 - A reply to a datagram is cut to that datagram's size, and one that doesn't begin with `{` gets none.

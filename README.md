@@ -52,12 +52,19 @@ A datagram holds one JSON object, of 2,048 bytes at most. Case and spacing in it
 | Field | |
 |-|-|
 | `from`, `seq` | The sender's name, and its own number for this report, from 0 up. |
+| `boot` | Optional, but recommended: a whole number in the same range as `seq`, which the sender changes whenever its numbers start again. |
 | `kind` | `heard` from the recognizer, `sent` from the hub, or `state` from a device. |
 | `phrase` | What the recognizer heard. |
 | `target`, `state` | The device and its state, as texts. The recognizer leaves out both if it didn't understand. |
 | `age_ms` | Optional: how long ago it happened, up to a week. Otherwise it's timed by its arrival. |
 
-The reply is `ok SEQ` once the report is on disk, `retry SEQ` if it couldn't be saved, or `bad REASON`. A lost report looks like a failure, so a sender should resend until it gets `ok`, with the same `seq` and a fresh `age_ms`. A report with the same sender, number and content as one within five minutes of it is a copy, and is saved only once.
+The reply is `ok SEQ` once the report is on disk, `retry SEQ` if it couldn't be saved, or `bad REASON`. A lost report looks like a failure, so a sender should resend until it gets `ok`, with the same `boot` and `seq` and a fresh `age_ms`.
+
+A copy gets `ok` too, but isn't saved again. Reports with the same sender, boot, number and content are copies however far apart they are, even if the server has restarted. Reports whose boots differ, or of which only one has a boot, are never copies.
+
+**Have every sender give a `boot`.** Without it, reports with the same sender, number and content are copies only if they're within five minutes of each other. That can go wrong in two ways:
+- A copy that comes later than that, with no fresh `age_ms`, looks like a new report, and could confirm a second command.
+- If a device reboots within five minutes and sends the same number and state again, its report is dropped as a copy, and it may be blamed for not responding.
 
 ## Timing
 
@@ -101,6 +108,7 @@ The proofs are about calls that return. They don't rule out a panic, or running 
 
 - Reading datagrams and questions, and that a valid report is accepted.
 - Finding every copy, since a proof can't see into an index on disk. It's compared with a plain list on generated deliveries, and tried with copies that come at once and after a restart.
+- That a diary from before there were boots still opens.
 - That what the store has saved survives crashes, power cuts and a bad disk.
 - The flags, the time zone, which reports are read for a period, and which tasks belong to it, around midnight too. On generated nights, two days have to say the same apart as together.
 - Whether a failure is named as silence or as a wrong order or state, and which one if there were several.

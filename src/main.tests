@@ -376,8 +376,9 @@ test "a report whose boot isn't a whole number from 0 up is refused, and isn't s
 }
 
 test "a report that's delivered three times at once is saved once" {
+  boot = each("", `"boot":7,`)
   with_server(scenario: () => {
-    datagram = "\{\"from\":\"mic\",\"seq\":1,{heard}}"
+    datagram = "\{\"from\":\"mic\",\"seq\":1,{boot}{heard}}"
     replies = simulate(only: [], () => tasks.map_index(3, i => send("route-{i}", datagram)))
     expect replies == ["ok 1", "ok 1", "ok 1"]
     expect ask("summary")[0] == "1 task, with 1 attempt."

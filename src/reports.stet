@@ -13,5 +13,6 @@ pub type Event =
 
 pub data Report { at: Moment, event: Event }
 
-// Each sender numbers its own reports. The numbers say nothing about another sender's.
-pub data Origin { sender: Text, sequence: Int }
+// Each sender numbers its own reports. The numbers say nothing about another sender's. A sender
+// that gives a boot changes it whenever its numbers start again.
+pub data Origin { sender: Text, sequence: Int, boot: Int? = none }

@@ -5,7 +5,7 @@ import server/store
 import ./matching
 import ./reports { Event, Origin, Report }
 
-// Senders may number from the start again after a reboot, so a copy has to be this near in time.
+// A sender that gives no boot may use its numbers again, so a copy has to be this near in time.
 const copy_window = 5m
 
 data Row { origin: Origin, event: Event }
@@ -13,11 +13,17 @@ data Row { origin: Origin, event: Event }
 // A report's time, and then its place among all that were saved, which breaks ties.
 type Key = (Moment, Int)
 
-data Indexes { origin: store.Index<(Text, Int, Moment)> }
+data Indexes {
+  origin: store.Index<(Text, Int, Moment)>,  // the reports with no boot, by sender, number and time
+  boot: store.Index<(Text, Int, Int)>,       // the others, by sender, boot and number
+}
 
 Indexes is store.Indexes<Key, Row> {
   fn add_keys(edit self, key: Key, row: Row) {
-    @origin.add((row.origin.sender, row.origin.sequence, key.0))
+    match row.origin.boot {
+      some(boot) => @boot.add((row.origin.sender, boot, row.origin.sequence))
+      none => @origin.add((row.origin.sender, row.origin.sequence, key.0))
+    }
   }
 }
 
@@ -38,12 +44,13 @@ pub State is saved_state.Stored {
   }
 }
 
-// Whether the row at `key` is this report: the same sender, number and content, within 5 minutes.
+// Whether the row at `key` is this report: the same sender, boot, number and content, and if
+// it has no boot, within 5 minutes.
 spec fn State.has_at(self, key: Key, origin: Origin, report: Report) -> Bool {
   @reports.row(key) is some(row)
     and row.origin == origin
     and row.event == report.event
-    and report.at - 5m <= key.0 <= report.at + 5m
+    and (origin.boot is not none or report.at - 5m <= key.0 <= report.at + 5m)
 }
 
 // The network or a retry can deliver a report twice. Saving both would let it confirm two commands.
@@ -66,6 +73,13 @@ pub fn State.record(edit self, origin: Origin, report: Report) {
 
 // A proof doesn't know which rows an index on disk gives, so each one is tested in full.
 fn State.has_copy(self, origin: Origin, report: Report) -> Bool {
+  if origin.boot is some(boot) {
+    return @reports
+      .all_with_key(it => it.boot, (origin.sender, boot, origin.sequence))
+      .to_list()
+      .any(((_, row)) => row == Row { origin, event: report.event })
+  }
+
   (earliest, latest) = (report.at - copy_window, report.at + copy_window)
   @reports
     .all_by(it => it.origin)

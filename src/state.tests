@@ -27,7 +27,7 @@ test "a report with another sender, number or content isn't a copy" {
   expect state.times() == [10, 10, 10, 10]
 }
 
-test "a sender may use a number again after five minutes" {
+test "a sender that gives no boot may use a number again after five minutes" {
   var state = State {}
   state.add("lamp", 1, 10)
   state.add("lamp", 1, 311)

@@ -13,6 +13,7 @@ type AgeMs = Int where 0 <= it <= max_age_ms
 data Message is Json {
   from: Text,
   seq: Sequence,
+  boot: json.RawJson?,  // A `Sequence?` would take null for no boot.
   kind: Kind,
   phrase: Text?,
   target: Text?,
@@ -29,8 +30,20 @@ pub fn parse(datagram: [u8], arrived: Moment) -> (Origin, Report) fails Malforme
   }
 
   message = json.decode<Message>(datagram) catch e { fail Malformed { reason: "{e}" } }
-  origin = Origin { sender: name("from", message.from), sequence: message.seq }
+  origin = Origin {
+    sender: name("from", message.from),
+    sequence: message.seq,
+    boot: message.boot_number(),
+  }
+
   (origin, Report { at: arrived - Duration.from_ms(message.age_ms), event: message.event() })
+}
+
+fn Message.boot_number(self) -> Sequence? {
+  given = try @boot
+  json.decode<Sequence>(given.text()) catch _ {
+    fail Malformed { reason: "\"boot\": must be a whole number, in the same range as \"seq\"" }
+  }
 }
 
 fn Message.event(self) -> Event {

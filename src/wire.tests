@@ -24,6 +24,12 @@ test "a report that was held up is timed by its age" {
   expect parse_fields(`"kind":"heard","phrase":"x","age_ms":604800000`).at == noon - 168h
 }
 
+test "a boot has the same range as a sequence number" {
+  boot = each(0, 7, Int.max_value())
+  report = "\{\"from\":\"a\",\"seq\":1,\"boot\": {boot} ,\"kind\":\"heard\",\"phrase\":\"x\"}"
+  expect parse(report, noon).0 == Origin { sender: "a", sequence: 1, boot }
+}
+
 test "a malformed report is refused" {
   fields = each(
     `"kind":"heard"`,

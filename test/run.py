@@ -8,6 +8,7 @@ import os
 import pathlib
 import socket
 import subprocess
+import tarfile
 import time
 
 PORT = int(os.environ["PORT"])
@@ -64,7 +65,7 @@ def history():
         goal = {"target": f"lamp {task % 100}", "state": ["on", "off"][task // 100 % 2]}
         heard = {"from": "mic", "kind": "heard", "phrase": "switch the lamp", **goal}
         sent = {"from": "hub", "kind": "sent", **goal}
-        state = {"from": goal["target"], "kind": "state", **goal}
+        state = {"from": goal["target"], "boot": task // 1000, "kind": "state", **goal}
         steps = [(0, heard), (1, sent), (25, heard), (26, sent), (28, state)]
         for step, (delay, report) in enumerate(steps):
             yield began + delay, {**report, "seq": task * 5 + step}
@@ -91,9 +92,32 @@ def check_settings():
         assert outsider.connect_ex(("127.0.0.2", PORT)) != 0, "it listens on other addresses"
 
 
+def check_old_diary():
+    """Checks a diary that was saved before reports had boots, once it has a new one too."""
+    with socket.socket(socket.AF_INET, socket.SOCK_DGRAM) as sender:
+        sender.connect(REPORTS)
+        sender.settimeout(5)
+        lamp = {"from": "lamp", "seq": 2, "kind": "state", "target": "lamp", "state": "on"}
+        deliver(sender, [(time.time(), {**lamp, "boot": 1})])
+    entries = ask("diary 2027-01-06")
+    assert entries == [
+        "2027-01-06 12:00:00, lamp on: done in 6.0 seconds, 2 attempts.",
+        """  1. "lamb on": the recognizer didn't understand."""
+        " Ambiguous: only timing puts it in this task.",
+        '  2. "lamp on", taken as lamp on: confirmed.',
+    ], entries
+
+
 server = start("--data", "elsewhere", zone="JST-9")
 try:
     check_settings()
+    server.kill()
+    server.wait()
+
+    with tarfile.open(pathlib.Path(__file__).with_name("diary-before-boots.tar.gz")) as archive:
+        archive.extractall("old")
+    server = start("--data", "old/data")
+    check_old_diary()
     server.kill()
     server.wait()
 
