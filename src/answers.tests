@@ -224,6 +224,21 @@ test "an order that comes after the wait for the device is a timer's" {
     == lamp_on_once("not done", "the hub sent no order.")
 }
 
+const slow_lamp = """
+  0 heard lamp on; 0.1 sent lamp on; 2 heard lamp off; 2.1 sent lamp off;
+  4 heard lamp on; 4.1 sent lamp on; 6 state lamp on; 8 state lamp off;
+  """
+
+test "a task isn't done if one of its own tries undoes its success" {
+  expect entries_for(slow_lamp)[0] == "lamp on: not done, 3 attempts."
+  expect ask(:summary, slow_lamp).has("Not done: 1 task (1 ambiguous).")
+}
+
+test "a later success finishes it after all" {
+  expect entries_for("{slow_lamp} 10 state lamp on")[0]
+    == "lamp on: done in 10.0 seconds, 3 attempts."
+}
+
 // The first whole number in each of the lines that has `marker`, added up.
 fn total(lines: [Text], marker: Str) -> Int {
   lines.filter(line => line.contains(marker)).sum(line => {
