@@ -75,6 +75,18 @@ pub fn Task.ending(self) -> Ending {
     }
   }
 
+  // **Not left in the dark.** In a task that's done, the last try that the device obeyed asked for
+  // what he wanted.
+  claim if result is :done(_) {
+    every attempt in @attempts {
+      if attempt.outcome() is :confirmed(position, _) and attempt.goal() != @goal() {
+        any other in @attempts {
+          other.goal() == @goal() and other.outcome() is :confirmed(later, _) and later >= position
+        }
+      }
+    }
+  }
+
   // **Really done.** That success wasn't reversed. If he asked again later, the device was still in
   // that state. The task took from his first word until that success.
   claim if result is :done(took) {
