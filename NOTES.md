@@ -6,7 +6,7 @@ SPEC.md is a brief, so these are decisions for the owner to confirm.
 - **Which try gets a report that fits several?** The latest, since he tried again because nothing had happened. All that were waiting for it are labeled ambiguous.
 - **Is a repeated or late order still his?** Yes, if no phrase accounts for it, and it asks for the same thing during his command's wait for the device, at most half a second after the device's first report of that state in that wait. It goes to the latest command that it fits, as an ambiguous match. A repeat counts as one order with the first, and is timed from the first. A late order starts the device's wait afresh. Any other such order is a timer's.
 - **Did a device ignore an order that he took back?** Yes, with no label, even if "bed down" came two seconds after "bed up". The first could be called superseded instead.
-- **Is a task done if an order that he took back lands last?** Yes. After "on", "off" and "on", a slow lamp that reports on and then off leaves the task done (ambiguous), and him in the dark. It could be undone instead.
+- **Is a task done if an order that he took back lands last?** No. A success doesn't finish a task if the device afterward confirms one of that task's tries for another state. Unless a later success finishes it, the task is not done.
 - **Does a command succeed if the hub's report is missing?** Yes, if the device reports the requested state, because UDP may have lost the hub's report. That holds, with no label, even if the hub reported the opposite order and a helper then used the switch. It could be labeled, or held against the hub.
 - **What if the device was already in that state, and says nothing?** That isn't a success, as the spec says, but the device isn't accused of ignoring the order.
 - **How late can a copy be?** Any time, if the report has a `boot`. Without one the input can't settle it, so the limit is five minutes. README.md says how that can go wrong.
@@ -20,10 +20,12 @@ SPEC.md is a brief, so these are decisions for the owner to confirm.
 4. Three quick tries at the same thing are one task with three attempts, and no try is lost or counted twice.
 5. Nothing is blamed for a command while there's still time for it to work.
 6. A report that the server has acknowledged is still in my diary after a crash or a power cut.
+7. My task is never called done on a success that another of its own tries then undid.
 
 ## Other rules
 - Any other state for the same device within the retry gap is a reversal, even if he meant it. The task's goal is what he asked for last.
-- A task that's done stays done if the device changes afterward, unless he asks again within the retry gap.
+- A task that's done stays done after a change that none of its tries asked for, unless he asks again within the retry gap.
+- A task whose success was undone is still waiting while another try at its goal has time. After that it's not done, even if a last try found the device already in that state.
 - A phrase that wasn't understood joins the command that quickly follows it, or else an unconfirmed one just before it. That's a guess, and is labeled ambiguous.
 - A report may come up to half a second before the one that caused it. A device's report that comes before the words, or over half a second before the order, is an ambiguous match.
 - A failure that rests on a wrong order or a wrong state is ambiguous if another command was also waiting to hear of that device.

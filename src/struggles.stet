@@ -46,7 +46,7 @@ spec fn last_wish(attempts: [Attempt]) -> Command? {
 }
 
 // When the attempt at `i` was confirmed, if it was, and he asked for nothing different after it.
-spec fn lasting_success(attempts: [Attempt], i: Int) -> Moment? {
+spec fn unreversed_success(attempts: [Attempt], i: Int) -> Moment? {
   command = try attempts.get(i)?.command
   :confirmed(_, at) = command.outcome else return none
   is_reversed = any later in i + 1..attempts.size {
@@ -54,6 +54,21 @@ spec fn lasting_success(attempts: [Attempt], i: Int) -> Moment? {
   }
 
   if is_reversed { none } else { at }
+}
+
+// Whether the device confirmed the attempt at `i`, and afterward a try for another state.
+spec fn was_undone(attempts: [Attempt], i: Int) -> Bool {
+  attempts.get(i) is some(attempt)
+    and attempt.outcome() is :confirmed(position, _)
+    and any other in attempts {
+      other.goal() != attempt.goal()
+        and other.outcome() is :confirmed(later, _)
+        and later > position
+    }
+}
+
+spec fn lasting_success(attempts: [Attempt], i: Int) -> Moment? {
+  if was_undone(attempts, i) { none } else { unreversed_success(attempts, i) }
 }
 
 // Whether a success at that time can be the answer to his last wish, and not what came before it.
@@ -87,8 +102,8 @@ pub fn Task.ending(self) -> Ending {
     }
   }
 
-  // **Really done.** That success wasn't reversed. If he asked again later, the device was still in
-  // that state. The task took from his first word until that success.
+  // **Really done.** That success wasn't reversed or undone. If he asked again later, the device
+  // was still in that state. The task took from his first word until that success.
   claim if result is :done(took) {
     any i in 0..@attempts.size {
       lasting_success(@attempts, i) is some(at)
@@ -109,15 +124,34 @@ pub fn Task.ending(self) -> Ending {
     }
   }
 
-  // A task that isn't done ends as his last wish did, so it hasn't failed while that has time.
-  claim match (result, last_wish(@attempts)?.outcome) {
-    (:done(_), _) | (:waiting, some(:waiting)) | (:already_so, some(:already_so)) => true
-    (:not_done, some(:failed(_)) | none) => true
-    else => false
+  // A task that isn't done ends as his last wish did, so it hasn't failed while that has time. But
+  // if its success was undone, it's not done, once no try at that wish has time left.
+  spec had_success = any i in 0..@attempts.size { unreversed_success(@attempts, i) is not none }
+  spec has_time = any attempt in @attempts {
+    attempt.goal() == @goal() and attempt.outcome() is :waiting
+  }
+
+  claim result is :done(_) or match last_wish(@attempts)?.outcome {
+    some(:waiting) => result is :waiting
+    some(:already_so) if not had_success => result is :already_so
+    some(:failed(_)) | none => result is :not_done
+    else => if has_time { result is :waiting } else { result is :not_done }
   }
 
   last = @attempts.last_where(attempt => attempt.command is not none) else return :not_done
-  confirmations = @confirmations_since_reversal(last.goal())
+  goal = last.goal()
+  confirmations = @confirmations_since_reversal(goal, from: @last_undoing(goal))
+  prove every i, attempt in @attempts {
+    if unreversed_success(@attempts, i) is not none { attempt.goal() == goal }
+  }
+
+  prove every at in confirmations {
+    any i in 0..@attempts.size { lasting_success(@attempts, i) == at }
+  }
+
+  prove every i in 0..@attempts.size {
+    if lasting_success(@attempts, i) is some(at) { confirmations.has(at) }
+  }
 
   // If he asked again after a confirmation, it only stands if the device was still in that state.
   timely = confirmations.filter(at => at >= last.at - matching.max_overtake).min()
@@ -128,26 +162,67 @@ pub fn Task.ending(self) -> Ending {
 
   match last.outcome() {
     :waiting => :waiting
-    :already_so => :already_so
-    :confirmed(_, _) => panic("a confirmation of the last attempt is timely")
+    :already_so if @confirmations_since_reversal(goal).is_empty() => :already_so
     :failed(_) => :not_done
+
+    // A success was undone, though a try that still has time may yet bring another.
+    :confirmed(_, _) | :already_so => if @awaits(goal) { :waiting } else { :not_done }
   }
 }
 
-fn Task.confirmations_since_reversal(self, goal: Goal?) -> List<Moment> {
-  proved require goal == last_wish(@attempts)?.goal
-  claim every at in result {
-    any i in 0..@attempts.size { lasting_success(@attempts, i) == at }
+fn Task.awaits(self, goal: Goal?) -> Bool {
+  @attempts.any(attempt => attempt.outcome() is :waiting and attempt.goal() == goal)
+}
+
+// The position of the last report that confirmed a try for another state, or 0 if none did.
+fn Task.last_undoing(self, goal: Goal?) -> Size {
+  claim every i, attempt in @attempts {
+    if attempt.goal() == goal and attempt.outcome() is :confirmed(position, _) {
+      was_undone(@attempts, i) == (position < result)
+    }
   }
 
-  claim every i in 0..@attempts.size {
-    if lasting_success(@attempts, i) is some(at) { result.has(at) }
+  var last: Size = 0
+  for i, attempt in @attempts {
+    invariant every done in @attempts[..i] {
+      if done.outcome() is :confirmed(position, _) and done.goal() != goal { position <= last }
+    }
+
+    invariant last == 0 or any done in @attempts {
+      done.outcome() is :confirmed(position, _) and done.goal() != goal and position == last
+    }
+
+    if attempt.outcome() is :confirmed(position, _) and attempt.goal() != goal {
+      last = max(last, position)
+    }
+  }
+
+  last
+}
+
+// This leaves out the confirmations by reports before the position `from`.
+fn Task.confirmations_since_reversal(self, goal: Goal?, from: Size = 0) -> List<Moment> {
+  proved require goal == last_wish(@attempts)?.goal
+  claim every at in result {
+    any i in 0..@attempts.size {
+      unreversed_success(@attempts, i) == at
+        and @attempts[i].outcome() is :confirmed(position, _)
+        and position >= from
+    }
+  }
+
+  claim every i, attempt in @attempts {
+    if unreversed_success(@attempts, i) is some(at)
+        and attempt.outcome() is :confirmed(position, _)
+        and position >= from {
+      result.has(at)
+    }
   }
 
   var confirmations = List<Moment>()
   for attempt in reverse @attempts {
     if attempt.command is not none and attempt.goal() != goal { break }
-    if attempt.confirmed_at() is some(at) { confirmations.push(at) }
+    if attempt.outcome() is :confirmed(position, at) and position >= from { confirmations.push(at) }
   }
 
   confirmations

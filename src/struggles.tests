@@ -53,6 +53,31 @@ test "a task isn't done if he asks again to overrule a timer, and the timer wins
   expect endings("{timer}; 5 heard lamp on; 5 sent lamp on; 6 state lamp off") == [:not_done]
 }
 
+test "a success is undone by the task's own try, even one from before it or at the same moment" {
+  tries = "0 heard lamp off; 2 heard lamp on; 4 state lamp on"
+  expect endings("{tries}; {each(4, 6)} state lamp off") == [:not_done]
+  expect endings("0 heard lamp off; 2 heard lamp on; 4 state lamp off; 4 state lamp on")
+    == [:done(4s)]
+}
+
+test "a success isn't undone by a change that none of the task's tries asked for" {
+  expect endings("0 heard lamp on; 1 state lamp on; 2 sent lamp off; 3 state lamp off")
+    == [:done(1s)]
+  expect endings("0 heard lamp off; 2 heard lamp on; 4 state lamp on; 6 state lamp dim")
+    == [:done(4s)]
+}
+
+test "an undone success doesn't count when he later finds the device in that state" {
+  undone = "0 heard lamp off; 2 heard lamp on; 4 state lamp on; 6 state lamp off"
+  expect endings("{undone}; 10 state lamp on; 15 heard lamp on") == [:not_done]
+}
+
+test "a task whose success was undone waits while another try at it has time" {
+  text = "0 heard lamp on; 2 heard lamp off; 4 heard lamp on; 6 state lamp on; 8 state lamp off"
+  expect endings(text, now: 20.0) == [:waiting]
+  expect endings(text, now: 20.5) == [:not_done]
+}
+
 test "a task is done when a slow device first reports" {
   expect endings("0 heard bed up; 4 heard bed up; 9 state bed up; 13 state bed up") == [:done(9s)]
 }
