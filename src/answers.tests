@@ -239,6 +239,35 @@ test "a later success finishes it after all" {
     == "lamp on: done in 10.0 seconds, 3 attempts."
 }
 
+const taken_back = "0 heard bed up; 0.1 sent bed up; 2 heard bed down; 2.1 sent bed down"
+
+test "a device isn't blamed for an order that a later one replaced" {
+  text = "{taken_back}; 6 state bed down"
+  expect entries_for(text) == [
+    "bed down: done in 6.0 seconds, 2 attempts.",
+    `  1. "bed up", taken as bed up: replaced by a later order.`,
+    `  2. "bed down", taken as bed down: confirmed.`,
+  ]
+  expect ask(:failures, text) == ["Nothing to report."]
+  expect ask(:summary, text) == ["1 task, with 2 attempts.", "Done after more tries: 1 task."]
+  expect ask(:devices, text) == [
+    "bed: obeyed 1 order of 2, typically in 3.9 seconds.",
+    "  1 time, replaced by a later order.",
+  ]
+}
+
+test "a device that obeys neither order is blamed for both" {
+  expect entries_for(taken_back)[1..] == [
+    `  1. "bed up", taken as bed up: the device didn't respond.`,
+    `  2. "bed down", taken as bed down: the device didn't respond.`,
+  ]
+}
+
+test "a task isn't done if a timer's order replaces his last try" {
+  expect entries_for("0 heard lamp on; 0.1 sent lamp on; 9 sent lamp off; 10 state lamp off")
+    == lamp_on_once("not done", "replaced by a later order.")
+}
+
 // The first whole number in each of the lines that has `marker`, added up.
 fn total(lines: [Text], marker: Str) -> Int {
   lines.filter(line => line.contains(marker)).sum(line => {
