@@ -257,6 +257,23 @@ spec fn was_given_after(later: Command, earlier: Command) -> Bool {
   }
 }
 
+// Whether `later` has an order for another state of the same device, sent in the command's wait.
+spec fn overrules(later: Command, command: Command, waits: Waits) -> Bool {
+  later.goal.target == command.goal.target
+    and later.goal.state != command.goal.state
+    and later.order is some(second)
+    and command.order is some(first)
+    and second > first
+    and later.ordered is some(sent)
+    and sent <= deadline(command, waits)
+}
+
+spec fn was_replaced(command: Command, commands: [Command], waits: Waits) -> Bool {
+  any later in commands {
+    overrules(later, command, waits) and confirmation(later) is not none
+  }
+}
+
 // The reports are in order of time, and so are the commands that this returns.
 pub fn link(reports: [Report], waits: Waits, now: Moment) -> List<Command> {
   require matching.is_in_order(reports)
@@ -372,6 +389,11 @@ pub fn link(reports: [Report], waits: Waits, now: Moment) -> List<Command> {
   // **The right stage.** The hub is only blamed for a command that it didn't send, and a device
   // for one that it did. A command only waits while there's time.
   claim every command in result { has_fitting_outcome(command, waits, now) }
+
+  // **No blame for obeying.** A device that obeyed a later order instead didn't ignore this one.
+  claim every command in result {
+    if command.outcome is :failed(:no_response) { not was_replaced(command, result, waits) }
+  }
 
   // **No false excuse.** A device is only "already in that state" if it said so in the hour before
   // the command, and had said nothing else since.
