@@ -5,7 +5,7 @@ SPEC.md is a brief, so these are decisions for the owner to confirm.
 - **How quick is "quick"?** A repetition or reversal within 30 s of the last try is the same task. The hub gets 5 s to send an order, and a device 20 s to report.
 - **Which try gets a report that fits several?** The latest, since he tried again because nothing had happened. All that were waiting for it are labeled ambiguous.
 - **Is a repeated or late order still his?** Yes, if no phrase accounts for it, and it asks for the same thing during his command's wait for the device, at most half a second after the device's first report of that state in that wait. It goes to the latest command that it fits, as an ambiguous match. A repeat counts as one order with the first, and is timed from the first. A late order starts the device's wait afresh. Any other such order is a timer's.
-- **Did a device ignore an order that he took back?** Yes, with no label, even if "bed down" came two seconds after "bed up". The first could be called superseded instead.
+- **Did a device ignore an order that he took back?** No. If it would be blamed for not responding, but it confirmed an order for another state that was sent during this one's wait, this one was "replaced by a later order". That's neither a success nor a failure, and as his last try it leaves the task not done.
 - **Is a task done if an order that he took back lands last?** No. A success doesn't finish a task if the device afterward confirms one of that task's tries for another state. Unless a later success finishes it, the task is not done.
 - **Does a command succeed if the hub's report is missing?** Yes, if the device reports the requested state, because UDP may have lost the hub's report. That holds, with no label, even if the hub reported the opposite order and a helper then used the switch. It could be labeled, or held against the hub.
 - **What if the device was already in that state, and says nothing?** That isn't a success, as the spec says, but the device isn't accused of ignoring the order.
@@ -32,6 +32,7 @@ SPEC.md is a brief, so these are decisions for the owner to confirm.
 - A try that the hub sent gets a contested report before one that it didn't. When there are reports enough, like tries get them in order.
 - A try that has no order is ambiguous if a late one that fits it goes to a later try.
 - An order that's his, even a late or repeated one, isn't held against the hub as a wrong order for another command.
+- An order can be replaced by a timer's too. The later order has to be reported by the hub, and first sent after this one, so a repeat of an earlier order replaces nothing.
 - An order that nobody spoke, as from a timer, isn't a task, but it counts for its device and competes for its reports.
 - A device is "already in that state" if its latest report says so, and is at most an hour old. It loses that excuse if it reports another state while the command waits, unless that's to obey a later command.
 - A task or an order belongs to the day that it began, however long it lasts. Linking looks two hours beyond a period, and further while phrases keep coming within the retry gap.

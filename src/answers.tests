@@ -304,6 +304,7 @@ test "whatever is reported, the answers tell of each try, failure and doubt once
       told.first_where(line => line.contains("\"{command.phrase else ""}\"")) else panic("lost")
     expect line.contains(": confirmed") == (command.outcome is :confirmed(_, _))
     expect line.contains(": still waiting") == (command.outcome is :waiting)
+    expect line.contains(": replaced by") == (command.outcome is :replaced)
     expect line.ends_with(" Ambiguous match.") == command.is_ambiguous
   }
 
@@ -321,6 +322,7 @@ test "whatever is reported, the answers tell of each try, failure and doubt once
 
   orders = linked.filter(command => command.ordered is not none)
   expect total(devices, "obeyed") == orders.count(order => order.outcome is :confirmed(_, _))
+  expect total(devices, ", replaced by") == orders.count(order => order.outcome is :replaced)
   expect total(devices, ", the device ") == orders.count(order => order.outcome is :failed(_))
 }
 

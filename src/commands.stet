@@ -32,6 +32,7 @@ pub type Outcome =
   | confirmed(position: Size, at: Moment)  // by the report at this position
   | waiting
   | already_so  // The device had nothing to change, and said nothing.
+  | replaced    // The device obeyed a later order instead.
   | failed(Failure)
 
 pub data Command {
@@ -222,7 +223,7 @@ spec fn has_fitting_outcome(command: Command, waits: Waits, now: Moment) -> Bool
   match command.outcome {
     :confirmed(_, _) => true
     :waiting => has_time
-    :already_so => not has_time
+    :already_so | :replaced => not has_time
     :failed(:not_sent | :wrong_order(_)) => command.ordered is none
     :failed(:no_response | :wrong_state(_)) => command.ordered is not none
     :failed(:not_understood) => false
@@ -390,9 +391,12 @@ pub fn link(reports: [Report], waits: Waits, now: Moment) -> List<Command> {
   // for one that it did. A command only waits while there's time.
   claim every command in result { has_fitting_outcome(command, waits, now) }
 
-  // **No blame for obeying.** A device that obeyed a later order instead didn't ignore this one.
+  // **No blame for obeying.** A device that obeyed a later order instead didn't ignore this one,
+  // and no other order is called replaced.
   claim every command in result {
-    if command.outcome is :failed(:no_response) { not was_replaced(command, result, waits) }
+    if command.outcome is :failed(:no_response) | :replaced {
+      (command.outcome is :replaced) == was_replaced(command, result, waits)
+    }
   }
 
   // **No false excuse.** A device is only "already in that state" if it said so in the hour before
@@ -420,6 +424,7 @@ pub fn link(reports: [Report], waits: Waits, now: Moment) -> List<Command> {
   requests = link_orders(reports, waits)
   asks = requests.map(request => request.ask_of_device(waits))
   states = matching.pair(asks, reports)
+  obeyed = obeyed_orders(requests, states.answers, reports)
   var commands = List<Command>(), known = KnownStates {}
   for i, request in requests {
     invariant every done in 0..i {
@@ -445,6 +450,12 @@ pub fn link(reports: [Report], waits: Waits, now: Moment) -> List<Command> {
       }
     }
 
+    invariant every done in 0..i {
+      if commands[done].outcome is :failed(:no_response) | :replaced {
+        (commands[done].outcome is :replaced) == requests[done].gave_way(obeyed, reports, waits)
+      }
+    }
+
     known.catch_up(reports, request.at)
     var command = Command {
       at: request.at,
@@ -465,7 +476,8 @@ pub fn link(reports: [Report], waits: Waits, now: Moment) -> List<Command> {
       has_excuse = known.holds(request.goal, request.at)
         and not request.was_undone(requests, states.owners, reports, waits)
       (outcome, is_in_doubt) = request.explain_silence(states.spare(asks[i], reports), has_excuse)
-      command.outcome = outcome
+      is_replaced = outcome is :failed(:no_response) and request.is_replaced(obeyed, reports, waits)
+      command.outcome = if is_replaced { :replaced } else { outcome }
       if is_in_doubt { command.is_ambiguous = true }
     }
 
@@ -477,6 +489,7 @@ pub fn link(reports: [Report], waits: Waits, now: Moment) -> List<Command> {
   }
 
   proof commands_keep_orders(commands, requests, reports, waits)
+  proof obeyed_orders_are_commands(commands, requests, states.answers, obeyed, reports, waits)
   proof later_requests_are_commands(commands, requests, states.owners, reports, waits)
   proof commands_compete_as_asks(commands, requests, asks, states, reports, waits)
   commands
@@ -529,6 +542,37 @@ fn Request.was_undone(
 
 fn Request.follows(self, other: Request) -> Bool {
   if @order is some(own) and other.order is some(theirs) { own > theirs } else { @at > other.at }
+}
+
+// For each report, whether it's an order that its device confirmed.
+fn obeyed_orders(requests: [Request], answers: [Size?], reports: [Report]) -> List<Bool> {
+  claim marks_obeyed(result, requests, answers, reports)
+
+  var obeyed = List.filled(reports.size, false)
+  for i, request in requests {
+    invariant i <= answers.size and marks_obeyed(obeyed, requests[..i], answers, reports)
+
+    if answers[i] is not none and request.order is some(position) { obeyed[position] = true }
+  }
+
+  obeyed
+}
+
+// Whether the device obeyed an order for another state that was sent in this one's wait.
+fn Request.is_replaced(self, obeyed: [Bool], reports: [Report], waits: Waits) -> Bool {
+  proved require matching.in_order(reports) and obeyed.size == reports.size
+  proved require has_real_order(@command(), reports, waits)
+  claim result == @gave_way(obeyed, reports, waits)
+
+  own = @order else return false
+  (_, end) = @ask_of_device(waits).window(reports)
+  for position in own + 1..end {
+    if obeyed[position] and reports[position].event is :sent(goal) {
+      if goal.target == @goal.target and goal.state != @goal.state { return true }
+    }
+  }
+
+  false
 }
 
 // `other_state` is what the device reported in place of the state that was asked for. This also

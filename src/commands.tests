@@ -39,7 +39,7 @@ test "if the hub sends the wrong order, the device that obeys it isn't blamed" {
 
 test "a report for a later command isn't taken for a wrong state" {
   expect outcomes("0 heard fan on; 0 sent fan on; 5 heard fan low; 5 sent fan low; 6 state fan low")
-    == [:failed(:no_response), :confirmed(4, second(6.0))]
+    == [:replaced, :confirmed(4, second(6.0))]
 }
 
 test "the device's word is enough if the hub's report was lost" {
@@ -196,4 +196,22 @@ test "the latest command gets such an order, and an earlier one that lacked it i
 test "a repeat of one command's order isn't a wrong order for the next" {
   expect outcomes("0 heard lamp on; 0 sent lamp on; 1 heard lamp off; 2 sent lamp on")
     == [:failed(:no_response), :failed(:not_sent)]
+}
+
+test "an order is replaced by one that's sent up to the end of its wait, and obeyed" {
+  expect outcomes("0 sent bed up; 20 sent bed down; 39 state bed down")[0] == :replaced
+  expect outcomes("0 sent bed up; 20.001 sent bed down; 21 state bed down")[0]
+    == :failed(:no_response)
+  expect outcomes("0 sent bed up; 2 sent bed down; 6 state bed down", now: 20.0)[0] == :waiting
+}
+
+test "an order isn't replaced by an earlier one, another device's, or one that wasn't reported" {
+  expect outcomes("0 sent bed down; 2 sent bed up; 6 state bed down")[1] == :failed(:no_response)
+  expect outcomes("0 sent bed up; 2 sent fan down; 6 state fan down")[0] == :failed(:no_response)
+  expect outcomes("0 sent bed up; 2 heard bed down; 6 state bed down")[0] == :failed(:no_response)
+}
+
+test "a replaced order keeps its label of doubt" {
+  text = "0 heard bed up; 0 sent bed up; 1 sent bed up; 2 sent bed down; 6 state bed down"
+  expect outcomes(text)[0] == :replaced and labels(text) == [true, false]
 }

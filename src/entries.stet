@@ -3,6 +3,8 @@ import zone { Zone }
 import ./commands { Command, Failure }
 import ./struggles { Attempt, Task }
 
+pub const replaced = "replaced by a later order"
+
 // Returns a line for the task, and then one for each attempt.
 pub fn describe(task: Task, local: Zone) -> List<Text> {
   began = local.format("%Y-%m-%d %H:%M:%S", task.began())
@@ -31,6 +33,7 @@ fn fate(attempt: Attempt) -> Text {
     :confirmed(_, _) => describe_success(attempt.command else panic("a success has a command"))
     :waiting => "still waiting"
     :already_so => "not confirmed, but it was already in that state"
+    :replaced => replaced
     :failed(failure) => describe_failure(failure)
   }
 

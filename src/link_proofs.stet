@@ -387,7 +387,7 @@ spec fn is_settled(
     and match command.outcome {
       :confirmed(position, at) => position < reports.size and at == reports[position].at
       :failed(_) => now > command.at + waits.hub and now > ask.deadline
-      :waiting | :already_so => true
+      :waiting | :already_so | :replaced => true
     }
 }
 
@@ -489,6 +489,54 @@ proof fn later_requests_are_commands(
         confirmation(other) == position and was_given_after(other, command)
       }
     }
+  }
+}
+
+// Whether `obeyed` marks just the orders of the requests that were answered.
+spec fn marks_obeyed(
+  obeyed: [Bool],
+  requests: [Request],
+  answers: [Size?],
+  reports: [Report],
+) -> Bool {
+  obeyed.size == reports.size
+    and requests.size <= answers.size
+    and every position in 0..reports.size {
+      obeyed[position]
+        == any i in 0..requests.size { answers[i] is not none and requests[i].order == position }
+    }
+}
+
+// Whether a marked order for another state was sent in the request's wait.
+spec fn Request.gave_way(self, obeyed: [Bool], reports: [Report], waits: Waits) -> Bool {
+  @order is some(own) and any position in 0..min(reports.size, obeyed.size) {
+    position > own
+      and obeyed[position]
+      and reports[position].at <= deadline(@command(), waits)
+      and reports[position].event is :sent(goal)
+      and goal.target == @goal.target
+      and goal.state != @goal.state
+  }
+}
+
+// The marked orders are those of the commands that were confirmed.
+proof fn obeyed_orders_are_commands(
+  commands: [Command],
+  requests: [Request],
+  answers: [Size?],
+  obeyed: [Bool],
+  reports: [Report],
+  waits: Waits,
+) {
+  require requests.size == commands.size, marks_obeyed(obeyed, requests, answers, reports)
+  require every i, command in commands {
+    requests[i].became(command)
+      and confirmation(command) == answers[i]
+      and has_real_order(command, reports, waits)
+  }
+
+  claim every i, command in commands {
+    requests[i].gave_way(obeyed, reports, waits) == was_replaced(command, commands, waits)
   }
 }
 

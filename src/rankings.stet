@@ -48,6 +48,7 @@ pub fn failures(tasks: [Task]) -> List<Text> {
 data Device {
   record: Record = Record {},
   obeyed: Tally = Tally {},
+  replaced: Tally = Tally {},
   undecided: Tally = Tally {},
   delays: List<Duration> = [],  // only from the matches that are sure
 }
@@ -67,6 +68,7 @@ pub fn devices(orders: [Command]) -> List<Text> {
         if not order.is_ambiguous { device.delays.push(max(at - ordered, 0s)) }
       }
       :failed(failure) => device.record.add_failure(failure, order.is_ambiguous)
+      :replaced => device.replaced.add(order.is_ambiguous)
       :waiting | :already_so => device.undecided.add(order.is_ambiguous)
     }
   }
@@ -82,6 +84,10 @@ fn Device.describe(self, name: Str) -> List<Text> {
     "{name}: obeyed {@obeyed.text("order", "orders")} of {@record.total.with_commas()}{speed}.",
   ]
   lines.append(@record.details())
+  if @replaced.count > 0 {
+    lines.push("  {@replaced.text("time", "times")}, {entries.replaced}.")
+  }
+
   if @undecided.count > 0 {
     lines.push(
       "  {@undecided.text("time", "times")}, it was already in that state or still has time."

@@ -134,7 +134,7 @@ pub fn Task.ending(self) -> Ending {
   claim result is :done(_) or match last_wish(@attempts)?.outcome {
     some(:waiting) => result is :waiting
     some(:already_so) if not had_success => result is :already_so
-    some(:failed(_)) | none => result is :not_done
+    some(:failed(_) | :replaced) | none => result is :not_done
     else => if has_time { result is :waiting } else { result is :not_done }
   }
 
@@ -163,7 +163,7 @@ pub fn Task.ending(self) -> Ending {
   match last.outcome() {
     :waiting => :waiting
     :already_so if @confirmations_since_reversal(goal).is_empty() => :already_so
-    :failed(_) => :not_done
+    :failed(_) | :replaced => :not_done
 
     // A success was undone, though a try that still has time may yet bring another.
     :confirmed(_, _) | :already_so => if @awaits(goal) { :waiting } else { :not_done }
