@@ -268,6 +268,15 @@ test "a task isn't done if a timer's order replaces his last try" {
     == lamp_on_once("not done", "replaced by a later order.")
 }
 
+test "a success names the wrong order that the hub sent, and is ambiguous" {
+  expect entries_for("0 heard lamp on; 0.1 sent lamp off; 10 state lamp on") == lamp_on_once(
+    "done in 10.0 seconds",
+    "confirmed, though the hub sent off instead. Ambiguous match.",
+  )
+  expect entries_for("0 heard lamp on; 10 state lamp on")
+    == lamp_on_once("done in 10.0 seconds", "confirmed, though the hub reported no order.")
+}
+
 // The first whole number in each of the lines that has `marker`, added up.
 fn total(lines: [Text], marker: Str) -> Int {
   lines.filter(line => line.contains(marker)).sum(line => {
