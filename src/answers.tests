@@ -357,3 +357,30 @@ test "whatever is reported, each answer that counts says how much is in doubt or
     expect total(sentences, "Still waiting") == tasks.count(task => task.ending() is :waiting)
   }
 }
+
+// An order that belongs to no phrase is a command of its own, so those are the hub's wrong orders.
+test "whatever is reported, a success says truly what the hub did" (steps: List<Step>) {
+  reports = reports_of(steps)
+  linked = commands.link(reports, Waits {}, second(999_999.0))
+  told = struggles.find_tasks(reports, linked, 30s)
+    .flat_map(task => entries.describe(task, Zone.new_utc()))
+  for command in linked {
+    phrase = command.phrase else continue
+    if command.outcome is not :confirmed(_, _) { continue }
+
+    wrong = linked.last_where(other => {
+      other.phrase is none
+        and other.goal.target == command.goal.target
+        and command.at - 500ms <= other.at <= command.at + 5s
+    })
+
+    line = told.first_where(line => line.contains("\"{phrase}\"")) else panic("lost")
+    doubt = if command.is_ambiguous { " Ambiguous match." } else { "" }
+    expect line.cut_text(": confirmed").1 == match (command.ordered, wrong) {
+      (some(at), _) if at <= command.at + 5s => ".{doubt}"
+      (some(_), _) => ", though the hub was late. Ambiguous match."
+      (none, some(order)) => ", though the hub sent {order.goal.state} instead. Ambiguous match."
+      (none, none) => ", though the hub reported no order.{doubt}"
+    }
+  }
+}
