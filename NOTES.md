@@ -7,7 +7,7 @@ SPEC.md is a brief, so these are decisions for the owner to confirm.
 - **Is a repeated or late order still his?** Yes, if no phrase accounts for it, and it asks for the same thing during his command's wait for the device, at most half a second after the device's first report of that state in that wait. It goes to the latest command that it fits, as an ambiguous match. A repeat counts as one order with the first, and is timed from the first. A late order starts the device's wait afresh. Any other such order is a timer's.
 - **Did a device ignore an order that he took back?** No. If it would be blamed for not responding, but it confirmed an order for another state that was sent during this one's wait, this one was "replaced by a later order". That's neither a success nor a failure, and as his last try it leaves the task not done.
 - **Is a task done if an order that he took back lands last?** No. A success doesn't finish a task if the device afterward confirms one of that task's tries for another state. Unless a later success finishes it, the task is not done.
-- **Does a command succeed if the hub's report is missing?** Yes, if the device reports the requested state, because UDP may have lost the hub's report. That holds, with no label, even if the hub reported the opposite order and a helper then used the switch. It could be labeled, or held against the hub.
+- **Does a command succeed if the hub's report is missing?** Yes, if the device reports the requested state, because UDP may have lost the hub's report. If the hub reported a wrong order, as when a helper then uses the switch, it's still a success, but the diary names that order, and the match is ambiguous.
 - **What if the device was already in that state, and says nothing?** That isn't a success, as the spec says, but the device isn't accused of ignoring the order.
 - **How late can a copy be?** Any time, if the report has a `boot`. Without one the input can't settle it, so the limit is five minutes. README.md says how that can go wrong.
 - **Should a runaway sender be cut off?** It isn't, since that would drop evidence. But a flood makes the questions about its day slow or too large for good (see README.md), and each malformed report adds a line to the log. A quota for each sender would limit both.

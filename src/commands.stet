@@ -38,11 +38,12 @@ pub type Outcome =
 pub data Command {
   at: Moment,
   goal: Goal,
-  phrase: Text? = none,      // This is none for an order that nobody was heard to give.
-  ordered: Moment? = none,   // when the hub sent it
-  order: Size? = none,       // the position of the hub's report
-  is_late: Bool = false,     // whether that came after the hub's time
-  repeats: List<Size> = [],  // the positions of its reports of sending it again
+  phrase: Text? = none,        // This is none for an order that nobody was heard to give.
+  ordered: Moment? = none,     // when the hub sent it
+  order: Size? = none,         // the position of the hub's report
+  is_late: Bool = false,       // whether that came after the hub's time
+  repeats: List<Size> = [],    // the positions of its reports of sending it again
+  sent_instead: Text? = none,  // for a success with no order, the state that the hub sent
   outcome: Outcome,
   is_ambiguous: Bool = false,
 }
@@ -368,9 +369,28 @@ pub fn link(reports: [Report], waits: Waits, now: Moment) -> List<Command> {
     }
   }
 
+  // A success that names a wrong order had none of its own, and is ambiguous. The hub really sent
+  // that.
+  claim every command in result {
+    if command.sent_instead is some(state) {
+      command.outcome is :confirmed(_, _)
+        and command.order is none
+        and command.is_ambiguous
+        and state != command.goal.state
+        and any position in 0..reports.size {
+          was_watching(command, reports, position, waits)
+            and reports[position].event is :sent(given)
+            and given.state == state
+        }
+    }
+  }
+
   // **A sure match isn't labeled.** A command is only ambiguous for one of those reasons.
   claim every command in result {
-    if command.is_ambiguous and not was_confirmed_early(command) and not has_adopted_any(command) {
+    if command.is_ambiguous
+        and not was_confirmed_early(command)
+        and not has_adopted_any(command)
+        and command.sent_instead is none {
       lost_late_order(command, result, reports, waits) or any position in 0..reports.size {
         (could_own(command, reports, position, waits)
             and claimant_count(result, reports, position, waits) > 1)
@@ -471,7 +491,10 @@ pub fn link(reports: [Report], waits: Waits, now: Moment) -> List<Command> {
 
     if states.answers[i] is some(position) {
       command.outcome = :confirmed(position, reports[position].at)
-      if request.came_after(reports[position].at) { command.is_ambiguous = true }
+      command.sent_instead = request.wrong_order?.state
+      if request.came_after(reports[position].at) or command.sent_instead is not none {
+        command.is_ambiguous = true
+      }
     } else if not request.has_time_left(waits, now) {
       has_excuse = known.holds(request.goal, request.at)
         and not request.was_undone(requests, states.owners, reports, waits)

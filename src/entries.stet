@@ -41,6 +41,10 @@ fn fate(attempt: Attempt) -> Text {
 }
 
 fn describe_success(command: Command) -> Text {
+  if command.sent_instead is some(state) {
+    return "confirmed, though {describe_failure(:wrong_order(state))}"
+  }
+
   if command.ordered is none { return "confirmed, though the hub reported no order" }
   if command.is_late { "confirmed, though the hub was late" } else { "confirmed" }
 }

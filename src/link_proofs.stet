@@ -352,7 +352,8 @@ spec fn is_labeled(
   waits: Waits,
 ) -> Bool {
   has_rival = request.is_in_doubt() or states.is_ambiguous.get(i) == true
-  match command.outcome {
+  sent_instead = if command.outcome is :confirmed(_, _) { request.wrong_order?.state } else { none }
+  command.sent_instead == sent_instead and match command.outcome {
     :failed(:wrong_order(state)) => request.wrong_order is some(stray)
       and stray.state == state
       and command.is_ambiguous == (has_rival or stray.is_ambiguous)
@@ -365,7 +366,8 @@ spec fn is_labeled(
             or states.watchers[position] > 1
             or is_early_state(reports[position], command))
     }
-    else => command.is_ambiguous == (has_rival or was_confirmed_early(command))
+    else => command.is_ambiguous
+      == (has_rival or was_confirmed_early(command) or sent_instead is not none)
   }
 }
 
