@@ -1,7 +1,10 @@
 # Notes
 
 ## Open questions
-SPEC.md is a brief, so these are decisions for the owner to confirm.
+- **Can a repeat replace an order?** The hub sends "bed down", then "bed up", then repeats "bed down", and the bed goes down. A repeat is timed from the first order, so it replaces nothing, and the bed is blamed for ignoring "up". That could be called replaced instead.
+
+## Settled questions
+SPEC.md is a brief, and the owner has settled these ten.
 - **How quick is "quick"?** A repetition or reversal within 30 s of the last try is the same task. The hub gets 5 s to send an order, and a device 20 s to report.
 - **Which try gets a report that fits several?** The latest, since he tried again because nothing had happened. All that were waiting for it are labeled ambiguous.
 - **Is a repeated or late order still his?** Yes, if no phrase accounts for it, and it asks for the same thing during his command's wait for the device, at most half a second after the device's first report of that state in that wait. It goes to the latest command that it fits, as an ambiguous match. A repeat counts as one order with the first, and is timed from the first. A late order starts the device's wait afresh. Any other such order is a timer's.
@@ -10,12 +13,12 @@ SPEC.md is a brief, so these are decisions for the owner to confirm.
 - **Does a command succeed if the hub's report is missing?** Yes, if the device reports the requested state, because UDP may have lost the hub's report. If the hub reported a wrong order, as when a helper then uses the switch, it's still a success, but the diary names that order, and the match is ambiguous.
 - **What if the device was already in that state, and says nothing?** That isn't a success, as the spec says, but the device isn't accused of ignoring the order.
 - **How late can a copy be?** Any time, if the report has a `boot`. Without one the input can't settle it, so the limit is five minutes. README.md says how that can go wrong.
-- **Should a runaway sender be cut off?** It isn't, since that would drop evidence. But a flood makes the questions about its day slow or too large for good (see README.md), and each malformed report adds a line to the log. A quota for each sender would limit both.
+- **Should a runaway sender be cut off?** It isn't, since that would drop evidence. But a flood makes the questions about its day slow or too large for good (see README.md), and each malformed report adds a line to the log. There's no quota.
 - **Who may write and read?** Anyone who can reach the UDP port can report. The diary holds what he says at home, so it's only served to this machine.
 
 ## Rules that must always hold
 1. My command counts as a success only if that device reported the state that I asked for, in time.
-2. One device report never confirms two of my commands, even if the network delivers it twice. If it carries a boot number, that holds however late it's delivered again.
+2. One device report never confirms two of my commands, even if the network delivers it twice. If it carries a boot number, that holds however late it's delivered again, and otherwise for five minutes.
 3. If a report could have belonged to more than one command, I'm told that the match is ambiguous.
 4. Three quick tries at the same thing are one task with three attempts, and no try is lost or counted twice.
 5. Nothing is blamed for a command while there's still time for it to work.
@@ -32,7 +35,7 @@ SPEC.md is a brief, so these are decisions for the owner to confirm.
 - A try that the hub sent gets a contested report before one that it didn't. When there are reports enough, like tries get them in order.
 - A try that has no order is ambiguous if a late one that fits it goes to a later try.
 - An order that's his, even a late or repeated one, isn't held against the hub as a wrong order for another command.
-- An order can be replaced by a timer's too. The later order has to be reported by the hub, and first sent after this one, so a repeat of an earlier order replaces nothing.
+- An order can be replaced by a timer's too. The hub has to have reported the later order. Until the device confirms that one, an order whose own time is up counts as ignored.
 - An order that nobody spoke, as from a timer, isn't a task, but it counts for its device and competes for its reports.
 - A device is "already in that state" if its latest report says so, and is at most an hour old. It loses that excuse if it reports another state while the command waits, unless that's to obey a later command.
 - A task or an order belongs to the day that it began, however long it lasts. Linking looks two hours beyond a period, and further while phrases keep coming within the retry gap.

@@ -70,7 +70,7 @@ A copy gets `ok` too, but isn't saved again. Reports with the same sender, boot,
 
 | Flag | Default | |
 |-|-|-|
-| `--hub-wait` | 5s | How long the hub has to send an order. |
+| `--hub-wait` | 5s | How long the hub has to send an order. One that comes later, while the command still waits for the device, is called late. |
 | `--device-wait` | 20s | How long a device has to report. Raise it for slow blinds or a bed. |
 | `--retry-gap` | 30s | The longest pause between two tries at one task. |
 
@@ -88,30 +88,32 @@ These take the store's word for what it does with its tables and its disk.
 
 **Linking,** for any reports that are linked together:
 - Each phrase that was understood is exactly one command. Each of the hub's orders belongs to exactly one command, which asked for that state in time.
+- An order is only a timer's if it fits none of his commands. One fits if it asks for the same thing during that command's wait for the device, at most half a second after the device's first report of that state. A late or repeated order goes to the latest command that it fits, which is labeled ambiguous, as is any other that it fits and that had no order yet.
 - A command succeeds only if a report says that its device is in the requested state, in time.
 - One saved report never confirms two commands.
-- A command only goes without an order or a confirmation that fits it if another command was waiting for that too. Then both are labeled ambiguous. Which of them gets it is only tested.
-- A command is also labeled if its confirmation, or the wrong state that it fails by, came before the words or over half a second before the order. So is one that fails by a wrong order or state, unless that was reported while it alone was waiting to hear of that device. A command is only ever labeled for such a rival or such an early report.
+- A command only goes without an order or a confirmation that fits it if another command was waiting for that too. Then both are labeled ambiguous. Which of them gets a confirmation, or an order in the hub's time, is only tested.
+- A command is also labeled if its confirmation, or the wrong state that it fails by, came before the words or over half a second before the order. So is one that fails by a wrong order or state, unless that was reported while it alone was waiting to hear of that device. So is a success that names a wrong order. A command is only ever labeled for one of the reasons in this list.
 - A command isn't called a failure while the hub or the device still has time, and isn't left waiting after that.
 - The hub is only blamed for a command that has no order, and a device for one that has. A wrong order or state that's named was really reported.
+- A device isn't said not to have responded if it confirmed an order for another state that was sent after this one, during its wait. No other order is called replaced.
 - A device is only "already in that state" if its last report before the command said so, within the hour, and any other state that it reported while the command waited confirmed a later command. That it then gets this excuse is only tested.
 
 **Tasks**
 - Each phrase, understood or not, is exactly one attempt in one task.
 - Quick tries at the same device are in the same task, and each try in a task quickly follows the one before, at the same device. For a phrase that wasn't understood the device is a guess, which is only tested.
-- A task is done exactly if an attempt was confirmed, he asked for nothing different afterward, and either that success came no more than half a second before his last command, or that command found the device already in that state. Its time runs from his first word to the first success of the first kind, or if there's none, to the latest of the second.
-- A task that isn't done is waiting, not confirmed or not done, as his last command was.
+- A task is done exactly if an attempt was confirmed, he asked for nothing different afterward, the device didn't afterward confirm one of the task's tries for another state, and either that success came no more than half a second before his last command, or that command found the device already in that state. Its time runs from his first word to the first success of the first kind, or if there's none, to the latest of the second.
+- A task that isn't done is waiting, not confirmed or not done, as his last command was, and a replaced one leaves it not done. But if that command was confirmed, or found the device already in that state, and the success was undone, the task waits while another try at its goal has time, and is then not done.
 
 The proofs are about calls that return. They don't rule out a panic, or running out of memory or time.
 
 ## What's only tested
 
 - Reading datagrams and questions, and that a valid report is accepted.
-- Finding every copy, since a proof can't see into an index on disk. It's compared with a plain list on generated deliveries, and tried with copies that come at once and after a restart.
+- Finding every copy, with a boot or without, since a proof can't see into an index on disk. It's compared with a plain list on generated deliveries, and tried with copies that come at once and after a restart.
 - That a diary from before there were boots still opens.
 - That what the store has saved survives crashes, power cuts and a bad disk.
 - The flags, the time zone, which reports are read for a period, and which tasks belong to it, around midnight too. On generated nights, two days have to say the same apart as together.
-- Whether a failure is named as silence or as a wrong order or state, and which one if there were several.
+- Whether a failure is named as silence or as a wrong order or state, and which one if there were several. Likewise that a success names the hub's wrong order whenever there was one.
 - Confused phrases, totals, medians, rankings and wording. The diary's lines, the main totals and their labels of doubt are compared with the linked commands on generated reports.
 - That other users can't read the data folder, and that questions are only answered on 127.0.0.1.
 
