@@ -509,6 +509,14 @@ pub fn link(reports: [Report], waits: Waits, now: Moment) -> List<Command> {
 
   prove every said: Report {
     commands.count(command => was_spoken_as(command, said)) == phrase_count(requests, said)
+  } by {
+    // The prover finds this by itself, but takes most of a minute.
+    count_alike(
+      commands,
+      command => was_spoken_as(command, said),
+      requests,
+      request => was_spoken_as(request.command(), said),
+    )
   }
 
   proof commands_keep_orders(commands, requests, reports, waits)
