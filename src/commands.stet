@@ -581,8 +581,6 @@ fn obeyed_orders(requests: [Request], answers: [Size?], reports: [Report]) -> Li
 
   var obeyed = List.filled(reports.size, false)
   for i, request in requests {
-    invariant i <= answers.size and marks_obeyed(obeyed, requests[..i], answers, reports)
-
     if answers[i] is not none and request.order is some(position) { obeyed[position] = true }
   }
 

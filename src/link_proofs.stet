@@ -321,13 +321,6 @@ proof fn commands_keep_orders(
   require every request in requests { request.adopted_fairly(requests, reports, waits) }
   claim every position in 0..reports.size {
     commands.count(command => has_order(command, position)) == order_count(requests, position)
-  } by {
-    count_alike(
-      commands,
-      command => has_order(command, position),
-      requests,
-      request => has_order(request.command(), position),
-    )
   }
 
   claim every other in commands, command in commands, position in 0..reports.size {

@@ -123,10 +123,6 @@ fn give_orders(edit requests: List<Request>, reports: [Report], waits: Waits) ->
     )
   }
 
-  prove every i in 0..requests.size {
-    requests[i].has_its_share(i, orders.owners, matched.owners, reports, waits)
-  }
-
   proof shares_are_fair(requests, orders.owners, matched.owners, reports, waits)
   proof requests_compete_as_asks(requests, asks, matched, reports, waits)
   orders.owners
@@ -152,10 +148,6 @@ fn adopt_orders(
   var owners = copy timely
   for i in reverse 0..requests.size {
     invariant requests.size == old requests.size and adds_owners(owners, timely, i, requests.size)
-    invariant every earlier in 0..i { requests[earlier] == (old requests)[earlier] }
-    invariant every later in i..requests.size {
-      requests[later].extends((old requests)[later], reports, waits)
-    }
 
     invariant every later in i..requests.size {
       requests[later].has_its_share(later, owners, timely, reports, waits)

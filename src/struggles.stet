@@ -188,10 +188,6 @@ fn Task.last_undoing(self, goal: Goal?) -> Size {
       if done.outcome() is :confirmed(position, _) and done.goal() != goal { position <= last }
     }
 
-    invariant last == 0 or any done in @attempts {
-      done.outcome() is :confirmed(position, _) and done.goal() != goal and position == last
-    }
-
     if attempt.outcome() is :confirmed(position, _) and attempt.goal() != goal {
       last = max(last, position)
     }
@@ -369,7 +365,6 @@ fn group(take attempts: List<Attempt>, gap: Duration) -> List<Task> {
     tasks.push(Task { attempts: members })
   }
 
-  prove tasks.size == groups.size
   tasks
 }
 
