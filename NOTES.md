@@ -1,14 +1,15 @@
 # Notes
 
 ## Open questions
-- **Can a repeat replace an order?** The hub sends "bed down", then "bed up", then repeats "bed down", and the bed goes down. A repeat is timed from the first order, so it replaces nothing, and the bed is blamed for ignoring "up". That could be called replaced instead.
+- **Can a misheard command undo the task that took it back?** "Lamp on" is heard as "fan on". He says "fan off" and corrects it, and a slow fan reports off and then on. "Fan on" is a try at the lamp, so the fan's task is done, though the fan was left on. That could be called not done instead.
 
 ## Settled questions
-SPEC.md is a brief, and the owner has settled these ten.
+SPEC.md is a brief, and the owner has settled these eleven.
 - **How quick is "quick"?** A repetition or reversal within 30 s of the last try is the same task. The hub gets 5 s to send an order, and a device 20 s to report.
 - **Which try gets a report that fits several?** The latest, since he tried again because nothing had happened. All that were waiting for it are labeled ambiguous.
 - **Is a repeated or late order still his?** Yes, if no phrase accounts for it, and it asks for the same thing during his command's wait for the device, at most half a second after the device's first report of that state in that wait. It goes to the latest command that it fits, as an ambiguous match. A repeat counts as one order with the first, and is timed from the first. A late order starts the device's wait afresh. Any other such order is a timer's.
 - **Did a device ignore an order that he took back?** No. If it would be blamed for not responding, but it confirmed an order for another state that was sent during this one's wait, this one was "replaced by a later order". That's neither a success nor a failure, and as his last try it leaves the task not done.
+- **Can a repeat replace an order?** Yes. A repeat that's sent during another order's wait can replace that order, as any later order can. That changes no label.
 - **Is a task done if an order that he took back lands last?** No. A success doesn't finish a task if the device afterward confirms one of that task's tries for another state. Unless a later success finishes it, the task is not done.
 - **Does a command succeed if the hub's report is missing?** Yes, if the device reports the requested state, because UDP may have lost the hub's report. If the hub reported a wrong order, as when a helper then uses the switch, it's still a success, but the diary names that order, and the match is ambiguous.
 - **What if the device was already in that state, and says nothing?** That isn't a success, as the spec says, but the device isn't accused of ignoring the order.
@@ -21,9 +22,12 @@ SPEC.md is a brief, and the owner has settled these ten.
 2. One device report never confirms two of my commands, even if the network delivers it twice. If it carries a boot number, that holds however late it's delivered again, and otherwise for five minutes.
 3. If a report could have belonged to more than one command, I'm told that the match is ambiguous.
 4. Three quick tries at the same thing are one task with three attempts, and no try is lost or counted twice.
-5. Nothing is blamed for a command while there's still time for it to work.
+5. Nothing is blamed for a command while there's still time for it to work. One that was misheard can't work, so the recognizer is blamed as soon as I correct it.
 6. A report that the server has acknowledged is still in my diary after a crash or a power cut.
 7. My task is never called done on a success that another of its own tries then undid.
+8. A command is only called misheard if I corrected it. It then counts once, as a failure of the recognizer, in the task that I meant.
+9. A misheard command's confirmation never makes my task done.
+10. Marking a command as a correction never changes which report confirms which command, or what `devices` says.
 
 ## Other rules
 - Any other state for the same device within the retry gap is a reversal, even if he meant it. The task's goal is what he asked for last.
@@ -43,6 +47,14 @@ SPEC.md is a brief, and the owner has settled these ten.
 - "Typically" is the median. A device's speed leaves out ambiguous matches.
 - In `times`, a task that was never done comes first if it has failed, and otherwise last.
 - A command that he took back is put down to a misheard name only if the very next task asks another device for that state.
+- A correction is a command like any other. It only looks at the phrases within the retry gap before it, in the diary's order. Of phrases at the very same moment, those that weren't understood come first.
+- The phrase just before a correction was misheard, if it was understood as something other than he meant. Otherwise nothing is corrected.
+- But if that phrase isn't a correction, is for another device than he meant, and directly follows a command for another state of its own device, it took the mistake back. It's an ordinary command, and the earlier one was misheard.
+- A correction that's misheard and corrected counts as meaning what he finally meant.
+- A misheard attempt is ambiguous if another command in the gap before its correction, not itself misheard, asked for something other than he meant, or if its link to the reports is.
+- A misheard attempt is a try at the device that he meant, and `failures` counts it against what he meant. It can begin a task, but never sets its goal, finishes it or reverses another try.
+- A misheard attempt undoes a success if the task's own device obeys it afterward, and it was taken for another state than the task's goal.
+- `phrases` has a line for each misheard phrase, what it was taken as and what he meant. Its guesses pass over misheard attempts, though one can begin "the very next task", and so make that quick enough.
 - A `boot` of `null` is refused, like any other that isn't a whole number in range.
 - A report is refused if one of its texts has a control character or a mark that changes the direction of text.
 - Reports are timed by the server's clock, so setting it can spoil the links around that moment.
