@@ -95,7 +95,7 @@ These take the store's word for what it does with its tables and its disk.
 - A command is also labeled if its confirmation, or the wrong state that it fails by, came before the words or over half a second before the order. So is one that fails by a wrong order or state, unless that was reported while it alone was waiting to hear of that device. So is a success that names a wrong order. A command is only ever labeled for one of the reasons in this list.
 - A command isn't called a failure while the hub or the device still has time, and isn't left waiting after that.
 - The hub is only blamed for a command that has no order, and a device for one that has. A wrong order or state that's named was really reported.
-- A device isn't said not to have responded if it confirmed an order for another state that was sent after this one, during its wait. No other order is called replaced.
+- A device isn't said not to have responded if it confirmed an order for another state that was sent or repeated after this one, during its wait. No other order is called replaced.
 - A device is only "already in that state" if its last report before the command said so, within the hour, and any other state that it reported while the command waited confirmed a later command. That it then gets this excuse is only tested.
 
 **Tasks**

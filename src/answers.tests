@@ -268,6 +268,19 @@ test "a task isn't done if a timer's order replaces his last try" {
     == lamp_on_once("not done", "replaced by a later order.")
 }
 
+test "a device isn't blamed for an order that a repeat of an earlier one replaced" {
+  text = """
+    0 heard bed down; 0.1 sent bed down; 2 heard bed up; 2.1 sent bed up;
+    3 sent bed down; 6 state bed down
+    """
+  expect entries_for(text) == [
+    "bed up: not done, 2 attempts.",
+    `  1. "bed down", taken as bed down: confirmed. Ambiguous match.`,
+    `  2. "bed up", taken as bed up: replaced by a later order.`,
+  ]
+  expect ask(:failures, text) == ["Nothing to report."]
+}
+
 test "a success names the wrong order that the hub sent, and is ambiguous" {
   expect entries_for("0 heard lamp on; 0.1 sent lamp off; 10 state lamp on") == lamp_on_once(
     "done in 10.0 seconds",

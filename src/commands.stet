@@ -259,20 +259,25 @@ spec fn was_given_after(later: Command, earlier: Command) -> Bool {
   }
 }
 
-// Whether `later` has an order for another state of the same device, sent in the command's wait.
-spec fn overrules(later: Command, command: Command, waits: Waits) -> Bool {
+// Whether `later` has an order for another state of the same device, sent or repeated in the
+// command's wait.
+spec fn overrules(later: Command, command: Command, reports: [Report], waits: Waits) -> Bool {
   later.goal.target == command.goal.target
     and later.goal.state != command.goal.state
-    and later.order is some(second)
     and command.order is some(first)
-    and second > first
-    and later.ordered is some(sent)
-    and sent <= deadline(command, waits)
+    and any second in 0..reports.size {
+      has_order(later, second) and second > first and reports[second].at <= deadline(command, waits)
+    }
 }
 
-spec fn was_replaced(command: Command, commands: [Command], waits: Waits) -> Bool {
+spec fn was_replaced(
+  command: Command,
+  commands: [Command],
+  reports: [Report],
+  waits: Waits,
+) -> Bool {
   any later in commands {
-    overrules(later, command, waits) and confirmation(later) is not none
+    overrules(later, command, reports, waits) and confirmation(later) is not none
   }
 }
 
@@ -415,7 +420,7 @@ pub fn link(reports: [Report], waits: Waits, now: Moment) -> List<Command> {
   // and no other order is called replaced.
   claim every command in result {
     if command.outcome is :failed(:no_response) | :replaced {
-      (command.outcome is :replaced) == was_replaced(command, result, waits)
+      (command.outcome is :replaced) == was_replaced(command, result, reports, waits)
     }
   }
 
@@ -575,13 +580,15 @@ fn Request.follows(self, other: Request) -> Bool {
   if @order is some(own) and other.order is some(theirs) { own > theirs } else { @at > other.at }
 }
 
-// For each report, whether it's an order that its device confirmed.
+// For each report, whether it's an order that its device confirmed, or a repeat of one.
 fn obeyed_orders(requests: [Request], answers: [Size?], reports: [Report]) -> List<Bool> {
   claim marks_obeyed(result, requests, answers, reports)
 
   var obeyed = List.filled(reports.size, false)
   for i, request in requests {
-    if answers[i] is not none and request.order is some(position) { obeyed[position] = true }
+    if answers[i] is none { continue }
+    if request.order is some(position) { obeyed[position] = true }
+    for position in request.repeats { obeyed[position] = true }
   }
 
   obeyed

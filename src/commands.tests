@@ -215,3 +215,10 @@ test "a replaced order keeps its label of doubt" {
   text = "0 heard bed up; 0 sent bed up; 1 sent bed up; 2 sent bed down; 6 state bed down"
   expect outcomes(text)[0] == :replaced and labels(text) == [true, false]
 }
+
+test "a repeat replaces an order if it's sent during that order's wait, and obeyed" {
+  (down, up) = ("0 heard bed down; 5 sent bed down", "sent bed up")
+  expect outcomes("{down}; 6 {up}; 7 sent bed down; 9 state bed down")[1] == :replaced
+  expect outcomes("{down}; 6 sent bed down; 7 {up}; 9 state bed down")[1] == :failed(:no_response)
+  expect outcomes("{down}; 6 {up}; 7 sent bed down")[1] == :failed(:no_response)
+}

@@ -497,8 +497,9 @@ spec fn marks_obeyed(
   obeyed.size == reports.size
     and requests.size <= answers.size
     and every position in 0..reports.size {
-      obeyed[position]
-        == any i in 0..requests.size { answers[i] is not none and requests[i].order == position }
+      obeyed[position] == any i in 0..requests.size {
+        answers[i] is not none and has_order(requests[i].command(), position)
+      }
     }
 }
 
@@ -531,7 +532,7 @@ proof fn obeyed_orders_are_commands(
   }
 
   claim every i, command in commands {
-    requests[i].gave_way(obeyed, reports, waits) == was_replaced(command, commands, waits)
+    requests[i].gave_way(obeyed, reports, waits) == was_replaced(command, commands, reports, waits)
   }
 }
 
