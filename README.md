@@ -56,6 +56,7 @@ A datagram holds one JSON object, of 2,048 bytes at most. Case and spacing in it
 | `kind` | `heard` from the recognizer, `sent` from the hub, or `state` from a device. |
 | `phrase` | What the recognizer heard. |
 | `target`, `state` | The device and its state, as texts. The recognizer leaves out both if it didn't understand. |
+| `correction` | Optional: `true` if he said that he was misheard, as in "no, I said lamp on". Only a `heard` report with a target and state may have it. `false` is the same as leaving it out. |
 | `age_ms` | Optional: how long ago it happened, up to a week. Otherwise it's timed by its arrival. |
 
 The reply is `ok SEQ` once the report is on disk, `retry SEQ` if it couldn't be saved, or `bad REASON`. A lost report looks like a failure, so a sender should resend until it gets `ok`, with the same `boot` and `seq` and a fresh `age_ms`.

@@ -38,12 +38,13 @@ pub type Outcome =
 pub data Command {
   at: Moment,
   goal: Goal,
-  phrase: Text? = none,        // This is none for an order that nobody was heard to give.
-  ordered: Moment? = none,     // when the hub sent it
-  order: Size? = none,         // the position of the hub's report
-  is_late: Bool = false,       // whether that came after the hub's time
-  repeats: List<Size> = [],    // the positions of its reports of sending it again
-  sent_instead: Text? = none,  // for a success with no order, the state that the hub sent
+  phrase: Text? = none,         // This is none for an order that nobody was heard to give.
+  is_correction: Bool = false,  // Linking only passes this on.
+  ordered: Moment? = none,      // when the hub sent it
+  order: Size? = none,          // the position of the hub's report
+  is_late: Bool = false,        // whether that came after the hub's time
+  repeats: List<Size> = [],     // the positions of its reports of sending it again
+  sent_instead: Text? = none,   // for a success with no order, the state that the hub sent
   outcome: Outcome,
   is_ambiguous: Bool = false,
 }
@@ -73,7 +74,8 @@ spec fn was_awaited(command: Command, reports: [Report], position: Int, waits: W
 
 // Whether the report is the phrase that gave this command.
 pub spec fn was_spoken_as(command: Command, report: Report) -> Bool {
-  report.event is :heard(phrase, goal)
+  report.event is :heard(phrase, goal) | :correction(phrase, goal)
+    and command.is_correction == (report.event is :correction(_, _))
     and command.phrase == phrase
     and command.goal == goal
     and command.at == report.at
@@ -287,7 +289,7 @@ pub fn link(reports: [Report], waits: Waits, now: Moment) -> List<Command> {
 
   // **Every phrase, once.** Each phrase that was understood is one command, and none is made up.
   claim every said: Report {
-    if said.event is :heard(_, _) {
+    if said.event is :heard(_, _) | :correction(_, _) {
       result.count(command => was_spoken_as(command, said)) == reports.count_of(said)
     }
   }
@@ -486,6 +488,7 @@ pub fn link(reports: [Report], waits: Waits, now: Moment) -> List<Command> {
       at: request.at,
       goal: request.goal,
       phrase: request.phrase,
+      is_correction: request.is_correction,
       ordered: request.ordered,
       order: request.order,
       is_late: request.is_late,

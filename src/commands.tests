@@ -1,4 +1,4 @@
-import ./stories { second, story }
+import ./stories { Step, reports_of, second, story }
 
 fn linked(text: Str, now: F64 = 9_999.0) -> List<Command> {
   link(story(text), Waits {}, second(now))
@@ -221,4 +221,21 @@ test "a repeat replaces an order if it's sent during that order's wait, and obey
   expect outcomes("{down}; 6 {up}; 7 sent bed down; 9 state bed down")[1] == :replaced
   expect outcomes("{down}; 6 sent bed down; 7 {up}; 9 state bed down")[1] == :failed(:no_response)
   expect outcomes("{down}; 6 {up}; 7 sent bed down")[1] == :failed(:no_response)
+}
+
+test "whatever is reported, marking commands as corrections changes no link" (
+  steps: List<(Step, Bool)>,
+  seconds_later: u8,
+) {
+  plain = reports_of(steps.map(((step, _)) => step))
+  var marked = copy plain
+  for i, report in plain {
+    if steps[i].1 and report.event is :heard(phrase, goal) {
+      marked[i].event = :correction(phrase, goal)
+    }
+  }
+
+  now = (plain.last()?.at else Moment.epoch()) + Duration.from_seconds(seconds_later % 32)
+  expect link(marked, Waits {}, now).map(command => Command { ..command, is_correction: false })
+    == link(plain, Waits {}, now).map(command => Command { ..command, is_correction: false })
 }

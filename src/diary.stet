@@ -35,7 +35,7 @@ pub fn bounds(period: Period, local: Zone) -> (Moment, Moment) {
 pub fn last_word_from(start: Moment, reports: [Report], gap: Duration) -> Moment {
   var last = start
   for report in reports {
-    is_phrase = report.event is :garbled(_) | :heard(_, _)
+    is_phrase = report.event is :garbled(_) | :heard(_, _) | :correction(_, _)
     if is_phrase and last < report.at <= last + gap { last = report.at }
   }
 

@@ -7,6 +7,7 @@ spec fn Request.command(self) -> Command {
     at: @at,
     goal: @goal,
     phrase: @phrase,
+    is_correction: @is_correction,
     ordered: @ordered,
     order: @order,
     is_late: @is_late,
@@ -19,6 +20,7 @@ spec fn Request.became(self, command: Command) -> Bool {
   @at == command.at
     and @goal == command.goal
     and @phrase == command.phrase
+    and @is_correction == command.is_correction
     and @ordered == command.ordered
     and @order == command.order
     and @is_late == command.is_late
@@ -35,7 +37,9 @@ spec fn order_count(requests: [Request], position: Int) -> Int {
 
 spec fn has_each_phrase(requests: [Request], reports: [Report]) -> Bool {
   every said: Report {
-    if said.event is :heard(_, _) { phrase_count(requests, said) == reports.count_of(said) }
+    if said.event is :heard(_, _) | :correction(_, _) {
+      phrase_count(requests, said) == reports.count_of(said)
+    }
   }
 }
 
@@ -153,6 +157,7 @@ spec fn Request.extends(self, before: Request, reports: [Report], waits: Waits) 
   @at == before.at
     and @goal == before.goal
     and @phrase == before.phrase
+    and @is_correction == before.is_correction
     and @wrong_order == before.wrong_order
     and @is_ambiguous == before.is_ambiguous
     and @timely_order() == before.order

@@ -375,6 +375,22 @@ test "a report whose boot isn't a whole number from 0 up is refused, and isn't s
   })
 }
 
+test "a report with a mark of correction that it can't have is refused, and isn't saved" {
+  with_server(scenario: () => {
+    for mark in [`"yes"`, "1", "null"] {
+      expect report("mic", 1, "\"correction\":{mark},{heard}").starts_with("bad ")
+    }
+
+    for fields in [sent, lamp_is_on, `"kind":"heard","phrase":"lamb"`] {
+      expect report("mic", 1, "\"correction\":true,{fields}").starts_with("bad ")
+    }
+
+    expect ask("summary") == ["Nothing to report."] and ask("devices") == ["Nothing to report."]
+    expect report("mic", 1, "\"correction\":true,{heard}") == "ok 1"
+    expect ask("diary")[1..] == [`  1. "lamp on", taken as lamp on: still waiting.`]
+  })
+}
+
 test "a report that's delivered three times at once is saved once" {
   boot = each("", `"boot":7,`)
   with_server(scenario: () => {

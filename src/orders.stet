@@ -6,6 +6,7 @@ data Request {
   at: Moment,
   goal: Goal,
   phrase: Text? = none,
+  is_correction: Bool = false,
   ordered: Moment? = none,
   order: Size? = none,
   is_late: Bool = false,
@@ -108,6 +109,7 @@ fn give_orders(edit requests: List<Request>, reports: [Report], waits: Waits) ->
     requests[i].at == (old requests)[i].at
       and requests[i].goal == (old requests)[i].goal
       and requests[i].phrase == (old requests)[i].phrase
+      and requests[i].is_correction == (old requests)[i].is_correction
       and requests[i].timely_order() == matched.answers[i]
       and has_real_order(requests[i].command(), reports, waits)
   }
@@ -223,8 +225,9 @@ fn spoken_requests(reports: [Report]) -> List<Request> {
 
   var requests = List<Request>()
   for report in reports {
-    if report.event is :heard(phrase, goal) {
-      requests.push(Request { at: report.at, goal, phrase })
+    if report.event is :heard(phrase, goal) | :correction(phrase, goal) {
+      is_correction = report.event is :correction(_, _)
+      requests.push(Request { at: report.at, goal, phrase, is_correction })
     }
   }
 

@@ -6,10 +6,11 @@ pub data Goal { target: Text, state: Text }
 pub fn Goal.text(self) -> Text { "{@target} {@state}" }
 
 pub type Event =
-  | garbled(phrase: Text)            // The recognizer couldn't make a command of what it heard.
-  | heard(phrase: Text, goal: Goal)  // The recognizer understood a command.
-  | sent(Goal)                       // The hub sent an order to a device.
-  | reported(Goal)                   // A device said what state it's in.
+  | garbled(phrase: Text)                 // The recognizer couldn't make a command of it.
+  | heard(phrase: Text, goal: Goal)       // The recognizer understood a command.
+  | sent(Goal)                            // The hub sent an order to a device.
+  | reported(Goal)                        // A device said what state it's in.
+  | correction(phrase: Text, goal: Goal)  // The recognizer understood "no, I said" and a command.
 
 pub data Report { at: Moment, event: Event }
 

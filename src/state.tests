@@ -70,7 +70,7 @@ table Time    | offset: Duration {
   next_day    | 24h
 }
 
-type Content = garbled | heard | other_phrase | sent | on | off | other_target
+type Content = garbled | heard | correction | other_phrase | sent | on | off | other_target
 
 data Delivery { sender: Sender, boot: Boot, number: Number, time: Time, content: Content }
 
@@ -84,6 +84,7 @@ fn Delivery.report(self) -> Report {
   event: Event = match @content {
     :garbled => :garbled("lamp on")
     :heard => :heard("lamp on", lamp_on)
+    :correction => :correction("lamp on", lamp_on)
     :other_phrase => :heard("light", lamp_on)
     :sent => :sent(lamp_on)
     :on => :reported(lamp_on)
@@ -144,6 +145,13 @@ test "a copy is found behind another report with the same number, at any three t
 test "two reports that differ at most in boot and time are saved as the plain list says" {
   first = Delivery { sender: :lamp, boot: each(Boot.all), number: :one, time: :start, content: :on }
   expect_plain_list([first, Delivery { ..first, boot: each(Boot.all), time: each(Time.all) }])
+}
+
+test "a command isn't a copy of one that differs only in being a correction" {
+  boot = each(Boot.missing, Boot.one)
+  plain = Delivery { sender: :lamp, boot, number: :one, time: :start, content: :heard }
+  marked = Delivery { ..plain, content: :correction }
+  expect_plain_list([plain, marked, plain, marked])
 }
 
 test "reports are read up to the limit, and none if there are more" {

@@ -1,5 +1,6 @@
 // Writes a test's reports as a story, such as "0 heard lamp on; 0.1 sent lamp on; 1 state lamp on".
 // Each begins with its time in seconds. The phrase for a command is its target and its state.
+// "4 correction lamp on" is a correction, whose phrase is "no i said lamp on".
 import ./reports { Event, Goal, Report }
 
 pub fn second(seconds: F64) -> Moment {
@@ -17,6 +18,8 @@ fn event(text: Str) -> Event {
   match text.words().list() {
     ["garbled", ..] => :garbled(text.trim_prefix("garbled").trim())
     ["heard", target, state] => :heard("{target} {state}", Goal { target, state })
+    ["correction", target, state] =>
+      :correction("no i said {target} {state}", Goal { target, state })
     ["sent", target, state] => :sent(Goal { target, state })
     ["state", target, state] => :reported(Goal { target, state })
     else => panic("not an event")

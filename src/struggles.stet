@@ -228,7 +228,9 @@ fn Task.confirmations_since_reversal(self, goal: Goal?, from: Size = 0) -> List<
 spec fn was_said_as(attempt: Attempt, report: Report) -> Bool {
   attempt.at == report.at and match (report.event, attempt.command) {
     (:garbled(phrase), none) => attempt.phrase == phrase
-    (:heard(phrase, goal), some(command)) => attempt.phrase == phrase and command.goal == goal
+    (:heard(phrase, goal) | :correction(phrase, goal), some(command)) => attempt.phrase == phrase
+      and command.goal == goal
+      and command.is_correction == (report.event is :correction(_, _))
     else => false
   }
 }
@@ -277,7 +279,7 @@ pub proof fn no_try_is_lost_or_doubled(
   gap: Duration,
   said: Report,
 ) {
-  require matching.in_order(reports), said.event is :garbled(_) | :heard(_, _)
+  require matching.in_order(reports), said.event is :garbled(_) | :heard(_, _) | :correction(_, _)
   claim if commands.link(reports, waits, now) returns linked
       and find_tasks(reports, linked, gap) returns tasks {
     attempt_count(tasks, said) == reports.count_of(said)

@@ -18,6 +18,7 @@ data Message is Json {
   phrase: Text?,
   target: Text?,
   state: Text?,
+  correction: Bool = false,
   age_ms: AgeMs = 0,
 }
 
@@ -47,6 +48,14 @@ fn Message.boot_number(self) -> Sequence? {
 }
 
 fn Message.event(self) -> Event {
+  if @correction {
+    if @kind is not :heard {
+      fail Malformed { reason: "\"correction\": is only for a command that was heard" }
+    }
+
+    return :correction(normalize("phrase", @phrase), @goal())
+  }
+
   match @kind {
     :heard => {
       phrase = normalize("phrase", @phrase)

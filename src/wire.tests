@@ -30,6 +30,32 @@ test "a boot has the same range as a sequence number" {
   expect parse(report, noon).0 == Origin { sender: "a", sequence: 1, boot }
 }
 
+const command = `"kind":"heard","phrase":"No","target":"lamp","state":"on"`
+
+test "a command may be marked as a correction" {
+  expect parse_fields("{command},\"correction\": true ").event == :correction("no", lamp("on"))
+  expect parse_fields(
+    "{command},\"correction\":{each(`"yes"`, `"true"`, "1", "0", "null", "[true]")}"
+  ) fails Malformed { .. }
+}
+
+const other_reports: List<Text> = [
+  `"kind":"heard","phrase":"lamb on"`,
+  `"kind":"sent","phrase":"no","target":"lamp","state":"on"`,
+  `"kind":"state","phrase":"no","target":"lamp","state":"on"`,
+]
+
+test "no other report may be marked as a correction" {
+  expect parse_fields(
+    "{each(other_reports)},\"correction\":{each("true", "null", "1")}"
+  ) fails Malformed { .. }
+}
+
+test "a mark of false is the same as none, on any report" {
+  fields = each(other_reports + [command])
+  expect parse_fields("{fields},\"correction\":false") == parse_fields(fields)
+}
+
 test "a malformed report is refused" {
   fields = each(
     `"kind":"heard"`,

@@ -108,18 +108,36 @@ def check_old_diary():
     ], entries
 
 
+def check_diary_before_corrections():
+    """Checks a diary that was saved before corrections, and that it still knows its copies."""
+    with socket.socket(socket.AF_INET, socket.SOCK_DGRAM) as sender:
+        sender.connect(REPORTS)
+        sender.settimeout(5)
+        heard = {"from": "mic", "boot": 1, "seq": 2, "kind": "heard", "phrase": "lamp on"}
+        deliver(sender, [(time.time(), {**heard, "target": "lamp", "state": "on"})])
+    entries = ask("diary 36500 days")
+    assert entries == [
+        "2027-01-06 12:00:00, fan on: done in 1.0 seconds, 1 attempt.",
+        '  1. "fan on", taken as fan on: confirmed.',
+        "2027-01-06 12:00:04, lamp on: not done, 1 attempt.",
+        '  1. "lamp on", taken as lamp on: the hub sent no order.',
+    ], entries
+
+
 server = start("--data", "elsewhere", zone="JST-9")
 try:
     check_settings()
     server.kill()
     server.wait()
 
-    with tarfile.open(pathlib.Path(__file__).with_name("diary-before-boots.tar.gz")) as archive:
-        archive.extractall("old")
-    server = start("--data", "old/data")
-    check_old_diary()
-    server.kill()
-    server.wait()
+    for name, check in [("boots", check_old_diary), ("corrections", check_diary_before_corrections)]:
+        path = pathlib.Path(__file__).with_name(f"diary-before-{name}.tar.gz")
+        with tarfile.open(path) as archive:
+            archive.extractall(f"before-{name}")
+        server = start("--data", f"before-{name}/data")
+        check()
+        server.kill()
+        server.wait()
 
     server = start()
     sender = socket.socket(socket.AF_INET, socket.SOCK_DGRAM)
