@@ -397,3 +397,118 @@ test "whatever is reported, a success says truly what the hub did" (steps: List<
     }
   }
 }
+
+// A command, its order a tenth of a second later, and its device's report a second after the words.
+fn obeyed(at: Int, kind: Str, goal: Str) -> Text {
+  "{at} {kind} {goal}; {at}.1 sent {goal}; {at + 1} state {goal};"
+}
+
+const fan_misheard = `  1. "fan on", taken as fan on: the recognizer misheard.`
+const lamp_corrected = `"no i said lamp on", taken as lamp on: confirmed.`
+
+test "a command that he corrects failed at the recognizer, whatever its device did" {
+  (early, late, fan) = each(
+    ("1 state fan on", "", "fan: obeyed 1 order of 1, typically in 0.9 seconds."),
+    ("", "7 state fan on", "fan: obeyed 1 order of 1, typically in 6.9 seconds."),
+    ("", "", "fan: obeyed 0 orders of 1.\n  1 time, the device didn't respond."),
+  )
+
+  text = "0 heard fan on; 0.1 sent fan on; {early}; {obeyed(4, "correction", "lamp on")} {late}"
+  expect entries_for(text)
+    == ["lamp on: done in 5.0 seconds, 2 attempts.", fan_misheard, "  2. {lamp_corrected}"]
+  expect ask(:summary, text) == [
+    "1 task, with 2 attempts.",
+    "Done after more tries: 1 task.",
+    "Failed at the recognizer: 1 attempt.",
+  ]
+  expect ask(:failures, text)
+    == ["lamp on: 1 of 2 attempts failed.", "  1 time, the recognizer misheard."]
+  expect ask(:devices, text).join("\n")
+    == "{fan}\nlamp: obeyed 1 order of 1, typically in 0.9 seconds."
+}
+
+test "it's called misheard at once, though its device still has time" {
+  text = "999993 heard fan on; 999993.1 sent fan on; {obeyed(999_997, "correction", "lamp on")}"
+  expect answer_on(12, :diary, text) == [
+    "1970-01-12 13:46:33, lamp on: done in 5.0 seconds, 2 attempts.",
+    fan_misheard,
+    "  2. {lamp_corrected}",
+  ]
+}
+
+test "it counts against what he meant, even if he then asks for something else" {
+  text = "0 heard fan on; {obeyed(4, "correction", "lamp on")} {obeyed(8, "heard", "lamp off")}"
+  expect ask(:failures, text)
+    == ["lamp on: 1 of 2 attempts failed.", "  1 time, the recognizer misheard."]
+}
+
+test "a correction that's misheard and corrected means what he finally meant" {
+  corrections = obeyed(4, "correction", "tv on") + obeyed(8, "correction", "lamp on")
+  tv_misheard = `  2. "no i said tv on", taken as tv on: the recognizer misheard.`
+  expect entries_for(obeyed(0, "heard", "fan on") + corrections) == [
+    "lamp on: done in 9.0 seconds, 3 attempts.",
+    fan_misheard,
+    tv_misheard,
+    "  3. {lamp_corrected}",
+  ]
+  expect entries_for("0 heard lamp on; 0.1 sent lamp on; {corrections}") == [
+    "lamp on: done in 9.0 seconds, 3 attempts.",
+    `  1. "lamp on", taken as lamp on: the device didn't respond. Ambiguous match.`,
+    tv_misheard,
+    "  3. {lamp_corrected} Ambiguous match.",
+  ]
+}
+
+test "a misheard state is corrected, unless the device obeys the mistake last" {
+  attempts: List<Text> = [
+    `  1. "lamp off", taken as lamp off: the recognizer misheard.`,
+    "  2. {lamp_corrected}",
+  ]
+  expect entries_for(obeyed(0, "heard", "lamp off") + obeyed(2, "correction", "lamp on"))
+    == ["lamp on: done in 3.0 seconds, 2 attempts."] + attempts
+
+  slow = """
+    0 heard lamp off; 0.1 sent lamp off; 2 correction lamp on; 2.1 sent lamp on;
+    4 state lamp on; 6 state lamp off
+    """
+  expect entries_for(slow) == ["lamp on: not done, 2 attempts."] + attempts
+}
+
+test "a correction reaches back as far as the retry gap, and no further" {
+  fan = obeyed(0, "heard", "fan on")
+  expect entries_for(fan + obeyed(30, "correction", "lamp on"))
+    == ["lamp on: done in 31.0 seconds, 2 attempts.", fan_misheard, "  2. {lamp_corrected}"]
+  expect ask(:summary, fan + obeyed(31, "correction", "lamp on"))
+    == ["2 tasks, with 2 attempts.", "Done at the first try: 2 tasks."]
+}
+
+const lamb =
+  `  1. "lamb": the recognizer didn't understand. Ambiguous: only timing puts it in this task.`
+
+test "nothing is corrected if the phrase before wasn't understood" {
+  text = "{obeyed(0, "heard", "fan on")} 2 garbled lamb; {obeyed(4, "correction", "lamp on")}"
+  expect entries_for(text) == [
+    "fan on: done in 1.0 seconds, 1 attempt.",
+    `  1. "fan on", taken as fan on: confirmed.`,
+    "1970-01-01 00:00:02, lamp on: done in 3.0 seconds, 2 attempts.",
+    lamb,
+    "  2. {lamp_corrected}",
+  ]
+}
+
+test "a phrase that wasn't understood goes with the misheard attempt after it" {
+  text = "0 garbled lamb; {obeyed(2, "heard", "fan on")} {obeyed(4, "correction", "lamp on")}"
+  expect entries_for(text) == [
+    "lamp on: done in 5.0 seconds, 3 attempts.",
+    lamb,
+    `  2. "fan on", taken as fan on: the recognizer misheard.`,
+    "  3. {lamp_corrected}",
+  ]
+}
+
+test "a misheard attempt sets its task's day" {
+  text = obeyed(86_398, "heard", "fan on") + obeyed(86_402, "correction", "lamp on")
+  expect ask(:diary, text)[0] == "1970-01-01 23:59:58, lamp on: done in 5.0 seconds, 2 attempts."
+  expect answer_on(2, :diary, text) == ["Nothing to report."]
+  expect answer_on(2, :devices, text) == ["lamp: obeyed 1 order of 1, typically in 0.9 seconds."]
+}

@@ -13,6 +13,7 @@ pub data Waits { hub: Duration = 5s, device: Duration = 20s } where hub >= 0s an
 
 pub type Failure =
   | not_understood
+  | misheard
   | not_sent
   | wrong_order(state: Text)
   | no_response
@@ -22,7 +23,7 @@ pub type Stage = recognizer | hub | device
 
 pub fn Failure.stage(self) -> Stage {
   match self {
-    :not_understood => :recognizer
+    :not_understood | :misheard => :recognizer
     :not_sent | :wrong_order(_) => :hub
     :no_response | :wrong_state(_) => :device
   }
@@ -229,7 +230,7 @@ spec fn has_fitting_outcome(command: Command, waits: Waits, now: Moment) -> Bool
     :already_so | :replaced => not has_time
     :failed(:not_sent | :wrong_order(_)) => command.ordered is none
     :failed(:no_response | :wrong_state(_)) => command.ordered is not none
-    :failed(:not_understood) => false
+    :failed(:not_understood | :misheard) => false
   }
 }
 

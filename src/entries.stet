@@ -28,7 +28,7 @@ pub fn describe(task: Task, local: Zone) -> List<Text> {
 pub fn seconds(time: Duration) -> Text { "{time.float_seconds().to_fixed(1)} seconds" }
 
 fn fate(attempt: Attempt) -> Text {
-  meaning = attempt.goal().map(goal => ", taken as {goal.text()}") else ""
+  meaning = attempt.taken_as().map(goal => ", taken as {goal.text()}") else ""
   outcome = match attempt.outcome() {
     :confirmed(_, _) => describe_success(attempt.command else panic("a success has a command"))
     :waiting => "still waiting"
@@ -52,6 +52,7 @@ fn describe_success(command: Command) -> Text {
 pub fn describe_failure(failure: Failure) -> Text {
   match failure {
     :not_understood => "the recognizer didn't understand"
+    :misheard => "the recognizer misheard"
     :not_sent => "the hub sent no order"
     :wrong_order(state) => "the hub sent {state} instead"
     :no_response => "the device didn't respond"

@@ -20,7 +20,8 @@ fn Record.details(self) -> List<Text> {
   })
 }
 
-// Which commands fail, and how. A phrase that wasn't understood counts against its task's goal.
+// Which commands fail, and how. An attempt counts against what he meant by it, and a phrase that
+// wasn't understood against its task's goal.
 pub fn failures(tasks: [Task]) -> List<Text> {
   var records = Map<Text, Record>()
   for task in tasks {

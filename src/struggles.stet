@@ -1,5 +1,6 @@
 // Groups what the resident said into tasks. A task is one struggle to get something done.
 import ./commands { Command, Outcome, Waits }
+import ./corrections { Mishearing }
 import ./matching
 import ./reports { Goal, Report }
 
@@ -11,16 +12,38 @@ pub data Attempt {
   phrase: Text,
   command: Command?,
   target: Text?,  // For a phrase that wasn't understood, this is a guess.
+  mishearing: Mishearing? = none,
 }
 
-pub fn Attempt.goal(self) -> Goal? { @command?.goal }
+pub fn Attempt.taken_as(self) -> Goal? { @command?.goal }
 
-pub fn Attempt.outcome(self) -> Outcome { @command?.outcome else :failed(:not_understood) }
+// What he meant by it.
+pub fn Attempt.goal(self) -> Goal? { @mishearing?.meant else @taken_as() }
+
+// Whether it was understood, and he let that stand.
+pub fn Attempt.is_wish(self) -> Bool { @command is not none and @mishearing is none }
+
+pub fn Attempt.is_correction(self) -> Bool { @command?.is_correction == true }
+
+// A misheard command keeps its own outcome, which is what its device answers for.
+pub fn Attempt.outcome(self) -> Outcome {
+  if @mishearing is not none { return :failed(:misheard) }
+  @command?.outcome else :failed(:not_understood)
+}
 
 pub fn Attempt.is_ambiguous(self) -> Bool { @command?.is_ambiguous else (@target is not none) }
 
 fn Attempt.confirmed_at(self) -> Moment? {
   if @outcome() is :confirmed(_, at) { at } else { none }
+}
+
+// The position of the report by which the device obeyed this try, if that went against `goal`. A
+// misheard try may have gone to another device, which does no harm to this one.
+fn Attempt.obeyed_against(self, goal: Goal?) -> Size? {
+  command = try @command
+  :confirmed(position, _) = command.outcome else return none
+  is_elsewhere = @mishearing is not none and command.goal.target != goal?.target
+  if command.goal == goal or is_elsewhere { none } else { position }
 }
 
 pub data Task { attempts: List<Attempt> } where attempts.size > 0
@@ -33,27 +56,40 @@ pub fn Task.began(self) -> Moment { @attempts[0].at }
 pub fn Task.goal(self) -> Goal? {
   claim result == last_wish(@attempts)?.goal
 
-  @attempts.filter_map(attempt => attempt.goal()).last()
+  @attempts.last_where(attempt => attempt.is_wish())?.taken_as()
 }
 
 pub fn Task.name(self) -> Text { @goal().map(goal => goal.text()) else "unknown command" }
 
 pub fn Task.is_ambiguous(self) -> Bool { @attempts.any(attempt => attempt.is_ambiguous()) }
 
-// The last command that was understood.
+// The attempt's command, unless that was misheard.
+spec fn wish(attempt: Attempt) -> Command? {
+  if attempt.mishearing is none { attempt.command } else { none }
+}
+
+// The last command that was understood, and not misheard.
 spec fn last_wish(attempts: [Attempt]) -> Command? {
-  attempts.last_where(attempt => attempt.command is not none)?.command
+  attempts.last_where(attempt => wish(attempt) is not none)?.command
 }
 
 // When the attempt at `i` was confirmed, if it was, and he asked for nothing different after it.
 spec fn unreversed_success(attempts: [Attempt], i: Int) -> Moment? {
-  command = try attempts.get(i)?.command
+  command = try wish(try attempts.get(i))
   :confirmed(_, at) = command.outcome else return none
   is_reversed = any later in i + 1..attempts.size {
-    attempts[later].command is some(other) and other.goal != command.goal
+    wish(attempts[later]) is some(other) and other.goal != command.goal
   }
 
   if is_reversed { none } else { at }
+}
+
+// Whether the attempt's command is for another state than `goal`. One that was misheard only counts
+// if it was taken for that same device.
+spec fn goes_against(attempt: Attempt, goal: Goal?) -> Bool {
+  attempt.command is some(command)
+    and command.goal != goal
+    and (attempt.mishearing is none or command.goal.target == goal?.target)
 }
 
 // Whether the device confirmed the attempt at `i`, and afterward a try for another state.
@@ -61,8 +97,8 @@ spec fn was_undone(attempts: [Attempt], i: Int) -> Bool {
   attempts.get(i) is some(attempt)
     and attempt.outcome() is :confirmed(position, _)
     and any other in attempts {
-      other.goal() != attempt.goal()
-        and other.outcome() is :confirmed(later, _)
+      goes_against(other, attempt.goal())
+        and other.command?.outcome is some(:confirmed(later, _))
         and later > position
     }
 }
@@ -73,8 +109,7 @@ spec fn lasting_success(attempts: [Attempt], i: Int) -> Moment? {
 
 // Whether a success at that time can be the answer to his last wish, and not what came before it.
 spec fn is_fresh(attempts: [Attempt], at: Moment) -> Bool {
-  attempts.last_where(attempt => attempt.command is not none) is some(last)
-    and at >= last.at - 500ms
+  attempts.last_where(attempt => wish(attempt) is not none) is some(last) and at >= last.at - 500ms
 }
 
 spec fn time_until(attempts: [Attempt], at: Moment) -> Duration {
@@ -83,10 +118,14 @@ spec fn time_until(attempts: [Attempt], at: Moment) -> Duration {
 
 // A task takes from his first word until the device reports what he finally asked for.
 pub fn Task.ending(self) -> Ending {
-  // A task is never done unless a device confirmed what he finally asked for.
+  // A task is never done unless a device confirmed what he finally asked for, in a try that wasn't
+  // misheard.
   claim if result is :done(_) {
     any attempt in @attempts {
-      attempt.outcome() is :confirmed(_, _) and attempt.goal() == @goal()
+      attempt.mishearing is none
+        and attempt.command is some(command)
+        and command.outcome is :confirmed(_, _)
+        and command.goal == @goal()
     }
   }
 
@@ -94,7 +133,8 @@ pub fn Task.ending(self) -> Ending {
   // what he wanted.
   claim if result is :done(_) {
     every attempt in @attempts {
-      if attempt.outcome() is :confirmed(position, _) and attempt.goal() != @goal() {
+      if attempt.command?.outcome is some(:confirmed(position, _))
+          and goes_against(attempt, @goal()) {
         any other in @attempts {
           other.goal() == @goal() and other.outcome() is :confirmed(later, _) and later >= position
         }
@@ -138,7 +178,7 @@ pub fn Task.ending(self) -> Ending {
     else => if has_time { result is :waiting } else { result is :not_done }
   }
 
-  last = @attempts.last_where(attempt => attempt.command is not none) else return :not_done
+  last = @attempts.last_where(attempt => attempt.is_wish()) else return :not_done
   goal = last.goal()
   confirmations = @confirmations_since_reversal(goal, from: @last_undoing(goal))
   prove every i, attempt in @attempts {
@@ -185,12 +225,10 @@ fn Task.last_undoing(self, goal: Goal?) -> Size {
   var last: Size = 0
   for i, attempt in @attempts {
     invariant every done in @attempts[..i] {
-      if done.outcome() is :confirmed(position, _) and done.goal() != goal { position <= last }
+      if done.obeyed_against(goal) is some(position) { position <= last }
     }
 
-    if attempt.outcome() is :confirmed(position, _) and attempt.goal() != goal {
-      last = max(last, position)
-    }
+    if attempt.obeyed_against(goal) is some(position) { last = max(last, position) }
   }
 
   last
@@ -217,7 +255,7 @@ fn Task.confirmations_since_reversal(self, goal: Goal?, from: Size = 0) -> List<
 
   var confirmations = List<Moment>()
   for attempt in reverse @attempts {
-    if attempt.command is not none and attempt.goal() != goal { break }
+    if attempt.is_wish() and attempt.goal() != goal { break }
     if attempt.outcome() is :confirmed(position, at) and position >= from { confirmations.push(at) }
   }
 
@@ -248,13 +286,14 @@ spec fn attempt_count(tasks: [Task], said: Report) -> Int {
   tasks.sum(task => task.attempts.count(attempt => was_said_as(attempt, said)))
 }
 
-// Whether an attempt that was understood has one of the linked commands, with its time and target.
+// Whether an attempt that was understood has one of the linked commands, with its time, and is
+// a try at the device that he meant.
 spec fn is_faithful(attempt: Attempt, linked: [Command]) -> Bool {
   command = attempt.command else return true
   linked.has(command)
     and command.phrase == attempt.phrase
     and command.at == attempt.at
-    and attempt.target == command.goal.target
+    and attempt.target == (attempt.mishearing?.meant else command.goal).target
 }
 
 spec fn quickly_follows(later: Attempt, earlier: Attempt, gap: Duration) -> Bool {
@@ -304,6 +343,7 @@ pub fn find_tasks(reports: [Report], linked: [Command], gap: Duration) -> List<T
   claim every i in 1..result.size { result[i - 1].attempts[0].at <= result[i].attempts[0].at }
 
   var attempts = list_attempts(reports, linked)
+  corrections.apply(edit attempts, gap)
   guess_targets(edit attempts, gap)
   group(attempts, gap)
 }

@@ -144,3 +144,34 @@ test "whatever is reported, each phrase is in one task, and a done task has its 
     })
   }
 }
+
+test "a misheard attempt is a try at the device that he meant, and no longer at the other" {
+  expect phrases("0 heard lamp on; 25 heard fan on; 50 correction lamp on")
+    == "lamp on, fan on, no i said lamp on"
+  expect phrases("0 heard fan on; 20 heard fan on; 21 correction lamp on; 40 heard fan on")
+    == "fan on | fan on, no i said lamp on | fan on"
+}
+
+test "a misheard attempt's confirmation finishes no task, even if he then asks for the same" {
+  misheard = "0 heard lamp off; 1 state lamp off; 2 correction lamp on"
+  expect endings(misheard) == [:not_done]
+  expect endings("{misheard}; 4 heard lamp off") == [:already_so]
+}
+
+test "a misheard attempt isn't a reversal" {
+  mistake = each("lamp off", "fan on")
+  expect endings("0 heard lamp on; 1 state lamp on; 4 heard {mistake}; 6 correction lamp on")
+    == [:done(1s)]
+}
+
+test "a misheard attempt only undoes a success if the task's own device obeys it afterward" {
+  rest = "2 correction lamp on; 4 state lamp on"
+  expect endings("0 heard lamp off; {rest}; 6 state lamp off") == [:not_done]
+  expect endings("0 heard fan off; {rest}; 6 state fan off") == [:done(4s)]
+}
+
+test "a misheard attempt doesn't keep a task waiting" {
+  undone =
+    "0 heard lamp off; 1 heard fan on; 2 correction lamp on; 4 state lamp on; 6 state lamp off"
+  expect endings(undone, now: 7.0) == [:not_done]
+}
