@@ -69,7 +69,9 @@ fn count_tasks(tasks: [Task], counts: fn(Task) -> Bool) -> Tally {
 fn count_attempts(attempts: [Attempt], counts: fn(Attempt) -> Bool) -> Tally {
   var tally = Tally {}
   for attempt in attempts {
-    if counts(attempt) { tally.add(attempt.command?.is_ambiguous else false) }
+    if counts(attempt) {
+      tally.add(attempt.command is not none and attempt.is_ambiguous())
+    }
   }
 
   tally

@@ -512,3 +512,31 @@ test "a misheard attempt sets its task's day" {
   expect answer_on(2, :diary, text) == ["Nothing to report."]
   expect answer_on(2, :devices, text) == ["lamp: obeyed 1 order of 1, typically in 0.9 seconds."]
 }
+
+const fan_taken_back = """
+  0 heard fan on; 0.1 sent fan on; 1 state fan on; 4 heard fan off; 4.1 sent fan off; 5 state fan off;
+  8 correction lamp on; 8.1 sent lamp on; 9 state lamp on
+  """
+
+test "he may take the mistake back before he corrects it" {
+  expect entries_for(fan_taken_back) == [
+    "lamp on: done in 9.0 seconds, 2 attempts.",
+    "{fan_misheard} Ambiguous match.",
+    "  2. {lamp_corrected}",
+    "1970-01-01 00:00:04, fan off: done in 1.0 seconds, 1 attempt.",
+    `  1. "fan off", taken as fan off: confirmed.`,
+  ]
+  expect ask(:summary, fan_taken_back).has("Failed at the recognizer: 1 attempt (1 ambiguous).")
+  expect ask(:failures, fan_taken_back)[1] == "  1 time (1 ambiguous), the recognizer misheard."
+}
+
+test "a misheard attempt is ambiguous if he might have been correcting an earlier command" {
+  text = obeyed(0, "heard", "door open") + obeyed(4, "heard", "fan on")
+  expect entries_for(text + obeyed(8, "correction", "lamp on")) == [
+    "door open: done in 1.0 seconds, 1 attempt.",
+    `  1. "door open", taken as door open: confirmed.`,
+    "1970-01-01 00:00:04, lamp on: done in 5.0 seconds, 2 attempts.",
+    "{fan_misheard} Ambiguous match.",
+    "  2. {lamp_corrected}",
+  ]
+}

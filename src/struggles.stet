@@ -31,7 +31,10 @@ pub fn Attempt.outcome(self) -> Outcome {
   @command?.outcome else :failed(:not_understood)
 }
 
-pub fn Attempt.is_ambiguous(self) -> Bool { @command?.is_ambiguous else (@target is not none) }
+pub fn Attempt.is_ambiguous(self) -> Bool {
+  command = @command else return @target is not none
+  command.is_ambiguous or @mishearing?.is_ambiguous == true
+}
 
 fn Attempt.confirmed_at(self) -> Moment? {
   if @outcome() is :confirmed(_, at) { at } else { none }

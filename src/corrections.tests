@@ -1,0 +1,68 @@
+import ./commands { Waits }
+import ./stories { second, story }
+import ./struggles
+
+// Each misheard phrase and what he meant, in order of time, with a "?" if it's ambiguous.
+fn misheard(text: Str) -> List<Text> {
+  reports = story(text)
+  struggles.find_tasks(reports, commands.link(reports, Waits {}, second(9_999.0)), 30s)
+    .flat_map(task => task.attempts)
+    .sorted_by(attempt => attempt.at)
+    .filter_map(attempt => {
+      meant = try attempt.mishearing?.meant
+      "{attempt.phrase}: {meant.text()}{if attempt.is_ambiguous() { "?" } else { "" }}"
+    })
+}
+
+test "nothing is corrected if he said nothing before, or was understood as he meant" {
+  expect misheard("0 correction lamp on") == []
+  expect misheard("0 sent fan on; 4 correction lamp on") == []
+  expect misheard("0 heard fan on; 2 heard lamp on; 4 correction lamp on") == []
+}
+
+test "a mistake that he took back has to be within the gap too" {
+  expect misheard("0 heard fan on; 4 heard fan off; 30 correction lamp on") == ["fan on: lamp on?"]
+  expect misheard("0 heard fan on; 4 heard fan off; 30.001 correction lamp on")
+    == ["fan off: lamp on"]
+}
+
+test "only another state, straight afterward, takes a command back" {
+  expect misheard("0 heard fan off; 4 heard fan off; 8 correction lamp on") == ["fan off: lamp on?"]
+  expect misheard("0 heard fan on; 2 garbled hm; 4 heard fan off; 8 correction lamp on")
+    == ["fan off: lamp on?"]
+}
+
+test "a command for the device that he meant takes nothing back" {
+  expect misheard("0 heard lamp on; 4 heard lamp off; 8 correction lamp on")
+    == ["lamp off: lamp on"]
+}
+
+test "a correction takes nothing back, but it can be taken back" {
+  expect misheard("0 heard fan on; 4 correction fan off; 8 correction lamp on")
+    == ["fan on: lamp on", "no i said fan off: lamp on"]
+  expect misheard("0 heard fan on; 2 correction tv on; 4 heard tv off; 8 correction lamp on")
+    == ["fan on: lamp on", "no i said tv on: lamp on?"]
+}
+
+test "a chain of corrections may be longer than the gap" {
+  expect misheard("0 heard fan on; 30 correction tv on; 60 correction lamp on")
+    == ["fan on: lamp on", "no i said tv on: lamp on"]
+}
+
+test "only his commands in the gap before the correction cast doubt on it" {
+  mistake = "20 heard fan on; 31 correction lamp on"
+  expect misheard("1 heard door open; {mistake}") == ["fan on: lamp on?"]
+  other = each("0.999 heard door open", "1 sent door open", "1 garbled hm", "1 heard lamp on")
+  expect misheard("{other}; {mistake}; 31 heard tv on") == ["fan on: lamp on"]
+}
+
+test "a misheard attempt keeps the label that its link has" {
+  expect misheard("0 heard fan on; 0 sent fan on; 1 sent fan on; 4 correction lamp on")
+    == ["fan on: lamp on?"]
+}
+
+test "phrases at the same moment count in the diary's order" {
+  expect misheard("0 heard fan on; 0 correction lamp on") == ["fan on: lamp on"]
+  expect misheard("0 correction lamp on; 0 heard fan on") == []
+  expect misheard("0 heard fan on; 0 garbled hm; 4 correction lamp on") == ["fan on: lamp on"]
+}
