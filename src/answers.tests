@@ -404,6 +404,7 @@ fn obeyed(at: Int, kind: Str, goal: Str) -> Text {
 }
 
 const fan_misheard = `  1. "fan on", taken as fan on: the recognizer misheard.`
+const fan_for_lamp = `"fan on" was taken as fan on, but you meant lamp on`
 const lamp_corrected = `"no i said lamp on", taken as lamp on: confirmed.`
 
 test "a command that he corrects failed at the recognizer, whatever its device did" {
@@ -423,6 +424,7 @@ test "a command that he corrects failed at the recognizer, whatever its device d
   ]
   expect ask(:failures, text)
     == ["lamp on: 1 of 2 attempts failed.", "  1 time, the recognizer misheard."]
+  expect ask(:phrases, text) == ["{fan_for_lamp}, 1 time."]
   expect ask(:devices, text).join("\n")
     == "{fan}\nlamp: obeyed 1 order of 1, typically in 0.9 seconds."
 }
@@ -457,6 +459,11 @@ test "a correction that's misheard and corrected means what he finally meant" {
     tv_misheard,
     "  3. {lamp_corrected} Ambiguous match.",
   ]
+
+  tv_for_lamp = `"no i said tv on" was taken as tv on, but you meant lamp on, 1 time.`
+  expect ask(:phrases, obeyed(0, "heard", "fan on") + corrections)
+    == ["{fan_for_lamp}, 1 time.", tv_for_lamp]
+  expect ask(:phrases, "0 heard lamp on; 0.1 sent lamp on; {corrections}") == [tv_for_lamp]
 }
 
 test "a misheard state is corrected, unless the device obeys the mistake last" {
@@ -526,6 +533,7 @@ test "he may take the mistake back before he corrects it" {
     "1970-01-01 00:00:04, fan off: done in 1.0 seconds, 1 attempt.",
     `  1. "fan off", taken as fan off: confirmed.`,
   ]
+  expect ask(:phrases, fan_taken_back) == ["{fan_for_lamp}, 1 time (1 ambiguous)."]
   expect ask(:summary, fan_taken_back).has("Failed at the recognizer: 1 attempt (1 ambiguous).")
   expect ask(:failures, fan_taken_back)[1] == "  1 time (1 ambiguous), the recognizer misheard."
 }
@@ -539,4 +547,36 @@ test "a misheard attempt is ambiguous if he might have been correcting an earlie
     "{fan_misheard} Ambiguous match.",
     "  2. {lamp_corrected}",
   ]
+}
+
+test "each mistake has a line for what he meant, ranked with the guesses" {
+  text = """
+    {fan_taken_back}; 100 heard fan on; 104 correction lamp on; 200 heard fan on; 204 correction lamp on;
+    300 heard fan on; 304 correction tv on; 400 garbled hm; 500 garbled hm
+    """
+  expect ask(:phrases, text) == [
+    "{fan_for_lamp}, 3 times (1 ambiguous).",
+    `"hm" wasn't understood, 2 times.`,
+    `"fan on" was taken as fan on, but you meant tv on, 1 time.`,
+  ]
+}
+
+test "a misheard attempt is never quickly changed, and never makes another so" {
+  expect ask(:phrases, "0 heard lamp on; 2 heard lamp off; 4 correction lamp on")
+    == [`"lamp off" was taken as lamp off, but you meant lamp on, 1 time.`]
+  expect ask(:phrases, "0 heard fan on; 2 correction lamp on; 4 heard lamp off") == [
+    "{fan_for_lamp}, 1 time.",
+    `"no i said lamp on" was taken as lamp on and quickly changed, 1 time. You may have meant "lamp off".`,
+  ]
+}
+
+test "a misheard attempt is never offered as what he may have meant" {
+  (before, trouble) = each(
+    ("0 garbled lamb", `"lamb" wasn't understood`),
+    ("0 heard lamp off", `"lamp off" was taken as lamp off and quickly changed`),
+    ("0 heard tv on; 2 heard tv off", `"tv on" was taken as tv on and quickly changed`),
+  )
+
+  expect ask(:phrases, "{before}; 20 heard fan on; 40 correction lamp on")
+    == ["{fan_for_lamp}, 1 time.", trouble + `, 1 time. You may have meant "no i said lamp on".`]
 }
