@@ -1,6 +1,7 @@
 import time
 import zone { Zone }
 import ./commands { Command, Waits }
+import ./mishearings
 import ./questions { Topic }
 import ./stories { Step, reports_of, second, story }
 
@@ -313,14 +314,18 @@ test "whatever is reported, the answers tell of each try, failure and doubt once
   period = Period { first: day, last: time.Date { ..day, month: 12 } }
   settings = Settings { waits: Waits {}, retry_gap: 30s, zone: Zone.new_utc() }
   diary = Diary(reports, period, settings, now)
-  [summary_lines, failures, _, devices, times, told] = Topic.all.map(
+  [summary_lines, failures, phrases, devices, times, told] = Topic.all.map(
     topic => copy answer(Question { topic, period }, diary, settings)[1..]
   ) else panic("a new topic")
 
   linked = commands.link(reports, Waits {}, now)
-  spoken = linked.filter(command => command.phrase is not none)
-  garbled = steps.count(step => step.kind is :garbled)
-  expect told.count(line => line.starts_with("  ")) == spoken.size + garbled
+  misheard = mishearings.find(reports)
+  spoken = linked.filter(command => {
+    command.phrase is some(phrase) and misheard.all(mistake => mistake.phrase != phrase)
+  })
+
+  at_recognizer = steps.count(step => step.kind is :garbled) + misheard.size
+  expect told.count(line => line.starts_with("  ")) == spoken.size + at_recognizer
   for command in spoken {
     line =
       told.first_where(line => line.contains("\"{command.phrase else ""}\"")) else panic("lost")
@@ -330,12 +335,23 @@ test "whatever is reported, the answers tell of each try, failure and doubt once
     expect line.ends_with(" Ambiguous match.") == command.is_ambiguous
   }
 
+  for mistake in misheard {
+    is_ambiguous = mistake.has_rival
+      or linked.any(command => command.phrase == mistake.phrase and command.is_ambiguous)
+    (label, tally) = if is_ambiguous { (" Ambiguous match.", " (1 ambiguous)") } else { ("", "") }
+    (quoted, taken_as) = ("\"{mistake.phrase}\"", "taken as {mistake.taken_as.text()}")
+    expect told.any(line => line.ends_with("{quoted}, {taken_as}: the recognizer misheard.{label}"))
+    expect phrases.filter(line => line.contains(quoted))
+      == ["{quoted} was {taken_as}, but you meant {mistake.meant.text()}, 1 time{tally}."]
+  }
+
+  expect total(failures, ", the recognizer misheard") == misheard.size
   at_hub = spoken.count(command => command.outcome is :failed(:not_sent | :wrong_order(_)))
   at_device = spoken.count(command => command.outcome is :failed(:no_response | :wrong_state(_)))
-  expect total(summary_lines, "Failed at the recognizer") == garbled
+  expect total(summary_lines, "Failed at the recognizer") == at_recognizer
   expect total(summary_lines, "Failed at the hub") == at_hub
   expect total(summary_lines, "Failed at the device") == at_device
-  expect total(failures, " failed.") == garbled + at_hub + at_device
+  expect total(failures, " failed.") == at_recognizer + at_hub + at_device
 
   expect total(summary_lines, ", with ") == told.count(line => line.starts_with("1970"))
   expect total(summary_lines[1..], " task") == total(summary_lines, ", with ")
@@ -377,9 +393,11 @@ test "whatever is reported, a success says truly what the hub did" (steps: List<
   linked = commands.link(reports, Waits {}, second(999_999.0))
   told = struggles.find_tasks(reports, linked, 30s)
     .flat_map(task => entries.describe(task, Zone.new_utc()))
+  misheard = mishearings.find(reports)
   for command in linked {
     phrase = command.phrase else continue
-    if command.outcome is not :confirmed(_, _) { continue }
+    is_misheard = misheard.any(mistake => mistake.phrase == phrase)
+    if is_misheard or command.outcome is not :confirmed(_, _) { continue }
 
     wrong = linked.last_where(other => {
       other.phrase is none
@@ -579,4 +597,19 @@ test "a misheard attempt is never offered as what he may have meant" {
 
   expect ask(:phrases, "{before}; 20 heard fan on; 40 correction lamp on")
     == ["{fan_for_lamp}, 1 time.", trouble + `, 1 time. You may have meant "no i said lamp on".`]
+}
+
+test "whatever is reported, `devices` says the same without the marks of correction" (
+  steps: List<Step>,
+  seconds_later: u8,
+) {
+  unmarked = steps.map(step => Step { ..step, is_correction: false })
+  now = Moment.epoch()
+    + steps.sum(step => step.pause.time)
+    + Duration.from_seconds(seconds_later % 32)
+  day = time.Date { year: 1970, month: 1, day: 1 }
+  question = Question { topic: :devices, period: Period { first: day, last: day } }
+  settings = Settings { waits: Waits {}, retry_gap: 30s, zone: Zone.new_utc() }
+  expect answer(question, Diary(reports_of(steps), question.period, settings, now), settings)
+    == answer(question, Diary(reports_of(unmarked), question.period, settings, now), settings)
 }

@@ -224,18 +224,12 @@ test "a repeat replaces an order if it's sent during that order's wait, and obey
 }
 
 test "whatever is reported, marking commands as corrections changes no link" (
-  steps: List<(Step, Bool)>,
+  steps: List<Step>,
   seconds_later: u8,
 ) {
-  plain = reports_of(steps.map(((step, _)) => step))
-  var marked = copy plain
-  for i, report in plain {
-    if steps[i].1 and report.event is :heard(phrase, goal) {
-      marked[i].event = :correction(phrase, goal)
-    }
-  }
-
+  marked = reports_of(steps)
+  plain = reports_of(steps.map(step => Step { ..step, is_correction: false }))
   now = (plain.last()?.at else Moment.epoch()) + Duration.from_seconds(seconds_later % 32)
   expect link(marked, Waits {}, now).map(command => Command { ..command, is_correction: false })
-    == link(plain, Waits {}, now).map(command => Command { ..command, is_correction: false })
+    == link(plain, Waits {}, now)
 }

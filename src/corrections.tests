@@ -1,5 +1,6 @@
 import ./commands { Waits }
-import ./stories { second, story }
+import ./mishearings
+import ./stories { Kind, Step, reports_of, second, story }
 import ./struggles
 
 // Each misheard phrase and what he meant, in order of time, with a "?" if it's ambiguous.
@@ -65,4 +66,50 @@ test "phrases at the same moment count in the diary's order" {
   expect misheard("0 heard fan on; 0 correction lamp on") == ["fan on: lamp on"]
   expect misheard("0 correction lamp on; 0 heard fan on") == []
   expect misheard("0 heard fan on; 0 garbled hm; 4 correction lamp on") == ["fan on: lamp on"]
+}
+
+fn expect_plain_model(steps: [Step]) {
+  reports = reports_of(steps)
+  expected = mishearings.find(reports)
+  for task in struggles.find_tasks(
+    reports,
+    commands.link(reports, Waits {}, second(999_999.0)),
+    30s,
+  ) {
+    for attempt in task.attempts {
+      mistake = expected.first_where(mistake => mistake.phrase == attempt.phrase) else {
+        expect attempt.mishearing is none
+        continue
+      }
+
+      expect attempt.mishearing
+        == Mishearing { meant: mistake.meant, is_ambiguous: mistake.has_rival }
+      expect task.goal()?.target == mistake.meant.target
+    }
+  }
+}
+
+test "whatever is reported, the attempts that were misheard are those of a plain model" (
+  steps: List<Step>,
+) {
+  expect_plain_model(steps)
+}
+
+// Generated reports seldom have so many quick phrases in a row.
+test "so are they for any three phrases and a correction" {
+  var phrases = List<Step>()
+  for (kind, is_correction) in [(Kind.garbled, false), (Kind.heard, false), (Kind.heard, true)] {
+    for is_lamp in [true, false] {
+      for is_on in [true, false] {
+        phrases.push(Step { pause: :short, kind, is_lamp, is_on, is_correction })
+      }
+    }
+  }
+
+  last = Step { pause: :short, kind: :heard, is_lamp: true, is_on: true, is_correction: true }
+  for first in phrases {
+    for next in phrases {
+      for third in phrases { expect_plain_model([first, next, third, last]) }
+    }
+  }
 }

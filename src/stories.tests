@@ -37,7 +37,7 @@ pub table Pause | time: Duration {
   quiet         | 31s
 }
 
-pub data Step { pause: Pause, kind: Kind, is_lamp: Bool, is_on: Bool }
+pub data Step { pause: Pause, kind: Kind, is_lamp: Bool, is_on: Bool, is_correction: Bool }
 
 pub fn reports_of(steps: [Step]) -> List<Report> {
   var reports = List<Report>(), at = Moment.epoch()
@@ -52,6 +52,7 @@ pub fn reports_of(steps: [Step]) -> List<Report> {
       at,
       event: match step.kind {
         :garbled => :garbled("{i}")
+        :heard if step.is_correction => :correction("{i}", goal)
         :heard => :heard("{i}", goal)
         :sent => :sent(goal)
         :reported => :reported(goal)
