@@ -157,6 +157,53 @@ test "a struggle that runs for hours past midnight loses no try" {
   })
 }
 
+fn command(target: Str, is_correction: Bool) -> Text {
+  goal = "\"target\":\"{target}\",\"state\":\"on\""
+  "\"kind\":\"heard\",\"phrase\":\"{target}\",{goal},\"correction\":{is_correction}"
+}
+
+test "a correction after midnight counts once, in whatever order and however often it arrives" {
+  is_first = each(true, false)
+  with_server(scenario: () => {
+    mistake = "{command("fan", false)},\"age_ms\":4000"
+    set_clock("2027-03-02T00:00:02")
+    if not is_first { expect report("mic", 1, mistake) == "ok 1" }
+    expect report("mic", 2, command("lamp", true)) == "ok 2" and report("hub", 1, sent) == "ok 1"
+    if is_first { expect report("mic", 1, mistake) == "ok 1" }
+    wait(1s)
+    expect report("lamp", 1, lamp_is_on) == "ok 1"
+
+    diary: List<Text> = [
+      "2027-03-01 23:59:58, lamp on: done in 5.0 seconds, 2 attempts.",
+      `  1. "fan", taken as fan on: the recognizer misheard.`,
+      `  2. "lamp", taken as lamp on: confirmed.`,
+    ]
+    expect ask("diary yesterday") == diary
+
+    power_loss()
+    start([])
+    expect report("mic", 2, command("lamp", true)) == "ok 2"
+    wait(30s)
+    expect ask("diary yesterday") == diary and ask("diary today") == ["Nothing to report."]
+    expect ask("devices today") == ["lamp: obeyed 1 order of 1, typically in 1.0 seconds."]
+  })
+}
+
+test "corrections that run for hours past midnight all mean what he finally meant" {
+  with_server(["--retry-gap", "10m"], () => {
+    set_clock("2027-03-01T23:55:00")
+    for number in 0..30 {
+      expect report("mic", number, command("fan", number > 0)) == "ok {number}"
+      move_clock(9m)
+    }
+
+    expect report("mic", 30, command("lamp", true)) == "ok 30"
+    expect ask("summary today") == ["Nothing to report."]
+    expect ask("phrases yesterday")
+      == [`"fan" was taken as fan on, but you meant lamp on, 30 times.`]
+  })
+}
+
 // Each of these is heard `times` times, with `pause` before each.
 table Sound         | target: Str | state: Str | times: Int | pause: Duration {
   fan_on            | "fan"       | "on"       | 1          | 1m
@@ -164,14 +211,17 @@ table Sound         | target: Str | state: Str | times: Int | pause: Duration {
   lamp_on           | "lamp"      | "on"       | 1          | 1m
   lamp_on_later     | "lamp"      | "on"       | 1          | 11m
   lamp_on_for_hours | "lamp"      | "on"       | 15         | 9m
+  no_lamp_on        | "lamp"      | "on"       | 1          | 1m
+  no_fan_for_hours  | "fan"       | "on"       | 15         | 9m
   noise_for_hours   | ""          | ""         | 15         | 9m
 }
 
 type Sounds = List<Sound> where 1 <= it.size <= 3
 
 fn Sound.fields(self, phrase: Str) -> Text {
+  is_correction = self is :no_lamp_on | :no_fan_for_hours
   goal = if @target.is_empty() { "" } else { ",\"target\":\"{@target}\",\"state\":\"{@state}\"" }
-  "\"kind\":\"heard\",\"phrase\":\"{phrase}\"{goal}"
+  "\"kind\":\"heard\",\"phrase\":\"{phrase}\"{goal},\"correction\":{is_correction}"
 }
 
 test "whatever is heard around midnight, two days say the same apart as together" (

@@ -71,6 +71,41 @@ def history():
             yield began + delay, {**report, "seq": task * 5 + step}
 
 
+def corrected_history():
+    """In each task, he's misheard, a fan ignores that order, and a lamp obeys his correction."""
+    first = time.time() - 6 * 86_400
+    for task in range(TASKS):
+        fan, lamp = ({"target": f"{name} {task % 100}", "state": "on"} for name in ["fan", "lamp"])
+        steps = [
+            {"from": "mic", "kind": "heard", "phrase": "fan on", **fan},
+            {"from": "hub", "kind": "sent", **fan},
+            {"from": "mic", "kind": "heard", "phrase": "no, lamp on", "correction": True, **lamp},
+            {"from": "hub", "kind": "sent", **lamp},
+            {"from": lamp["target"], "kind": "state", **lamp},
+        ]
+        for step, report in enumerate(steps):
+            yield first + task * 2.5 + step * 0.6, {**report, "seq": task * 5 + step}
+
+
+def check_corrections():
+    with socket.socket(socket.AF_INET, socket.SOCK_DGRAM) as sender:
+        sender.connect(REPORTS)
+        sender.settimeout(5)
+        reports = list(corrected_history())
+        for at in range(0, len(reports), BATCH):
+            deliver(sender, reports[at : at + BATCH])
+    summary = ask("summary year")
+    doubt = f"({TASKS - 1:,} ambiguous)"  # All but the first closely follow another lamp's command.
+    assert summary == [
+        f"{TASKS:,} tasks, with {2 * TASKS:,} attempts.",
+        f"Done after more tries: {TASKS:,} tasks {doubt}.",
+        f"Failed at the recognizer: {TASKS:,} attempts {doubt}.",
+    ], summary
+    sizes = {"failures": 200, "phrases": 100, "devices": 300, "times": 100, "diary": 3 * TASKS}
+    for topic, size in sizes.items():
+        assert len(ask(f"{topic} year")) == size, topic
+
+
 def check_settings():
     """Checks --data, the machine's time zone, and that others can't get at the diary."""
     with socket.socket(socket.AF_INET, socket.SOCK_DGRAM) as sender:
@@ -130,7 +165,8 @@ try:
     server.kill()
     server.wait()
 
-    for name, check in [("boots", check_old_diary), ("corrections", check_diary_before_corrections)]:
+    old_diaries = {"boots": check_old_diary, "corrections": check_diary_before_corrections}
+    for name, check in old_diaries.items():
         path = pathlib.Path(__file__).with_name(f"diary-before-{name}.tar.gz")
         with tarfile.open(path) as archive:
             archive.extractall(f"before-{name}")
@@ -138,6 +174,11 @@ try:
         check()
         server.kill()
         server.wait()
+
+    server = start("--data", "corrected")
+    check_corrections()
+    server.kill()
+    server.wait()
 
     server = start()
     sender = socket.socket(socket.AF_INET, socket.SOCK_DGRAM)
