@@ -590,9 +590,18 @@ fn obeyed_orders(requests: [Request], answers: [Size?], reports: [Report]) -> Li
 
   var obeyed = List.filled(reports.size, false)
   for i, request in requests {
+    invariant marks_obeyed(obeyed, requests[..i], answers, reports)
+
     if answers[i] is none { continue }
     if request.order is some(position) { obeyed[position] = true }
-    for position in request.repeats { obeyed[position] = true }
+    spec before = obeyed
+    for done, position in request.repeats {
+      invariant obeyed.size == before.size and every other in 0..obeyed.size {
+        obeyed[other] == (before[other] or any k in 0..done { request.repeats[k] == other })
+      }
+
+      obeyed[position] = true
+    }
   }
 
   obeyed

@@ -303,6 +303,18 @@ spec fn quickly_follows(later: Attempt, earlier: Attempt, gap: Duration) -> Bool
   later.target == earlier.target and earlier.at <= later.at and later.at - earlier.at <= gap
 }
 
+spec fn is_corrected(attempt: Attempt, attempts: [Attempt], gap: Duration) -> Bool {
+  attempt.command is some(command)
+    and attempt.mishearing is some(mishearing)
+    and command.goal != mishearing.meant
+    and any other in attempts {
+      other.command is some(correction)
+        and correction.is_correction
+        and (other.mishearing?.meant else correction.goal) == mishearing.meant
+        and quickly_follows(other, attempt, gap)
+    }
+}
+
 spec fn is_one_struggle(attempts: [Attempt], gap: Duration) -> Bool {
   every i in 1..attempts.size { quickly_follows(attempts[i], attempts[i - 1], gap) }
 }
@@ -336,6 +348,12 @@ pub fn find_tasks(reports: [Report], linked: [Command], gap: Duration) -> List<T
 
   claim every task in result, attempt in task.attempts { is_faithful(attempt, linked) }
 
+  // **Never accused unasked.** An attempt is only misheard if he soon corrected it, in the same
+  // task, to something that it wasn't taken as.
+  claim every task in result, attempt in task.attempts {
+    if attempt.mishearing is not none { is_corrected(attempt, task.attempts, gap) }
+  }
+
   // **One struggle, one task.** Quick tries at the same device are never in different tasks.
   claim every i in 0..result.size, j in 0..i {
     are_apart(result[i].attempts, result[j].attempts, gap)
@@ -359,6 +377,10 @@ fn group(take attempts: List<Attempt>, gap: Duration) -> List<Task> {
   }
 
   claim every task in result, attempt in task.attempts { (old attempts).has(attempt) }
+  claim every attempt in old attempts {
+    any task in result { task.attempts.has(attempt) }
+  }
+
   claim every i in 0..result.size, j in 0..i {
     are_apart(result[i].attempts, result[j].attempts, gap)
   }
@@ -389,6 +411,7 @@ fn group(take attempts: List<Attempt>, gap: Duration) -> List<Task> {
       by_first.get(firsts[k]) is some(members)
         and members.last() is some(last)
         and all[k].at <= last.at
+        and members.has(all[k])
     }
 
     invariant every k in 1..by_first.size {
@@ -401,6 +424,10 @@ fn group(take attempts: List<Attempt>, gap: Duration) -> List<Task> {
   spec groups = by_first.entry_list()
   prove every i in 0..groups.size, j in 0..i { groups[j].key < groups[i].key }
   prove every i in 0..groups.size, j in 0..i { are_apart(groups[i].value, groups[j].value, gap) }
+
+  prove every attempt in all {
+    any i in 0..groups.size { groups[i].value.has(attempt) }
+  }
 
   var tasks = List<Task>()
   for _, members in take by_first {
@@ -415,7 +442,7 @@ fn group(take attempts: List<Attempt>, gap: Duration) -> List<Task> {
 
 fn list_attempts(reports: [Report], linked: [Command]) -> List<Attempt> {
   claim in_order(result)
-  claim every attempt in result { is_faithful(attempt, linked) }
+  claim every attempt in result { is_faithful(attempt, linked) and attempt.mishearing is none }
   claim every said: Report {
     result.count(attempt => was_said_as(attempt, said)) == attempts_due(said, reports, linked)
   }
@@ -433,7 +460,9 @@ fn list_attempts(reports: [Report], linked: [Command]) -> List<Attempt> {
   }
 
   for command in linked {
-    invariant every attempt in attempts { is_faithful(attempt, linked) }
+    invariant every attempt in attempts {
+      is_faithful(attempt, linked) and attempt.mishearing is none
+    }
 
     phrase = command.phrase else continue
     attempts.push(Attempt { at: command.at, phrase, command, target: command.goal.target })
@@ -464,7 +493,7 @@ fn guess_targets(edit attempts: List<Attempt>, gap: Duration) {
   }
 }
 
-spec fn in_order(attempts: [Attempt]) -> Bool {
+pub spec fn in_order(attempts: [Attempt]) -> Bool {
   every i in 0..attempts.size, j in i..attempts.size { attempts[i].at <= attempts[j].at }
 }
 
