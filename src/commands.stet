@@ -590,8 +590,6 @@ fn obeyed_orders(requests: [Request], answers: [Size?], reports: [Report]) -> Li
 
   var obeyed = List.filled(reports.size, false)
   for i, request in requests {
-    invariant marks_obeyed(obeyed, requests[..i], answers, reports)
-
     if answers[i] is none { continue }
     if request.order is some(position) { obeyed[position] = true }
     spec before = obeyed

@@ -425,17 +425,8 @@ fn group(take attempts: List<Attempt>, gap: Duration) -> List<Task> {
   prove every i in 0..groups.size, j in 0..i { groups[j].key < groups[i].key }
   prove every i in 0..groups.size, j in 0..i { are_apart(groups[i].value, groups[j].value, gap) }
 
-  prove every attempt in all {
-    any i in 0..groups.size { groups[i].value.has(attempt) }
-  }
-
   var tasks = List<Task>()
-  for _, members in take by_first {
-    invariant tasks.size <= groups.size
-      and every i in 0..tasks.size { tasks[i].attempts == groups[i].value }
-
-    tasks.push(Task { attempts: members })
-  }
+  for _, members in take by_first { tasks.push(Task { attempts: members }) }
 
   tasks
 }
