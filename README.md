@@ -30,6 +30,28 @@ The answer is in sentences, so that a screen reader can speak it:
       2. "lamp on", taken as lamp on: the device didn't respond. Ambiguous match.
       3. "lamp on", taken as lamp on: confirmed. Ambiguous match.
 
+## Correcting a misheard command
+
+If "lamp on" is heard as "fan on", the fan obeys, and only he knows that it was wrong. He can say "no, I said lamp on", which the recognizer reports with `"correction":true`. Half a minute after the example above:
+
+    report '{"from":"mic","seq":4,"kind":"heard","phrase":"fan on","target":"fan","state":"on","age_ms":5000}'
+    report '{"from":"mic","seq":5,"kind":"heard","phrase":"no I said lamp on","target":"lamp","state":"on","correction":true,"age_ms":1000}'
+    report '{"from":"hub","seq":3,"kind":"sent","target":"lamp","state":"on","age_ms":900}'
+    report '{"from":"lamp","seq":2,"kind":"state","target":"lamp","state":"on"}'
+    ask diary today
+
+The diary now ends with:
+
+    2027-01-06 07:31:05, lamp on: done in 5.0 seconds, 2 attempts.
+      1. "fan on", taken as fan on: the recognizer misheard.
+      2. "no i said lamp on", taken as lamp on: confirmed.
+
+`failures` counts that against lamp on, and `phrases` says `"fan on" was taken as fan on, but you meant lamp on, 1 time.` The fan still answers in `devices` for any order that it was sent.
+
+A correction is about the phrase just before it, if that was within the retry gap and was understood as something else. If he first takes the mistake back, as with "fan off", it's about the command before that. A correction that's misheard can be corrected too.
+
+**Timing can't always tell which phrase he's correcting.** If "door open" was the mistake, and he says "fan on" before he corrects it, "fan on" is called misheard. So the attempt is labeled ambiguous whenever another command in that gap, not itself misheard, asked for something other than he meant. But there's no label if the real mistake was before the gap, or its report was lost. And nothing is corrected if the phrase just before the correction wasn't understood.
+
 ## Questions (TCP)
 
 A question is one line, and its answer ends with an empty line. Capitals and a final stop are ignored, so it can be dictated. Any other line gets help.
@@ -38,7 +60,7 @@ A question is one line, and its answer ends with an empty line. Capitals and a f
 |-|-|
 | `summary` | how many tasks were done, and at what stage attempts failed |
 | `failures` | which commands fail, and how |
-| `phrases` | which phrases get confused, and what may have been meant |
+| `phrases` | which phrases get confused, and what he meant or may have meant |
 | `devices` | which devices ignore orders, and how fast they obey |
 | `times` | how long each task takes, from the first try to the device's report |
 | `diary` | every task, and what became of each attempt |
@@ -99,10 +121,15 @@ These take the store's word for what it does with its tables and its disk.
 - A device isn't said not to have responded if it confirmed an order for another state that was sent or repeated after this one, during its wait. No other order is called replaced.
 - A device is only "already in that state" if its last report before the command said so, within the hour, and any other state that it reported while the command waited confirmed a later command. That it then gets this excuse is only tested.
 
+**Corrections,** for any attempts in order of time:
+- An attempt is marked as misheard exactly if a correction is about it, as described above, and it means what that correction finally meant. The mark is in doubt exactly if another command in that gap, not itself misheard, asked for something else. That the marks reach the answers, as a verdict and a label, is only tested.
+- A misheard attempt is a try at the device that he meant, and was taken as something other than he meant. Its task has a correction with that meaning, within the retry gap after it.
+
 **Tasks**
 - Each phrase, understood or not, is exactly one attempt in one task.
 - Quick tries at the same device are in the same task, and each try in a task quickly follows the one before, at the same device. For a phrase that wasn't understood the device is a guess, which is only tested.
-- A task is done exactly if an attempt was confirmed, he asked for nothing different afterward, the device didn't afterward confirm one of the task's tries for another state, and either that success came no more than half a second before his last command, or that command found the device already in that state. Its time runs from his first word to the first success of the first kind, or if there's none, to the latest of the second.
+- A misheard attempt never sets a task's goal, and its confirmation is never the success that finishes one. Below, it doesn't count as something that he asked for, or as his last command.
+- A task is done exactly if an attempt that wasn't misheard was confirmed, he asked for nothing different afterward, the task's own device didn't afterward confirm one of its tries for another state, even a misheard one, and either that success came no more than half a second before his last command, or that command found the device already in that state. Its time runs from his first word to the first success of the first kind, or if there's none, to the latest of the second.
 - A task that isn't done is waiting, not confirmed or not done, as his last command was, and a replaced one leaves it not done. But if that command was confirmed, or found the device already in that state, and the success was undone, the task waits while another try at its goal has time, and is then not done.
 
 The proofs are about calls that return. They don't rule out a panic, or running out of memory or time.
@@ -111,11 +138,13 @@ The proofs are about calls that return. They don't rule out a panic, or running 
 
 - Reading datagrams and questions, and that a valid report is accepted.
 - Finding every copy, with a boot or without, since a proof can't see into an index on disk. It's compared with a plain list on generated deliveries, and tried with copies that come at once and after a restart.
-- That a diary from before there were boots still opens.
+- That a diary from before there were boots, or corrections, still opens.
+- That marking a command as a correction changes no link, and nothing that `devices` says. Generated reports are linked with the marks and without.
+- That a misheard attempt counts once, at the recognizer, against what he meant, and that the guesses in `phrases` pass over it. Which attempts the answers call misheard is compared with a plain model on generated reports.
 - That what the store has saved survives crashes, power cuts and a bad disk.
 - The flags, the time zone, which reports are read for a period, and which tasks belong to it, around midnight too. On generated nights, two days have to say the same apart as together.
 - Whether a failure is named as silence or as a wrong order or state, and which one if there were several. Likewise that a success names the hub's wrong order whenever there was one.
 - Confused phrases, totals, medians, rankings and wording. The diary's lines, the main totals and their labels of doubt are compared with the linked commands on generated reports.
 - That other users can't read the data folder, and that questions are only answered on 127.0.0.1.
 
-test/run.py runs the built server with 50,000 reports, and slow/million.sh with a million.
+test/run.py runs the built server with 50,000 reports, once with corrections and once without, and slow/million.sh with a million.
