@@ -72,7 +72,7 @@ pub fn apply(edit attempts: List<Attempt>, gap: Duration) {
       was = (old attempts)[k]
       if k < i and found[k] is some(done) {
         is_ambiguous = is_rivaled(old attempts, found, done.position, done.meant, gap)
-        mishearing = Mishearing { meant: done.meant, is_ambiguous }
+        mishearing = Frozen.of(Mishearing { meant: done.meant, is_ambiguous })
         attempts[k] == Attempt { ..was, target: done.meant.target, mishearing }
       } else {
         attempts[k] == was
@@ -82,7 +82,7 @@ pub fn apply(edit attempts: List<Attempt>, gap: Duration) {
     Correction { position, meant } = correction else continue
     is_ambiguous = has_rival(attempts, found, position, meant, gap)
     attempts[i].target = meant.target
-    attempts[i].mishearing = Mishearing { meant, is_ambiguous }
+    attempts[i].mishearing = Frozen.of(Mishearing { meant, is_ambiguous })
   }
 
   prove every i in 0..found.size { attempts[i].goal() == meaning(old attempts, found, i) }

@@ -83,7 +83,7 @@ fn expect_plain_model(steps: [Step]) {
       }
 
       expect attempt.mishearing
-        == Mishearing { meant: mistake.meant, is_ambiguous: mistake.has_rival }
+        == Frozen.of(Mishearing { meant: mistake.meant, is_ambiguous: mistake.has_rival })
       expect task.goal()?.target == mistake.meant.target
     }
   }

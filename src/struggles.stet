@@ -11,8 +11,8 @@ pub data Attempt {
   at: Moment,
   phrase: Text,
   command: Command?,
-  target: Text?,  // For a phrase that wasn't understood, this is a guess.
-  mishearing: Mishearing? = none,
+  target: Text?,                           // For a phrase that wasn't understood, this is a guess.
+  mishearing: Frozen<Mishearing>? = none,  // Few have one, so it's kept out of line.
 }
 
 pub fn Attempt.taken_as(self) -> Goal? { @command?.goal }
