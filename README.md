@@ -38,6 +38,7 @@ If "lamp on" is heard as "fan on", the fan obeys, and only he knows that it was 
     report '{"from":"mic","seq":5,"kind":"heard","phrase":"no I said lamp on","target":"lamp","state":"on","correction":true,"age_ms":1000}'
     report '{"from":"hub","seq":3,"kind":"sent","target":"lamp","state":"on","age_ms":900}'
     report '{"from":"lamp","seq":2,"kind":"state","target":"lamp","state":"on"}'
+    sleep 1
     ask diary today
 
 The diary now ends with:
