@@ -1,16 +1,17 @@
 # Notes
 
 ## Open questions
-- **Can a misheard command undo the task that took it back?** "Lamp on" is heard as "fan on". He says "fan off" and corrects it, and a slow fan reports off and then on. "Fan on" is a try at the lamp, so the fan's task is done, though the fan was left on. That could be called not done instead.
+- **Should a resent report's new signal count?** A device measures its signal again for each datagram, so a resend may differ in that alone. It's still a copy, or it could confirm a second command (rule 2), and only the signal that was saved first is a reading. If that one had none, there's no reading. Each resend's signal could be kept as a reading too, but a device whose replies get lost would then count several times over.
 
 ## Settled questions
-SPEC.md is a brief, and the owner has settled these eleven.
+SPEC.md is a brief, and the owner has settled these twelve.
 - **How quick is "quick"?** A repetition or reversal within 30 s of the last try is the same task. The hub gets 5 s to send an order, and a device 20 s to report.
 - **Which try gets a report that fits several?** The latest, since he tried again because nothing had happened. All that were waiting for it are labeled ambiguous.
 - **Is a repeated or late order still his?** Yes, if no phrase accounts for it, and it asks for the same thing during his command's wait for the device, at most half a second after the device's first report of that state in that wait. It goes to the latest command that it fits, as an ambiguous match. A repeat counts as one order with the first, and is timed from the first. A late order starts the device's wait afresh. Any other such order is a timer's.
 - **Did a device ignore an order that he took back?** No. If it would be blamed for not responding, but it confirmed an order for another state that was sent during this one's wait, this one was "replaced by a later order". That's neither a success nor a failure, and as his last try it leaves the task not done.
 - **Can a repeat replace an order?** Yes. A repeat that's sent during another order's wait can replace that order, as any later order can. That changes no label.
 - **Is a task done if an order that he took back lands last?** No. A success doesn't finish a task if the device afterward confirms one of that task's tries for another state. Unless a later success finishes it, the task is not done.
+- **Can a misheard command undo the task that took it back?** Yes. A success is undone if its device afterward obeys a misheard command for another state, which was spoken before that task's last command. The task then ends as after any other undoing. The misheard attempt stays in the task that he meant, and no label changes.
 - **Does a command succeed if the hub's report is missing?** Yes, if the device reports the requested state, because UDP may have lost the hub's report. If the hub reported a wrong order, as when a helper then uses the switch, it's still a success, but the diary names that order, and the match is ambiguous.
 - **What if the device was already in that state, and says nothing?** That isn't a success, as the spec says, but the device isn't accused of ignoring the order.
 - **How late can a copy be?** Any time, if the report has a `boot`. Without one the input can't settle it, so the limit is five minutes. README.md says how that can go wrong.
@@ -28,10 +29,12 @@ SPEC.md is a brief, and the owner has settled these eleven.
 8. A command is only called misheard if I corrected it. It then counts once, as a failure of the recognizer, in the task that I meant.
 9. A misheard command's confirmation never makes my task done.
 10. Marking a command as a correction never changes which report confirms which command, or what `devices` says.
+11. The signal that I'm shown for a device was really reported for that device, in the days that I asked about.
+12. My task is never called done on a success that an earlier misheard command then undid.
 
 ## Other rules
 - Any other state for the same device within the retry gap is a reversal, even if he meant it. The task's goal is what he asked for last.
-- A task that's done stays done after a change that none of its tries asked for, unless he asks again within the retry gap.
+- A task that's done stays done after a change that neither its tries nor an earlier misheard command asked for, unless he asks again within the retry gap.
 - A task whose success was undone is still waiting while another try at its goal has time. After that it's not done, even if a last try found the device already in that state.
 - A phrase that wasn't understood joins the command that quickly follows it, or else an unconfirmed one just before it. That's a guess, and is labeled ambiguous.
 - A report may come up to half a second before the one that caused it. A device's report that comes before the words, or over half a second before the order, is an ambiguous match.
@@ -44,7 +47,8 @@ SPEC.md is a brief, and the owner has settled these eleven.
 - A device is "already in that state" if its latest report says so, and is at most an hour old. It loses that excuse if it reports another state while the command waits, unless that's to obey a later command.
 - A task or an order belongs to the day that it began, however long it lasts. Linking looks two hours beyond a period, and further while phrases keep coming within the retry gap.
 - A week, a month and a year are the last 7, 30 and 365 days, including today.
-- "Typically" is the median. A device's speed leaves out ambiguous matches.
+- "Typically" is the median. A device's speed leaves out ambiguous matches, but its signal counts every reading.
+- A reading belongs to the day of its own report, even if the order that it confirms belongs to the day before.
 - In `times`, a task that was never done comes first if it has failed, and otherwise last.
 - A command that he took back is put down to a misheard name only if the very next task asks another device for that state.
 - A correction is a command like any other. It only looks at the phrases within the retry gap before it, in the diary's order. Of phrases at the very same moment, those that weren't understood come first.
@@ -53,9 +57,9 @@ SPEC.md is a brief, and the owner has settled these eleven.
 - A correction that's misheard and corrected counts as meaning what he finally meant.
 - A misheard attempt is ambiguous if another command in the gap before its correction, not itself misheard, asked for something other than he meant, or if its link to the reports is.
 - A misheard attempt is a try at the device that he meant, and `failures` counts it against what he meant. It can begin a task, but never sets its goal, finishes it or reverses another try.
-- A misheard attempt undoes a success if the task's own device obeys it afterward, and it was taken for another state than the task's goal.
+- A misheard attempt can undo a success in any task at the device that it was taken for, even one that began on another day. Of commands at the very same moment, the one that was saved first was spoken before the other. A phrase that wasn't understood is never a task's last command.
 - `phrases` has a line for each misheard phrase, what it was taken as and what he meant. Its guesses pass over misheard attempts, though one can begin "the very next task", and so make that quick enough.
-- A `boot` of `null` is refused, like any other that isn't a whole number in range.
+- A `boot` of `null`, or a `state` report's `signal` of `null`, is refused, like any other that isn't a whole number in range.
 - A report is refused if one of its texts has a control character or a mark that changes the direction of text.
 - Reports are timed by the server's clock, so setting it can spoil the links around that moment.
 - A reply to a datagram is cut to that datagram's size, and one that doesn't begin with `{` gets none.
