@@ -441,6 +441,21 @@ test "a report with a mark of correction that it can't have is refused, and isn'
   })
 }
 
+test "a device's report is refused for a signal that it can't have, and no other report is" {
+  with_server(scenario: () => {
+    expect report("mic", 1, "\"signal\":-50,{heard}") == "ok 1"
+    expect report("hub", 1, "\"signal\":\"poor\",{sent}") == "ok 1"
+    for signal in ["-121", "1", "-71.5", `"-71"`, "null"] {
+      expect report("lamp", 1, "\"signal\":{signal},{lamp_is_on}").starts_with("bad ")
+    }
+
+    wait(30s)
+    expect ask("devices") == ["lamp: obeyed 0 orders of 1.", "  1 time, the device didn't respond."]
+    expect report("lamp", 1, "\"signal\":-120,{lamp_is_on}") == "ok 1"
+    expect report("lamp", 2, "\"signal\":0,{lamp_is_on}") == "ok 2"
+  })
+}
+
 test "a report that's delivered three times at once is saved once" {
   boot = each("", `"boot":7,`)
   with_server(scenario: () => {

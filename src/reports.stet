@@ -12,7 +12,13 @@ pub type Event =
   | reported(Goal)                        // A device said what state it's in.
   | correction(phrase: Text, goal: Goal)  // The recognizer understood "no, I said" and a command.
 
-pub data Report { at: Moment, event: Event }
+// How strong a device's radio signal is, in dBm.
+pub type Signal = Int where -120 <= it <= 0
+
+// A device measures its signal afresh for each datagram, so that's no part of the event, which is
+// what tells a copy from a new report.
+pub data Report { at: Moment, event: Event, signal: Signal? = none }
+  where signal is none or event is :reported(_)
 
 // Each sender numbers its own reports. The numbers say nothing about another sender's. A sender
 // that gives a boot changes it whenever its numbers start again.

@@ -3,12 +3,17 @@
 import server/saved_state
 import server/store
 import ./matching
-import ./reports { Event, Origin, Report }
+import ./reports { Event, Origin, Report, Signal }
 
 // A sender that gives no boot may use its numbers again, so a copy has to be this near in time.
 const copy_window = 5m
 
-data Row { origin: Origin, event: Event }
+data Row { origin: Origin, event: Event, signal: Signal? = none }
+
+// The signal isn't compared, since a device measures it again when it resends a report.
+fn Row.is_repeated_by(self, origin: Origin, report: Report) -> Bool {
+  @origin == origin and @event == report.event
+}
 
 // A report's time, and then its place among all that were saved, which breaks ties.
 type Key = (Moment, Int)
@@ -44,8 +49,8 @@ pub State is saved_state.Stored {
   }
 }
 
-// Whether the row at `key` is this report: the same sender, boot, number and content, and if
-// it has no boot, within 5 minutes.
+// Whether the row at `key` is this report: the same sender, boot, number and event, and if it has
+// no boot, within 5 minutes.
 spec fn State.has_at(self, key: Key, origin: Origin, report: Report) -> Bool {
   @reports.row(key) is some(row)
     and row.origin == origin
@@ -67,7 +72,8 @@ pub fn State.record(edit self, origin: Origin, report: Report) {
   }
 
   if @has_copy(origin, report) { return }
-  @reports.insert((report.at, @saved_count), Row { origin, event: report.event })
+  row = Row { origin, event: report.event, signal: report.signal }
+  @reports.insert((report.at, @saved_count), row)
   @saved_count += 1
 }
 
@@ -77,7 +83,7 @@ fn State.has_copy(self, origin: Origin, report: Report) -> Bool {
     return @reports
       .all_with_key(it => it.boot, (origin.sender, boot, origin.sequence))
       .to_list()
-      .any(((_, row)) => row == Row { origin, event: report.event })
+      .any(((_, row)) => row.is_repeated_by(origin, report))
   }
 
   (earliest, latest) = (report.at - copy_window, report.at + copy_window)
@@ -86,7 +92,7 @@ fn State.has_copy(self, origin: Origin, report: Report) -> Bool {
     .from((origin.sender, origin.sequence, earliest))
     .through((origin.sender, origin.sequence, latest))
     .to_list()
-    .any(((key, row)) => row == Row { origin, event: report.event } and earliest <= key.0 <= latest)
+    .any(((key, row)) => row.is_repeated_by(origin, report) and earliest <= key.0 <= latest)
 }
 
 // Whether the report at `key`, if there is one, is among `found`.
@@ -122,7 +128,8 @@ pub fn State.reports_between(self, start: Moment, end: Moment, limit: Size) -> L
     invariant found.size + _rest.rows_left().size() == count
 
     if found.size == limit { return none }
-    found.push(Report { at: row.key().0, event: row.value().event })
+    saved = row.value()
+    found.push(Report { at: row.key().0, event: saved.event, signal: saved.signal })
   }
 
   found

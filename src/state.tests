@@ -72,7 +72,14 @@ table Time    | offset: Duration {
 
 type Content = garbled | heard | correction | other_phrase | sent | on | off | other_target
 
-data Delivery { sender: Sender, boot: Boot, number: Number, time: Time, content: Content }
+data Delivery {
+  sender: Sender,
+  boot: Boot,
+  number: Number,
+  time: Time,
+  content: Content,
+  signal: Signal? = none,
+}
 
 fn Delivery.origin(self) -> Origin {
   fields = "\"from\":\"{@sender.text}\",{@boot.field}\"seq\":{@number.value}"
@@ -92,20 +99,22 @@ fn Delivery.report(self) -> Report {
     :other_target => :reported(Goal { ..lamp_on, target: "fan" })
   }
 
-  Report { at: Moment.epoch() + @time.offset, event }
+  signal = if event is :reported(_) { @signal } else { none }
+  Report { at: Moment.epoch() + @time.offset, event, signal }
 }
 
-// A delivery may repeat an earlier one at another time or boot, which few would do by chance.
-type Step = fresh(Delivery) | again(earlier: u8, time: Time, boot: Boot?)
+// A delivery may repeat an earlier one with another time, boot or signal, which few would do by
+// chance.
+type Step = fresh(Delivery) | again(earlier: u8, time: Time, boot: Boot?, signal: Signal?)
 
 fn deliveries_of(steps: [Step]) -> List<Delivery> {
   var deliveries = List<Delivery>()
   for step in steps {
     match step {
       :fresh(delivery) => deliveries.push(delivery)
-      :again(earlier, time, boot) => if not deliveries.is_empty() {
+      :again(earlier, time, boot, signal) => if not deliveries.is_empty() {
         original = deliveries[Int(earlier) % deliveries.size]
-        deliveries.push(Delivery { ..original, time, boot: boot else original.boot })
+        deliveries.push(Delivery { ..original, time, boot: boot else original.boot, signal })
       }
     }
   }
@@ -119,7 +128,8 @@ fn expect_plain_list(deliveries: [Delivery]) {
     state.record(delivery.origin(), delivery.report())
     is_repeat = kept.any(saved => {
       is_near = saved.time.offset - 5m <= delivery.time.offset <= saved.time.offset + 5m
-      saved == Delivery { ..delivery, time: saved.time } and (is_near or saved.boot is not :missing)
+      saved == Delivery { ..delivery, time: saved.time, signal: saved.signal }
+        and (is_near or saved.boot is not :missing)
     })
 
     if not is_repeat { kept.push(delivery) }
@@ -152,6 +162,14 @@ test "a command isn't a copy of one that differs only in being a correction" {
   plain = Delivery { sender: :lamp, boot, number: :one, time: :start, content: :heard }
   marked = Delivery { ..plain, content: :correction }
   expect_plain_list([plain, marked, plain, marked])
+}
+
+test "a report that's resent with another signal is a copy, and keeps the first" {
+  boot = each(Boot.missing, Boot.one)
+  signals: List<Signal?> = [none, -60, -88]
+  plain = Delivery { sender: :lamp, boot, number: :one, time: :start, content: :on }
+  first = Delivery { ..plain, signal: each(signals) }
+  expect_plain_list([first, Delivery { ..plain, time: :inside, signal: each(signals) }])
 }
 
 test "reports are read up to the limit, and none if there are more" {

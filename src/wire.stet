@@ -1,7 +1,7 @@
 // Reads a datagram, which holds one report as a JSON object.
 import json { Json }
 import unicode
-import ./reports { Event, Goal, Origin, Report }
+import ./reports { Event, Goal, Origin, Report, Signal }
 
 pub const max_datagram_size = 2_048
 const max_age_ms = 7 * 24 * 3_600_000
@@ -22,6 +22,9 @@ data Message is Json {
   age_ms: AgeMs = 0,
 }
 
+// Only a device's report is read for this, so that it can't spoil any other.
+data Measured is Json { signal: json.RawJson? }
+
 pub data Malformed { reason: Text }
 
 // Appliances' clocks can't be trusted, so a report is timed by its arrival, less any age it gives.
@@ -37,13 +40,23 @@ pub fn parse(datagram: [u8], arrived: Moment) -> (Origin, Report) fails Malforme
     boot: message.boot_number(),
   }
 
-  (origin, Report { at: arrived - Duration.from_ms(message.age_ms), event: message.event() })
+  at = arrived - Duration.from_ms(message.age_ms)
+  signal = if message.kind is :state { signal_in(datagram) } else { none }
+  (origin, Report { at, event: message.event(), signal })
 }
 
 fn Message.boot_number(self) -> Sequence? {
   given = try @boot
   json.decode<Sequence>(given.text()) catch _ {
     fail Malformed { reason: "\"boot\": must be a whole number, in the same range as \"seq\"" }
+  }
+}
+
+fn signal_in(datagram: [u8]) -> Signal? {
+  measured = json.decode<Measured>(datagram) catch e { fail Malformed { reason: "{e}" } }
+  given = try measured.signal
+  json.decode<Signal>(given.text()) catch _ {
+    fail Malformed { reason: "\"signal\": must be a whole number from -120 to 0" }
   }
 }
 

@@ -56,6 +56,27 @@ test "a mark of false is the same as none, on any report" {
   expect parse_fields("{fields},\"correction\":false") == parse_fields(fields)
 }
 
+const lamp_is_on = `"kind":"state","target":"lamp","state":"on"`
+
+test "a device may give its signal" {
+  signal: Signal = each(-120, -71, 0)
+  expect parse_fields("{lamp_is_on},\"signal\": {signal} ")
+    == Report { at: noon, event: :reported(lamp("on")), signal }
+  expect parse_fields(lamp_is_on).signal is none
+}
+
+const bad_signals: List<Text> = ["-121", "1", "-71.5", `"-71"`, "null", "true", "[-71]", "-1e99"]
+
+test "a signal that isn't a whole number from -120 to 0 is refused" {
+  expect parse_fields("{lamp_is_on},\"signal\":{each(bad_signals)}") fails Malformed { .. }
+}
+
+test "a signal is ignored on other kinds of report, whatever it is" {
+  fields = each(other_reports[..2] + [command, "{command},\"correction\":true"])
+  signal = each(bad_signals + ["-50", `"poor"`, `{"a":1,"a":2}`, `-50,"signal":-60`])
+  expect parse_fields("{fields},\"signal\":{signal}") == parse_fields(fields)
+}
+
 test "a malformed report is refused" {
   fields = each(
     `"kind":"heard"`,

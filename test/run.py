@@ -159,13 +159,40 @@ def check_diary_before_corrections():
     ], entries
 
 
+def check_diary_before_signals():
+    """Checks a diary that was saved before signals, and that a resend with one is still a copy."""
+    with socket.socket(socket.AF_INET, socket.SOCK_DGRAM) as sender:
+        sender.connect(REPORTS)
+        sender.settimeout(5)
+        goal = {"target": "lamp", "state": "on"}
+        sent = {"from": "hub", "seq": 2, "kind": "sent", **goal}
+        copy = {"from": "lamp", "boot": 1, "seq": 1, "kind": "state", "signal": -90, **goal}
+        now = time.time()
+        deliver(sender, [(now - 60, sent), (now - 59, copy)])
+    entries = ask("diary 2027-01-06")
+    assert entries == [
+        "2027-01-06 12:00:00, lamp on: done in 5.0 seconds, 2 attempts.",
+        '  1. "fan on", taken as fan on: the recognizer misheard.',
+        '  2. "no, lamp on", taken as lamp on: confirmed.',
+    ], entries
+    devices = ask("devices 36500 days")
+    assert devices == [
+        "lamp: obeyed 1 order of 2, typically in 0.9 seconds.",
+        "  1 time, the device didn't respond.",
+    ], devices
+
+
 server = start("--data", "elsewhere", zone="JST-9")
 try:
     check_settings()
     server.kill()
     server.wait()
 
-    old_diaries = {"boots": check_old_diary, "corrections": check_diary_before_corrections}
+    old_diaries = {
+        "boots": check_old_diary,
+        "corrections": check_diary_before_corrections,
+        "signals": check_diary_before_signals,
+    }
     for name, check in old_diaries.items():
         path = pathlib.Path(__file__).with_name(f"diary-before-{name}.tar.gz")
         with tarfile.open(path) as archive:
