@@ -62,11 +62,18 @@ A question is one line, and its answer ends with an empty line. Capitals and a f
 | `summary` | how many tasks were done, and at what stage attempts failed |
 | `failures` | which commands fail, and how |
 | `phrases` | which phrases get confused, and what he meant or may have meant |
-| `devices` | which devices ignore orders, and how fast they obey |
+| `devices` | which devices ignore orders, how fast they obey, and how strong their signal is |
 | `times` | how long each task takes, from the first try to the device's report |
 | `diary` | every task, and what became of each attempt |
 
 Add `today`, `yesterday`, `week` (the default), `month`, `year`, `10 days` or a date such as `2027-01-06`. Days are in the machine's time zone. A question may cover a million reports, which takes about 2 seconds and 600 MB if they're spread out. The time grows with the square of a burst, so 60,000 orders within a few seconds take about 40 seconds. Reports are still collected meanwhile.
+
+If a device gave its signal in those days, its entry in `devices` ends with a line that helps to tell a broken device from one that needs a nearer access point:
+
+    lamp: obeyed 3 orders of 3, typically in 0.9 seconds.
+      Signal: typically -71 dBm, and at worst -88 dBm, from 3 readings.
+
+"Typically" is the median, or the weaker of two in the middle. If that's -80 or weaker, the line goes on: "That's weak." A reading belongs to its report's target, whoever sent it, and to the day of that report, whether or not it confirmed anything. A device that was sent no order isn't listed.
 
 ## Reports (UDP)
 
@@ -80,11 +87,12 @@ A datagram holds one JSON object, of 2,048 bytes at most. Case and spacing in it
 | `phrase` | What the recognizer heard. |
 | `target`, `state` | The device and its state, as texts. The recognizer leaves out both if it didn't understand. |
 | `correction` | Optional: `true` if he said that he was misheard, as in "no, I said lamp on". Only a `heard` report with a target and state may have it. `false` is the same as leaving it out. |
+| `signal` | Optional, on a `state` report: the device's radio signal, as a whole number of dBm from -120 to 0. Any other value gets `bad`. On other kinds of report it's ignored. |
 | `age_ms` | Optional: how long ago it happened, up to a week. Otherwise it's timed by its arrival. |
 
 The reply is `ok SEQ` once the report is on disk, `retry SEQ` if it couldn't be saved, or `bad REASON`. A lost report looks like a failure, so a sender should resend until it gets `ok`, with the same `boot` and `seq` and a fresh `age_ms`.
 
-A copy gets `ok` too, but isn't saved again. Reports with the same sender, boot, number and content are copies however far apart they are, even if the server has restarted. Reports whose boots differ, or of which only one has a boot, are never copies.
+A copy gets `ok` too, but isn't saved again. Reports with the same sender, boot, number and content are copies however far apart they are, even if the server has restarted. Reports whose boots differ, or of which only one has a boot, are never copies. The `signal` isn't part of the content, since a device measures it again for each resend. Only the one that was saved first is a reading.
 
 **Have every sender give a `boot`.** Without it, reports with the same sender, number and content are copies only if they're within five minutes of each other. That can go wrong in two ways:
 - A copy that comes later than that, with no fresh `age_ms`, looks like a new report, and could confirm a second command.

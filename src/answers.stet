@@ -14,7 +14,7 @@ pub fn answer(question: Question, diary: Diary, settings: Settings) -> List<Text
     :summary => summary(diary.tasks)
     :failures => rankings.failures(diary.tasks)
     :phrases => confusions.describe(diary, settings.retry_gap)
-    :devices => rankings.devices(diary.orders)
+    :devices => rankings.devices(diary.orders, diary.readings)
     :times => rankings.times(diary.tasks)
     :diary => diary.tasks.flat_map(task => entries.describe(task, settings.zone))
   }

@@ -3,6 +3,7 @@ import zone { Zone }
 import ./commands { Command, Waits }
 import ./mishearings
 import ./questions { Topic }
+import ./reports { Report }
 import ./stories { Step, reports_of, second, story }
 
 fn answer_on(day: time.Day, topic: Topic, text: Str, local: Zone = Zone.new_utc()) -> List<Text> {
@@ -374,7 +375,8 @@ test "whatever is reported, each answer that counts says how much is in doubt or
   tasks = struggles.find_tasks(reports, linked, 30s)
 
   orders = linked.filter(command => command.ordered is not none)
-  expect total_ambiguous(rankings.devices(orders)) == orders.count(order => order.is_ambiguous)
+  expect total_ambiguous(rankings.devices(orders, Map()))
+    == orders.count(order => order.is_ambiguous)
 
   failed = tasks.flat_map(task => task.attempts).filter(attempt => attempt.outcome() is :failed(_))
   expect total_ambiguous(rankings.failures(tasks))
@@ -612,4 +614,114 @@ test "whatever is reported, `devices` says the same without the marks of correct
   settings = Settings { waits: Waits {}, retry_gap: 30s, zone: Zone.new_utc() }
   expect answer(question, Diary(reports_of(steps), question.period, settings, now), settings)
     == answer(question, Diary(reports_of(unmarked), question.period, settings, now), settings)
+}
+
+// As `obeyed`, where the device's report has a signal.
+fn obeyed_with(signal: Int, at: Int, goal: Str) -> Text {
+  "{obeyed(at, "heard", goal).trim_suffix(";")} with {signal};"
+}
+
+test "a device's entry ends with its signal, and no other answer changes" {
+  text = obeyed_with(-60, 0, "lamp on")
+    + obeyed_with(-88, 60, "lamp off")
+    + obeyed_with(-71, 120, "lamp on")
+  expect ask(:devices, text) == [
+    "lamp: obeyed 3 orders of 3, typically in 0.9 seconds.",
+    "  Signal: typically -71 dBm, and at worst -88 dBm, from 3 readings.",
+  ]
+
+  plain = obeyed(0, "heard", "lamp on")
+    + obeyed(60, "heard", "lamp off")
+    + obeyed(120, "heard", "lamp on")
+  for topic in Topic.all {
+    if topic is not :devices { expect ask(topic, text) == ask(topic, plain) }
+  }
+}
+
+test "a reading that confirms nothing counts, and of two in the middle the weaker is typical" {
+  text = "0 heard lamp on; 0.1 sent lamp on; 60 state lamp off with -79"
+  ignored: List<Text> = ["lamp: obeyed 0 orders of 1.", "  1 time, the device didn't respond."]
+  expect ask(:devices, "{text}; 120 state lamp dim with -80")
+    == ignored
+      + ["  Signal: typically -80 dBm, and at worst -80 dBm, from 2 readings. That's weak."]
+  expect ask(:devices, text)
+    == ignored + ["  Signal: typically -79 dBm, and at worst -79 dBm, from 1 reading."]
+}
+
+test "a device with no reading has no line for its signal, and one with no order isn't listed" {
+  text = "{obeyed(0, "heard", "fan on")} {obeyed_with(-55, 60, "blinds open")} 120 state door open with -90"
+  expect ask(:devices, text) == [
+    "blinds: obeyed 1 order of 1, typically in 0.9 seconds.",
+    "  Signal: typically -55 dBm, and at worst -55 dBm, from 1 reading.",
+    "fan: obeyed 1 order of 1, typically in 0.9 seconds.",
+  ]
+}
+
+test "a reading belongs to the day of its report, and not that of its order" {
+  text = """
+    86399.5 heard lamp on; 86399.6 sent lamp on; 86400.5 state lamp on with -85;
+    86459.5 heard lamp off; 86459.6 sent lamp off; 86460.5 state lamp off with -65
+    """
+  entry = "lamp: obeyed 1 order of 1, typically in 0.9 seconds."
+  expect answer_on(1, :devices, text) == [entry]
+  expect answer_on(2, :devices, text)
+    == [entry, "  Signal: typically -85 dBm, and at worst -85 dBm, from 2 readings. That's weak."]
+}
+
+test "a reading at the stroke of midnight belongs to the new day alone" {
+  text =
+    "0 sent lamp on; 0 state lamp on with 0; 86400 sent lamp off; 86400 state lamp off with -120"
+  expect answer_on(1, :devices, text)[1..]
+    == ["  Signal: typically 0 dBm, and at worst 0 dBm, from 1 reading."]
+  expect answer_on(2, :devices, text)[1..]
+    == ["  Signal: typically -120 dBm, and at worst -120 dBm, from 1 reading. That's weak."]
+}
+
+// A plain model of a device's line, if it has one. It counts, where the program sorts.
+fn signal_lines(target: Str, reports: [Report]) -> List<Text> {
+  all = reports
+    .filter(report => report.event is :reported(goal) and goal.target == target)
+    .filter_map(report => report.signal)
+  worst = all.min() else return []
+  typical = all.filter(signal => 2 * all.count(other => other <= signal) >= all.size).min()
+    else panic("no median")
+  count = if all.size == 1 { "1 reading" } else { "{all.size} readings" }
+  warning = if typical < -79 { " That's weak." } else { "" }
+  ["  Signal: typically {typical} dBm, and at worst {worst} dBm, from {count}.{warning}"]
+}
+
+test "whatever is reported around midnight, signals only add each listed device's line for that day" (
+  steps: List<Step>,
+  seconds_before: u8,
+) {
+  offset = 24h - Duration.from_seconds(seconds_before % 64)
+  reports = reports_of(steps).map(report => Report { ..report, at: report.at + offset })
+  plain = reports.map(report => Report { ..report, signal: none })
+  settings = Settings { waits: Waits {}, retry_gap: 30s, zone: Zone.new_utc() }
+  for day in [1, 2] {
+    date = time.Date { year: 1970, month: 1, day }
+    period = Period { first: date, last: date }
+    own = reports.filter(report => Zone.new_utc().to_local(report.at).date == date)
+    for topic in Topic.all {
+      [given, before] = [reports, plain].map(these => {
+        answer(
+          Question { topic, period },
+          Diary(these, period, settings, second(999_999.0)),
+          settings,
+        )
+      }) else panic("two answers")
+
+      var expected = List<Text>(), ending = List<Text>()
+      for line in before {
+        if topic is :devices and line.cut_text(": obeyed") is (target, some(_)) {
+          expected.append(ending)
+          ending = signal_lines(target, own)
+        }
+
+        expected.push(line)
+      }
+
+      expect given == expected + ending
+    }
+  }
 }

@@ -3,6 +3,7 @@ import zone { Zone }
 import ./commands { Command, Waits }
 import ./questions { Period }
 import ./reports { Report }
+import ./signals { Readings }
 import ./struggles { Task }
 
 // A command and its rivals have all had their reports by this long after the words.
@@ -14,10 +15,11 @@ pub const margin = commands.state_memory + settling_time
 
 pub data Settings { waits: Waits, retry_gap: Duration, zone: Zone }
 
-// A task or an order belongs to the period in which it began.
+// A task or an order belongs to the period in which it began, and a reading to that of its report.
 pub data Diary {
   tasks: List<Task>,
   orders: List<Command>,
+  readings: Readings,
   later_tasks: List<Task>,  // The first after the period may correct the last one in it.
 }
 
@@ -49,5 +51,6 @@ pub fn Diary.new(reports: [Report], period: Period, settings: Settings, now: Mom
   later_tasks = tasks.split_off(tasks.partition_point(task => task.began() < end))
   tasks.retain(task => task.began() >= start)
   linked.retain(command => command.ordered is not none and start <= command.at < end)
-  Diary { tasks, orders: linked, later_tasks }
+  readings = signals.readings_between(reports, start, end)
+  Diary { tasks, orders: linked, readings, later_tasks }
 }

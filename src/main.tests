@@ -456,6 +456,28 @@ test "a device's report is refused for a signal that it can't have, and no other
   })
 }
 
+test "a signal is its target's, whoever sent it, and counts once, even resent after a restart" {
+  boot = each("", `"boot":7,`)
+  with_server(scenario: () => {
+    expect report("mic", 1, "\"signal\":-50,{heard}") == "ok 1"
+    expect report("hub", 1, "\"signal\":-50,{sent}") == "ok 1"
+    wait(1s)
+    expect report("bridge", 1, "{boot}\"signal\":-60,{lamp_is_on}") == "ok 1"
+    expect report("lamp", 1, "{boot}\"signal\":-88,{lamp_is_on}") == "ok 1"
+    expect report("lamp", 2, "{boot}\"signal\":-71,{lamp_is_on}") == "ok 2"
+    devices: List<Text> = [
+      "lamp: obeyed 1 order of 1, typically in 1.0 seconds.",
+      "  Signal: typically -71 dBm, and at worst -88 dBm, from 3 readings.",
+    ]
+    expect ask("devices") == devices
+
+    power_loss()
+    start([])
+    expect report("lamp", 2, "{boot}\"signal\":-99,{lamp_is_on}") == "ok 2"
+    expect ask("devices") == devices
+  })
+}
+
 test "a report that's delivered three times at once is saved once" {
   boot = each("", `"boot":7,`)
   with_server(scenario: () => {

@@ -2,6 +2,7 @@
 import ./commands { Command, Failure }
 import ./entries { describe_failure, seconds }
 import ./results { TaskResult, result_of }
+import ./signals { Readings }
 import ./struggles { Task }
 import ./tally { Tally }
 
@@ -55,7 +56,7 @@ data Device {
 }
 
 // Which devices ignore orders. A device only answers for the orders that the hub sent it.
-pub fn devices(orders: [Command]) -> List<Text> {
+pub fn devices(orders: [Command], readings: Readings) -> List<Text> {
   var by_target = Map<Text, Device>()
   for order in orders {
     ordered = order.ordered else panic("an order was sent")
@@ -76,10 +77,10 @@ pub fn devices(orders: [Command]) -> List<Text> {
 
   by_target.entry_list()
     .sorted_by(entry => (-entry.value.record.failed(), entry.key[..]))
-    .flat_map(entry => entry.value.describe(entry.key))
+    .flat_map(entry => entry.value.describe(entry.key, readings))
 }
 
-fn Device.describe(self, name: Str) -> List<Text> {
+fn Device.describe(self, name: Str, readings: Readings) -> List<Text> {
   speed = median(@delays).map(delay => ", typically in {seconds(delay)}") else ""
   var lines: List<Text> = [
     "{name}: obeyed {@obeyed.text("order", "orders")} of {@record.total.with_commas()}{speed}.",
@@ -95,6 +96,7 @@ fn Device.describe(self, name: Str) -> List<Text> {
     )
   }
 
+  if signals.strength_of(name, readings) is some(strength) { lines.push("  {strength.describe()}") }
   lines
 }
 

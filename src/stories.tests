@@ -1,7 +1,8 @@
 // Writes a test's reports as a story, such as "0 heard lamp on; 0.1 sent lamp on; 1 state lamp on".
 // Each begins with its time in seconds. The phrase for a command is its target and its state.
 // "4 correction lamp on" is a correction, whose phrase is "no i said lamp on".
-import ./reports { Event, Goal, Report }
+// "1 state lamp on with -71" has a signal.
+import ./reports { Event, Goal, Report, Signal }
 
 pub fn second(seconds: F64) -> Moment {
   Moment.epoch() + (Duration.from_float_seconds(seconds) else panic("not a time"))
@@ -10,9 +11,13 @@ pub fn second(seconds: F64) -> Moment {
 pub fn story(text: Str) -> List<Report> {
   text.split(';').filter(line => not line.is_blank()).map(line => {
     (time, rest) = line.trim().cut(' ')
-    Report { at: second(time.to_float() else panic("no time")), event: event(rest else "") }
+    (what, given) = (rest else "").cut_text(" with ")
+    at = second(time.to_float() else panic("no time"))
+    Report { at, event: event(what), signal: given.map(number => signal(number)) }
   })
 }
+
+fn signal(text: Str) -> Signal { text.to_int() else panic("not a signal") }
 
 fn event(text: Str) -> Event {
   match text.words().list() {
@@ -37,7 +42,14 @@ pub table Pause | time: Duration {
   quiet         | 31s
 }
 
-pub data Step { pause: Pause, kind: Kind, is_lamp: Bool, is_on: Bool, is_correction: Bool }
+pub data Step {
+  pause: Pause,
+  kind: Kind,
+  is_lamp: Bool,
+  is_on: Bool,
+  is_correction: Bool,
+  signal: Signal? = none,
+}
 
 pub fn reports_of(steps: [Step]) -> List<Report> {
   var reports = List<Report>(), at = Moment.epoch()
@@ -57,6 +69,7 @@ pub fn reports_of(steps: [Step]) -> List<Report> {
         :sent => :sent(goal)
         :reported => :reported(goal)
       },
+      signal: if step.kind is :reported { step.signal } else { none },
     })
   }
 

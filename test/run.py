@@ -66,6 +66,7 @@ def history():
         heard = {"from": "mic", "kind": "heard", "phrase": "switch the lamp", **goal}
         sent = {"from": "hub", "kind": "sent", **goal}
         state = {"from": goal["target"], "boot": task // 1000, "kind": "state", **goal}
+        state["signal"] = -50 - task // 100 % 2 * 30  # Half of each lamp's readings are weak.
         steps = [(0, heard), (1, sent), (25, heard), (26, sent), (28, state)]
         for step, (delay, report) in enumerate(steps):
             yield began + delay, {**report, "seq": task * 5 + step}
@@ -225,9 +226,11 @@ try:
         f"Done after more tries: {TASKS:,} tasks.",
         f"Failed at the device: {TASKS:,} attempts.",
     ], summary
-    sizes = {"failures": 400, "phrases": 1, "devices": 200, "times": 200, "diary": 3 * TASKS}
+    sizes = {"failures": 400, "phrases": 1, "devices": 300, "times": 200, "diary": 3 * TASKS}
     for topic, size in sizes.items():
         assert len(ask(f"{topic} year")) == size, topic
+    weak = f"typically -80 dBm, and at worst -80 dBm, from {TASKS // 100:,} readings. That's weak."
+    assert ask("devices year")[2::3] == 100 * [f"  Signal: {weak}"]
 
     longest = b'{"from":"mic","seq":0,"kind":"heard","phrase":"'.ljust(2046, b"a") + b'"}'
     sender = socket.socket(socket.AF_INET, socket.SOCK_DGRAM)
