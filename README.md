@@ -51,6 +51,8 @@ The diary now ends with:
 
 A correction is about the phrase just before it, if that was within the retry gap and was understood as something else. If he first takes the mistake back, as with "fan off", it's about the command before that. A correction that's misheard can be corrected too.
 
+A slow device may obey the mistake last. If the fan goes off for "fan off" and then on for the misheard "fan on", the task "fan off" isn't done, unless a later try succeeds. That holds for any misheard command that was spoken before the task's last command. One that's spoken after it leaves the task done.
+
 **Timing can't always tell which phrase he's correcting.** If "door open" was the mistake, and he says "fan on" before he corrects it, "fan on" is called misheard. So the attempt is labeled ambiguous whenever another command in that gap, not itself misheard, asked for something other than he meant. But there's no label if the real mistake was before the gap, or its report was lost. And nothing is corrected if the phrase just before the correction wasn't understood.
 
 ## Questions (TCP)
@@ -156,4 +158,4 @@ The proofs are about calls that return. They don't rule out a panic, or running 
 - Confused phrases, totals, medians, rankings and wording. The diary's lines, the main totals and their labels of doubt are compared with the linked commands on generated reports.
 - That other users can't read the data folder, and that questions are only answered on 127.0.0.1.
 
-test/run.py runs the built server with 50,000 reports, once with corrections and once without, and slow/million.sh with a million.
+test/run.py runs the built server with 50,000 reports each of retries, of corrections and of mistakes that are obeyed late, and slow/million.sh with a million.

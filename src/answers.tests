@@ -725,3 +725,50 @@ test "whatever is reported around midnight, signals only add each listed device'
     }
   }
 }
+
+const fan_off_undone = `  1. "fan off", taken as fan off: confirmed.`
+
+test "a task that took a mistake back isn't done if the device obeys the mistake last" {
+  text = """
+    0 heard fan on; 0.1 sent fan on; 2 heard fan off; 2.1 sent fan off; 3 state fan off;
+    6 state fan on; {obeyed(7, "correction", "lamp on")}
+    """
+  lamp: List<Text> = [
+    "lamp on: done in 8.0 seconds, 2 attempts.",
+    "{fan_misheard} Ambiguous match.",
+    "  2. {lamp_corrected}",
+  ]
+  expect entries_for(text)
+    == lamp + ["1970-01-01 00:00:02, fan off: not done, 1 attempt.", fan_off_undone]
+  expect ask(:summary, text).has("Not done: 1 task.")
+  expect entries_for(text + obeyed(10, "heard", "fan off"))[..4]
+    == lamp + ["1970-01-01 00:00:02, fan off: done in 9.0 seconds, 2 attempts."]
+}
+
+// "fan on" is misheard at `at`, and lands after he has corrected it and switched the fan off.
+fn slow_mistake(at: Int) -> Text {
+  commands = obeyed(at + 2, "correction", "lamp on") + obeyed(at + 4, "heard", "fan off")
+  "{at} heard fan on; {at}.1 sent fan on; {commands} {at + 8} state fan on"
+}
+
+test "nor is it done if he took the mistake back after he corrected it" {
+  expect entries_for(slow_mistake(0)) == [
+    "lamp on: done in 3.0 seconds, 2 attempts.",
+    fan_misheard,
+    "  2. {lamp_corrected}",
+    "1970-01-01 00:00:04, fan off: not done, 1 attempt.",
+    fan_off_undone,
+  ]
+}
+
+test "a mistake from before midnight undoes a success after it" {
+  expect answer_on(2, :diary, slow_mistake(86_397))
+    == ["1970-01-02 00:00:01, fan off: not done, 1 attempt.", fan_off_undone]
+}
+
+test "a task stays done after a command that was misheard later" {
+  text = obeyed(0, "heard", "fan off")
+    + obeyed(40, "heard", "fan on")
+    + obeyed(44, "correction", "lamp on")
+  expect entries_for(text)[0] == "fan off: done in 1.0 seconds, 1 attempt."
+}

@@ -3,6 +3,7 @@ import ./commands { Command, Outcome, Waits }
 import ./corrections { Mishearing }
 import ./matching
 import ./reports { Goal, Report }
+import ./undoings
 
 pub const default_retry_gap = 30s
 
@@ -13,6 +14,10 @@ pub data Attempt {
   command: Command?,
   target: Text?,                           // For a phrase that wasn't understood, this is a guess.
   mishearing: Frozen<Mishearing>? = none,  // Few have one, so it's kept out of line.
+
+  // The position of the last report by which its device obeyed a misheard command for another
+  // state, that was spoken before this. It's 0 if there's none.
+  misheard_undoing: Size = 0,
 }
 
 pub fn Attempt.taken_as(self) -> Goal? { @command?.goal }
@@ -95,15 +100,18 @@ spec fn goes_against(attempt: Attempt, goal: Goal?) -> Bool {
     and (attempt.mishearing is none or command.goal.target == goal?.target)
 }
 
-// Whether the device confirmed the attempt at `i`, and afterward a try for another state.
+// Whether the device confirmed the attempt at `i`, and afterward a try for another state, or a
+// misheard command for another state from before his last wish.
 spec fn was_undone(attempts: [Attempt], i: Int) -> Bool {
   attempts.get(i) is some(attempt)
     and attempt.outcome() is :confirmed(position, _)
-    and any other in attempts {
+    and ((any other in attempts {
       goes_against(other, attempt.goal())
         and other.command?.outcome is some(:confirmed(later, _))
         and later > position
-    }
+    })
+      or (attempts.last_where(other => wish(other) is not none) is some(last)
+        and last.misheard_undoing > position))
 }
 
 spec fn lasting_success(attempts: [Attempt], i: Int) -> Moment? {
@@ -217,7 +225,8 @@ fn Task.awaits(self, goal: Goal?) -> Bool {
   @attempts.any(attempt => attempt.outcome() is :waiting and attempt.goal() == goal)
 }
 
-// The position of the last report that confirmed a try for another state, or 0 if none did.
+// The position of the last report that confirmed a try for another state, or an earlier misheard
+// command for one. It's 0 if none did.
 fn Task.last_undoing(self, goal: Goal?) -> Size {
   claim every i, attempt in @attempts {
     if attempt.goal() == goal and attempt.outcome() is :confirmed(position, _) {
@@ -225,7 +234,7 @@ fn Task.last_undoing(self, goal: Goal?) -> Size {
     }
   }
 
-  var last: Size = 0
+  var last = @attempts.last_where(attempt => attempt.is_wish())?.misheard_undoing else 0
   for i, attempt in @attempts {
     invariant every done in @attempts[..i] {
       if done.obeyed_against(goal) is some(position) { position <= last }
@@ -365,6 +374,7 @@ pub fn find_tasks(reports: [Report], linked: [Command], gap: Duration) -> List<T
 
   var attempts = list_attempts(reports, linked)
   corrections.apply(edit attempts, gap)
+  undoings.apply(edit attempts)
   guess_targets(edit attempts, gap)
   group(attempts, gap)
 }

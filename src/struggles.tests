@@ -175,3 +175,46 @@ test "a misheard attempt doesn't keep a task waiting" {
     "0 heard lamp off; 1 heard fan on; 2 correction lamp on; 4 state lamp on; 6 state lamp off"
   expect endings(undone, now: 7.0) == [:not_done]
 }
+
+// "fan on" is misheard, so it's in the lamp's task, which comes first.
+const fan_for_lamp = "0 heard fan on; 2 correction lamp on; 3 state lamp on"
+
+test "an earlier misheard command undoes another task's success, if it's obeyed afterward" {
+  text = "{fan_for_lamp}; 4 heard fan off"
+  expect endings("{text}; 5 state fan off; {each(5, 8)} state fan on") == [:done(3s), :not_done]
+  expect endings("{text}; 5 state fan on; 5 state fan off") == [:done(3s), :done(1s)]
+}
+
+test "it undoes nothing if it asked for the same state, or another device, or wasn't obeyed" {
+  expect endings("{fan_for_lamp}; 4 heard fan on; 5 state fan on; 8 state fan on")[1] is :done(_)
+  expect endings("{fan_for_lamp}; 4 heard tv off; 5 state tv off; 8 state fan on")[1] == :done(1s)
+  expect endings("{fan_for_lamp}; 4 heard fan off; 5 state fan off; 21 state fan on")[1]
+    == :done(1s)
+}
+
+test "it only has to come before the task's last command, and not before the one that succeeded" {
+  text = "0 heard fan off; 1 state fan off; 2 garbled hm; 3 heard fan on; 4 correction lamp on"
+  expect endings("{text}; 6 state fan on")[0] == :done(1s)
+  expect endings("{text}; 6 state fan on; 7 state fan off; 9 heard fan off")[0] == :not_done
+  expect endings("{text}; 7 state fan off; 9 heard fan off")[0] == :done(1s)
+}
+
+test "of commands at the same moment, the one that was saved first was spoken before the other" {
+  (wish, mistake) = ("0 heard fan off", "0 heard fan on; 0 correction lamp on")
+  rest = "1 state fan off; 2 state fan on"
+  expect endings("{mistake}; {wish}; {rest}") == [:not_done, :not_done]
+  expect endings("{wish}; 0 heard tv on; {mistake}; {rest}")[0] == :done(1s)
+}
+
+test "a task that was undone so waits while another try at it has time" {
+  text = "{fan_for_lamp}; 4 heard fan off; 6 heard fan off; 7 state fan off; 8 state fan on"
+  expect endings(text, now: 24.0)[1] == :waiting
+  expect endings(text, now: 24.5)[1] == :not_done
+}
+
+test "a misheard command undoes a success, though one for the task's own state lands later still" {
+  text = "{fan_for_lamp}; 4 heard fan off; 5 state fan off; 6 heard fan off; 7 correction tv on"
+  rest = "9 state fan off; 11 heard fan off"
+  expect endings("{text}; 8 state fan on; {rest}")[1] == :not_done
+  expect endings("{text}; {rest}")[1] == :done(1s)
+}

@@ -88,13 +88,46 @@ def corrected_history():
             yield first + task * 2.5 + step * 0.6, {**report, "seq": task * 5 + step}
 
 
-def check_corrections():
+def undone_history():
+    """Each time, he corrects a mistake and switches a fan off, which then obeys the mistake."""
+    first = time.time() - 6 * 86_400
+    for task in range(TASKS):
+        fan, lamp = ({"target": f"{name} {task % 100}", "state": "on"} for name in ["fan", "lamp"])
+        off = {**fan, "state": "off"}
+        steps = [
+            {"from": "mic", "kind": "heard", "phrase": "fan on", **fan},
+            {"from": "mic", "kind": "heard", "phrase": "no, lamp on", "correction": True, **lamp},
+            {"from": "mic", "kind": "heard", "phrase": "fan off", **off},
+            {"from": fan["target"], "kind": "state", "signal": -70, **off},
+            {"from": fan["target"], "kind": "state", "signal": -70, **fan},
+        ]
+        for step, report in enumerate(steps):
+            yield first + task * 2.5 + step * 0.6, {**report, "seq": task * 5 + step}
+
+
+def deliver_all(history):
     with socket.socket(socket.AF_INET, socket.SOCK_DGRAM) as sender:
         sender.connect(REPORTS)
         sender.settimeout(5)
-        reports = list(corrected_history())
+        reports = list(history)
         for at in range(0, len(reports), BATCH):
             deliver(sender, reports[at : at + BATCH])
+
+
+def check_undoings():
+    deliver_all(undone_history())
+    summary = ask("summary year")
+    doubt = f"({TASKS - 1:,} ambiguous)"  # All but the first closely follow another fan's command.
+    assert summary == [
+        f"{2 * TASKS:,} tasks, with {3 * TASKS:,} attempts.",
+        f"Not done: {2 * TASKS:,} tasks {doubt}.",
+        f"Failed at the recognizer: {TASKS:,} attempts {doubt}.",
+        f"Failed at the hub: {TASKS:,} attempts.",
+    ], summary
+
+
+def check_corrections():
+    deliver_all(corrected_history())
     summary = ask("summary year")
     doubt = f"({TASKS - 1:,} ambiguous)"  # All but the first closely follow another lamp's command.
     assert summary == [
@@ -203,10 +236,11 @@ try:
         server.kill()
         server.wait()
 
-    server = start("--data", "corrected")
-    check_corrections()
-    server.kill()
-    server.wait()
+    for folder, check in {"corrected": check_corrections, "undone": check_undoings}.items():
+        server = start("--data", folder)
+        check()
+        server.kill()
+        server.wait()
 
     server = start()
     sender = socket.socket(socket.AF_INET, socket.SOCK_DGRAM)
