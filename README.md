@@ -140,7 +140,7 @@ These take the store's word for what it does with its tables and its disk.
 - Each phrase, understood or not, is exactly one attempt in one task.
 - Quick tries at the same device are in the same task, and each try in a task quickly follows the one before, at the same device. For a phrase that wasn't understood the device is a guess, which is only tested.
 - A misheard attempt never sets a task's goal, and its confirmation is never the success that finishes one. Below, it doesn't count as something that he asked for, or as his last command.
-- A task is done exactly if an attempt that wasn't misheard was confirmed, he asked for nothing different afterward, the task's own device didn't afterward confirm one of its tries for another state, even a misheard one, and either that success came no more than half a second before his last command, or that command found the device already in that state. Its time runs from his first word to the first success of the first kind, or if there's none, to the latest of the second.
+- A task is done exactly if an attempt that wasn't misheard was confirmed, he asked for nothing different afterward, the task's own device didn't afterward confirm one of its tries for another state, even a misheard one, or a misheard command for another state that was spoken before the task's last command, whichever task that's in, and either that success came no more than half a second before his last command, or that command found the device already in that state. Its time runs from his first word to the first success of the first kind, or if there's none, to the latest of the second. Which of two commands at the very same moment was spoken first is only tested.
 - A task that isn't done is waiting, not confirmed or not done, as his last command was, and a replaced one leaves it not done. But if that command was confirmed, or found the device already in that state, and the success was undone, the task waits while another try at its goal has time, and is then not done.
 
 The proofs are about calls that return. They don't rule out a panic, or running out of memory or time.
@@ -152,6 +152,7 @@ The proofs are about calls that return. They don't rule out a panic, or running 
 - That a diary from before there were boots, or corrections, still opens.
 - That marking a command as a correction changes no link, and nothing that `devices` says. Generated reports are linked with the marks and without.
 - That a misheard attempt counts once, at the recognizer, against what he meant, and that the guesses in `phrases` pass over it. Which attempts the answers call misheard is compared with a plain model on generated reports.
+- That a mistake from before midnight can undo a success after it.
 - That what the store has saved survives crashes, power cuts and a bad disk.
 - The flags, the time zone, which reports are read for a period, and which tasks belong to it, around midnight too. On generated nights, two days have to say the same apart as together.
 - Whether a failure is named as silence or as a wrong order or state, and which one if there were several. Likewise that a success names the hub's wrong order whenever there was one.

@@ -235,7 +235,9 @@ fn Task.last_undoing(self, goal: Goal?) -> Size {
   }
 
   var last = @attempts.last_where(attempt => attempt.is_wish())?.misheard_undoing else 0
+  spec by_mistake = last
   for i, attempt in @attempts {
+    invariant last >= by_mistake
     invariant every done in @attempts[..i] {
       if done.obeyed_against(goal) is some(position) { position <= last }
     }
@@ -349,6 +351,66 @@ pub proof fn no_try_is_lost_or_doubled(
   }
 }
 
+// Whether a device obeyed a misheard command after the report at `position`, and so left the state
+// that `last` asks for, though that command was spoken before `last`.
+spec fn was_spoiled(position: Size, last: Command, tasks: [Task]) -> Bool {
+  any task in tasks, attempt in task.attempts {
+    attempt.mishearing is not none
+      and attempt.command is some(mistake)
+      and mistake.at < last.at
+      and mistake.goal.target == last.goal.target
+      and mistake.goal.state != last.goal.state
+      and mistake.outcome is :confirmed(later, _)
+      and later > position
+  }
+}
+
+spec fn rests_on_unspoiled_success(task: Task, took: Duration, tasks: [Task]) -> Bool {
+  last_wish(task.attempts) is some(last) and any attempt in task.attempts {
+    wish(attempt) is some(success)
+      and success.goal == last.goal
+      and success.outcome is :confirmed(position, at)
+      and took == time_until(task.attempts, at)
+      and not was_spoiled(position, last, tasks)
+  }
+}
+
+// **Not undone by a mistake.** The success that a task is called done on is one that no earlier
+// misheard command then undid, whichever task that's in.
+pub proof fn no_task_is_done_on_a_spoiled_success(
+  reports: [Report],
+  linked: [Command],
+  gap: Duration,
+  index: Size,
+) {
+  claim if find_tasks(reports, linked, gap) returns tasks
+      and tasks.get(index) is some(task)
+      and task.ending() returns :done(took) {
+    rests_on_unspoiled_success(task, took, tasks)
+  }
+
+  if find_tasks(reports, linked, gap) returns tasks
+      and tasks.get(index) is some(task)
+      and task.ending() returns :done(_)
+      and task.attempts.last_where(attempt => wish(attempt) is not none) is some(last)
+      and last.command is some(command) {
+    prove task.attempts.has(last) and last.at == command.at
+    prove every position: Size {
+      if was_spoiled(position, command, tasks) { position < last.misheard_undoing }
+    }
+
+    prove every i, attempt in task.attempts {
+      if lasting_success(task.attempts, i) is some(at) {
+        wish(attempt) is some(success)
+          and success.goal == command.goal
+          and success.outcome is :confirmed(position, reported)
+          and reported == at
+          and position >= last.misheard_undoing
+      }
+    }
+  }
+}
+
 // `linked` has the commands in these reports. The tasks are in the order that they began.
 pub fn find_tasks(reports: [Report], linked: [Command], gap: Duration) -> List<Task> {
   claim every said: Report {
@@ -363,6 +425,21 @@ pub fn find_tasks(reports: [Report], linked: [Command], gap: Duration) -> List<T
     if attempt.mishearing is not none { is_corrected(attempt, task.attempts, gap) }
   }
 
+  // **Every mistake is known.** An attempt knows of each misheard command from before it that its
+  // device obeyed, in whatever task, and of none that's made up or from after it.
+  claim every task in result, attempt in task.attempts, other in result, mistake in other.attempts {
+    if mistake.at < attempt.at and undoings.undoing(mistake, attempt.taken_as()) is some(position) {
+      position <= attempt.misheard_undoing
+    }
+  }
+
+  claim every task in result, attempt in task.attempts {
+    attempt.misheard_undoing == 0 or any other in result, mistake in other.attempts {
+      mistake.at <= attempt.at
+        and undoings.undoing(mistake, attempt.taken_as()) == attempt.misheard_undoing
+    }
+  }
+
   // **One struggle, one task.** Quick tries at the same device are never in different tasks.
   claim every i in 0..result.size, j in 0..i {
     are_apart(result[i].attempts, result[j].attempts, gap)
@@ -374,9 +451,63 @@ pub fn find_tasks(reports: [Report], linked: [Command], gap: Duration) -> List<T
 
   var attempts = list_attempts(reports, linked)
   corrections.apply(edit attempts, gap)
-  undoings.apply(edit attempts)
   guess_targets(edit attempts, gap)
-  group(attempts, gap)
+  spec before = attempts
+  prove every attempt in before {
+    if attempt.mishearing is not none { is_corrected(attempt, before, gap) }
+  }
+
+  undoings.apply(edit attempts)
+  prove every i in 0..attempts.size, goal: Goal? {
+    undoings.undoing(attempts[i], goal) == undoings.undoing(before[i], goal)
+  }
+
+  prove every attempt in attempts, mistake in attempts {
+    if mistake.at < attempt.at and undoings.undoing(mistake, attempt.taken_as()) is some(position) {
+      position <= attempt.misheard_undoing
+    }
+  }
+
+  prove every attempt in attempts {
+    attempt.misheard_undoing == 0 or any mistake in attempts {
+      mistake.at <= attempt.at
+        and undoings.undoing(mistake, attempt.taken_as()) == attempt.misheard_undoing
+    }
+  }
+
+  prove every i, attempt in attempts {
+    if attempt.mishearing is not none {
+      is_corrected(before[i], before, gap) and is_corrected(attempt, attempts, gap)
+    }
+  }
+
+  spec all = attempts
+  tasks = group(attempts, gap)
+  proof corrections_stay_with_mistakes(all, tasks, gap)
+  tasks
+}
+
+proof fn corrections_stay_with_mistakes(all: [Attempt], tasks: [Task], gap: Duration) {
+  require every attempt in all {
+    if attempt.mishearing is not none { is_corrected(attempt, all, gap) }
+  }
+
+  require every task in tasks, attempt in task.attempts { all.has(attempt) }
+  require every attempt in all {
+    any task in tasks { task.attempts.has(attempt) }
+  }
+
+  require every i in 0..tasks.size, j in 0..i {
+    are_apart(tasks[i].attempts, tasks[j].attempts, gap)
+  }
+
+  claim every task in tasks, attempt in task.attempts {
+    if attempt.mishearing is not none { is_corrected(attempt, task.attempts, gap) }
+  }
+
+  prove every task in tasks, attempt in task.attempts, other in all {
+    if quickly_follows(other, attempt, gap) { task.attempts.has(other) }
+  }
 }
 
 // Puts each attempt with the one that began its task.
@@ -441,9 +572,13 @@ fn group(take attempts: List<Attempt>, gap: Duration) -> List<Task> {
   tasks
 }
 
+spec fn is_unmarked(attempt: Attempt) -> Bool {
+  attempt.mishearing is none and attempt.misheard_undoing == 0
+}
+
 fn list_attempts(reports: [Report], linked: [Command]) -> List<Attempt> {
   claim in_order(result)
-  claim every attempt in result { is_faithful(attempt, linked) and attempt.mishearing is none }
+  claim every attempt in result { is_faithful(attempt, linked) and is_unmarked(attempt) }
   claim every said: Report {
     result.count(attempt => was_said_as(attempt, said)) == attempts_due(said, reports, linked)
   }
@@ -461,9 +596,7 @@ fn list_attempts(reports: [Report], linked: [Command]) -> List<Attempt> {
   }
 
   for command in linked {
-    invariant every attempt in attempts {
-      is_faithful(attempt, linked) and attempt.mishearing is none
-    }
+    invariant every attempt in attempts { is_faithful(attempt, linked) and is_unmarked(attempt) }
 
     phrase = command.phrase else continue
     attempts.push(Attempt { at: command.at, phrase, command, target: command.goal.target })

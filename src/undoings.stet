@@ -1,5 +1,6 @@
 // A misheard command is in the task that he meant, but it went to the device that it was taken for.
 // If that obeys it late, it undoes the success of another task.
+import ./reports { Goal }
 import ./struggles { Attempt }
 
 // The reports by which one device obeyed misheard commands. A position of 0 undoes nothing.
@@ -21,15 +22,60 @@ fn Obeyed.add(edit self, state: Text, position: Size) {
   }
 }
 
+// The position of the report by which the device obeyed `mistake`, if that was a misheard command
+// for another state than `goal`.
+pub spec fn undoing(mistake: Attempt, goal: Goal?) -> Size? {
+  (some(command), some(wanted)) = (mistake.command, goal) else return none
+  :confirmed(position, _) = command.outcome else return none
+  is_against = command.goal.target == wanted.target and command.goal.state != wanted.state
+  if mistake.mishearing is not none and is_against { position } else { none }
+}
+
+// Whether `last` is the greatest undoing by one of the first `count` attempts, or 0 if there's
+// none.
+spec fn is_last_undoing(last: Size, attempts: [Attempt], count: Int, goal: Goal?) -> Bool {
+  count <= attempts.size
+    and (every j in 0..count { (undoing(attempts[j], goal) else 0) <= last })
+    and (last == 0 or any j in 0..count { undoing(attempts[j], goal) == last })
+}
+
 // Tells each command when its device last obeyed an earlier misheard one for another state.
 pub fn apply(edit attempts: List<Attempt>) {
+  proved require every attempt in attempts { attempt.misheard_undoing == 0 }
+  claim attempts.size == old attempts.size and every i, attempt in attempts {
+    attempt == Attempt { ..(old attempts)[i], misheard_undoing: attempt.misheard_undoing }
+  }
+
+  claim every i, attempt in attempts {
+    is_last_undoing(attempt.misheard_undoing, old attempts, i, attempt.taken_as())
+  }
+
   var by_target = Map<Text, Obeyed>()
   for i in 0..attempts.size {
+    invariant every goal: Goal {
+      is_last_undoing(last_against(by_target, goal), old attempts, i, goal)
+    }
+
+    invariant every _, obeyed in by_target { obeyed.last_other <= obeyed.last }
+    invariant attempts.size == old attempts.size and every k, attempt in attempts {
+      was = (old attempts)[k]
+      if k < i {
+        attempt == Attempt { ..was, misheard_undoing: attempt.misheard_undoing }
+          and is_last_undoing(attempt.misheard_undoing, old attempts, k, was.taken_as())
+      } else {
+        attempt == was
+      }
+    }
+
     goal = attempts[i].taken_as() else continue
-    attempts[i].misheard_undoing = by_target.get(goal.target)?.last_against(goal.state) else 0
+    attempts[i].misheard_undoing = last_against(by_target, goal)
     if attempts[i].mishearing is not none
         and attempts[i].command?.outcome is some(:confirmed(position, _)) {
       by_target.get_or_insert(goal.target, Obeyed {}).add(goal.state, position)
     }
   }
+}
+
+fn last_against(by_target: Map<Text, Obeyed>, goal: Goal) -> Size {
+  by_target.get(goal.target)?.last_against(goal.state) else 0
 }
