@@ -114,9 +114,9 @@ Each may be up to 10m. Only the reports are saved, so a new value applies to the
 
 **Saving**
 - A report isn't acknowledged until it has been recorded and the store has said that it's on disk. A reply goes to its sender, and is never longer than the datagram.
-- A report is left out only if the same one is saved already. It's saved only after a search for a copy has found none. That the search misses no copy is only tested.
+- A report is left out only if the same one is saved already, whatever its signal. It's saved, with its own time and signal, only after a search for a copy has found none. That the search misses no copy is only tested.
 - A saved report is never changed or removed. That's checked on every save too.
-- A read of a stretch of time gives every report that's saved for it, in order, or is refused if there are over the limit.
+- A read of a stretch of time gives every report that's saved for it, in order and as it was saved, or is refused if there are over the limit.
 
 These take the store's word for what it does with its tables and its disk.
 
@@ -143,20 +143,25 @@ These take the store's word for what it does with its tables and its disk.
 - A task is done exactly if an attempt that wasn't misheard was confirmed, he asked for nothing different afterward, the task's own device didn't afterward confirm one of its tries for another state, even a misheard one, or a misheard command for another state that was spoken before the task's last command, whichever task that's in, and either that success came no more than half a second before his last command, or that command found the device already in that state. Its time runs from his first word to the first success of the first kind, or if there's none, to the latest of the second. Which of two commands at the very same moment was spoken first is only tested.
 - A task that isn't done is waiting, not confirmed or not done, as his last command was, and a replaced one leaves it not done. But if that command was confirmed, or found the device already in that state, and the success was undone, the task waits while another try at its goal has time, and is then not done.
 
+**Signals,** for the reports that are read for a period:
+- A device's readings are exactly the signals of the `state` reports with that target, from the period's first moment up to its end, each once.
+- Its typical signal is their median, or the weaker of two in the middle, and its worst is the weakest. So both were really reported for that device, in that period. That they're printed in its own entry, and when "That's weak." is added, is only tested.
+
 The proofs are about calls that return. They don't rule out a panic, or running out of memory or time.
 
 ## What's only tested
 
 - Reading datagrams and questions, and that a valid report is accepted.
 - Finding every copy, with a boot or without, since a proof can't see into an index on disk. It's compared with a plain list on generated deliveries, and tried with copies that come at once and after a restart.
-- That a diary from before there were boots, or corrections, still opens.
+- That a diary from before there were boots, corrections or signals still opens.
 - That marking a command as a correction changes no link, and nothing that `devices` says. Generated reports are linked with the marks and without.
 - That a misheard attempt counts once, at the recognizer, against what he meant, and that the guesses in `phrases` pass over it. Which attempts the answers call misheard is compared with a plain model on generated reports.
 - That a mistake from before midnight can undo a success after it.
 - That what the store has saved survives crashes, power cuts and a bad disk.
 - The flags, the time zone, which reports are read for a period, and which tasks belong to it, around midnight too. On generated nights, two days have to say the same apart as together.
 - Whether a failure is named as silence or as a wrong order or state, and which one if there were several. Likewise that a success names the hub's wrong order whenever there was one.
-- Confused phrases, totals, medians, rankings and wording. The diary's lines, the main totals and their labels of doubt are compared with the linked commands on generated reports.
+- That signals add a line to `devices`, and change nothing else in any answer. Generated reports around midnight are answered with them and without.
+- Confused phrases, totals, typical times, rankings and wording. The diary's lines, the main totals and their labels of doubt are compared with the linked commands on generated reports.
 - That other users can't read the data folder, and that questions are only answered on 127.0.0.1.
 
 test/run.py runs the built server with 50,000 reports each of retries, of corrections and of mistakes that are obeyed late, and slow/million.sh with a million.

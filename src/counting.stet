@@ -19,3 +19,15 @@ pub proof fn count_two<T: Exact>(xs: [T], i: Int, j: Int, f: fn(T) -> Bool) {
   require 0 <= i < xs.size, 0 <= j < xs.size, i != j, f(xs[i]), f(xs[j])
   claim xs.count(f) > 1
 }
+
+// If only the items from `start` up to `end` can pass, no more than that many do.
+pub proof fn count_within<T: Exact>(xs: [T], start: Int, end: Int, f: fn(T) -> Bool) {
+  require 0 <= start <= end,
+    every i in 0..xs.size {
+      if f(xs[i]) { start <= i < end }
+    }
+
+  claim xs.count(f) <= max(min(end, xs.size) - start, 0)
+
+  if xs.size > 0 { count_within(xs[..xs.size - 1], start, end, f) }
+}

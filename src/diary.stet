@@ -45,6 +45,13 @@ pub fn last_word_from(start: Moment, reports: [Report], gap: Duration) -> Moment
 }
 
 pub fn Diary.new(reports: [Report], period: Period, settings: Settings, now: Moment) -> Diary {
+  claim if bounds(period, settings.zone) returns (first, after) {
+    every target: Text {
+      (result.readings.get(target) else [])
+        == reports.filter_map(report => signals.reading_in(report, target, first, after))
+    }
+  }
+
   (start, end) = bounds(period, settings.zone)
   var linked = commands.link(reports, settings.waits, now)
   var tasks = struggles.find_tasks(reports, linked, settings.retry_gap)
@@ -53,4 +60,27 @@ pub fn Diary.new(reports: [Report], period: Period, settings: Settings, now: Mom
   linked.retain(command => command.ordered is not none and start <= command.at < end)
   readings = signals.readings_between(reports, start, end)
   Diary { tasks, orders: linked, readings, later_tasks }
+}
+
+// **Really reported.** The signals that are shown for a device were reported for that device, in
+// the period that he asked about.
+pub proof fn shown_signals_were_reported(
+  reports: [Report],
+  period: Period,
+  settings: Settings,
+  now: Moment,
+  target: Text,
+) {
+  claim if bounds(period, settings.zone) returns (start, end)
+      and Diary(reports, period, settings, now) returns diary
+      and signals.strength_of(target, diary.readings) returns some(shown) {
+    every signal in [shown.typical, shown.worst] {
+      any report in reports {
+        report.event is :reported(goal)
+          and goal.target == target
+          and report.signal == signal
+          and start <= report.at < end
+      }
+    }
+  }
 }

@@ -58,6 +58,14 @@ spec fn State.has_at(self, key: Key, origin: Origin, report: Report) -> Bool {
     and (origin.boot is not none or report.at - 5m <= key.0 <= report.at + 5m)
 }
 
+// Whether the row at `key` gives just this report, with its time and its signal.
+spec fn State.holds(self, key: Key, report: Report) -> Bool {
+  @reports.row(key) is some(row)
+    and key.0 == report.at
+    and row.event == report.event
+    and row.signal == report.signal
+}
+
 // The network or a retry can deliver a report twice. Saving both would let it confirm two commands.
 pub fn State.record(edit self, origin: Origin, report: Report) {
   // **Nothing dropped.** A report is only left out if that same report is there already.
@@ -67,6 +75,7 @@ pub fn State.record(edit self, origin: Origin, report: Report) {
   // - That the search misses no copy is only tested.
   claim if State.has_copy(origin: origin, report: report) returned false {
     @reports.differs_only_at(old @reports, (report.at, old @saved_count))
+      and @holds((report.at, old @saved_count), report)
   } else {
     State.has_copy(origin: origin, report: report) returned true and identical(self, old self)
   }
@@ -97,8 +106,7 @@ fn State.has_copy(self, origin: Origin, report: Report) -> Bool {
 
 // Whether the report at `key`, if there is one, is among `found`.
 spec fn State.is_among(self, key: Key, found: [Report]) -> Bool {
-  row = @reports.row(key) else return true
-  any report in found { report.at == key.0 and report.event == row.event }
+  @reports.row(key) is none or any report in found { @holds(key, report) }
 }
 
 // Returns the reports from `start` up to `end`, in order of time, or none if there are over
@@ -114,6 +122,13 @@ pub fn State.reports_between(self, start: Moment, end: Moment, limit: Size) -> L
     }
   }
 
+  // **Nothing made up.** Each report is read as it was saved.
+  claim if result is some(found) {
+    every report in found {
+      any key: Key { @holds(key, report) }
+    }
+  }
+
   var found = List<Report>()
   for row in @reports.all().from(start).before(end) {
     invariant found.size <= limit and matching.in_order(found)
@@ -123,6 +138,10 @@ pub fn State.reports_between(self, start: Moment, end: Moment, limit: Size) -> L
       } else if start <= key.0 < end {
         @is_among(key, found)
       }
+    }
+
+    invariant every report in found {
+      any key: Key { @holds(key, report) }
     }
 
     invariant found.size + _rest.rows_left().size() == count
