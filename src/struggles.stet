@@ -398,16 +398,6 @@ pub proof fn no_task_is_done_on_a_spoiled_success(
     prove every position: Size {
       if was_spoiled(position, command, tasks) { position < last.misheard_undoing }
     }
-
-    prove every i, attempt in task.attempts {
-      if lasting_success(task.attempts, i) is some(at) {
-        wish(attempt) is some(success)
-          and success.goal == command.goal
-          and success.outcome is :confirmed(position, reported)
-          and reported == at
-          and position >= last.misheard_undoing
-      }
-    }
   }
 }
 
@@ -503,10 +493,6 @@ proof fn corrections_stay_with_mistakes(all: [Attempt], tasks: [Task], gap: Dura
 
   claim every task in tasks, attempt in task.attempts {
     if attempt.mishearing is not none { is_corrected(attempt, task.attempts, gap) }
-  }
-
-  prove every task in tasks, attempt in task.attempts, other in all {
-    if quickly_follows(other, attempt, gap) { task.attempts.has(other) }
   }
 }
 

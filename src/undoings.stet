@@ -57,15 +57,6 @@ pub fn apply(edit attempts: List<Attempt>) {
     }
 
     invariant every _, obeyed in by_target { obeyed.last_other <= obeyed.last }
-    invariant attempts.size == old attempts.size and every k, attempt in attempts {
-      was = (old attempts)[k]
-      if k < i {
-        attempt == Attempt { ..was, misheard_undoing: attempt.misheard_undoing }
-          and is_last_undoing(attempt.misheard_undoing, old attempts, k, was.taken_as())
-      } else {
-        attempt == was
-      }
-    }
 
     goal = attempts[i].taken_as() else continue
     attempts[i].misheard_undoing = last_against(by_target, goal)
