@@ -112,22 +112,24 @@ Each may be up to 10m. Only the reports are saved, so a new value applies to the
 
 ## What's proved
 
+The proofs are about what the server saves and concludes. How that's counted and worded in an answer is only tested, and so is where a day begins and ends.
+
 **Saving**
-- A report isn't acknowledged until it has been recorded and the store has said that it's on disk. A reply goes to its sender, and is never longer than the datagram.
-- A report is left out only if the same one is saved already, whatever its signal. It's saved, with its own time and signal, only after a search for a copy has found none. That the search misses no copy is only tested.
+- A report isn't acknowledged until it has been recorded and the store has said that it's on disk. That the `ok` has the right number is only tested. A reply goes to its sender, and is never longer than the datagram.
+- An acknowledged report is left out only if it's a copy of a saved one, as described above. It's saved, with its own time and signal, only after a search for a copy has found none. That the search misses no copy is only tested.
 - A saved report is never changed or removed. That's checked on every save too.
 - A read of a stretch of time gives every report that's saved for it, in order and as it was saved, or is refused if there are over the limit.
 
 These take the store's word for what it does with its tables and its disk.
 
 **Linking,** for any reports that are linked together:
-- Each phrase that was understood is exactly one command. Each of the hub's orders belongs to exactly one command, which asked for that state in time.
+- Each phrase that was understood is exactly one command. Each of the hub's orders belongs to exactly one command that asked for that state in time, or else is taken for a timer's.
 - An order is only a timer's if it fits none of his commands. One fits if it asks for the same thing during that command's wait for the device, at most half a second after the device's first report of that state. A late or repeated order goes to the latest command that it fits, which is labeled ambiguous, as is any other that it fits and that had no order yet.
 - A command succeeds only if a report says that its device is in the requested state, in time.
 - One saved report never confirms two commands.
 - A command only goes without an order or a confirmation that fits it if another command was waiting for that too. Then both are labeled ambiguous. Which of them gets a confirmation, or an order in the hub's time, is only tested.
-- A command is also labeled if its confirmation, or the wrong state that it fails by, came before the words or over half a second before the order. So is one that fails by a wrong order or state, unless that was reported while it alone was waiting to hear of that device. So is a success that names a wrong order. A command is only ever labeled for one of the reasons in this list.
-- A command isn't called a failure while the hub or the device still has time, and isn't left waiting after that.
+- A command is also labeled if its confirmation, or the wrong state that it fails by, came before the words or over half a second before the order. So is one that fails by a wrong order or state, unless that was reported while it alone was waiting to hear of that device. So is a success that names a wrong order. A command is only ever labeled for one of the reasons in this list, or for a doubtful correction.
+- A command isn't called a failure while the hub or the device still has time, and isn't left waiting after that. The exception is a misheard one, which fails as soon as he corrects it.
 - The hub is only blamed for a command that has no order, and a device for one that has. A wrong order or state that's named was really reported.
 - A device isn't said not to have responded if it confirmed an order for another state that was sent or repeated after this one, during its wait. No other order is called replaced.
 - A device is only "already in that state" if its last report before the command said so, within the hour, and any other state that it reported while the command waited confirmed a later command. That it then gets this excuse is only tested.
@@ -140,7 +142,13 @@ These take the store's word for what it does with its tables and its disk.
 - Each phrase, understood or not, is exactly one attempt in one task.
 - Quick tries at the same device are in the same task, and each try in a task quickly follows the one before, at the same device. For a phrase that wasn't understood the device is a guess, which is only tested.
 - A misheard attempt never sets a task's goal, and its confirmation is never the success that finishes one. Below, it doesn't count as something that he asked for, or as his last command.
-- A task is done exactly if an attempt that wasn't misheard was confirmed, he asked for nothing different afterward, the task's own device didn't afterward confirm one of its tries for another state, even a misheard one, or a misheard command for another state that was spoken before the task's last command, whichever task that's in, and either that success came no more than half a second before his last command, or that command found the device already in that state. Its time runs from his first word to the first success of the first kind, or if there's none, to the latest of the second. Which of two commands at the very same moment was spoken first is only tested.
+- A task is done exactly if it has a success for which all of these hold:
+  - He asked for nothing different later in the task.
+  - It wasn't undone.
+  - It came in time for his last command, which means after it or at most half a second before. Or else that command found the device already in that state.
+- A success is undone if its device afterward confirms a command for another state, which is either one of the task's tries, even a misheard one, or a misheard command from any task that was spoken before this task's last command. Which of two commands at the very same moment was spoken first is only tested.
+- Nothing else undoes a success, so "done" doesn't mean that the device stayed that way. It may then have obeyed a timer, the hub's wrong order, an ordinary command from another task, or a mistake whose wait was over.
+- A task's time runs from his first word to the first such success that came in time for his last command, or if none did, to the latest one before it. Which is used isn't proved if a task has both kinds, and its last command found the device already in that state.
 - A task that isn't done is waiting, not confirmed or not done, as his last command was, and a replaced one leaves it not done. But if that command was confirmed, or found the device already in that state, and the success was undone, the task waits while another try at its goal has time, and is then not done.
 
 **Signals,** for the reports that are read for a period:
