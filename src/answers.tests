@@ -772,3 +772,59 @@ test "a task stays done after a command that was misheard later" {
     + obeyed(44, "correction", "lamp on")
   expect entries_for(text)[0] == "fan off: done in 1.0 seconds, 1 attempt."
 }
+
+// A command, and its order a tenth of a second later.
+fn ordered(at: Int, goal: Str) -> Text { "{at} heard {goal}; {at}.1 sent {goal};" }
+
+// The line for an attempt whose phrase is its goal.
+fn try_line(number: Int, goal: Str, fate: Str) -> Text {
+  "  {number}. \"{goal}\", taken as {goal}: {fate}"
+}
+
+const doubtful_success = "confirmed. Ambiguous match."
+const doubtful_silence = "the device didn't respond. Ambiguous match."
+
+test "slow blinds that obey each try in turn aren't blamed" {
+  tries = ordered(0, "blinds open") + ordered(5, "blinds shut") + ordered(10, "blinds open")
+  text = "{tries} 12 state blinds open; 17 state blinds shut; 22 state blinds open"
+  expect entries_for(text) == [
+    "blinds open: done in 22.0 seconds, 3 attempts.",
+    try_line(1, "blinds open", doubtful_success),
+    try_line(2, "blinds shut", "confirmed."),
+    try_line(3, "blinds open", doubtful_success),
+  ]
+  expect ask(:failures, text) == ["Nothing to report."]
+  expect ask(:devices, text)
+    == ["blinds: obeyed 3 orders (2 ambiguous) of 3, typically in 11.9 seconds."]
+}
+
+test "a repeated try only goes without a report if there are too few" {
+  twice = ordered(0, "blinds open") + ordered(10, "blinds open")
+  expect entries_for("{twice} 15 state blinds open; 25 state blinds open") == [
+    "blinds open: done in 15.0 seconds, 2 attempts.",
+    try_line(1, "blinds open", doubtful_success),
+    try_line(2, "blinds open", doubtful_success),
+  ]
+  expect entries_for("{twice} 15 state blinds open")[1..]
+    == [try_line(1, "blinds open", doubtful_silence), try_line(2, "blinds open", doubtful_success)]
+
+  thrice = twice + ordered(18, "blinds open")
+  expect entries_for("{thrice} 19 state blinds open; 35 state blinds open") == [
+    "blinds open: done in 19.0 seconds, 3 attempts.",
+    try_line(1, "blinds open", doubtful_silence),
+    try_line(2, "blinds open", doubtful_success),
+    try_line(3, "blinds open", doubtful_success),
+  ]
+}
+
+test "a slow hub that sends each try in turn isn't blamed" {
+  text = """
+    0 heard lamp on; 3 heard lamp on;
+    4 sent lamp on; 4.5 state lamp on; 7 sent lamp on; 7.5 state lamp on
+    """
+  expect entries_for(text) == [
+    "lamp on: done in 4.5 seconds, 2 attempts.",
+    try_line(1, "lamp on", doubtful_success),
+    try_line(2, "lamp on", doubtful_success),
+  ]
+}
