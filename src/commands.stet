@@ -284,6 +284,30 @@ spec fn was_replaced(
   }
 }
 
+// Whether `turns` tells a way in which the devices obeyed some of the orders in time and in turn.
+// Each of those has a report that could confirm it, and any later order that this report could
+// confirm has a later one.
+spec fn were_obeyed_in_turn(
+  turns: [Size?],
+  commands: [Command],
+  reports: [Report],
+  waits: Waits,
+) -> Bool {
+  turns.size == commands.size and every i in 0..commands.size {
+    if turns[i] is some(position) {
+      position < reports.size
+        and commands[i].ordered is not none
+        and could_confirm(reports[position], commands[i], waits)
+        and every later in i + 1..commands.size {
+          if commands[later].ordered is not none
+              and could_confirm(reports[position], commands[later], waits) {
+            turns[later] is some(next) and next > position
+          }
+        }
+    }
+  }
+}
+
 // The reports are in order of time, and so are the commands that this returns.
 pub fn link(reports: [Report], waits: Waits, now: Moment) -> List<Command> {
   require matching.is_in_order(reports)
@@ -327,6 +351,13 @@ pub fn link(reports: [Report], waits: Waits, now: Moment) -> List<Command> {
   // **One report, one command.** No report confirms two commands.
   claim every i in 0..result.size, j in 0..i {
     confirmation(result[i]) is none or confirmation(result[i]) != confirmation(result[j])
+  }
+
+  // **Slow isn't broken.** Orders that a device obeyed in time and in turn are all confirmed.
+  claim every turns: List<Size?> {
+    if were_obeyed_in_turn(turns, result, reports, waits) {
+      every i in 0..result.size { turns[i] is none or confirmation(result[i]) is not none }
+    }
   }
 
   // **No false blame.** A command only goes without a report that it awaited if that report

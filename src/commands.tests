@@ -233,3 +233,108 @@ test "whatever is reported, marking commands as corrections changes no link" (
   expect link(marked, Waits {}, now).map(command => Command { ..command, is_correction: false })
     == link(plain, Waits {}, now)
 }
+
+// A command's wait for one stage's report, and the time of the report that it got.
+data Wait { expected: Event, start: Moment, end: Moment, was_sent: Bool = true, answer: Moment? }
+
+// Each can have a report of its own unless some stretch of time has more like waits than reports.
+fn can_all_be_answered(waits: [Wait], reports: [Report]) -> Bool {
+  waits.all(first => waits.all(last => {
+    within = waits.count(wait => {
+      wait.expected == first.expected and first.start <= wait.start and wait.end <= last.end
+    })
+
+    within <= reports.count(report => {
+      report.event == first.expected and first.start <= report.at <= last.end
+    })
+  }))
+}
+
+// A plain model. Those that were sent come first, and then the latest, and each gets a report
+// unless that would leave one of those before it without.
+fn expect_fair_shares(waits: [Wait], reports: [Report]) {
+  var answered = List<Wait>()
+  for wait in waits.reversed().sorted_by(wait => not wait.was_sent) {
+    has_room = can_all_be_answered(answered + [wait], reports)
+    expect (wait.answer is not none) == has_room
+    if has_room { answered.push(wait) }
+  }
+
+  // Like tries are answered in order, unless the later one couldn't have waited that long.
+  for i, earlier in waits {
+    for later in waits[i + 1..].filter(later => later.expected == earlier.expected) {
+      (some(first), some(next)) = (earlier.answer, later.answer) else continue
+      expect first <= next or first > later.end
+    }
+  }
+}
+
+fn expect_fair_links(reports: [Report]) {
+  all = link(reports, Waits {}, second(999_999.0))
+  for_hub = all.filter(command => command.phrase is not none).map(command => Wait {
+    expected: :sent(command.goal),
+    start: command.at - 500ms,
+    end: command.at + 5s,
+    answer: if command.is_late { none } else { command.ordered },
+  })
+
+  for_device = all.map(command => Wait {
+    expected: :reported(command.goal),
+    start: command.at - 500ms,
+    end: (command.ordered else command.at) + 20s,
+    was_sent: command.ordered is not none,
+    answer: if command.outcome is :confirmed(_, at) { at } else { none },
+  })
+
+  expect_fair_shares(for_hub, reports)
+  expect_fair_shares(for_device, reports)
+}
+
+type ShortStory = List<Step> where it.size <= 30
+
+test "whatever is reported, as many like tries as possible get a report, in order" (
+  steps: ShortStory,
+) {
+  expect_fair_links(reports_of(steps))
+  expect_fair_links(reports_of(steps.map(step => Step { ..step, is_lamp: true, is_on: true })))
+}
+
+// An order that overtakes its words, or comes late, can put one wait wholly inside another.
+test "so they do for any of these reports, where waits end out of order" {
+  lines: List<Text> = [
+    "0.6 sent", "1 heard", "1.05 heard", "2 heard", "8 state", "12 heard", "15 state", "20.7 state",
+    "20.8 sent", "21.5 heard", "21.8 state", "35 state",
+  ]
+  for chosen in 0..1 << lines.size {
+    var text = ""
+    for i, line in lines {
+      if ((chosen >> i) & 1) == 1 { text += "{line} lamp on;" }
+    }
+
+    expect_fair_links(story(text))
+  }
+}
+
+data Try { seconds_later: u8, is_on: Bool, hub_ms: u16, device_ms: u16 }
+
+test "if the hub and the device obey each try in time and in turn, each is confirmed" (
+  tries: List<Try>,
+) {
+  var reports = List<Report>(), heard = Moment.epoch(), sent = heard, obeyed = heard
+  for one in tries {
+    goal = Goal { target: "lamp", state: if one.is_on { "on" } else { "off" } }
+    heard += Duration.from_seconds(one.seconds_later % 16)
+    sent = max(sent, heard + Duration.from_ms(5_000 - one.hub_ms % 5_001))
+    obeyed = max(obeyed, sent + Duration.from_ms(20_000 - one.device_ms % 20_001))
+    reports.push(Report { at: heard, event: :heard("", goal) })
+    reports.push(Report { at: sent, event: :sent(goal) })
+    reports.push(Report { at: obeyed, event: :reported(goal) })
+  }
+
+  all = link(reports.sorted_by(report => report.at), Waits {}, obeyed + 1m)
+  expect all.size == tries.size
+  for command in all {
+    expect command.outcome is :confirmed(_, _) and command.ordered is not none
+    expect not command.is_late and command.repeats.is_empty()
+  }
+}

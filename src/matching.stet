@@ -129,11 +129,36 @@ pub spec fn is_sound(asks: [Ask], reports: [Report], answers: [Size?], owners: [
     })
 }
 
+// Whether `turns` tells a way in which some of the asks were answered in time and in turn. Each of
+// those has priority and a report that fits it, and any later ask with priority that this report
+// fits has a later one.
+pub spec fn are_in_turn(turns: [Size?], asks: [Ask], reports: [Report]) -> Bool {
+  turns.size == asks.size and every i in 0..asks.size {
+    if turns[i] is some(position) {
+      position < reports.size
+        and asks[i].has_priority
+        and fits(asks[i], reports[position])
+        and every later in i + 1..asks.size {
+          if asks[later].has_priority and fits(asks[later], reports[position]) {
+            turns[later] is some(next) and next > position
+          }
+        }
+    }
+  }
+}
+
 // The asks are in order of time too.
 pub fn pair(asks: [Ask], reports: [Report]) -> Matching {
   proved require in_order(reports)
   claim is_sound(asks, reports, result.answers, result.owners)
   claim result.is_ambiguous.size == asks.size
+
+  // Asks that could all have been answered in turn are all answered.
+  claim every turns: List<Size?> {
+    if are_in_turn(turns, asks, reports) {
+      every i in 0..asks.size { turns[i] is none or result.answers[i] is not none }
+    }
+  }
 
   // An ask only goes without a report that it awaited if another has it, and then both are labeled.
   claim every i in 0..asks.size, position in 0..reports.size {

@@ -61,6 +61,32 @@ fn link_orders(reports: [Report], waits: Waits) -> List<Request> {
   requests
 }
 
+// Whether the report is an order for what he asked, sent in the hub's time.
+spec fn is_timely_order(report: Report, request: Request, waits: Waits) -> Bool {
+  report.event == :sent(request.goal) and request.at - 500ms <= report.at <= request.at + waits.hub
+}
+
+// Whether `turns` tells a way in which the hub sent some of the requests in time and in turn. Each
+// of those has an order that fits it, and any later request that this order fits has a later one.
+spec fn were_sent_in_turn(
+  turns: [Size?],
+  requests: [Request],
+  reports: [Report],
+  waits: Waits,
+) -> Bool {
+  turns.size == requests.size and every i in 0..requests.size {
+    if turns[i] is some(position) {
+      position < reports.size
+        and is_timely_order(reports[position], requests[i], waits)
+        and every later in i + 1..requests.size {
+          if is_timely_order(reports[position], requests[later], waits) {
+            turns[later] is some(next) and next > position
+          }
+        }
+    }
+  }
+}
+
 // Gives the hub's orders to the phrases that they follow, and returns each report's owner.
 fn give_orders(edit requests: List<Request>, reports: [Report], waits: Waits) -> List<Size?> {
   proved require matching.in_order(reports) and are_unanswered(requests)
@@ -80,6 +106,14 @@ fn give_orders(edit requests: List<Request>, reports: [Report], waits: Waits) ->
 
   claim every request in requests, position in 0..reports.size {
     if could_adopt(request.command(), reports, position, waits) { result[position] is not none }
+  }
+
+  // **Slow isn't broken.** Phrases that the hub sent in time and in turn all have a timely order.
+  claim every turns: List<Size?> {
+    if were_sent_in_turn(turns, old requests, reports, waits) {
+      requests.size == turns.size
+        and every i in 0..turns.size { turns[i] is none or requests[i].timely_order() is not none }
+    }
   }
 
   asks = requests.map(request => request.ask_of_hub(waits))
