@@ -6,7 +6,7 @@
 ## Settled questions
 SPEC.md is a brief, and the owner has settled these twelve.
 - **How quick is "quick"?** A repetition or reversal within 30 s of the last try is the same task. The hub gets 5 s to send an order, and a device 20 s to report.
-- **Which try gets a report that fits several?** The latest, since he tried again because nothing had happened. All that were waiting for it are labeled ambiguous.
+- **Which try gets a report that fits several?** As many like tries as possible get a report in time, in order, from the hub as from the device. If some must go without, the latest get them, since he tried again because nothing had happened. All that were waiting for it are labeled ambiguous.
 - **Is a repeated or late order still his?** Yes, if no phrase accounts for it, and it asks for the same thing during his command's wait for the device, at most half a second after the device's first report of that state in that wait. It goes to the latest command that it fits, as an ambiguous match. A repeat counts as one order with the first, and is timed from the first. A late order starts the device's wait afresh. Any other such order is a timer's.
 - **Did a device ignore an order that he took back?** No. If it would be blamed for not responding, but it confirmed an order for another state that was sent during this one's wait, this one was "replaced by a later order". That's neither a success nor a failure, and as his last try it leaves the task not done.
 - **Can a repeat replace an order?** Yes. A repeat that's sent during another order's wait can replace that order, as any later order can. That changes no label.
@@ -31,6 +31,7 @@ SPEC.md is a brief, and the owner has settled these twelve.
 10. Marking a command as a correction never changes which report confirms which command, or what `devices` says.
 11. The signal that I'm shown for a device was really reported for that device, in the days that I asked about.
 12. My task is never called done on a success that an earlier misheard command then undid.
+13. If the hub and the device obeyed each of my tries in time and in turn, neither is blamed.
 
 ## Other rules
 - Any other state for the same device within the retry gap is a reversal, even if he meant it. The task's goal is what he asked for last.
@@ -39,7 +40,8 @@ SPEC.md is a brief, and the owner has settled these twelve.
 - A phrase that wasn't understood joins the command that quickly follows it, or else an unconfirmed one just before it. That's a guess, and is labeled ambiguous.
 - A report may come up to half a second before the one that caused it. A device's report that comes before the words, or over half a second before the order, is an ambiguous match.
 - A failure that rests on a wrong order or a wrong state is ambiguous if another command was also waiting to hear of that device.
-- A try that the hub sent gets a contested report before one that it didn't. When there are reports enough, like tries get them in order.
+- When a device's reports are too few, a try that the hub sent gets one before a try that it didn't.
+- Like tries only get their reports out of order if the later try's wait ends first, before the report that the earlier one gets.
 - A try that has no order is ambiguous if a late one that fits it goes to a later try.
 - An order that's his, even a late or repeated one, isn't held against the hub as a wrong order for another command.
 - An order can be replaced by a timer's too. The hub has to have reported the later order. Until the device confirms that one, an order whose own time is up counts as ignored.

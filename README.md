@@ -110,6 +110,8 @@ A copy gets `ok` too, but isn't saved again. Reports with the same sender, boot,
 
 Each may be up to 10m. Only the reports are saved, so a new value applies to the past too.
 
+As many like tries as possible get a report in time, in order, from the hub as from the device. So slow blinds that obey every try aren't blamed. If the reports are too few, the tries that the hub sent get them first, and then the latest. **A device that repeats its state can thus confirm a try that it ignored,** since nothing tells a repeat from a slow answer.
+
 ## What's proved
 
 The proofs are about what the server saves and concludes. How that's counted and worded in an answer is only tested, and so is where a day begins and ends.
@@ -127,7 +129,8 @@ These take the store's word for what it does with its tables and its disk.
 - An order is only a timer's if it fits none of his commands. One fits if it asks for the same thing during that command's wait for the device, at most half a second after the device's first report of that state. A late or repeated order goes to the latest command that it fits, which is labeled ambiguous, as is any other that it fits and that had no order yet.
 - A command succeeds only if a report says that its device is in the requested state, in time.
 - One saved report never confirms two commands.
-- A command only goes without an order or a confirmation that fits it if another command was waiting for that too. Then both are labeled ambiguous. Which of them gets a confirmation, or an order in the hub's time, is only tested.
+- If the hub sent each of a run of like tries in time and in turn, each is given an order in the hub's time. If the device obeyed each of a run of like orders in time and in turn, each is confirmed. A run has to include any later one that its reports fit, even a timer's order. That the two stages work together so is only tested.
+- A command only goes without an order or a confirmation that fits it if another command was waiting for that too. Then both are labeled ambiguous. That as few as possible go without, which ones do, and that the rest get their reports in order, is compared with a plain model on generated reports.
 - A command is also labeled if its confirmation, or the wrong state that it fails by, came before the words or over half a second before the order. So is one that fails by a wrong order or state, unless that was reported while it alone was waiting to hear of that device. So is a success that names a wrong order. A command is only ever labeled for one of the reasons in this list, or for a doubtful correction.
 - A command isn't called a failure while the hub or the device still has time, and isn't left waiting after that. The exception is a misheard one, which fails as soon as he corrects it.
 - The hub is only blamed for a command that has no order, and a device for one that has. A wrong order or state that's named was really reported.

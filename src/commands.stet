@@ -563,6 +563,27 @@ pub fn link(reports: [Report], waits: Waits, now: Moment) -> List<Command> {
   proof obeyed_orders_are_commands(commands, requests, states.answers, obeyed, reports, waits)
   proof later_requests_are_commands(commands, requests, states.owners, reports, waits)
   proof commands_compete_as_asks(commands, requests, asks, states, reports, waits)
+  prove every i, command in commands {
+    if requests[i].is_ambiguous or states.is_ambiguous[i] {
+      any position in 0..reports.size {
+        could_own(command, reports, position, waits)
+          and claimant_count(commands, reports, position, waits) > 1
+      }
+    }
+  }
+
+  prove every i, command in commands {
+    if command.is_ambiguous
+        and command.outcome is :failed(:wrong_order(_) | :wrong_state(_))
+        and not requests[i].is_in_doubt()
+        and not states.is_ambiguous[i] {
+      any position in 0..reports.size {
+        is_blamed_on(command, reports, position, waits)
+          and not is_sure_blame(command, commands, reports, position, waits)
+      }
+    }
+  }
+
   commands
 }
 

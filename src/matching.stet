@@ -147,9 +147,14 @@ pub spec fn are_in_turn(turns: [Size?], asks: [Ask], reports: [Report]) -> Bool 
   }
 }
 
-// The asks are in order of time too.
+pub spec fn asks_in_order(asks: [Ask]) -> Bool {
+  every i in 0..asks.size, j in i..asks.size { asks[i].at <= asks[j].at }
+}
+
+// Answers as many asks as it can. That relies on there being no ask without priority whose deadline
+// is before that of an earlier, like one.
 pub fn pair(asks: [Ask], reports: [Report]) -> Matching {
-  proved require in_order(reports)
+  proved require in_order(reports) and asks_in_order(asks)
   claim is_sound(asks, reports, result.answers, result.owners)
   claim result.is_ambiguous.size == asks.size
 
@@ -185,13 +190,20 @@ pub fn pair(asks: [Ask], reports: [Report]) -> Matching {
     }
   }
 
-  // When reports are too few, the latest tries get them, since he tried again for want of an
-  // effect.
-  everyone = List.filled_by(asks.size, i => Size(i))
-  (wins, _) = assign(asks, reports, everyone.reversed().sorted_by(i => not asks[i].has_priority))
+  // Each ask first takes the last report that it can, which leaves the most for the earlier ones.
+  // So when reports are too few, the latest tries get them, since he tried again for want of an
+  // effect. Each then moves up to the first that it can, since like orders are obeyed in turn.
+  var pairs = Pairs(asks, reports)
+  pairs.choose_last(asks, reports, needs_priority: true)
+  pairs.choose_first(asks, reports, needs_priority: true)
 
-  // The winners then choose again from the earliest on, since like orders are obeyed in turn.
-  (answers, owners) = assign(asks, reports, everyone.filter(i => wins[i] is not none))
+  // The others get what room is left. An ask that has a report may move, but never loses it.
+  if asks.any(ask => not ask.has_priority) {
+    pairs.choose_last(asks, reports, needs_priority: false)
+    pairs.choose_first(asks, reports, needs_priority: false)
+  }
+
+  Pairs { answers, owners } = take pairs
   is_ambiguous = find_ambiguous(asks, reports, answers, owners)
   prove every position in 0..reports.size {
     (taker_count(asks, answers, reports, position) > 1)
@@ -233,32 +245,105 @@ proof fn takers_are_rivals(
   }
 }
 
-// Gives each ask the first report that fits it and is still free. Those in `first` choose first.
-// Returns the answers and the owners.
-fn assign(asks: [Ask], reports: [Report], first: [Size]) -> (List<Size?>, List<Size?>) {
-  proved require in_order(reports)
-  claim is_sound(asks, reports, result.0, result.1)
-  claim every i in 0..asks.size, position in 0..reports.size {
-    if was_awaited(asks[i], result.0[i], reports, position) { result.1[position] is not none }
+// The answers and the owners, while they're being chosen.
+data Pairs { answers: List<Size?>, owners: List<Size?> }
+
+fn Pairs.new(asks: [Ask], reports: [Report]) -> Pairs {
+  Pairs {
+    answers: List<Size?>.filled(asks.size, none),
+    owners: List<Size?>.filled(reports.size, none),
+  }
+}
+
+fn Pairs.release(edit self, i: Size) {
+  if @answers[i].take() is some(position) { @owners[position] = none }
+}
+
+fn Pairs.give(edit self, i: Size, position: Size) {
+  @answers[i] = position
+  @owners[position] = i
+}
+
+// From the latest ask back, each takes the last report that fits it and that no other has.
+fn Pairs.choose_last(edit self, asks: [Ask], reports: [Report], needs_priority: Bool) {
+  proved require in_order(reports) and is_sound(asks, reports, @answers, @owners)
+  claim is_sound(asks, reports, @answers, @owners)
+  claim every i in 0..asks.size { (old @answers)[i] is none or @answers[i] is not none }
+  claim if needs_priority and (every answer in old @answers { answer is none }) {
+    every turns: List<Size?> {
+      if are_in_turn(turns, asks, reports) {
+        every i in 0..asks.size { turns[i] is none or @answers[i] is not none }
+      }
+    }
   }
 
-  var answers = List<Size?>.filled(asks.size, none), owners = List<Size?>.filled(reports.size, none)
-  for turn in 0..first.size + asks.size {
-    invariant every i in 0..asks.size, position in 0..reports.size {
-      has_chosen = answers[i] is not none or i < turn - first.size
-      if has_chosen and was_awaited(asks[i], answers[i], reports, position) {
-        owners[position] is not none
+  for i in reverse 0..asks.size {
+    invariant is_sound(asks, reports, @answers, @owners)
+    invariant every k in 0..asks.size { (old @answers)[k] is none or @answers[k] is not none }
+    invariant if needs_priority and (every answer in old @answers { answer is none }) {
+      (every k in 0..asks.size { @answers[k] is none or (k >= i and asks[k].has_priority) })
+        and every turns: List<Size?> {
+          if are_in_turn(turns, asks, reports) {
+            every k in i..asks.size {
+              if turns[k] is some(turn) { @answers[k] is some(own) and own >= turn }
+            }
+          }
+        }
+    }
+
+    if needs_priority and not asks[i].has_priority { continue }
+    @release(i)
+    if last_free(asks[i], reports, @owners) is some(position) { @give(i, position) }
+  }
+}
+
+// From the earliest ask on, each takes the first report that fits it and that no other has.
+fn Pairs.choose_first(edit self, asks: [Ask], reports: [Report], needs_priority: Bool) {
+  proved require in_order(reports) and asks_in_order(asks)
+  proved require is_sound(asks, reports, @answers, @owners)
+  claim is_sound(asks, reports, @answers, @owners)
+  claim every i in 0..asks.size { (old @answers)[i] is none or @answers[i] is not none }
+  claim every i in 0..asks.size, position in 0..reports.size {
+    has_chosen = asks[i].has_priority or not needs_priority
+    if has_chosen and was_awaited(asks[i], @answers[i], reports, position) {
+      @owners[position] is not none
+    }
+  }
+
+  for i in 0..asks.size {
+    invariant is_sound(asks, reports, @answers, @owners)
+    invariant every k in 0..asks.size { (old @answers)[k] is none or @answers[k] is not none }
+    invariant every k in 0..i, position in 0..reports.size {
+      has_chosen = asks[k].has_priority or not needs_priority
+      if has_chosen and was_awaited(asks[k], @answers[k], reports, position) {
+        @owners[position] is not none
       }
     }
 
-    chooser = if turn < first.size { first[turn] } else { turn - first.size }
-    if answers[chooser] is none and first_free(asks[chooser], reports, owners) is some(position) {
-      answers[chooser] = position
-      owners[position] = chooser
+    if needs_priority and not asks[i].has_priority { continue }
+    @release(i)
+    if first_free(asks[i], reports, @owners) is some(position) { @give(i, position) }
+  }
+}
+
+fn last_free(ask: Ask, reports: [Report], owners: [Size?]) -> Size? {
+  proved require in_order(reports) and owners.size == reports.size
+  claim if result is some(position) {
+    position < reports.size and fits(ask, reports[position]) and owners[position] is none
+  }
+
+  claim every position in 0..reports.size {
+    if fits(ask, reports[position]) and owners[position] is none {
+      result is some(last) and last >= position
     }
   }
 
-  (answers, owners)
+  (start, end) = ask.window(reports)
+  for position in reverse start..end {
+    if owners[position] is none and reports[position].event == ask.expected { return position }
+  }
+
+  none
 }
 
 fn first_free(ask: Ask, reports: [Report], owners: [Size?]) -> Size? {
