@@ -828,3 +828,22 @@ test "a slow hub that sends each try in turn isn't blamed" {
     try_line(2, "lamp on", doubtful_success),
   ]
 }
+
+test "retries that weren't understood stay in the task of a slow device" {
+  text =
+    "{ordered(0, "blinds open")} 5 garbled blind soap; 10 garbled blind soap; 15 state blinds open"
+  guess = "the recognizer didn't understand. Ambiguous: only timing puts it in this task."
+  task: List<Text> = [
+    "blinds open: done in 15.0 seconds, 3 attempts.",
+    try_line(1, "blinds open", "confirmed."),
+    "  2. \"blind soap\": {guess}",
+    "  3. \"blind soap\": {guess}",
+  ]
+  expect entries_for(text) == task
+  expect ask(:failures, text)[0] == "blinds open: 2 of 3 attempts failed."
+  expect entries_for("{text}; 20 garbled thank you")
+    == task + [
+      "1970-01-01 00:00:20, unknown command: not done, 1 attempt.",
+      `  1. "thank you": the recognizer didn't understand.`,
+    ]
+}
