@@ -1,5 +1,5 @@
 import ./commands { Waits }
-import ./stories { Step, reports_of, second, story }
+import ./stories { Pause, Step, reports_of, second, story }
 
 fn tasks_in(text: Str, now: F64 = 9_999.0) -> List<Task> {
   reports = story(text)
@@ -108,6 +108,55 @@ test "a phrase that wasn't understood joins a command up to the retry gap away, 
 
 test "between two commands, it joins the one that follows" {
   expect phrases("0 heard fan on; 1 garbled lamb; 20 heard lamp on") == "fan on | lamb, lamp on"
+}
+
+// A plain model of the device that the attempt at `i` is a try at.
+fn plain_target(all: [Attempt], i: Int) -> Text? {
+  if all[i].goal() is some(goal) { return goal.target }
+  for next in i + 1..all.size {
+    if all[next].at - all[next - 1].at > 30s { break }
+    if all[next].goal() is some(goal) { return goal.target }
+  }
+
+  for before in reverse 0..i {
+    if all[before + 1].at - all[before].at > 30s { break }
+    goal = all[before].goal() else continue
+    had_worked = all[before].outcome() is :confirmed(_, at) and at <= all[i].at
+    return if had_worked { none } else { goal.target }
+  }
+
+  none
+}
+
+fn expect_plain_guesses(steps: [Step]) {
+  reports = reports_of(steps)
+  all = find_tasks(reports, commands.link(reports, Waits {}, second(999_999.0)), 30s)
+    .flat_map(task => task.attempts)
+    .sorted_by(attempt => (attempt.at, attempt.command is not none, attempt.phrase.to_int() else 0))
+  for i, attempt in all { expect attempt.target == plain_target(all, i) }
+}
+
+test "whatever is reported, a phrase that wasn't understood goes where a plain model puts it" (
+  steps: List<Step>,
+) {
+  expect_plain_guesses(steps)
+}
+
+// Generated reports seldom confirm a command in the middle of such phrases.
+test "so it does for any run of three, whenever the command before them is confirmed" {
+  heard = Step { pause: :tie, kind: :heard, is_lamp: true, is_on: true, is_correction: false }
+  report = each(0..4)
+  for first in Pause.all {
+    for next in Pause.all {
+      for third in Pause.all {
+        for pause in Pause.all {
+          var run = [first, next, third].map(gap => Step { ..heard, pause: gap, kind: :garbled })
+          run.insert(report, Step { ..heard, pause, kind: :reported })
+          expect_plain_guesses([heard] + run)
+        }
+      }
+    }
+  }
 }
 
 test "three tries that were never understood are one task too" {
