@@ -37,7 +37,7 @@ SPEC.md is a brief, and the owner has settled these twelve.
 - Any other state for the same device within the retry gap is a reversal, even if he meant it. The task's goal is what he asked for last.
 - A task that's done stays done after a change that neither its tries nor an earlier misheard command asked for, unless he asks again within the retry gap.
 - A task whose success was undone is still waiting while another try at its goal has time. After that it's not done, even if a last try found the device already in that state.
-- A phrase that wasn't understood joins the command that quickly follows it, or else an unconfirmed one just before it. That's a guess, and is labeled ambiguous.
+- A phrase that wasn't understood joins the command that quickly follows it, or else the one just before it, if that was still unconfirmed when he spoke. That goes for each phrase of a run, and a report at that very moment has already confirmed the command. It's a guess, and is labeled ambiguous.
 - A report may come up to half a second before the one that caused it. A device's report that comes before the words, or over half a second before the order, is an ambiguous match.
 - A failure that rests on a wrong order or a wrong state is ambiguous if another command was also waiting to hear of that device.
 - When a device's reports are too few, a try that the hub sent gets one before a try that it didn't.

@@ -143,7 +143,7 @@ These take the store's word for what it does with its tables and its disk.
 
 **Tasks**
 - Each phrase, understood or not, is exactly one attempt in one task.
-- Quick tries at the same device are in the same task, and each try in a task quickly follows the one before, at the same device. For a phrase that wasn't understood the device is a guess, which is only tested.
+- Quick tries at the same device are in the same task, and each try in a task quickly follows the one before, at the same device. For a phrase that wasn't understood the device is a guess, which is only compared with a plain model.
 - A misheard attempt never sets a task's goal, and its confirmation is never the success that finishes one. Below, it doesn't count as something that he asked for, or as his last command.
 - A task is done exactly if it has a success for which all of these hold:
   - He asked for nothing different later in the task.

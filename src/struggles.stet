@@ -593,7 +593,7 @@ fn list_attempts(reports: [Report], linked: [Command]) -> List<Attempt> {
 }
 
 // A phrase that wasn't understood was probably a try at the command that quickly followed it, or
-// else another try at one that hadn't worked.
+// else another try at one that hadn't worked when he spoke.
 fn guess_targets(edit attempts: List<Attempt>, gap: Duration) {
   claim attempts.size == old attempts.size
   claim every i in 0..attempts.size {
@@ -607,8 +607,11 @@ fn guess_targets(edit attempts: List<Attempt>, gap: Duration) {
     }
   }
 
+  var confirmed: Moment? = none  // when the command before this phrase was confirmed
   for i in 1..attempts.size {
-    is_retry = attempts[i].at - attempts[i - 1].at <= gap and attempts[i - 1].confirmed_at() is none
+    if attempts[i - 1].command is not none { confirmed = attempts[i - 1].confirmed_at() }
+    had_worked = confirmed is some(at) and at <= attempts[i].at
+    is_retry = attempts[i].at - attempts[i - 1].at <= gap and not had_worked
     if attempts[i].target is none and is_retry { attempts[i].target = attempts[i - 1].target }
   }
 }
