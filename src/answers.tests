@@ -847,3 +847,51 @@ test "retries that weren't understood stay in the task of a slow device" {
       `  1. "thank you": the recognizer didn't understand.`,
     ]
 }
+
+const replaced = "replaced by a later order."
+const already_so = "not confirmed, but it was already in that state."
+
+// What became of "lamp on", which he said at 100.
+fn fate_of_lamp_on(before: Str, after: Str) -> Text {
+  line = ask(:diary, "{before}; {ordered(100, "lamp on")} {after}")
+      .first_where(line => line.contains(`"lamp on"`))
+    else panic("lost")
+  "{line.cut_text("taken as lamp on: ").1 else panic("no fate")}"
+}
+
+test "a device that repeats its state isn't blamed for an order that he took back" {
+  repeats = "104 state lamp off; 110 state lamp off"
+  after = "{ordered(103, "lamp off")} {repeats}"
+  expect fate_of_lamp_on("", "{after}; 116 state lamp off") == replaced
+  expect ask(:failures, "{ordered(100, "lamp on")} {after}; 116 state lamp off")
+    == ["Nothing to report."]
+  expect fate_of_lamp_on("0 state lamp on", "{after}; 116 state lamp off") == already_so
+  expect fate_of_lamp_on("", "{after}; 116 state lamp dim") == "the device reported dim instead."
+  expect fate_of_lamp_on("", "{repeats}; 116 state lamp off") == "the device reported off instead."
+}
+
+test "the later order may be a timer's, or a repeat of an earlier one" {
+  (before, later) = each(("", "103 sent lamp off"), (ordered(98, "lamp off"), "101 sent lamp off"))
+  expect fate_of_lamp_on(before, "{later}; 104 state lamp off; 110 state lamp off") == replaced
+}
+
+test "a repeat counts against the order after another state, or if it repeats an earlier order's" {
+  off_instead = "the device reported off instead."
+  expect fate_of_lamp_on(
+    each("", "0 state lamp on"),
+    "{ordered(103, "lamp off")} 104 state lamp off; 107 state lamp dim; 110 state lamp off",
+  ) == off_instead
+  expect fate_of_lamp_on(ordered(98, "lamp off"), "104 state lamp off; 110 state lamp off")
+    == off_instead
+}
+
+test "a repeat doesn't hide a wrong state from before the later order" {
+  after = "102 state lamp dim; {ordered(103, "lamp off")} 104 state lamp off; 110 state lamp off"
+  expect fate_of_lamp_on("", after) == "the device reported dim instead."
+}
+
+test "if the hub didn't report the later order, a repeat leaves only the excuse standing" {
+  after = "103 heard lamp off; 104 state lamp off; 110 state lamp off"
+  expect fate_of_lamp_on("0 state lamp on", after) == already_so
+  expect fate_of_lamp_on("", after) == "the device reported off instead."
+}
