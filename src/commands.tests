@@ -1,4 +1,4 @@
-import ./stories { Step, reports_of, second, story }
+import ./stories { Step, reports_of, second, selections, story }
 
 fn linked(text: Str, now: F64 = 9_999.0) -> List<Command> {
   link(story(text), Waits {}, second(now))
@@ -305,14 +305,7 @@ test "so they do for any of these reports, where waits end out of order" {
     "0.6 sent", "1 heard", "1.05 heard", "2 heard", "8 state", "12 heard", "15 state", "20.7 state",
     "20.8 sent", "21.5 heard", "21.8 state", "35 state",
   ]
-  for chosen in 0..1 << lines.size {
-    var text = ""
-    for i, line in lines {
-      if ((chosen >> i) & 1) == 1 { text += "{line} lamp on;" }
-    }
-
-    expect_fair_links(story(text))
-  }
+  for chosen in selections(lines.map(line => "{line} lamp on")) { expect_fair_links(story(chosen)) }
 }
 
 data Try { seconds_later: u8, is_on: Bool, hub_ms: u16, device_ms: u16 }
@@ -337,4 +330,69 @@ test "if the hub and the device obey each try in time and in turn, each is confi
     expect command.outcome is :confirmed(_, _) and command.ordered is not none
     expect not command.is_late and command.repeats.is_empty()
   }
+}
+
+fn confirmed_by(command: Command) -> Size? {
+  if command.outcome is :confirmed(position, _) { position } else { none }
+}
+
+// A plain model of whether the report at `position` only repeats the state by which its device
+// obeyed something later than `command`.
+fn is_mere_repeat(position: Int, command: Command, all: [Command], reports: [Report]) -> Bool {
+  all.any(other => {
+    is_later = match (other.order, command.order) {
+      (some(order), some(own)) => order > own or other.repeats.any(repeat => repeat > own)
+      else => other.at > command.at
+    }
+
+    is_later
+      and confirmed_by(other) is some(first)
+      and first < position
+      and reports[first..position + 1].all(report => {
+        :reported(goal) = report.event else return true
+        goal == other.goal or goal.target != other.goal.target
+      })
+      and reports[position].event == :reported(other.goal)
+  })
+}
+
+fn expect_harmless_repeats(reports: [Report]) {
+  all = link(reports, Waits {}, second(999_999.0))
+  positions = List.filled_by(reports.size, position => position)
+  for i, command in all {
+    strays = positions.filter(position => {
+      reports[position].event is :reported(goal)
+        and goal.target == command.goal.target
+        and goal != command.goal
+        and command.at <= reports[position].at <= (command.ordered else command.at) + 20s
+        and all.all(other => confirmed_by(other) != position)
+    })
+
+    repeats = strays.filter(position => is_mere_repeat(position, command, all, reports))
+    if command.outcome is :replaced | :already_so { expect strays == repeats }
+    if repeats.is_empty() { continue }
+
+    rest = positions.filter(position => not repeats.has(position)).map(kept => reports[kept])
+    without = link(rest, Waits {}, second(999_999.0))[i]
+    if without.outcome is :replaced | :already_so or command.outcome is :replaced | :already_so {
+      expect command.outcome == without.outcome and command.is_ambiguous == without.is_ambiguous
+    }
+  }
+}
+
+test "whatever is reported, an order is excused or replaced as it would be without mere repeats" (
+  steps: ShortStory,
+) {
+  expect_harmless_repeats(reports_of(steps))
+  expect_harmless_repeats(reports_of(steps.map(step => Step { ..step, is_lamp: true })))
+}
+
+// Generated reports seldom repeat a state while an earlier order waits.
+test "so it is for any of these reports around an order" {
+  lines: List<Text> = [
+    "0 state lamp on", "8 heard lamp off", "9 state lamp off", "10 heard lamp on",
+    "10 sent lamp on", "12 heard lamp off", "12 sent lamp off", "14 state lamp off",
+    "15 state lamp dim", "16 heard lamp off", "17 state lamp off", "19 state lamp off",
+  ]
+  for chosen in selections(lines) { expect_harmless_repeats(story(chosen)) }
 }

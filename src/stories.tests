@@ -17,6 +17,13 @@ pub fn story(text: Str) -> List<Report> {
   })
 }
 
+// Every story that can be made by leaving out some of these lines.
+pub fn selections(lines: [Text]) -> List<Text> {
+  var texts: List<Text> = [""]
+  for line in lines { texts += texts.map(text => "{text}{line};") }
+  texts
+}
+
 fn signal(text: Str) -> Signal { text.to_int() else panic("not a signal") }
 
 fn event(text: Str) -> Event {
