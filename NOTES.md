@@ -4,11 +4,12 @@
 - **Should a resent report's new signal count?** A device measures its signal again for each datagram, so a resend may differ in that alone. It's still a copy, or it could confirm a second command (rule 2), and only the signal that was saved first is a reading. If that one had none, there's no reading. Each resend's signal could be kept as a reading too, but a device whose replies get lost would then count several times over.
 
 ## Settled questions
-SPEC.md is a brief, and the owner has settled these twelve.
+SPEC.md is a brief, and the owner has settled these thirteen.
 - **How quick is "quick"?** A repetition or reversal within 30 s of the last try is the same task. The hub gets 5 s to send an order, and a device 20 s to report.
 - **Which try gets a report that fits several?** As many like tries as possible get a report in time, in order, from the hub as from the device. If some must go without, the latest get them, since he tried again because nothing had happened. All that were waiting for it are labeled ambiguous.
 - **Is a repeated or late order still his?** Yes, if no phrase accounts for it, and it asks for the same thing during his command's wait for the device, at most half a second after the device's first report of that state in that wait. It goes to the latest command that it fits, as an ambiguous match. A repeat counts as one order with the first, and is timed from the first. A late order starts the device's wait afresh. Any other such order is a timer's.
 - **Did a device ignore an order that he took back?** No. If it would be blamed for not responding, but it confirmed an order for another state that was sent during this one's wait, this one was "replaced by a later order". That's neither a success nor a failure, and as his last try it leaves the task not done.
+- **Is a device blamed for saying so again?** No. Once it has obeyed a later order, reports that confirm nothing and only repeat that state, with no other state in between, take neither "replaced by a later order" nor "already in that state" from the earlier order, and don't change its label.
 - **Can a repeat replace an order?** Yes. A repeat that's sent during another order's wait can replace that order, as any later order can. That changes no label.
 - **Is a task done if an order that he took back lands last?** No. A success doesn't finish a task if the device afterward confirms one of that task's tries for another state. Unless a later success finishes it, the task is not done.
 - **Can a misheard command undo the task that took it back?** Yes. A success is undone if its device afterward obeys a misheard command for another state, which was spoken before that task's last command. The task then ends as after any other undoing. The misheard attempt stays in the task that he meant, and no label changes.
@@ -46,7 +47,8 @@ SPEC.md is a brief, and the owner has settled these twelve.
 - An order that's his, even a late or repeated one, isn't held against the hub as a wrong order for another command.
 - An order can be replaced by a timer's too. The hub has to have reported the later order. Until the device confirms that one, an order whose own time is up counts as ignored.
 - An order that nobody spoke, as from a timer, isn't a task, but it counts for its device and competes for its reports.
-- A device is "already in that state" if its latest report says so, and is at most an hour old. It loses that excuse if it reports another state while the command waits, unless that's to obey a later command.
+- A device is "already in that state" if its latest report says so, and is at most an hour old. It loses that excuse if it reports another state while the command waits, unless that's to obey a later command or only repeats that. The hub needn't have reported that command's order.
+- If a later order would have replaced an order but for a wrong state, the diary names that state, and not a repeat of the later one's. If it wouldn't have, as when the hub didn't report it, a repeat counts as a wrong state.
 - A task or an order belongs to the day that it began, however long it lasts. Linking looks two hours beyond a period, and further while phrases keep coming within the retry gap.
 - A week, a month and a year are the last 7, 30 and 365 days, including today.
 - "Typically" is the median. A device's speed leaves out ambiguous matches, but its signal counts every reading.

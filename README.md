@@ -135,7 +135,7 @@ These take the store's word for what it does with its tables and its disk.
 - A command isn't called a failure while the hub or the device still has time, and isn't left waiting after that. The exception is a misheard one, which fails as soon as he corrects it.
 - The hub is only blamed for a command that has no order, and a device for one that has. A wrong order or state that's named was really reported.
 - A device isn't said not to have responded if it confirmed an order for another state that was sent or repeated after this one, during its wait. No other order is called replaced.
-- A device is only "already in that state" if its last report before the command said so, within the hour, and any other state that it reported while the command waited confirmed a later command. That it then gets this excuse is only tested.
+- A device is only "already in that state" if its last report before the command said so, within the hour, and any other state that it reported while the command waited confirmed a later command, or confirmed nothing and only repeated such a report. That it then gets this excuse is only tested.
 
 **Corrections,** for any attempts in order of time:
 - An attempt is marked as misheard exactly if a correction is about it, as described above, and it means what that correction finally meant. The mark is in doubt exactly if another command in that gap, not itself misheard, asked for something else. That the marks reach the answers, as a verdict and a label, is only tested.
@@ -167,6 +167,7 @@ The proofs are about calls that return. They don't rule out a panic, or running 
 - That a diary from before there were boots, corrections or signals still opens.
 - That marking a command as a correction changes no link, and nothing that `devices` says. Generated reports are linked with the marks and without.
 - That a misheard attempt counts once, at the recognizer, against what he meant, and that the guesses in `phrases` pass over it. Which attempts the answers call misheard is compared with a plain model on generated reports.
+- That a device which repeats the state of a later order costs the earlier one neither "replaced by a later order" nor "already in that state", and changes no label. Generated reports are linked with those repeats and without.
 - That a mistake from before midnight can undo a success after it.
 - That what the store has saved survives crashes, power cuts and a bad disk.
 - The flags, the time zone, which reports are read for a period, and which tasks belong to it, around midnight too. On generated nights, two days have to say the same apart as together.

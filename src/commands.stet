@@ -254,6 +254,30 @@ spec fn contradicts(report: Report, command: Command, waits: Waits) -> Bool {
     and command.at <= report.at <= deadline(command, waits)
 }
 
+// Whether the report at `position` is the state at `first`, or repeats it with no other in between.
+spec fn keeps_to(reports: [Report], first: Int, position: Int) -> Bool {
+  0 <= first <= position < reports.size
+    and reports[first].event == reports[position].event
+    and reports[position].event is :reported(goal)
+    and every between in first..position {
+      if reports[between].event is :reported(other) and other.target == goal.target {
+        other == goal
+      }
+    }
+}
+
+// Whether the report at `position` confirmed the command, or only repeats the one that did.
+spec fn shows_obedience(
+  command: Command,
+  commands: [Command],
+  reports: [Report],
+  position: Int,
+) -> Bool {
+  confirmation(command) is some(first)
+    and keeps_to(reports, first, position)
+    and (first == position or every other in commands { confirmation(other) != position })
+}
+
 // A device gets its orders as the hub sends them. Where one is missing, only the words can tell.
 spec fn was_given_after(later: Command, earlier: Command) -> Bool {
   match (later.order, earlier.order) {
@@ -473,7 +497,7 @@ pub fn link(reports: [Report], waits: Waits, now: Moment) -> List<Command> {
   claim every command in result, position in 0..reports.size {
     if command.outcome is :already_so and contradicts(reports[position], command, waits) {
       not is_early(reports[position].at, command) and any other in result {
-        confirmation(other) == position and was_given_after(other, command)
+        shows_obedience(other, result, reports, position) and was_given_after(other, command)
       }
     }
   }
@@ -484,6 +508,7 @@ pub fn link(reports: [Report], waits: Waits, now: Moment) -> List<Command> {
   asks = requests.map(request => request.ask_of_device(waits))
   states = matching.pair(asks, reports)
   obeyed = obeyed_orders(requests, states.answers, reports)
+  obeying = last_obeyed(states.owners, reports)
   var commands = List<Command>(), known = KnownStates {}
   for i, request in requests {
     invariant every done in 0..i {
@@ -505,7 +530,7 @@ pub fn link(reports: [Report], waits: Waits, now: Moment) -> List<Command> {
     // The later commands aren't built yet, so an excuse is stated in terms of their requests.
     invariant every done in 0..i {
       if commands[done].outcome is :already_so {
-        requests[done].keeps_state(requests, states.owners, reports, waits)
+        requests[done].keeps_state(requests, obeying, reports, waits)
       }
     }
 
@@ -537,10 +562,21 @@ pub fn link(reports: [Report], waits: Waits, now: Moment) -> List<Command> {
       }
     } else if not request.has_time_left(waits, now) {
       has_excuse = known.holds(request.goal, request.at)
-        and not request.was_undone(requests, states.owners, reports, waits)
-      (outcome, is_in_doubt) = request.explain_silence(states.spare(asks[i], reports), has_excuse)
-      is_replaced = outcome is :failed(:no_response) and request.is_replaced(obeyed, reports, waits)
-      command.outcome = if is_replaced { :replaced } else { outcome }
+        and not request.was_undone(requests, obeying, reports, waits)
+
+      // A device that obeyed a later order instead may go on saying so.
+      is_replaced = request.is_replaced(obeyed, reports, waits)
+      other_state = states.spare(asks[i], reports, position => {
+        is_replaced and obeying[position] is some(other) and requests[other].supersedes(request)
+      })
+
+      (outcome, is_in_doubt) = request.explain_silence(other_state, has_excuse)
+      command.outcome = if is_replaced and outcome is :failed(:no_response) {
+        :replaced
+      } else {
+        outcome
+      }
+
       if is_in_doubt { command.is_ambiguous = true }
     }
 
@@ -561,7 +597,7 @@ pub fn link(reports: [Report], waits: Waits, now: Moment) -> List<Command> {
 
   proof commands_keep_orders(commands, requests, reports, waits)
   proof obeyed_orders_are_commands(commands, requests, states.answers, obeyed, reports, waits)
-  proof later_requests_are_commands(commands, requests, states.owners, reports, waits)
+  proof later_requests_are_commands(commands, requests, states.owners, obeying, reports, waits)
   proof commands_compete_as_asks(commands, requests, asks, states, reports, waits)
   prove every i, command in commands {
     if requests[i].is_ambiguous or states.is_ambiguous[i] {
@@ -608,24 +644,54 @@ fn Request.came_after(self, reported: Moment) -> Bool {
   reported < @at or (@ordered is some(ordered) and reported < ordered - matching.max_overtake)
 }
 
-// Whether the device reported another state while this waited, except to obey a later command. An
-// earlier command may still have been taking effect when he spoke.
+// For each report of a state, the request that its device last obeyed, if it has reported no other
+// state since.
+fn last_obeyed(owners: [Size?], reports: [Report]) -> List<Size?> {
+  proved require owners.size == reports.size
+  claim result.size == reports.size and traces_obedience(result, owners, reports)
+
+  var obeying = List<Size?>(), latest = Map<Text, Size>()
+  for position, report in reports {
+    invariant obeying.size == position and traces_obedience(obeying, owners, reports)
+    invariant every target: Text {
+      if latest.get(target) is some(last) { is_last_state(reports[..position], last, target) }
+    }
+
+    var request = owners[position]
+    if report.event is :reported(goal) {
+      if request is none
+          and latest.get(goal.target) is some(last)
+          and reports[last].event == report.event {
+        request = obeying[last]
+      }
+
+      latest[goal.target] = position
+    }
+
+    obeying.push(request)
+  }
+
+  obeying
+}
+
+// Whether the device reported another state while this waited, except to obey a later command or to
+// repeat that. An earlier command may still have been taking effect when he spoke.
 fn Request.was_undone(
   self,
   requests: [Request],
-  owners: [Size?],
+  obeying: [Size?],
   reports: [Report],
   waits: Waits,
 ) -> Bool {
   proved require matching.in_order(reports)
-  claim result == not @keeps_state(requests, owners, reports, waits)
+  claim result == not @keeps_state(requests, obeying, reports, waits)
 
   (start, end) = @ask_of_device(waits).window(reports)
   for position in start..end {
     report = reports[position]
     :reported(goal) = report.event else continue
     if report.at < @at or goal.target != @goal.target or goal.state == @goal.state { continue }
-    obeys_later = owners[position] is some(owner) and requests[owner].follows(self)
+    obeys_later = obeying[position] is some(other) and requests[other].follows(self)
     if not obeys_later or @came_after(report.at) { return true }
   }
 
@@ -634,6 +700,11 @@ fn Request.was_undone(
 
 fn Request.follows(self, other: Request) -> Bool {
   if @order is some(own) and other.order is some(theirs) { own > theirs } else { @at > other.at }
+}
+
+// Whether this followed the other, or its order was repeated after the other's.
+fn Request.supersedes(self, other: Request) -> Bool {
+  @follows(other) or (@repeats.last() is some(own) and other.order is some(theirs) and own > theirs)
 }
 
 // For each report, whether it's an order that its device confirmed, or a repeat of one.

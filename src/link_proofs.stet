@@ -442,51 +442,73 @@ proof fn commands_compete_as_asks(
   }
 }
 
-// Whether each other state that the device reported in the request's wait answers a later request.
+// Whether the report at `last` is that device's last state.
+spec fn is_last_state(reports: [Report], last: Int, target: Text) -> Bool {
+  0 <= last < reports.size
+    and reports[last].event is :reported(goal)
+    and goal.target == target
+    and every later in last + 1..reports.size {
+      if reports[later].event is :reported(other) { other.target != target }
+    }
+}
+
+// Whether each request in `obeying` owns that report, or one that it only repeats.
+spec fn traces_obedience(obeying: [Size?], owners: [Size?], reports: [Report]) -> Bool {
+  obeying.size <= owners.size and every position in 0..obeying.size {
+    if obeying[position] is some(request) and owners[position] != request {
+      owners[position] is none and any first in 0..position {
+        owners[first] == request and keeps_to(reports, first, position)
+      }
+    }
+  }
+}
+
+// Whether each other state that the device reported in the request's wait obeys a later request.
 spec fn Request.keeps_state(
   self,
   requests: [Request],
-  owners: [Size?],
+  obeying: [Size?],
   reports: [Report],
   waits: Waits,
 ) -> Bool {
   every position in 0..reports.size {
     if contradicts(reports[position], @command(), waits) {
       not is_early(reports[position].at, @command())
-        and position < owners.size
-        and owners[position] is some(owner)
-        and owner < requests.size
-        and was_given_after(requests[owner].command(), @command())
+        and position < obeying.size
+        and obeying[position] is some(other)
+        and other < requests.size
+        and was_given_after(requests[other].command(), @command())
     }
   }
 }
 
-// The later request that a state answers is the command that it confirmed.
+// The later request that a state obeys is a command that it confirmed, or had confirmed before.
 proof fn later_requests_are_commands(
   commands: [Command],
   requests: [Request],
   owners: [Size?],
+  obeying: [Size?],
   reports: [Report],
   waits: Waits,
 ) {
-  require requests.size == commands.size
+  require requests.size == commands.size, traces_obedience(obeying, owners, reports)
   require every i, command in commands {
     requests[i].became(command)
       and if command.outcome is :already_so {
-        requests[i].keeps_state(requests, owners, reports, waits)
+        requests[i].keeps_state(requests, obeying, reports, waits)
       } else {
         true
       }
   }
 
-  require every position, owner in owners {
-    if owner is some(i) { i < commands.size and confirmation(commands[i]) == position }
+  require every position, owner in owners, i in 0..commands.size {
+    (owner == i) == (confirmation(commands[i]) == position)
   }
 
   claim every command in commands, position in 0..reports.size {
     if command.outcome is :already_so and contradicts(reports[position], command, waits) {
       not is_early(reports[position].at, command) and any other in commands {
-        confirmation(other) == position and was_given_after(other, command)
+        shows_obedience(other, commands, reports, position) and was_given_after(other, command)
       }
     }
   }

@@ -479,8 +479,8 @@ pub fn Ask.window(self, reports: [Report]) -> (Size, Size) {
 }
 
 // For an ask that got no answer, returns the last state that the same stage gave for the same
-// target in its place, leaving out the reports that answered other asks.
-pub fn Matching.spare(self, ask: Ask, reports: [Report]) -> Stray? {
+// target in its place, leaving out the reports that answered other asks or are harmless.
+pub fn Matching.spare(self, ask: Ask, reports: [Report], is_harmless: fn(Size) -> Bool) -> Stray? {
   proved require in_order(reports)
     and @owners.size == reports.size
     and @watchers.size == reports.size
@@ -498,6 +498,7 @@ pub fn Matching.spare(self, ask: Ask, reports: [Report]) -> Stray? {
   (start, end) = ask.window(reports)
   for position in reverse start..end {
     if @owners[position] is none and ask.state_in(reports[position]) is some(state) {
+      if is_harmless(position) { continue }
       return Stray {
         position,
         at: reports[position].at,

@@ -132,7 +132,9 @@ fn give_orders(edit requests: List<Request>, reports: [Report], waits: Waits) ->
   orders = Matching { ..timely, owners: adopt_orders(edit requests, timely.owners, reports, waits) }
   spec adopters = requests
   for i, edit request in requests {
-    if request.order is none { request.wrong_order = orders.spare(asks[i], reports) }
+    if request.order is none {
+      request.wrong_order = orders.spare(asks[i], reports, _ => false)
+    }
   }
 
   prove every i in 0..requests.size {
