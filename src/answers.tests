@@ -895,3 +895,59 @@ test "if the hub didn't report the later order, a repeat leaves only the excuse 
   expect fate_of_lamp_on("0 state lamp on", after) == already_so
   expect fate_of_lamp_on("", after) == "the device reported off instead."
 }
+
+const wrong_order = "0 heard lamp on; 0.1 sent lamp off;"
+
+test "a task isn't done if the device then obeys the hub's wrong order" {
+  text = "{wrong_order} {obeyed(6, "heard", "lamp on")} 9 state lamp off"
+  expect entries_for(text) == [
+    "lamp on: not done, 2 attempts.",
+    try_line(1, "lamp on", "the hub sent off instead. Ambiguous match."),
+    try_line(2, "lamp on", doubtful_success),
+  ]
+  expect entries_for("{text}; {obeyed(12, "heard", "lamp on")}")[0]
+    == "lamp on: done in 13.0 seconds, 3 attempts."
+}
+
+test "it stays done if the wrong order lands first, whatever a timer does then" {
+  text = "{wrong_order} 1 state lamp off; {obeyed(6, "heard", "lamp on")}"
+  expect entries_for("{text} 12 sent lamp off; 13 state lamp off")[0]
+    == "lamp on: done in 7.0 seconds, 2 attempts."
+}
+
+test "a success that names a wrong order is undone by it too" {
+  expect entries_for("{wrong_order} 2 state lamp on; 9 state lamp off")
+    == lamp_on_once("not done", "confirmed, though the hub sent off instead. Ambiguous match.")
+}
+
+// The diary's lines, where a device has a minute to report.
+fn patient_entries(text: Str) -> List<Text> {
+  reports = story(text)
+  linked = commands.link(reports, Waits { device: 60s }, second(999_999.0))
+  struggles.find_tasks(reports, linked, 30s)
+    .flat_map(task => entries.describe(task, Zone.new_utc()))
+}
+
+test "a task isn't done if the device then obeys a command from an earlier task" {
+  tries = ordered(0, "blinds open") + ordered(35, "blinds shut")
+  expect patient_entries("{tries} 40 state blinds shut; 50 state blinds open") == [
+    "1970-01-01 00:00:00, blinds open: done in 50.0 seconds, 1 attempt.",
+    try_line(1, "blinds open", "confirmed."),
+    "1970-01-01 00:00:35, blinds shut: not done, 1 attempt.",
+    try_line(1, "blinds shut", "confirmed."),
+  ]
+  expect patient_entries("{tries} 40 state blinds open; 50 state blinds shut") == [
+    "1970-01-01 00:00:00, blinds open: done in 40.0 seconds, 1 attempt.",
+    try_line(1, "blinds open", "confirmed."),
+    "1970-01-01 00:00:35, blinds shut: done in 15.0 seconds, 1 attempt.",
+    try_line(1, "blinds shut", "confirmed."),
+  ]
+}
+
+test "that command may be from the day before" {
+  text = """
+    86390 heard blinds open; 86408 sent blinds open; {obeyed(86_421, "heard", "blinds shut")}
+    86425 state blinds open
+    """
+  expect answer_on(2, :diary, text)[0] == "1970-01-02 00:00:21, blinds shut: not done, 1 attempt."
+}

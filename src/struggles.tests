@@ -78,6 +78,24 @@ test "a task whose success was undone waits while another try at it has time" {
   expect endings(text, now: 20.5) == [:not_done]
 }
 
+test "a wrong order undoes a success even while its own try has time" {
+  text = "0 heard lamp on; 0 sent lamp off; 6 heard lamp on; 7 state lamp on; 9 state lamp off"
+  expect endings(text, now: 20.0) == [:waiting]
+  expect endings(text, now: 20.5) == [:not_done]
+}
+
+test "a wrong order undoes nothing if it's for what he finally asked" {
+  text = "0 heard lamp off; 0 sent lamp on; 6 heard lamp on; 6 sent lamp on; 7 state lamp on"
+  expect endings("{text}; 9 state lamp on") == [:done(9s)]
+  expect endings("{text}; 9 state lamp on; 12 heard lamp on") == [:done(9s)]
+}
+
+test "a wrong order for a misheard try only undoes a success at the task's own device" {
+  rest = "6 correction lamp on; 7 state lamp on"
+  expect endings("0 heard lamp dim; 0 sent lamp off; {rest}; 9 state lamp off") == [:not_done]
+  expect endings("0 heard fan on; 0 sent fan off; {rest}; 9 state fan off") == [:done(7s)]
+}
+
 test "a task is done when a slow device first reports" {
   expect endings("0 heard bed up; 4 heard bed up; 9 state bed up; 13 state bed up") == [:done(9s)]
 }
