@@ -351,16 +351,15 @@ pub proof fn no_try_is_lost_or_doubled(
   }
 }
 
-// Whether a device obeyed a misheard command after the report at `position`, and so left the state
-// that `last` asks for, though that command was spoken before `last`.
+// Whether a device obeyed a command after the report at `position`, and so left the state that
+// `last` asks for, though that command was spoken before `last`.
 spec fn was_spoiled(position: Size, last: Command, tasks: [Task]) -> Bool {
   any task in tasks, attempt in task.attempts {
-    attempt.mishearing is not none
-      and attempt.command is some(mistake)
-      and mistake.at < last.at
-      and mistake.goal.target == last.goal.target
-      and mistake.goal.state != last.goal.state
-      and mistake.outcome is :confirmed(later, _)
+    attempt.command is some(earlier)
+      and earlier.at < last.at
+      and earlier.goal.target == last.goal.target
+      and earlier.goal.state != last.goal.state
+      and earlier.outcome is :confirmed(later, _)
       and later > position
   }
 }
@@ -375,8 +374,8 @@ spec fn rests_on_unspoiled_success(task: Task, took: Duration, tasks: [Task]) ->
   }
 }
 
-// **Not undone by a mistake.** The success that a task is called done on is one that no earlier
-// misheard command then undid, whichever task that's in.
+// **Not undone by his own words.** The success that a task is called done on is one that no earlier
+// command then undid, whichever task that's in.
 pub proof fn no_task_is_done_on_a_spoiled_success(
   reports: [Report],
   linked: [Command],

@@ -2,17 +2,28 @@ import ./commands { Command, Outcome, Waits }
 import ./corrections { Mishearing }
 import ./mishearings
 import ./reports { Goal, Report }
-import ./stories { Step, reports_of, second, story }
+import ./stories { Step, reports_of, second, selections, story }
 import ./struggles { Task }
 
+// The last order for that device that nobody spoke, in the hub's time for a command that had none.
+fn wrong_order_for(command: Command, linked: [Command]) -> Command? {
+  if command.ordered is not none { return none }
+  linked.last_where(order => {
+    order.phrase is none
+      and order.goal.target == command.goal.target
+      and command.at - 500ms <= order.at <= command.at + 5s
+  })
+}
+
 // A plain model, which looks through all the commands. These are the task's successes that no
-// misheard command from before its last one, and no try of its own, undid.
+// command from before its last one, no try of its own and no wrong order for such a try undid.
 fn lasting_successes(task: Task, linked: [Command], misheard: [Text?]) -> List<Moment> {
   own = linked.filter(command => task.attempts.any(attempt => attempt.command == command))
   wishes = own.filter(command => not misheard.has(command.phrase))
   last = wishes.last() else return []
   earlier = linked[..linked.find(last) else panic("not linked")]
-  rivals = (own + earlier.filter(command => misheard.has(command.phrase))).filter(
+  wrong_orders = own.filter_map(command => wrong_order_for(command, linked))
+  rivals = (own + wrong_orders + earlier.filter(command => command.phrase is not none)).filter(
     command => command.goal.target == last.goal.target and command.goal != last.goal
   )
   unreversed = wishes.reversed().find_where(wish => wish.goal != last.goal) else wishes.size
@@ -25,8 +36,8 @@ fn lasting_successes(task: Task, linked: [Command], misheard: [Text?]) -> List<M
 }
 
 // Each phrase has to be unlike the others.
-fn expect_plain_model(reports: [Report]) {
-  linked = commands.link(reports, Waits {}, second(999_999.0))
+fn expect_plain_model(reports: [Report], waits: Waits = Waits {}, now: Moment = second(999_999.0)) {
+  linked = commands.link(reports, waits, now)
   misheard = mishearings.find(reports).map(mistake => some(mistake.phrase))
   for task in struggles.find_tasks(reports, linked, 30s) {
     times = lasting_successes(task, linked, misheard).map(at => max(at - task.began(), 0s))
@@ -38,6 +49,28 @@ test "whatever is reported, the tasks that are done are those of a plain model" 
   steps: List<Step>,
 ) {
   expect_plain_model(reports_of(steps))
+  expect_plain_model(reports_of(steps), Waits { device: 60s })
+}
+
+// Generated reports seldom have a wrong order or an earlier task's command that's obeyed late.
+test "so are they for any of these reports, at once and when every wait is over" {
+  lines: List<Text> = [
+    "0 heard lamp off",
+    "35 heard lamp on",
+    "36 sent lamp off",
+    "37 sent lamp dim",
+    "41 heard lamp on",
+    "42 correction lamp dim",
+    "43 state lamp on",
+    "44 state lamp dim",
+    "45 state lamp off",
+    "46 heard lamp on",
+    "47 state lamp on",
+  ]
+  now = second(each(48.0, 999.0))
+  for chosen in selections(lines) {
+    expect_plain_model(numbered(story(chosen)), Waits { device: 60s }, now)
+  }
 }
 
 // Generated reports seldom have several mistakes that wait for one device.
