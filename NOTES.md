@@ -12,7 +12,7 @@ SPEC.md is a brief, and the owner has settled these thirteen.
 - **Is a device blamed for saying so again?** No. Once it has obeyed a later order, reports that confirm nothing and only repeat that state, with no other state in between, take neither "replaced by a later order" nor "already in that state" from the earlier order, and don't change its label.
 - **Can a repeat replace an order?** Yes. A repeat that's sent during another order's wait can replace that order, as any later order can. That changes no label.
 - **Is a task done if an order that he took back lands last?** No. A success doesn't finish a task if the device afterward confirms one of that task's tries for another state. Unless a later success finishes it, the task is not done.
-- **Can a misheard command undo the task that took it back?** Yes. A success is undone if its device afterward obeys a misheard command for another state, which was spoken before that task's last command. The task then ends as after any other undoing. The misheard attempt stays in the task that he meant, and no label changes.
+- **Can a command from another task undo a success?** Yes. A success is undone if its device afterward obeys any command for another state that was spoken before that task's last command, misheard or not, in whichever task or day. The task then ends as after any other undoing. A misheard attempt stays in the task that he meant, and no link or label changes.
 - **Does a command succeed if the hub's report is missing?** Yes, if the device reports the requested state, because UDP may have lost the hub's report. If the hub reported a wrong order, as when a helper then uses the switch, it's still a success, but the diary names that order, and the match is ambiguous.
 - **What if the device was already in that state, and says nothing?** That isn't a success, as the spec says, but the device isn't accused of ignoring the order.
 - **How late can a copy be?** Any time, if the report has a `boot`. Without one the input can't settle it, so the limit is five minutes. README.md says how that can go wrong.
@@ -31,12 +31,12 @@ SPEC.md is a brief, and the owner has settled these thirteen.
 9. A misheard command's confirmation never makes my task done.
 10. Marking a command as a correction never changes which report confirms which command, or what `devices` says.
 11. The signal that I'm shown for a device was really reported for that device, in the days that I asked about.
-12. My task is never called done on a success that an earlier misheard command then undid.
+12. My task is never called done on a success that an earlier command of mine then undid.
 13. If the hub and the device obeyed each of my tries in time and in turn, neither is blamed.
 
 ## Other rules
 - Any other state for the same device within the retry gap is a reversal, even if he meant it. The task's goal is what he asked for last.
-- A task that's done stays done after a change that neither its tries nor an earlier misheard command asked for, unless he asks again within the retry gap.
+- A task that's done stays done after a change that neither its tries nor an earlier command asked for, unless he asks again within the retry gap.
 - A task whose success was undone is still waiting while another try at its goal has time. After that it's not done, even if a last try found the device already in that state.
 - A phrase that wasn't understood joins the command that quickly follows it, or else the one just before it, if that was still unconfirmed when he spoke. That goes for each phrase of a run, and a report at that very moment has already confirmed the command. It's a guess, and is labeled ambiguous.
 - A report may come up to half a second before the one that caused it. A device's report that comes before the words, or over half a second before the order, is an ambiguous match.
@@ -61,7 +61,7 @@ SPEC.md is a brief, and the owner has settled these thirteen.
 - A correction that's misheard and corrected counts as meaning what he finally meant.
 - A misheard attempt is ambiguous if another command in the gap before its correction, not itself misheard, asked for something other than he meant, or if its link to the reports is.
 - A misheard attempt is a try at the device that he meant, and `failures` counts it against what he meant. It can begin a task, but never sets its goal, finishes it or reverses another try.
-- A misheard attempt can undo a success in any task at the device that it was taken for, even one that began on another day. Of commands at the very same moment, the one that was saved first was spoken before the other. A phrase that wasn't understood is never a task's last command.
+- A misheard attempt undoes a success at the device that it was taken for, and not at the one that he meant. Of commands at the very same moment, the one that was saved first was spoken before the other. A phrase that wasn't understood is never a task's last command.
 - `phrases` has a line for each misheard phrase, what it was taken as and what he meant. Its guesses pass over misheard attempts, though one can begin "the very next task", and so make that quick enough.
 - A `boot` of `null`, or a `state` report's `signal` of `null`, is refused, like any other that isn't a whole number in range.
 - A report is refused if one of its texts has a control character or a mark that changes the direction of text.

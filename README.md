@@ -51,7 +51,7 @@ The diary now ends with:
 
 A correction is about the phrase just before it, if that was within the retry gap and was understood as something else. If he first takes the mistake back, as with "fan off", it's about the command before that. A correction that's misheard can be corrected too.
 
-A slow device may obey the mistake last. If the fan goes off for "fan off" and then on for the misheard "fan on", the task "fan off" isn't done, unless a later try succeeds. That holds for any misheard command that was spoken before the task's last command. One that's spoken after it leaves the task done.
+A slow device may obey the mistake last. If the fan goes off for "fan off" and then on for the misheard "fan on", the task "fan off" isn't done, unless a later try succeeds. That holds for any command, misheard or not, that was spoken before the task's last command. One that's spoken after it leaves the task done.
 
 **Timing can't always tell which phrase he's correcting.** If "door open" was the mistake, and he says "fan on" before he corrects it, "fan on" is called misheard. So the attempt is labeled ambiguous whenever another command in that gap, not itself misheard, asked for something other than he meant. But there's no label if the real mistake was before the gap, or its report was lost. And nothing is corrected if the phrase just before the correction wasn't understood.
 
@@ -149,8 +149,8 @@ These take the store's word for what it does with its tables and its disk.
   - He asked for nothing different later in the task.
   - It wasn't undone.
   - It came in time for his last command, which means after it or at most half a second before. Or else that command found the device already in that state.
-- A success is undone if its device afterward confirms a command for another state, which is either one of the task's tries, even a misheard one, or a misheard command from any task that was spoken before this task's last command. Which of two commands at the very same moment was spoken first is only tested.
-- Nothing else undoes a success, so "done" doesn't mean that the device stayed that way. It may then have obeyed a timer, the hub's wrong order, an ordinary command from another task, or a mistake whose wait was over.
+- A success is undone if its device afterward confirms a command for another state, which is either one of the task's tries, even a misheard one, or a command from any task that was spoken before this task's last command. Which of two commands at the very same moment was spoken first is only tested.
+- Nothing else undoes a success, so "done" doesn't mean that the device stayed that way. It may then have obeyed a timer, the hub's wrong order, a later command, or an earlier one whose wait was over.
 - A task's time runs from his first word to the first such success that came in time for his last command, or if none did, to the latest one before it. Which is used isn't proved if a task has both kinds, and its last command found the device already in that state.
 - A task that isn't done is waiting, not confirmed or not done, as his last command was, and a replaced one leaves it not done. But if that command was confirmed, or found the device already in that state, and the success was undone, the task waits while another try at its goal has time, and is then not done.
 
@@ -168,7 +168,7 @@ The proofs are about calls that return. They don't rule out a panic, or running 
 - That marking a command as a correction changes no link, and nothing that `devices` says. Generated reports are linked with the marks and without.
 - That a misheard attempt counts once, at the recognizer, against what he meant, and that the guesses in `phrases` pass over it. Which attempts the answers call misheard is compared with a plain model on generated reports.
 - That a device which repeats the state of a later order costs the earlier one neither "replaced by a later order" nor "already in that state", and changes no label. Generated reports are linked with those repeats and without.
-- That a mistake from before midnight can undo a success after it.
+- That a command from before midnight can undo a success after it.
 - That what the store has saved survives crashes, power cuts and a bad disk.
 - The flags, the time zone, which reports are read for a period, and which tasks belong to it, around midnight too. On generated nights, two days have to say the same apart as together.
 - Whether a failure is named as silence or as a wrong order or state, and which one if there were several. Likewise that a success names the hub's wrong order whenever there was one.

@@ -15,9 +15,9 @@ pub data Attempt {
   target: Text?,                           // For a phrase that wasn't understood, this is a guess.
   mishearing: Frozen<Mishearing>? = none,  // Few have one, so it's kept out of line.
 
-  // The position of the last report by which its device obeyed a misheard command for another
-  // state, that was spoken before this. It's 0 if there's none.
-  misheard_undoing: Size = 0,
+  // The position of the last report by which its device obeyed a command for another state, that
+  // was spoken before this. It's 0 if there's none.
+  earlier_undoing: Size = 0,
 }
 
 pub fn Attempt.taken_as(self) -> Goal? { @command?.goal }
@@ -100,8 +100,8 @@ spec fn goes_against(attempt: Attempt, goal: Goal?) -> Bool {
     and (attempt.mishearing is none or command.goal.target == goal?.target)
 }
 
-// Whether the device confirmed the attempt at `i`, and afterward a try for another state, or a
-// misheard command for another state from before his last wish.
+// Whether the device confirmed the attempt at `i`, and afterward a try for another state, or any
+// command for another state from before his last wish.
 spec fn was_undone(attempts: [Attempt], i: Int) -> Bool {
   attempts.get(i) is some(attempt)
     and attempt.outcome() is :confirmed(position, _)
@@ -111,7 +111,7 @@ spec fn was_undone(attempts: [Attempt], i: Int) -> Bool {
         and later > position
     })
       or (attempts.last_where(other => wish(other) is not none) is some(last)
-        and last.misheard_undoing > position))
+        and last.earlier_undoing > position))
 }
 
 spec fn lasting_success(attempts: [Attempt], i: Int) -> Moment? {
@@ -225,8 +225,8 @@ fn Task.awaits(self, goal: Goal?) -> Bool {
   @attempts.any(attempt => attempt.outcome() is :waiting and attempt.goal() == goal)
 }
 
-// The position of the last report that confirmed a try for another state, or an earlier misheard
-// command for one. It's 0 if none did.
+// The position of the last report that confirmed a try for another state, or an earlier command for
+// one. It's 0 if none did.
 fn Task.last_undoing(self, goal: Goal?) -> Size {
   claim every i, attempt in @attempts {
     if attempt.goal() == goal and attempt.outcome() is :confirmed(position, _) {
@@ -234,10 +234,10 @@ fn Task.last_undoing(self, goal: Goal?) -> Size {
     }
   }
 
-  var last = @attempts.last_where(attempt => attempt.is_wish())?.misheard_undoing else 0
-  spec by_mistake = last
+  var last = @attempts.last_where(attempt => attempt.is_wish())?.earlier_undoing else 0
+  spec by_earlier = last
   for i, attempt in @attempts {
-    invariant last >= by_mistake
+    invariant last >= by_earlier
     invariant every done in @attempts[..i] {
       if done.obeyed_against(goal) is some(position) { position <= last }
     }
@@ -395,7 +395,7 @@ pub proof fn no_task_is_done_on_a_spoiled_success(
       and last.command is some(command) {
     prove task.attempts.has(last) and last.at == command.at
     prove every position: Size {
-      if was_spoiled(position, command, tasks) { position < last.misheard_undoing }
+      if was_spoiled(position, command, tasks) { position < last.earlier_undoing }
     }
   }
 }
@@ -414,18 +414,18 @@ pub fn find_tasks(reports: [Report], linked: [Command], gap: Duration) -> List<T
     if attempt.mishearing is not none { is_corrected(attempt, task.attempts, gap) }
   }
 
-  // **Every mistake is known.** An attempt knows of each misheard command from before it that its
+  // **Every earlier command is known.** An attempt knows of each command from before it that its
   // device obeyed, in whatever task, and of none that's made up or from after it.
-  claim every task in result, attempt in task.attempts, other in result, mistake in other.attempts {
-    if mistake.at < attempt.at and undoings.undoing(mistake, attempt.taken_as()) is some(position) {
-      position <= attempt.misheard_undoing
+  claim every task in result, attempt in task.attempts, other in result, earlier in other.attempts {
+    if earlier.at < attempt.at and undoings.undoing(earlier, attempt.taken_as()) is some(position) {
+      position <= attempt.earlier_undoing
     }
   }
 
   claim every task in result, attempt in task.attempts {
-    attempt.misheard_undoing == 0 or any other in result, mistake in other.attempts {
-      mistake.at <= attempt.at
-        and undoings.undoing(mistake, attempt.taken_as()) == attempt.misheard_undoing
+    attempt.earlier_undoing == 0 or any other in result, earlier in other.attempts {
+      earlier.at <= attempt.at
+        and undoings.undoing(earlier, attempt.taken_as()) == attempt.earlier_undoing
     }
   }
 
@@ -451,16 +451,16 @@ pub fn find_tasks(reports: [Report], linked: [Command], gap: Duration) -> List<T
     undoings.undoing(attempts[i], goal) == undoings.undoing(before[i], goal)
   }
 
-  prove every attempt in attempts, mistake in attempts {
-    if mistake.at < attempt.at and undoings.undoing(mistake, attempt.taken_as()) is some(position) {
-      position <= attempt.misheard_undoing
+  prove every attempt in attempts, earlier in attempts {
+    if earlier.at < attempt.at and undoings.undoing(earlier, attempt.taken_as()) is some(position) {
+      position <= attempt.earlier_undoing
     }
   }
 
   prove every attempt in attempts {
-    attempt.misheard_undoing == 0 or any mistake in attempts {
-      mistake.at <= attempt.at
-        and undoings.undoing(mistake, attempt.taken_as()) == attempt.misheard_undoing
+    attempt.earlier_undoing == 0 or any earlier in attempts {
+      earlier.at <= attempt.at
+        and undoings.undoing(earlier, attempt.taken_as()) == attempt.earlier_undoing
     }
   }
 
@@ -558,7 +558,7 @@ fn group(take attempts: List<Attempt>, gap: Duration) -> List<Task> {
 }
 
 spec fn is_unmarked(attempt: Attempt) -> Bool {
-  attempt.mishearing is none and attempt.misheard_undoing == 0
+  attempt.mishearing is none and attempt.earlier_undoing == 0
 }
 
 fn list_attempts(reports: [Report], linked: [Command]) -> List<Attempt> {

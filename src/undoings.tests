@@ -130,15 +130,13 @@ fn Try.attempt(self) -> Attempt {
   if @is_misheard { Attempt { ..attempt, mishearing } } else { attempt }
 }
 
-test "in whatever order mistakes are obeyed, each command learns of the last that goes against it" (
+test "in whatever order commands are obeyed, each learns of the last that goes against it" (
   tries: List<Try>,
 ) {
   var attempts = tries.map(one => one.attempt())
   apply(edit attempts)
   for i, own in tries {
-    against = tries[..i].filter(
-      other => other.is_misheard and other.is_lamp == own.is_lamp and other.state != own.state
-    )
-    expect attempts[i].misheard_undoing == (against.filter_map(other => other.obeyed).max() else 0)
+    against = tries[..i].filter(other => other.is_lamp == own.is_lamp and other.state != own.state)
+    expect attempts[i].earlier_undoing == (against.filter_map(other => other.obeyed).max() else 0)
   }
 }
