@@ -2,9 +2,10 @@
 
 ## Open questions
 - **Should a resent report's new signal count?** A device measures its signal again for each datagram, so a resend may differ in that alone. It's still a copy, or it could confirm a second command (rule 2), and only the signal that was saved first is a reading. If that one had none, there's no reading. Each resend's signal could be kept as a reading too, but a device whose replies get lost would then count several times over.
+- **Does a wrong order count where the diary doesn't name it?** The line for a try that's still waiting, or was misheard, says nothing of the hub. Its wrong order still undoes a success at the task's own device, since rule 12 has no exception, and he's left in the dark just the same.
 
 ## Settled questions
-SPEC.md is a brief, and the owner has settled these thirteen.
+SPEC.md is a brief, and the owner has settled these fourteen.
 - **How quick is "quick"?** A repetition or reversal within 30 s of the last try is the same task. The hub gets 5 s to send an order, and a device 20 s to report.
 - **Which try gets a report that fits several?** As many like tries as possible get a report in time, in order, from the hub as from the device. If some must go without, the latest get them, since he tried again because nothing had happened. All that were waiting for it are labeled ambiguous.
 - **Is a repeated or late order still his?** Yes, if no phrase accounts for it, and it asks for the same thing during his command's wait for the device, at most half a second after the device's first report of that state in that wait. It goes to the latest command that it fits, as an ambiguous match. A repeat counts as one order with the first, and is timed from the first. A late order starts the device's wait afresh. Any other such order is a timer's.
@@ -13,6 +14,7 @@ SPEC.md is a brief, and the owner has settled these thirteen.
 - **Can a repeat replace an order?** Yes. A repeat that's sent during another order's wait can replace that order, as any later order can. That changes no label.
 - **Is a task done if an order that he took back lands last?** No. A success doesn't finish a task if the device afterward confirms one of that task's tries for another state. Unless a later success finishes it, the task is not done.
 - **Can a command from another task undo a success?** Yes. A success is undone if its device afterward obeys any command for another state that was spoken before that task's last command, misheard or not, in whichever task or day. The task then ends as after any other undoing. A misheard attempt stays in the task that he meant, and no link or label changes.
+- **Can the hub's wrong order undo a success?** Yes. A success is undone if its device afterward obeys, for another state, a wrong order that the diary names for one of the task's tries. No link or label changes.
 - **Does a command succeed if the hub's report is missing?** Yes, if the device reports the requested state, because UDP may have lost the hub's report. If the hub reported a wrong order, as when a helper then uses the switch, it's still a success, but the diary names that order, and the match is ambiguous.
 - **What if the device was already in that state, and says nothing?** That isn't a success, as the spec says, but the device isn't accused of ignoring the order.
 - **How late can a copy be?** Any time, if the report has a `boot`. Without one the input can't settle it, so the limit is five minutes. README.md says how that can go wrong.
@@ -31,12 +33,13 @@ SPEC.md is a brief, and the owner has settled these thirteen.
 9. A misheard command's confirmation never makes my task done.
 10. Marking a command as a correction never changes which report confirms which command, or what `devices` says.
 11. The signal that I'm shown for a device was really reported for that device, in the days that I asked about.
-12. My task is never called done on a success that an earlier command of mine then undid.
+12. My task is never called done on a success that an earlier command of mine, or the hub's wrong order for one of its tries, then undid.
 13. If the hub and the device obeyed each of my tries in time and in turn, neither is blamed.
 
 ## Other rules
 - Any other state for the same device within the retry gap is a reversal, even if he meant it. The task's goal is what he asked for last.
-- A task that's done stays done after a change that neither its tries nor an earlier command asked for, unless he asks again within the retry gap.
+- A task that's done stays done after a change that neither its tries, their wrong orders nor an earlier command asked for, unless he asks again within the retry gap.
+- If the hub sent the named wrong order more than once in its time, the device's obeying any of those undoes a success. If it sent several wrong states for one try, only the last is named, and only that one counts.
 - A task whose success was undone is still waiting while another try at its goal has time. After that it's not done, even if a last try found the device already in that state.
 - A phrase that wasn't understood joins the command that quickly follows it, or else the one just before it, if that was still unconfirmed when he spoke. That goes for each phrase of a run, and a report at that very moment has already confirmed the command. It's a guess, and is labeled ambiguous.
 - A report may come up to half a second before the one that caused it. A device's report that comes before the words, or over half a second before the order, is an ambiguous match.

@@ -149,8 +149,8 @@ These take the store's word for what it does with its tables and its disk.
   - He asked for nothing different later in the task.
   - It wasn't undone.
   - It came in time for his last command, which means after it or at most half a second before. Or else that command found the device already in that state.
-- A success is undone if its device afterward confirms a command for another state, which is either one of the task's tries, even a misheard one, or a command from any task that was spoken before this task's last command. Which of two commands at the very same moment was spoken first is only tested.
-- Nothing else undoes a success, so "done" doesn't mean that the device stayed that way. It may then have obeyed a timer, the hub's wrong order, a later command, or an earlier one whose wait was over.
+- A success is undone if its device afterward confirms any of these for another state: one of the task's tries, even a misheard one, the hub's wrong order for such a try, or a command from any task that was spoken before this task's last command. That a try has a wrong order whenever the hub sent one is only tested. Which of two commands at the very same moment was spoken first is only tested.
+- Nothing else undoes a success, so "done" doesn't mean that the device stayed that way. It may then have obeyed a timer, a later command, or an earlier command or a wrong order whose wait was over. A wrong order that's sent after the hub's time is taken for a timer's, and so is one that the hub followed with another wrong state for that try.
 - A task's time runs from his first word to the first such success that came in time for his last command, or if none did, to the latest one before it. Which is used isn't proved if a task has both kinds, and its last command found the device already in that state.
 - A task that isn't done is waiting, not confirmed or not done, as his last command was, and a replaced one leaves it not done. But if that command was confirmed, or found the device already in that state, and the success was undone, the task waits while another try at its goal has time, and is then not done.
 
@@ -171,7 +171,7 @@ The proofs are about calls that return. They don't rule out a panic, or running 
 - That a command from before midnight can undo a success after it.
 - That what the store has saved survives crashes, power cuts and a bad disk.
 - The flags, the time zone, which reports are read for a period, and which tasks belong to it, around midnight too. On generated nights, two days have to say the same apart as together.
-- Whether a failure is named as silence or as a wrong order or state, and which one if there were several. Likewise that a success names the hub's wrong order whenever there was one.
+- Whether a failure is named as silence or as a wrong order or state, and which one if there were several. Likewise that a success names the hub's wrong order whenever there was one. Which tasks are done is compared with a plain model that looks for wrong orders itself.
 - That signals add a line to `devices`, and change nothing else in any answer. Generated reports around midnight are answered with them and without.
 - Confused phrases, totals, typical times, rankings and wording. The diary's lines, the main totals and their labels of doubt are compared with the linked commands on generated reports.
 - That other users can't read the data folder, and that questions are only answered on 127.0.0.1.

@@ -36,6 +36,12 @@ pub type Outcome =
   | replaced    // The device obeyed a later order instead.
   | failed(Failure)
 
+// An order for another state, which the hub sent in place of a command's own.
+pub data WrongOrder {
+  state: Text,
+  obeyed: Size,  // The position of the last report that confirmed it. It's 0 if none did.
+}
+
 pub data Command {
   at: Moment,
   goal: Goal,
@@ -45,9 +51,11 @@ pub data Command {
   order: Size? = none,          // the position of the hub's report
   is_late: Bool = false,        // whether that came after the hub's time
   repeats: List<Size> = [],     // the positions of its reports of sending it again
-  sent_instead: Text? = none,   // for a success with no order, the state that the hub sent
   outcome: Outcome,
   is_ambiguous: Bool = false,
+
+  // Few have one, so it's kept out of line.
+  wrong_order: Frozen<WrongOrder>? = none,
 }
 
 // The position of the report that confirmed a command.
@@ -201,6 +209,36 @@ spec fn is_early(at: Moment, command: Command) -> Bool {
 
 spec fn was_confirmed_early(command: Command) -> Bool {
   command.outcome is :confirmed(_, at) and is_early(at, command)
+}
+
+spec fn succeeded_despite_hub(command: Command) -> Bool {
+  command.outcome is :confirmed(_, _) and command.wrong_order is not none
+}
+
+// Whether `order` is one that nobody spoke, for that state of the command's device, in the hub's
+// time for the command.
+spec fn was_sent_instead(order: Command, state: Text, command: Command, waits: Waits) -> Bool {
+  order.phrase is none
+    and order.goal.target == command.goal.target
+    and order.goal.state == state
+    and command.at - 500ms <= order.at <= command.at + waits.hub
+}
+
+// Whether `wrong` has the last confirmation of any such order.
+spec fn has_last_confirmation(
+  wrong: WrongOrder,
+  command: Command,
+  commands: [Command],
+  waits: Waits,
+) -> Bool {
+  (every order in commands {
+    if was_sent_instead(order, wrong.state, command, waits) {
+      (confirmation(order) else 0) <= wrong.obeyed
+    }
+  })
+    and (wrong.obeyed == 0 or any order in commands {
+      was_sent_instead(order, wrong.state, command, waits) and confirmation(order) == wrong.obeyed
+    })
 }
 
 // Whether the report is a state that came too early to be surely about the command.
@@ -432,20 +470,28 @@ pub fn link(reports: [Report], waits: Waits, now: Moment) -> List<Command> {
     }
   }
 
-  // A success that names a wrong order had none of its own, and is ambiguous. The hub really sent
-  // that.
+  // A command with a wrong order had none of its own, and is ambiguous if it succeeded. The hub
+  // really sent that.
   claim every command in result {
-    if command.sent_instead is some(state) {
-      command.outcome is :confirmed(_, _)
-        and command.order is none
-        and command.is_ambiguous
-        and state != command.goal.state
+    if command.wrong_order is some(wrong) {
+      command.order is none
+        and (command.is_ambiguous or not succeeded_despite_hub(command))
+        and wrong.state != command.goal.state
         and any position in 0..reports.size {
           was_watching(command, reports, position, waits)
             and reports[position].event is :sent(given)
-            and given.state == state
+            and given.state == wrong.state
         }
     }
+  }
+
+  // It's the order that a failure names, and the command knows when the device last obeyed it.
+  claim every command in result {
+    if command.outcome is :failed(:wrong_order(state)) { command.wrong_order?.state == state }
+  }
+
+  claim every command in result {
+    if command.wrong_order is some(wrong) { has_last_confirmation(wrong, command, result, waits) }
   }
 
   // **A sure match isn't labeled.** A command is only ambiguous for one of those reasons.
@@ -453,7 +499,7 @@ pub fn link(reports: [Report], waits: Waits, now: Moment) -> List<Command> {
     if command.is_ambiguous
         and not was_confirmed_early(command)
         and not has_adopted_any(command)
-        and command.sent_instead is none {
+        and not succeeded_despite_hub(command) {
       lost_late_order(command, result, reports, waits) or any position in 0..reports.size {
         (could_own(command, reports, position, waits)
             and claimant_count(result, reports, position, waits) > 1)
@@ -527,6 +573,10 @@ pub fn link(reports: [Report], waits: Waits, now: Moment) -> List<Command> {
       )
     }
 
+    invariant every done in 0..i {
+      requests[done].passed_on_wrong_order(commands[done], requests, states.answers, waits)
+    }
+
     // The later commands aren't built yet, so an excuse is stated in terms of their requests.
     invariant every done in 0..i {
       if commands[done].outcome is :already_so {
@@ -550,14 +600,17 @@ pub fn link(reports: [Report], waits: Waits, now: Moment) -> List<Command> {
       order: request.order,
       is_late: request.is_late,
       repeats: request.repeats,
+      wrong_order: request.wrong_order.map(stray => Frozen.of(WrongOrder {
+        state: stray.state,
+        obeyed: request.last_obeyed_instead(stray.state, requests, states.answers, waits),
+      })),
       outcome: :waiting,
       is_ambiguous: request.is_in_doubt() or states.is_ambiguous[i],
     }
 
     if states.answers[i] is some(position) {
       command.outcome = :confirmed(position, reports[position].at)
-      command.sent_instead = request.wrong_order?.state
-      if request.came_after(reports[position].at) or command.sent_instead is not none {
+      if request.came_after(reports[position].at) or command.wrong_order is not none {
         command.is_ambiguous = true
       }
     } else if not request.has_time_left(waits, now) {
@@ -595,8 +648,10 @@ pub fn link(reports: [Report], waits: Waits, now: Moment) -> List<Command> {
     )
   }
 
+  proof turns_are_the_asks(commands, asks, reports, waits)
   proof commands_keep_orders(commands, requests, reports, waits)
   proof obeyed_orders_are_commands(commands, requests, states.answers, obeyed, reports, waits)
+  proof wrong_orders_are_commands(commands, requests, states.answers, waits)
   proof later_requests_are_commands(commands, requests, states.owners, obeying, reports, waits)
   proof commands_compete_as_asks(commands, requests, asks, states, reports, waits)
   prove every i, command in commands {
@@ -609,13 +664,12 @@ pub fn link(reports: [Report], waits: Waits, now: Moment) -> List<Command> {
   }
 
   prove every i, command in commands {
-    if command.is_ambiguous
-        and command.outcome is :failed(:wrong_order(_) | :wrong_state(_))
-        and not requests[i].is_in_doubt()
-        and not states.is_ambiguous[i] {
+    if command.outcome is :failed(:wrong_order(_) | :wrong_state(_)) {
+      has_rival = requests[i].is_in_doubt() or states.is_ambiguous[i]
       any position in 0..reports.size {
         is_blamed_on(command, reports, position, waits)
-          and not is_sure_blame(command, commands, reports, position, waits)
+          and command.is_ambiguous
+            == (has_rival or not is_sure_blame(command, commands, reports, position, waits))
       }
     }
   }
@@ -726,6 +780,38 @@ fn obeyed_orders(requests: [Request], answers: [Size?], reports: [Report]) -> Li
   }
 
   obeyed
+}
+
+// The position of the last report by which the device obeyed this request's wrong order. The hub
+// may have sent that more than once, and each time counts as an order that nobody spoke.
+fn Request.last_obeyed_instead(
+  self,
+  state: Text,
+  requests: [Request],
+  answers: [Size?],
+  waits: Waits,
+) -> Size {
+  proved require answers.size == requests.size
+  proved require every i in 0..requests.size, j in i..requests.size {
+    requests[i].at <= requests[j].at
+  }
+
+  claim @is_last_instead(result, state, requests, answers, waits)
+
+  start = requests.partition_point(other => other.at < @at - matching.max_overtake)
+  end = requests.partition_point(other => other.at <= @at + waits.hub)
+  var last: Size = 0
+  for i in start..end {
+    order = requests[i]
+    if order.phrase is none
+        and order.goal.target == @goal.target
+        and order.goal.state == state
+        and answers[i] is some(position) {
+      last = max(last, position)
+    }
+  }
+
+  last
 }
 
 // Whether the device obeyed an order for another state that was sent in this one's wait.

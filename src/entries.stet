@@ -41,8 +41,8 @@ fn fate(attempt: Attempt) -> Text {
 }
 
 fn describe_success(command: Command) -> Text {
-  if command.sent_instead is some(state) {
-    return "confirmed, though {describe_failure(:wrong_order(state))}"
+  if command.wrong_order is some(order) {
+    return "confirmed, though {describe_failure(:wrong_order(order.state))}"
   }
 
   if command.ordered is none { return "confirmed, though the hub reported no order" }

@@ -350,8 +350,7 @@ spec fn is_labeled(
   waits: Waits,
 ) -> Bool {
   has_rival = request.is_in_doubt() or states.is_ambiguous.get(i) == true
-  sent_instead = if command.outcome is :confirmed(_, _) { request.wrong_order?.state } else { none }
-  command.sent_instead == sent_instead and match command.outcome {
+  match command.outcome {
     :failed(:wrong_order(state)) => request.wrong_order is some(stray)
       and stray.state == state
       and command.is_ambiguous == (has_rival or stray.is_ambiguous)
@@ -365,7 +364,7 @@ spec fn is_labeled(
             or is_early_state(reports[position], command))
     }
     else => command.is_ambiguous
-      == (has_rival or was_confirmed_early(command) or sent_instead is not none)
+      == (has_rival or was_confirmed_early(command) or succeeded_despite_hub(command))
   }
 }
 
@@ -438,6 +437,23 @@ proof fn commands_compete_as_asks(
           == matching.taker_count(asks, states.answers, reports, position)
         and watcher_count(commands, reports, position, waits)
           == matching.watcher_count(asks, states.answers, reports, position)
+    }
+  }
+}
+
+// Orders that were obeyed in turn are asks that were answered in turn.
+proof fn turns_are_the_asks(commands: [Command], asks: [Ask], reports: [Report], waits: Waits) {
+  require asks.size == commands.size
+  require every i, command in commands {
+    asks[i].expected == :reported(command.goal)
+      and asks[i].at == command.at
+      and asks[i].deadline == deadline(command, waits)
+      and asks[i].has_priority == (command.ordered is not none)
+  }
+
+  claim every turns: List<Size?> {
+    if were_obeyed_in_turn(turns, commands, reports, waits) {
+      matching.are_in_turn(turns, asks, reports)
     }
   }
 }
@@ -560,6 +576,58 @@ proof fn obeyed_orders_are_commands(
 
   claim every i, command in commands {
     requests[i].gave_way(obeyed, reports, waits) == was_replaced(command, commands, reports, waits)
+  }
+}
+
+// Whether `last` is the last answer to an order that was sent in place of this request, or else 0.
+spec fn Request.is_last_instead(
+  self,
+  last: Size,
+  state: Text,
+  requests: [Request],
+  answers: [Size?],
+  waits: Waits,
+) -> Bool {
+  answers.size == requests.size
+    and (every i in 0..requests.size {
+      if was_sent_instead(requests[i].command(), state, @command(), waits) {
+        (answers[i] else 0) <= last
+      }
+    })
+    and (last == 0 or any i in 0..requests.size {
+      was_sent_instead(requests[i].command(), state, @command(), waits) and answers[i] == last
+    })
+}
+
+spec fn Request.passed_on_wrong_order(
+  self,
+  command: Command,
+  requests: [Request],
+  answers: [Size?],
+  waits: Waits,
+) -> Bool {
+  stray = @wrong_order else return command.wrong_order is none
+  command.wrong_order is some(wrong)
+    and wrong.state == stray.state
+    and @is_last_instead(wrong.obeyed, wrong.state, requests, answers, waits)
+}
+
+// The answers to those orders are the confirmations of their commands.
+proof fn wrong_orders_are_commands(
+  commands: [Command],
+  requests: [Request],
+  answers: [Size?],
+  waits: Waits,
+) {
+  require requests.size == commands.size, answers.size == commands.size
+  require every i, command in commands {
+    requests[i].became(command)
+      and confirmation(command) == answers[i]
+      and requests[i].passed_on_wrong_order(command, requests, answers, waits)
+  }
+
+  claim every command in commands {
+    if command.wrong_order is some(wrong) { has_last_confirmation(wrong, command, commands, waits) }
   }
 }
 

@@ -54,6 +54,17 @@ fn Attempt.obeyed_against(self, goal: Goal?) -> Size? {
   if command.goal == goal or is_elsewhere { none } else { position }
 }
 
+// Likewise for the hub's wrong order for this try. It's 0 if there's no such report.
+fn Attempt.wrong_order_against(self, goal: Goal?) -> Size {
+  (some(command), some(wanted)) = (@command, goal) else return 0
+  order = command.wrong_order else return 0
+  if command.goal.target == wanted.target and order.state != wanted.state {
+    order.obeyed
+  } else {
+    0
+  }
+}
+
 pub data Task { attempts: List<Attempt> } where attempts.size > 0
 
 pub type Ending = done(took: Duration) | waiting | already_so | not_done
@@ -100,8 +111,18 @@ spec fn goes_against(attempt: Attempt, goal: Goal?) -> Bool {
     and (attempt.mishearing is none or command.goal.target == goal?.target)
 }
 
-// Whether the device confirmed the attempt at `i`, and afterward a try for another state, or any
-// command for another state from before his last wish.
+// Whether the hub sent a wrong order for the attempt, by which the device left `goal` after the
+// report at `position`.
+spec fn is_undone_by_hub(position: Size, attempt: Attempt, goal: Goal?) -> Bool {
+  attempt.command is some(command)
+    and command.wrong_order is some(order)
+    and command.goal.target == goal?.target
+    and order.state != goal?.state
+    and order.obeyed > position
+}
+
+// Whether the device confirmed the attempt at `i`, and afterward one of these for another state: a
+// try, the wrong order for a try, or any command from before his last wish.
 spec fn was_undone(attempts: [Attempt], i: Int) -> Bool {
   attempts.get(i) is some(attempt)
     and attempt.outcome() is :confirmed(position, _)
@@ -110,6 +131,7 @@ spec fn was_undone(attempts: [Attempt], i: Int) -> Bool {
         and other.command?.outcome is some(:confirmed(later, _))
         and later > position
     })
+      or (any other in attempts { is_undone_by_hub(position, other, attempt.goal()) })
       or (attempts.last_where(other => wish(other) is not none) is some(last)
         and last.earlier_undoing > position))
 }
@@ -225,8 +247,8 @@ fn Task.awaits(self, goal: Goal?) -> Bool {
   @attempts.any(attempt => attempt.outcome() is :waiting and attempt.goal() == goal)
 }
 
-// The position of the last report that confirmed a try for another state, or an earlier command for
-// one. It's 0 if none did.
+// The position of the last report that confirmed a try, its wrong order or an earlier command, for
+// another state. It's 0 if none did.
 fn Task.last_undoing(self, goal: Goal?) -> Size {
   claim every i, attempt in @attempts {
     if attempt.goal() == goal and attempt.outcome() is :confirmed(position, _) {
@@ -239,10 +261,11 @@ fn Task.last_undoing(self, goal: Goal?) -> Size {
   for i, attempt in @attempts {
     invariant last >= by_earlier
     invariant every done in @attempts[..i] {
-      if done.obeyed_against(goal) is some(position) { position <= last }
+      (done.obeyed_against(goal) else 0) <= last and done.wrong_order_against(goal) <= last
     }
 
     if attempt.obeyed_against(goal) is some(position) { last = max(last, position) }
+    last = max(last, attempt.wrong_order_against(goal))
   }
 
   last
@@ -371,11 +394,12 @@ spec fn rests_on_unspoiled_success(task: Task, took: Duration, tasks: [Task]) ->
       and success.outcome is :confirmed(position, at)
       and took == time_until(task.attempts, at)
       and not was_spoiled(position, last, tasks)
+      and every other in task.attempts { not is_undone_by_hub(position, other, last.goal) }
   }
 }
 
 // **Not undone by his own words.** The success that a task is called done on is one that no earlier
-// command then undid, whichever task that's in.
+// command then undid, whichever task that's in, and nor did the wrong order for one of its tries.
 pub proof fn no_task_is_done_on_a_spoiled_success(
   reports: [Report],
   linked: [Command],
@@ -394,8 +418,26 @@ pub proof fn no_task_is_done_on_a_spoiled_success(
       and task.attempts.last_where(attempt => wish(attempt) is not none) is some(last)
       and last.command is some(command) {
     prove task.attempts.has(last) and last.at == command.at
+    prove last.taken_as() == command.goal
+    prove every other in tasks, earlier in other.attempts {
+      if earlier.command is some(given) and given.at < command.at {
+        (undoings.undoing(earlier, command.goal) else 0) <= last.earlier_undoing
+      }
+    }
+
     prove every position: Size {
       if was_spoiled(position, command, tasks) { position < last.earlier_undoing }
+    }
+
+    prove every i, attempt in task.attempts {
+      if lasting_success(task.attempts, i) is some(at) {
+        wish(attempt) is some(success)
+          and success.goal == command.goal
+          and success.outcome is :confirmed(position, confirmed)
+          and confirmed == at
+          and not was_spoiled(position, command, tasks)
+          and every other in task.attempts { not is_undone_by_hub(position, other, command.goal) }
+      }
     }
   }
 }

@@ -61,8 +61,9 @@ test "a success is undone by the task's own try, even one from before it or at t
 }
 
 test "a success isn't undone by a change that none of the task's tries asked for" {
-  expect endings("0 heard lamp on; 1 state lamp on; 2 sent lamp off; 3 state lamp off")
-    == [:done(1s)]
+  switched_off = "1 state lamp on; 2 sent lamp off; 3 state lamp off"
+  expect endings("0 heard lamp on; 0 sent lamp on; {switched_off}") == [:done(1s)]
+  expect endings("0 heard lamp on; {switched_off}") == [:not_done]  // That's its wrong order.
   expect endings("0 heard lamp off; 2 heard lamp on; 4 state lamp on; 6 state lamp dim")
     == [:done(4s)]
 }
@@ -82,6 +83,12 @@ test "a wrong order undoes a success even while its own try has time" {
   text = "0 heard lamp on; 0 sent lamp off; 6 heard lamp on; 7 state lamp on; 9 state lamp off"
   expect endings(text, now: 20.0) == [:waiting]
   expect endings(text, now: 20.5) == [:not_done]
+}
+
+test "a wrong order that the hub sent twice undoes a success, whichever the device obeyed" {
+  text = "0 heard lamp on; 0 sent lamp off; 1 heard lamp on; 1 sent lamp on; 2 state lamp on"
+  rest = each("3 state lamp off; 4 sent lamp off", "3 sent lamp off; 4 state lamp off")
+  expect endings("{text}; {rest}") == [:not_done]
 }
 
 test "a wrong order undoes nothing if it's for what he finally asked" {

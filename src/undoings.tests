@@ -5,14 +5,17 @@ import ./reports { Goal, Report }
 import ./stories { Step, reports_of, second, selections, story }
 import ./struggles { Task }
 
-// The last order for that device that nobody spoke, in the hub's time for a command that had none.
-fn wrong_order_for(command: Command, linked: [Command]) -> Command? {
-  if command.ordered is not none { return none }
-  linked.last_where(order => {
+// The orders for that device that nobody spoke, in the hub's time for a command that had none. The
+// diary names the last one's state, so only those for that state count.
+fn wrong_orders_for(command: Command, linked: [Command]) -> List<Command> {
+  if command.ordered is not none { return [] }
+  strays = linked.filter(order => {
     order.phrase is none
       and order.goal.target == command.goal.target
       and command.at - 500ms <= order.at <= command.at + 5s
   })
+
+  strays.filter(order => order.goal == strays.last()?.goal)
 }
 
 // A plain model, which looks through all the commands. These are the task's successes that no
@@ -22,7 +25,7 @@ fn lasting_successes(task: Task, linked: [Command], misheard: [Text?]) -> List<M
   wishes = own.filter(command => not misheard.has(command.phrase))
   last = wishes.last() else return []
   earlier = linked[..linked.find(last) else panic("not linked")]
-  wrong_orders = own.filter_map(command => wrong_order_for(command, linked))
+  wrong_orders = own.flat_map(command => wrong_orders_for(command, linked))
   rivals = (own + wrong_orders + earlier.filter(command => command.phrase is not none)).filter(
     command => command.goal.target == last.goal.target and command.goal != last.goal
   )
