@@ -478,6 +478,23 @@ test "a signal is its target's, whoever sent it, and counts once, even resent af
   })
 }
 
+test "case and spacing don't matter in a report's kind, and don't hide a copy" {
+  with_server(scenario: () => {
+    expect report("mic", 1, heard.replace(`"heard"`, `"HEARD"`)) == "ok 1"
+    expect report("hub", 1, sent.replace(`"sent"`, `" Sent "`)) == "ok 1"
+    expect report("lamp", 1, lamp_is_on.replace(`:"state"`, `:"STATE"`)) == "ok 1"
+    expect ask("diary")[1..] == [confirmed]
+
+    wait(1m)
+    expect report("mic", 2, heard) == "ok 2" and report("hub", 2, sent) == "ok 2"
+    expect report("lamp", 1, lamp_is_on) == "ok 1"
+    expect report("lamp", 2, lamp_is_on.replace(`:"state"`, `:"stated"`)).starts_with("bad ")
+    wait(1m)
+    expect ask("summary")[1..]
+      == ["Done at the first try: 1 task.", "Not confirmed, but already in that state: 1 task."]
+  })
+}
+
 test "a report that's delivered three times at once is saved once" {
   boot = each("", `"boot":7,`)
   with_server(scenario: () => {
