@@ -19,6 +19,47 @@ test "case and spacing don't matter" {
     == :heard("lamp on", lamp("on"))
 }
 
+data Spelling { capitals: u16, before: u8, between: u8, after: u8 }
+
+fn Spelling.of(self, text: Str) -> Text {
+  spaces: List<Text> = [" ", "\t", "\n ", "\u{a0}", ""]
+  var spelled = copy spaces[@before % 5]
+  for i in 0..text.size {
+    letter = text[i..i + 1]
+    is_capital = ((@capitals >> (i % 16)) & 1) == 1
+    spelled += if letter == " " {
+      spaces[@between % 4]
+    } else if is_capital {
+      letter.upper_ascii()
+    } else {
+      letter
+    }
+  }
+
+  spelled + spaces[@after % 5]
+}
+
+test "however the texts of any report are spelled, it's read the same" (spelling: Spelling) {
+  for (kind, extra) in [
+    ("heard", ""),
+    ("heard", `,"correction":true`),
+    ("sent", ""),
+    ("state", `,"signal":-70`),
+  ] {
+    fields: List<(Text, Text)> = [
+      ("from", "bed room"),
+      ("kind", kind),
+      ("phrase", "desk lamp half on"),
+      ("target", "desk lamp"),
+      ("state", "half on"),
+    ]
+    plain = fields.map(((field, text)) => "\"{field}\":\"{text}\"").join(",")
+    spelled = fields.map(((field, text)) => "\"{field}\":{json.quote(spelling.of(text))}").join(",")
+    expect parse("\{\"seq\":1,{spelled}{extra}}", noon)
+      == parse("\{\"seq\":1,{plain}{extra}}", noon)
+  }
+}
+
 test "a report that was held up is timed by its age" {
   expect parse_fields(`"kind":"heard","phrase":"x","age_ms":1500`).at == noon - 1.5s
   expect parse_fields(`"kind":"heard","phrase":"x","age_ms":604800000`).at == noon - 168h
