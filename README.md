@@ -79,7 +79,7 @@ If a device gave its signal in those days, its entry in `devices` ends with a li
 
 ## Reports (UDP)
 
-A datagram holds one JSON object, of 2,048 bytes at most. Case and spacing in its texts don't matter.
+A datagram holds one JSON object, of 2,048 bytes at most. Case and spacing in its texts don't matter, even in `kind`.
 
 | Field | |
 |-|-|

@@ -14,7 +14,7 @@ data Message is Json {
   from: Text,
   seq: Sequence,
   boot: json.RawJson?,  // A `Sequence?` would take null for no boot.
-  kind: Kind,
+  kind: Text,           // A `Kind` would have to be spelled exactly.
   phrase: Text?,
   target: Text?,
   state: Text?,
@@ -34,6 +34,8 @@ pub fn parse(datagram: [u8], arrived: Moment) -> (Origin, Report) fails Malforme
   }
 
   message = json.decode<Message>(datagram) catch e { fail Malformed { reason: "{e}" } }
+  kind = Kind.from_name(normalize("kind", message.kind))
+    else fail Malformed { reason: "\"kind\": must be heard, sent or state" }
   origin = Origin {
     sender: name("from", message.from),
     sequence: message.seq,
@@ -41,8 +43,8 @@ pub fn parse(datagram: [u8], arrived: Moment) -> (Origin, Report) fails Malforme
   }
 
   at = arrived - Duration.from_ms(message.age_ms)
-  signal = if message.kind is :state { signal_in(datagram) } else { none }
-  (origin, Report { at, event: message.event(), signal })
+  signal = if kind is :state { signal_in(datagram) } else { none }
+  (origin, Report { at, event: message.event(kind), signal })
 }
 
 fn Message.boot_number(self) -> Sequence? {
@@ -60,16 +62,16 @@ fn signal_in(datagram: [u8]) -> Signal? {
   }
 }
 
-fn Message.event(self) -> Event {
+fn Message.event(self, kind: Kind) -> Event {
   if @correction {
-    if @kind is not :heard {
+    if kind is not :heard {
       fail Malformed { reason: "\"correction\": is only for a command that was heard" }
     }
 
     return :correction(normalize("phrase", @phrase), @goal())
   }
 
-  match @kind {
+  match kind {
     :heard => {
       phrase = normalize("phrase", @phrase)
       if @target is none and @state is none { :garbled(phrase) } else { :heard(phrase, @goal()) }
