@@ -1,11 +1,10 @@
 # Notes
 
 ## Open questions
-- **Should a resent report's new signal count?** A device measures its signal again for each datagram, so a resend may differ in that alone. It's still a copy, or it could confirm a second command (rule 2), and only the signal that was saved first is a reading. If that one had none, there's no reading. Each resend's signal could be kept as a reading too, but a device whose replies get lost would then count several times over.
 - **Does a wrong order count where the diary doesn't name it?** The line for a try that's still waiting, or was misheard, says nothing of the hub. Its wrong order still undoes a success at the task's own device, since rule 12 has no exception, and he's left in the dark just the same.
 
 ## Settled questions
-SPEC.md is a brief, and the owner has settled these fourteen.
+SPEC.md is a brief, and the owner has settled these fifteen.
 - **How quick is "quick"?** A repetition or reversal within 30 s of the last try is the same task. The hub gets 5 s to send an order, and a device 20 s to report.
 - **Which try gets a report that fits several?** As many like tries as possible get a report in time, in order, from the hub as from the device. If some must go without, the latest get them, since he tried again because nothing had happened. All that were waiting for it are labeled ambiguous.
 - **Is a repeated or late order still his?** Yes, if no phrase accounts for it, and it asks for the same thing during his command's wait for the device, at most half a second after the device's first report of that state in that wait. It goes to the latest command that it fits, as an ambiguous match. A repeat counts as one order with the first, and is timed from the first. A late order starts the device's wait afresh. Any other such order is a timer's.
@@ -18,6 +17,7 @@ SPEC.md is a brief, and the owner has settled these fourteen.
 - **Does a command succeed if the hub's report is missing?** Yes, if the device reports the requested state, because UDP may have lost the hub's report. If the hub reported a wrong order, as when a helper then uses the switch, it's still a success, but the diary names that order, and the match is ambiguous.
 - **What if the device was already in that state, and says nothing?** That isn't a success, as the spec says, but the device isn't accused of ignoring the order.
 - **How late can a copy be?** Any time, if the report has a `boot`. Without one the input can't settle it, so the limit is five minutes. README.md says how that can go wrong.
+- **Does a resent report's new signal count?** No. A resend is a copy whatever its signal, and only the signal that was saved first is a reading. If that one had none, there's no reading.
 - **Should a runaway sender be cut off?** It isn't, since that would drop evidence. But a flood makes the questions about its day slow or too large for good (see README.md), and each malformed report adds a line to the log. There's no quota.
 - **Who may write and read?** Anyone who can reach the UDP port can report. The diary holds what he says at home, so it's only served to this machine.
 
