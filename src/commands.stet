@@ -539,7 +539,8 @@ pub fn link(reports: [Report], waits: Waits, now: Moment) -> List<Command> {
     }
   }
 
-  // Nor did it leave that state while the command waited, except afterward, to obey a later one.
+  // Nor did it leave that state while the command waited, except afterward, to obey a later one,
+  // which it may have said more than once.
   claim every command in result, position in 0..reports.size {
     if command.outcome is :already_so and contradicts(reports[position], command, waits) {
       not is_early(reports[position].at, command) and any other in result {
@@ -648,6 +649,17 @@ pub fn link(reports: [Report], waits: Waits, now: Moment) -> List<Command> {
     )
   }
 
+  // The prover finds this by itself, but only in its longer search.
+  prove every i in 0..commands.size, position in 0..reports.size {
+    if was_awaited(commands[i], reports, position, waits) {
+      matching.was_awaited(asks[i], states.answers[i], reports, position)
+        and states.owners[position] is some(rival)
+        and rival < commands.size
+        and confirmation(commands[rival]) == position
+        and commands[rival].is_ambiguous
+    }
+  }
+
   proof turns_are_the_asks(commands, asks, reports, waits)
   proof commands_keep_orders(commands, requests, reports, waits)
   proof obeyed_orders_are_commands(commands, requests, states.answers, obeyed, reports, waits)
@@ -706,7 +718,6 @@ fn last_obeyed(owners: [Size?], reports: [Report]) -> List<Size?> {
 
   var obeying = List<Size?>(), latest = Map<Text, Size>()
   for position, report in reports {
-    invariant obeying.size == position and traces_obedience(obeying, owners, reports)
     invariant every target: Text {
       if latest.get(target) is some(last) { is_last_state(reports[..position], last, target) }
     }

@@ -279,7 +279,8 @@ fn Pairs.choose_last(edit self, asks: [Ask], reports: [Report], needs_priority: 
 
   for i in reverse 0..asks.size {
     invariant is_sound(asks, reports, @answers, @owners)
-    invariant every k in 0..asks.size { (old @answers)[k] is none or @answers[k] is not none }
+
+    // No ask takes a report from before its turn, so each earlier ask's turn is still free.
     invariant if needs_priority and (every answer in old @answers { answer is none }) {
       (every k in 0..asks.size { @answers[k] is none or (k >= i and asks[k].has_priority) })
         and every turns: List<Size?> {
@@ -311,8 +312,8 @@ fn Pairs.choose_first(edit self, asks: [Ask], reports: [Report], needs_priority:
   }
 
   for i in 0..asks.size {
-    invariant is_sound(asks, reports, @answers, @owners)
-    invariant every k in 0..asks.size { (old @answers)[k] is none or @answers[k] is not none }
+    // An ask only gives up a report for an earlier one. No ask before it awaits the one that it
+    // gave up, since that ask would have taken the earlier one.
     invariant every k in 0..i, position in 0..reports.size {
       has_chosen = asks[k].has_priority or not needs_priority
       if has_chosen and was_awaited(asks[k], @answers[k], reports, position) {

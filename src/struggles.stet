@@ -418,7 +418,6 @@ pub proof fn no_task_is_done_on_a_spoiled_success(
       and task.attempts.last_where(attempt => wish(attempt) is not none) is some(last)
       and last.command is some(command) {
     prove task.attempts.has(last) and last.at == command.at
-    prove last.taken_as() == command.goal
     prove every other in tasks, earlier in other.attempts {
       if earlier.command is some(given) and given.at < command.at {
         (undoings.undoing(earlier, command.goal) else 0) <= last.earlier_undoing
@@ -491,12 +490,6 @@ pub fn find_tasks(reports: [Report], linked: [Command], gap: Duration) -> List<T
   undoings.apply(edit attempts)
   prove every i in 0..attempts.size, goal: Goal? {
     undoings.undoing(attempts[i], goal) == undoings.undoing(before[i], goal)
-  }
-
-  prove every attempt in attempts, earlier in attempts {
-    if earlier.at < attempt.at and undoings.undoing(earlier, attempt.taken_as()) is some(position) {
-      position <= attempt.earlier_undoing
-    }
   }
 
   prove every attempt in attempts {
