@@ -133,6 +133,30 @@ test "tasks are ranked by how long they take, from the first try" {
   ]
 }
 
+test "of two times in the middle, the longer is typical" {
+  text =
+    "{obeyed(0, "heard", "lamp on")} 50 state lamp off; {ordered(100, "lamp on")} 103 state lamp on"
+  expect ask(:times, text) == [
+    "lamp on: 2 tasks done of 2, in 2 attempts. Typically 3.0 seconds, and at worst 3.0 seconds.",
+  ]
+  expect ask(:devices, text) == ["lamp: obeyed 2 orders of 2, typically in 2.9 seconds."]
+}
+
+test "commands that tie are ranked by name" {
+  lines =
+    ask(each(Topic.failures, Topic.times), "0 heard tv on; 100 heard lamp on; 200 heard fan on")
+  expect lines.filter(line => not line.starts_with(" ")).map(line => line.cut(':').0)
+    == ["fan on", "lamp on", "tv on"]
+}
+
+test "a command's commonest failure comes first" {
+  expect ask(:failures, "{ordered(0, "lamp on")} 100 heard lamp on; 200 heard lamp on") == [
+    "lamp on: 3 of 3 attempts failed.",
+    "  2 times, the hub sent no order.",
+    "  1 time, the device didn't respond.",
+  ]
+}
+
 test "a task that lost its report to a rival is labeled in the times" {
   expect ask(:times, "0 sent lamp on; 2 heard lamp on; 3 state lamp on")
     == ["lamp on: 0 tasks done of 1, in 1 attempt. Not done: 1 task (1 ambiguous)."]
@@ -817,6 +841,19 @@ test "a repeated try only goes without a report if there are too few" {
   ]
 }
 
+test "a repeat that's taken for the next try's order can get a slow device blamed, with a label" {
+  text = """
+    {ordered(0, "blinds open")} 5.9 sent blinds open; 6 heard blinds open; 10.5 sent blinds open;
+    19 state blinds open; 29.5 state blinds open
+    """
+  expect entries_for(text) == [
+    "blinds open: done in 19.0 seconds, 2 attempts.",
+    try_line(1, "blinds open", doubtful_silence),
+    try_line(2, "blinds open", doubtful_success),
+  ]
+  expect ask(:devices, text)[0] == "blinds: obeyed 1 order (1 ambiguous) of 2."
+}
+
 test "a slow hub that sends each try in turn isn't blamed" {
   text = """
     0 heard lamp on; 3 heard lamp on;
@@ -918,6 +955,27 @@ test "it stays done if the wrong order lands first, whatever a timer does then" 
 test "a success that names a wrong order is undone by it too" {
   expect entries_for("{wrong_order} 2 state lamp on; 9 state lamp off")
     == lamp_on_once("not done", "confirmed, though the hub sent off instead. Ambiguous match.")
+}
+
+test "a try that the diary's very first report confirmed doesn't undo a later success" {
+  text = "0 state lamp off; 0.2 heard lamp off; 0.3 sent lamp off; {obeyed(2, "heard", "lamp on")}"
+  expect entries_for(text) == [
+    "lamp on: done in 2.8 seconds, 2 attempts.",
+    try_line(1, "lamp off", doubtful_success),
+    try_line(2, "lamp on", "confirmed."),
+  ]
+}
+
+test "of several wrong orders for one try, only the last can undo a success" {
+  (early, late, ending) = each(("off", "dim", "not done"), ("dim", "off", "done in 7.0 seconds"))
+  text = """
+    {wrong_order} 0.2 sent lamp dim; 1 state lamp {early};
+    {obeyed(6, "heard", "lamp on")} 9 state lamp {late}
+    """
+  expect entries_for(text)[..2] == [
+    "lamp on: {ending}, 2 attempts.",
+    try_line(1, "lamp on", "the hub sent dim instead. Ambiguous match."),
+  ]
 }
 
 // The diary's lines, where a device has a minute to report.

@@ -302,6 +302,26 @@ test "a line that isn't a question gets help, and he can try again" {
   })
 }
 
+test "a dictated question may have capitals, and end as a question or an exclamation" {
+  (question, day) = each(("Failures today?", "2027-03-02"), ("TIMES YESTERDAY!", "2027-03-01"))
+  with_server(scenario: () => {
+    set_clock("2027-03-02T12:00:00")
+    expect write_bytes("reader", "{question}\n", 10s).bytes().utf8_lossy()
+      == "On {day}:\nNothing to report.\n\n"
+  })
+}
+
+test "the help names each topic, and ends with the usual period" {
+  with_server(scenario: () => {
+    text = write_bytes("reader", "hello\n", 10s).bytes().utf8_lossy()
+    lines = text.trim_end().lines()
+    expect lines.size == 8 and lines[7] == "Without one, you get the last week."
+    for i, topic in ["summary", "failures", "phrases", "devices", "times", "diary"] {
+      expect lines[i].starts_with("Say {topic} for ")
+    }
+  })
+}
+
 test "a line of any length gets help, and he can try again" {
   ramble = "a".repeat(each(256, 257, 20_000))
   with_server(scenario: () => {
@@ -344,6 +364,17 @@ test "a malformed report is told why, in no more bytes than it had" {
       == `bad "state": is missing`
     expect send("mic", `{"a"`) == "bad"
     expect send("mic", "ok 1") == ""
+    expect ask("summary") == ["Nothing to report."]
+  })
+}
+
+test "a report with an unsafe, missing or blank text is told which, and isn't saved" {
+  with_server(scenario: () => {
+    expect report("mic", 1, heard.replace("Lamp on", "lamp \u{202e}on"))
+      == `bad "phrase": has a control character`
+    expect report("mic", 2, `"kind":"heard","target":"lamp","state":"on"`)
+      == `bad "phrase": is missing`
+    expect send("mic", "\{\"from\":\" \",\"seq\":3,{heard}}") == `bad "from": can't be blank`
     expect ask("summary") == ["Nothing to report."]
   })
 }
