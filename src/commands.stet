@@ -39,7 +39,7 @@ pub type Outcome =
 // An order for another state, which the hub sent in place of a command's own.
 pub data WrongOrder {
   state: Text,
-  obeyed: Size,  // The position of the last report that confirmed it. It's 0 if none did.
+  last_confirmation: Size?,  // the position of the last report by which the device obeyed it
 }
 
 pub data Command {
@@ -232,12 +232,14 @@ spec fn has_last_confirmation(
   waits: Waits,
 ) -> Bool {
   (every order in commands {
-    if was_sent_instead(order, wrong.state, command, waits) {
-      (confirmation(order) else 0) <= wrong.obeyed
+    if was_sent_instead(order, wrong.state, command, waits)
+        and confirmation(order) is some(position) {
+      wrong.last_confirmation is some(last) and position <= last
     }
   })
-    and (wrong.obeyed == 0 or any order in commands {
-      was_sent_instead(order, wrong.state, command, waits) and confirmation(order) == wrong.obeyed
+    and (wrong.last_confirmation is none or any order in commands {
+      was_sent_instead(order, wrong.state, command, waits)
+        and confirmation(order) == wrong.last_confirmation
     })
 }
 
@@ -603,7 +605,9 @@ pub fn link(reports: [Report], waits: Waits, now: Moment) -> List<Command> {
       repeats: request.repeats,
       wrong_order: request.wrong_order.map(stray => Frozen.of(WrongOrder {
         state: stray.state,
-        obeyed: request.last_obeyed_instead(stray.state, requests, states.answers, waits),
+        last_confirmation: request.last_obeyed_instead(
+          stray.state, requests, states.answers, waits,
+        ),
       })),
       outcome: :waiting,
       is_ambiguous: request.is_in_doubt() or states.is_ambiguous[i],
@@ -801,7 +805,7 @@ fn Request.last_obeyed_instead(
   requests: [Request],
   answers: [Size?],
   waits: Waits,
-) -> Size {
+) -> Size? {
   proved require answers.size == requests.size
   proved require every i in 0..requests.size, j in i..requests.size {
     requests[i].at <= requests[j].at
@@ -811,14 +815,14 @@ fn Request.last_obeyed_instead(
 
   start = requests.partition_point(other => other.at < @at - matching.max_overtake)
   end = requests.partition_point(other => other.at <= @at + waits.hub)
-  var last: Size = 0
+  var last: Size? = none
   for i in start..end {
     order = requests[i]
     if order.phrase is none
         and order.goal.target == @goal.target
         and order.goal.state == state
         and answers[i] is some(position) {
-      last = max(last, position)
+      last = max(last else position, position)
     }
   }
 

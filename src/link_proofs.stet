@@ -579,10 +579,10 @@ proof fn obeyed_orders_are_commands(
   }
 }
 
-// Whether `last` is the last answer to an order that was sent in place of this request, or else 0.
+// Whether `last` is the last answer to an order that was sent in place of this request.
 spec fn Request.is_last_instead(
   self,
-  last: Size,
+  last: Size?,
   state: Text,
   requests: [Request],
   answers: [Size?],
@@ -590,11 +590,12 @@ spec fn Request.is_last_instead(
 ) -> Bool {
   answers.size == requests.size
     and (every i in 0..requests.size {
-      if was_sent_instead(requests[i].command(), state, @command(), waits) {
-        (answers[i] else 0) <= last
+      if was_sent_instead(requests[i].command(), state, @command(), waits)
+          and answers[i] is some(position) {
+        last is some(own) and position <= own
       }
     })
-    and (last == 0 or any i in 0..requests.size {
+    and (last is none or any i in 0..requests.size {
       was_sent_instead(requests[i].command(), state, @command(), waits) and answers[i] == last
     })
 }
@@ -609,7 +610,7 @@ spec fn Request.passed_on_wrong_order(
   stray = @wrong_order else return command.wrong_order is none
   command.wrong_order is some(wrong)
     and wrong.state == stray.state
-    and @is_last_instead(wrong.obeyed, wrong.state, requests, answers, waits)
+    and @is_last_instead(wrong.last_confirmation, wrong.state, requests, answers, waits)
 }
 
 // The answers to those orders are the confirmations of their commands.

@@ -3,7 +3,7 @@ import ./commands { Command, Outcome, Waits }
 import ./corrections { Mishearing }
 import ./matching
 import ./reports { Goal, Report }
-import ./undoings
+import ./undoings { covers, undoes, undoing_by_command, was_undone }
 
 pub const default_retry_gap = 30s
 
@@ -15,9 +15,8 @@ pub data Attempt {
   target: Text?,                           // For a phrase that wasn't understood, this is a guess.
   mishearing: Frozen<Mishearing>? = none,  // Few have one, so it's kept out of line.
 
-  // The position of the last report by which its device obeyed a command for another state, that
-  // was spoken before this. It's 0 if there's none.
-  earlier_undoing: Size = 0,
+  // The last undoing of what it was taken as, by a command that was spoken before it.
+  earlier_undoing: Size? = none,
 }
 
 pub fn Attempt.taken_as(self) -> Goal? { @command?.goal }
@@ -45,26 +44,6 @@ fn Attempt.confirmed_at(self) -> Moment? {
   if @outcome() is :confirmed(_, at) { at } else { none }
 }
 
-// The position of the report by which the device obeyed this try, if that went against `goal`. A
-// misheard try may have gone to another device, which does no harm to this one.
-fn Attempt.obeyed_against(self, goal: Goal?) -> Size? {
-  command = try @command
-  :confirmed(position, _) = command.outcome else return none
-  is_elsewhere = @mishearing is not none and command.goal.target != goal?.target
-  if command.goal == goal or is_elsewhere { none } else { position }
-}
-
-// Likewise for the hub's wrong order for this try. It's 0 if there's no such report.
-fn Attempt.wrong_order_against(self, goal: Goal?) -> Size {
-  (some(command), some(wanted)) = (@command, goal) else return 0
-  order = command.wrong_order else return 0
-  if command.goal.target == wanted.target and order.state != wanted.state {
-    order.obeyed
-  } else {
-    0
-  }
-}
-
 pub data Task { attempts: List<Attempt> } where attempts.size > 0
 
 pub type Ending = done(took: Duration) | waiting | already_so | not_done
@@ -83,12 +62,12 @@ pub fn Task.name(self) -> Text { @goal().map(goal => goal.text()) else "unknown 
 pub fn Task.is_ambiguous(self) -> Bool { @attempts.any(attempt => attempt.is_ambiguous()) }
 
 // The attempt's command, unless that was misheard.
-spec fn wish(attempt: Attempt) -> Command? {
+pub spec fn wish(attempt: Attempt) -> Command? {
   if attempt.mishearing is none { attempt.command } else { none }
 }
 
 // The last command that was understood, and not misheard.
-spec fn last_wish(attempts: [Attempt]) -> Command? {
+pub spec fn last_wish(attempts: [Attempt]) -> Command? {
   attempts.last_where(attempt => wish(attempt) is not none)?.command
 }
 
@@ -103,40 +82,7 @@ spec fn unreversed_success(attempts: [Attempt], i: Int) -> Moment? {
   if is_reversed { none } else { at }
 }
 
-// Whether the attempt's command is for another state than `goal`. One that was misheard only counts
-// if it was taken for that same device.
-spec fn goes_against(attempt: Attempt, goal: Goal?) -> Bool {
-  attempt.command is some(command)
-    and command.goal != goal
-    and (attempt.mishearing is none or command.goal.target == goal?.target)
-}
-
-// Whether the hub sent a wrong order for the attempt, by which the device left `goal` after the
-// report at `position`.
-spec fn is_undone_by_hub(position: Size, attempt: Attempt, goal: Goal?) -> Bool {
-  attempt.command is some(command)
-    and command.wrong_order is some(order)
-    and command.goal.target == goal?.target
-    and order.state != goal?.state
-    and order.obeyed > position
-}
-
-// Whether the device confirmed the attempt at `i`, and afterward one of these for another state: a
-// try, the wrong order for a try, or any command from before his last wish.
-spec fn was_undone(attempts: [Attempt], i: Int) -> Bool {
-  attempts.get(i) is some(attempt)
-    and attempt.outcome() is :confirmed(position, _)
-    and ((any other in attempts {
-      goes_against(other, attempt.goal())
-        and other.command?.outcome is some(:confirmed(later, _))
-        and later > position
-    })
-      or (any other in attempts { is_undone_by_hub(position, other, attempt.goal()) })
-      or (attempts.last_where(other => wish(other) is not none) is some(last)
-        and last.earlier_undoing > position))
-}
-
-spec fn lasting_success(attempts: [Attempt], i: Int) -> Moment? {
+pub spec fn lasting_success(attempts: [Attempt], i: Int) -> Moment? {
   if was_undone(attempts, i) { none } else { unreversed_success(attempts, i) }
 }
 
@@ -145,7 +91,7 @@ spec fn is_fresh(attempts: [Attempt], at: Moment) -> Bool {
   attempts.last_where(attempt => wish(attempt) is not none) is some(last) and at >= last.at - 500ms
 }
 
-spec fn time_until(attempts: [Attempt], at: Moment) -> Duration {
+pub spec fn time_until(attempts: [Attempt], at: Moment) -> Duration {
   if attempts.first() is some(first) and at > first.at { at - first.at } else { 0s }
 }
 
@@ -166,8 +112,7 @@ pub fn Task.ending(self) -> Ending {
   // what he wanted.
   claim if result is :done(_) {
     every attempt in @attempts {
-      if attempt.command?.outcome is some(:confirmed(position, _))
-          and goes_against(attempt, @goal()) {
+      if undoing_by_command(attempt, @goal()) is some(position) {
         any other in @attempts {
           other.goal() == @goal() and other.outcome() is :confirmed(later, _) and later >= position
         }
@@ -212,8 +157,8 @@ pub fn Task.ending(self) -> Ending {
   }
 
   last = @attempts.last_where(attempt => attempt.is_wish()) else return :not_done
-  goal = last.goal()
-  confirmations = @confirmations_since_reversal(goal, from: @last_undoing(goal))
+  goal = last.goal() else panic("a wish has a goal")
+  confirmations = @confirmations_since_reversal(goal, undoings.last_undoing(@attempts, goal))
   prove every i, attempt in @attempts {
     if unreversed_success(@attempts, i) is not none { attempt.goal() == goal }
   }
@@ -243,49 +188,25 @@ pub fn Task.ending(self) -> Ending {
   }
 }
 
-fn Task.awaits(self, goal: Goal?) -> Bool {
+fn Task.awaits(self, goal: Goal) -> Bool {
   @attempts.any(attempt => attempt.outcome() is :waiting and attempt.goal() == goal)
 }
 
-// The position of the last report that confirmed a try, its wrong order or an earlier command, for
-// another state. It's 0 if none did.
-fn Task.last_undoing(self, goal: Goal?) -> Size {
-  claim every i, attempt in @attempts {
-    if attempt.goal() == goal and attempt.outcome() is :confirmed(position, _) {
-      was_undone(@attempts, i) == (position < result)
-    }
-  }
-
-  var last = @attempts.last_where(attempt => attempt.is_wish())?.earlier_undoing else 0
-  spec by_earlier = last
-  for i, attempt in @attempts {
-    invariant last >= by_earlier
-    invariant every done in @attempts[..i] {
-      (done.obeyed_against(goal) else 0) <= last and done.wrong_order_against(goal) <= last
-    }
-
-    if attempt.obeyed_against(goal) is some(position) { last = max(last, position) }
-    last = max(last, attempt.wrong_order_against(goal))
-  }
-
-  last
-}
-
-// This leaves out the confirmations by reports before the position `from`.
-fn Task.confirmations_since_reversal(self, goal: Goal?, from: Size = 0) -> List<Moment> {
+// This leaves out the successes that `undoing` undoes.
+fn Task.confirmations_since_reversal(self, goal: Goal, undoing: Size? = none) -> List<Moment> {
   proved require goal == last_wish(@attempts)?.goal
   claim every at in result {
     any i in 0..@attempts.size {
       unreversed_success(@attempts, i) == at
         and @attempts[i].outcome() is :confirmed(position, _)
-        and position >= from
+        and not undoes(undoing, position)
     }
   }
 
   claim every i, attempt in @attempts {
     if unreversed_success(@attempts, i) is some(at)
         and attempt.outcome() is :confirmed(position, _)
-        and position >= from {
+        and not undoes(undoing, position) {
       result.has(at)
     }
   }
@@ -293,7 +214,9 @@ fn Task.confirmations_since_reversal(self, goal: Goal?, from: Size = 0) -> List<
   var confirmations = List<Moment>()
   for attempt in reverse @attempts {
     if attempt.is_wish() and attempt.goal() != goal { break }
-    if attempt.outcome() is :confirmed(position, at) and position >= from { confirmations.push(at) }
+    :confirmed(success, at) = attempt.outcome() else continue
+    is_undone = undoing is some(position) and position > success
+    if not is_undone { confirmations.push(at) }
   }
 
   confirmations
@@ -374,73 +297,6 @@ pub proof fn no_try_is_lost_or_doubled(
   }
 }
 
-// Whether a device obeyed a command after the report at `position`, and so left the state that
-// `last` asks for, though that command was spoken before `last`.
-spec fn was_spoiled(position: Size, last: Command, tasks: [Task]) -> Bool {
-  any task in tasks, attempt in task.attempts {
-    attempt.command is some(earlier)
-      and earlier.at < last.at
-      and earlier.goal.target == last.goal.target
-      and earlier.goal.state != last.goal.state
-      and earlier.outcome is :confirmed(later, _)
-      and later > position
-  }
-}
-
-spec fn rests_on_unspoiled_success(task: Task, took: Duration, tasks: [Task]) -> Bool {
-  last_wish(task.attempts) is some(last) and any attempt in task.attempts {
-    wish(attempt) is some(success)
-      and success.goal == last.goal
-      and success.outcome is :confirmed(position, at)
-      and took == time_until(task.attempts, at)
-      and not was_spoiled(position, last, tasks)
-      and every other in task.attempts { not is_undone_by_hub(position, other, last.goal) }
-  }
-}
-
-// **Not undone by his own words.** The success that a task is called done on is one that no earlier
-// command then undid, whichever task that's in, and nor did the wrong order for one of its tries.
-pub proof fn no_task_is_done_on_a_spoiled_success(
-  reports: [Report],
-  linked: [Command],
-  gap: Duration,
-  index: Size,
-) {
-  claim if find_tasks(reports, linked, gap) returns tasks
-      and tasks.get(index) is some(task)
-      and task.ending() returns :done(took) {
-    rests_on_unspoiled_success(task, took, tasks)
-  }
-
-  if find_tasks(reports, linked, gap) returns tasks
-      and tasks.get(index) is some(task)
-      and task.ending() returns :done(_)
-      and task.attempts.last_where(attempt => wish(attempt) is not none) is some(last)
-      and last.command is some(command) {
-    prove task.attempts.has(last) and last.at == command.at
-    prove every other in tasks, earlier in other.attempts {
-      if earlier.command is some(given) and given.at < command.at {
-        (undoings.undoing(earlier, command.goal) else 0) <= last.earlier_undoing
-      }
-    }
-
-    prove every position: Size {
-      if was_spoiled(position, command, tasks) { position < last.earlier_undoing }
-    }
-
-    prove every i, attempt in task.attempts {
-      if lasting_success(task.attempts, i) is some(at) {
-        wish(attempt) is some(success)
-          and success.goal == command.goal
-          and success.outcome is :confirmed(position, confirmed)
-          and confirmed == at
-          and not was_spoiled(position, command, tasks)
-          and every other in task.attempts { not is_undone_by_hub(position, other, command.goal) }
-      }
-    }
-  }
-}
-
 // `linked` has the commands in these reports. The tasks are in the order that they began.
 pub fn find_tasks(reports: [Report], linked: [Command], gap: Duration) -> List<Task> {
   claim every said: Report {
@@ -458,15 +314,15 @@ pub fn find_tasks(reports: [Report], linked: [Command], gap: Duration) -> List<T
   // **Every earlier command is known.** An attempt knows of each command from before it that its
   // device obeyed, in whatever task, and of none that's made up or from after it.
   claim every task in result, attempt in task.attempts, other in result, earlier in other.attempts {
-    if earlier.at < attempt.at and undoings.undoing(earlier, attempt.taken_as()) is some(position) {
-      position <= attempt.earlier_undoing
+    if earlier.at < attempt.at {
+      covers(attempt.earlier_undoing, undoing_by_command(earlier, attempt.taken_as()))
     }
   }
 
   claim every task in result, attempt in task.attempts {
-    attempt.earlier_undoing == 0 or any other in result, earlier in other.attempts {
+    attempt.earlier_undoing is none or any other in result, earlier in other.attempts {
       earlier.at <= attempt.at
-        and undoings.undoing(earlier, attempt.taken_as()) == attempt.earlier_undoing
+        and undoing_by_command(earlier, attempt.taken_as()) == attempt.earlier_undoing
     }
   }
 
@@ -479,6 +335,11 @@ pub fn find_tasks(reports: [Report], linked: [Command], gap: Duration) -> List<T
   claim every task in result { is_one_struggle(task.attempts, gap) }
   claim every i in 1..result.size { result[i - 1].attempts[0].at <= result[i].attempts[0].at }
 
+  // So of a task's tries, only a misheard one can have been taken for another device.
+  claim every task in result, attempt in task.attempts {
+    if wish(attempt) is some(command) { task.attempts[0].target == command.goal.target }
+  }
+
   var attempts = list_attempts(reports, linked)
   corrections.apply(edit attempts, gap)
   guess_targets(edit attempts, gap)
@@ -487,15 +348,15 @@ pub fn find_tasks(reports: [Report], linked: [Command], gap: Duration) -> List<T
     if attempt.mishearing is not none { is_corrected(attempt, before, gap) }
   }
 
-  undoings.apply(edit attempts)
+  undoings.mark_earlier_undoings(edit attempts)
   prove every i in 0..attempts.size, goal: Goal? {
-    undoings.undoing(attempts[i], goal) == undoings.undoing(before[i], goal)
+    undoing_by_command(attempts[i], goal) == undoing_by_command(before[i], goal)
   }
 
   prove every attempt in attempts {
-    attempt.earlier_undoing == 0 or any earlier in attempts {
+    attempt.earlier_undoing is none or any earlier in attempts {
       earlier.at <= attempt.at
-        and undoings.undoing(earlier, attempt.taken_as()) == attempt.earlier_undoing
+        and undoing_by_command(earlier, attempt.taken_as()) == attempt.earlier_undoing
     }
   }
 
@@ -547,6 +408,7 @@ fn group(take attempts: List<Attempt>, gap: Duration) -> List<Task> {
   }
 
   claim every task in result { is_one_struggle(task.attempts, gap) }
+  claim every task in result, attempt in task.attempts { attempt.target == task.attempts[0].target }
   claim every i in 1..result.size { result[i - 1].attempts[0].at <= result[i].attempts[0].at }
 
   spec all = attempts
@@ -593,7 +455,7 @@ fn group(take attempts: List<Attempt>, gap: Duration) -> List<Task> {
 }
 
 spec fn is_unmarked(attempt: Attempt) -> Bool {
-  attempt.mishearing is none and attempt.earlier_undoing == 0
+  attempt.mishearing is none and attempt.earlier_undoing is none
 }
 
 fn list_attempts(reports: [Report], linked: [Command]) -> List<Attempt> {

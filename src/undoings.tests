@@ -137,9 +137,9 @@ test "in whatever order commands are obeyed, each learns of the last that goes a
   tries: List<Try>,
 ) {
   var attempts = tries.map(one => one.attempt())
-  apply(edit attempts)
+  mark_earlier_undoings(edit attempts)
   for i, own in tries {
     against = tries[..i].filter(other => other.is_lamp == own.is_lamp and other.state != own.state)
-    expect attempts[i].earlier_undoing == (against.filter_map(other => other.obeyed).max() else 0)
+    expect attempts[i].earlier_undoing == against.filter_map(other => other.obeyed).max()
   }
 }
