@@ -97,17 +97,6 @@ pub spec fn time_until(attempts: [Attempt], at: Moment) -> Duration {
 
 // A task takes from his first word until the device reports what he finally asked for.
 pub fn Task.ending(self) -> Ending {
-  // A task is never done unless a device confirmed what he finally asked for, in a try that wasn't
-  // misheard.
-  claim if result is :done(_) {
-    any attempt in @attempts {
-      attempt.mishearing is none
-        and attempt.command is some(command)
-        and command.outcome is :confirmed(_, _)
-        and command.goal == @goal()
-    }
-  }
-
   // **Not left in the dark.** In a task that's done, the last try that the device obeyed asked for
   // what he wanted.
   claim if result is :done(_) {
@@ -120,8 +109,9 @@ pub fn Task.ending(self) -> Ending {
     }
   }
 
-  // **Really done.** That success wasn't reversed or undone. If he asked again later, the device
-  // was still in that state. The task took from his first word until that success.
+  // **Really done.** A device confirmed what he finally asked for, in a try that wasn't misheard,
+  // and that success wasn't reversed or undone. If he asked again later, the device was still in
+  // that state. The task took from his first word until that success.
   claim if result is :done(took) {
     any i in 0..@attempts.size {
       lasting_success(@attempts, i) is some(at)
