@@ -556,8 +556,8 @@ pub fn link(reports: [Report], waits: Waits, now: Moment) -> List<Command> {
   requests = link_orders(reports, waits)
   asks = requests.map(request => request.ask_of_device(waits))
   states = matching.pair(asks, reports)
-  obeyed = obeyed_orders(requests, states.answers, reports)
-  obeying = last_obeyed(states.owners, reports)
+  obeyed_flags = flag_obeyed_orders(requests, states.answers, reports)
+  in_effect = requests_in_effect(states.owners, reports)
   var commands = List<Command>(), known = KnownStates {}
   for i, request in requests {
     invariant every done in 0..i {
@@ -583,13 +583,14 @@ pub fn link(reports: [Report], waits: Waits, now: Moment) -> List<Command> {
     // The later commands aren't built yet, so an excuse is stated in terms of their requests.
     invariant every done in 0..i {
       if commands[done].outcome is :already_so {
-        requests[done].keeps_state(requests, obeying, reports, waits)
+        requests[done].keeps_excuse(requests, in_effect, reports, waits)
       }
     }
 
     invariant every done in 0..i {
       if commands[done].outcome is :failed(:no_response) | :replaced {
-        (commands[done].outcome is :replaced) == requests[done].gave_way(obeyed, reports, waits)
+        (commands[done].outcome is :replaced)
+          == requests[done].gave_way(obeyed_flags, reports, waits)
       }
     }
 
@@ -603,14 +604,14 @@ pub fn link(reports: [Report], waits: Waits, now: Moment) -> List<Command> {
       order: request.order,
       is_late: request.is_late,
       repeats: request.repeats,
-      wrong_order: request.wrong_order.map(stray => Frozen.of(WrongOrder {
+      wrong_order: request.stray_order.map(stray => Frozen.of(WrongOrder {
         state: stray.state,
-        last_confirmation: request.last_obeyed_instead(
+        last_confirmation: request.wrong_order_confirmation(
           stray.state, requests, states.answers, waits,
         ),
       })),
       outcome: :waiting,
-      is_ambiguous: request.is_in_doubt() or states.is_ambiguous[i],
+      is_ambiguous: request.has_doubtful_order() or states.is_ambiguous[i],
     }
 
     if states.answers[i] is some(position) {
@@ -620,12 +621,12 @@ pub fn link(reports: [Report], waits: Waits, now: Moment) -> List<Command> {
       }
     } else if not request.has_time_left(waits, now) {
       has_excuse = known.holds(request.goal, request.at)
-        and not request.was_undone(requests, obeying, reports, waits)
+        and not request.loses_excuse(requests, in_effect, reports, waits)
 
       // A device that obeyed a later order instead may go on saying so.
-      is_replaced = request.is_replaced(obeyed, reports, waits)
-      other_state = states.spare(asks[i], reports, position => {
-        is_replaced and obeying[position] is some(other) and requests[other].supersedes(request)
+      is_replaced = request.is_replaced(obeyed_flags, reports, waits)
+      other_state = states.last_stray(asks[i], reports, position => {
+        is_replaced and in_effect[position] is some(other) and requests[other].supersedes(request)
       })
 
       (outcome, is_in_doubt) = request.explain_silence(other_state, has_excuse)
@@ -666,12 +667,12 @@ pub fn link(reports: [Report], waits: Waits, now: Moment) -> List<Command> {
 
   proof turns_are_the_asks(commands, asks, reports, waits)
   proof commands_keep_orders(commands, requests, reports, waits)
-  proof obeyed_orders_are_commands(commands, requests, states.answers, obeyed, reports, waits)
+  proof obeyed_orders_are_commands(commands, requests, states.answers, obeyed_flags, reports, waits)
   proof wrong_orders_are_commands(commands, requests, states.answers, waits)
-  proof later_requests_are_commands(commands, requests, states.owners, obeying, reports, waits)
+  proof later_requests_are_commands(commands, requests, states.owners, in_effect, reports, waits)
   proof commands_compete_as_asks(commands, requests, asks, states, reports, waits)
   prove every i, command in commands {
-    if requests[i].is_ambiguous or states.is_ambiguous[i] {
+    if requests[i].had_rival or states.is_ambiguous[i] {
       any position in 0..reports.size {
         could_own(command, reports, position, waits)
           and claimant_count(commands, reports, position, waits) > 1
@@ -681,7 +682,7 @@ pub fn link(reports: [Report], waits: Waits, now: Moment) -> List<Command> {
 
   prove every i, command in commands {
     if command.outcome is :failed(:wrong_order(_) | :wrong_state(_)) {
-      has_rival = requests[i].is_in_doubt() or states.is_ambiguous[i]
+      has_rival = requests[i].has_doubtful_order() or states.is_ambiguous[i]
       any position in 0..reports.size {
         is_blamed_on(command, reports, position, waits)
           and command.is_ambiguous
@@ -714,13 +715,13 @@ fn Request.came_after(self, reported: Moment) -> Bool {
   reported < @at or (@ordered is some(ordered) and reported < ordered - matching.max_overtake)
 }
 
-// For each report of a state, the request that its device last obeyed, if it has reported no other
-// state since.
-fn last_obeyed(owners: [Size?], reports: [Report]) -> List<Size?> {
+// For each report of a state, the index of the request that's in effect. That's the one that its
+// device last obeyed, if it has reported no other state since.
+fn requests_in_effect(owners: [Size?], reports: [Report]) -> List<Size?> {
   proved require owners.size == reports.size
   claim result.size == reports.size and traces_obedience(result, owners, reports)
 
-  var obeying = List<Size?>(), latest = Map<Text, Size>()
+  var in_effect = List<Size?>(), latest = Map<Text, Size>()
   for position, report in reports {
     invariant every target: Text {
       if latest.get(target) is some(last) { is_last_state(reports[..position], last, target) }
@@ -731,36 +732,36 @@ fn last_obeyed(owners: [Size?], reports: [Report]) -> List<Size?> {
       if request is none
           and latest.get(goal.target) is some(last)
           and reports[last].event == report.event {
-        request = obeying[last]
+        request = in_effect[last]
       }
 
       latest[goal.target] = position
     }
 
-    obeying.push(request)
+    in_effect.push(request)
   }
 
-  obeying
+  in_effect
 }
 
-// Whether the device reported another state while this waited, except to obey a later command or to
-// repeat that. An earlier command may still have been taking effect when he spoke.
-fn Request.was_undone(
+// Whether the device can't be excused as "already in that state". That's so if it reported another
+// state while this waited, except to obey a later command or to repeat that.
+fn Request.loses_excuse(
   self,
   requests: [Request],
-  obeying: [Size?],
+  in_effect: [Size?],
   reports: [Report],
   waits: Waits,
 ) -> Bool {
   proved require matching.in_order(reports)
-  claim result == not @keeps_state(requests, obeying, reports, waits)
+  claim result == not @keeps_excuse(requests, in_effect, reports, waits)
 
   (start, end) = @ask_of_device(waits).window(reports)
   for position in start..end {
     report = reports[position]
     :reported(goal) = report.event else continue
     if report.at < @at or goal.target != @goal.target or goal.state == @goal.state { continue }
-    obeys_later = obeying[position] is some(other) and requests[other].follows(self)
+    obeys_later = in_effect[position] is some(other) and requests[other].follows(self)
     if not obeys_later or @came_after(report.at) { return true }
   }
 
@@ -777,29 +778,29 @@ fn Request.supersedes(self, other: Request) -> Bool {
 }
 
 // For each report, whether it's an order that its device confirmed, or a repeat of one.
-fn obeyed_orders(requests: [Request], answers: [Size?], reports: [Report]) -> List<Bool> {
-  claim marks_obeyed(result, requests, answers, reports)
+fn flag_obeyed_orders(requests: [Request], answers: [Size?], reports: [Report]) -> List<Bool> {
+  claim flags_obeyed(result, requests, answers, reports)
 
-  var obeyed = List.filled(reports.size, false)
+  var obeyed_flags = List.filled(reports.size, false)
   for i, request in requests {
     if answers[i] is none { continue }
-    if request.order is some(position) { obeyed[position] = true }
-    spec before = obeyed
+    if request.order is some(position) { obeyed_flags[position] = true }
+    spec before = obeyed_flags
     for done, position in request.repeats {
-      invariant obeyed.size == before.size and every other in 0..obeyed.size {
-        obeyed[other] == (before[other] or any k in 0..done { request.repeats[k] == other })
+      invariant obeyed_flags.size == before.size and every other in 0..obeyed_flags.size {
+        obeyed_flags[other] == (before[other] or any k in 0..done { request.repeats[k] == other })
       }
 
-      obeyed[position] = true
+      obeyed_flags[position] = true
     }
   }
 
-  obeyed
+  obeyed_flags
 }
 
 // The position of the last report by which the device obeyed this request's wrong order. The hub
 // may have sent that more than once, and each time counts as an order that nobody spoke.
-fn Request.last_obeyed_instead(
+fn Request.wrong_order_confirmation(
   self,
   state: Text,
   requests: [Request],
@@ -811,7 +812,7 @@ fn Request.last_obeyed_instead(
     requests[i].at <= requests[j].at
   }
 
-  claim @is_last_instead(result, state, requests, answers, waits)
+  claim @is_wrong_order_confirmation(result, state, requests, answers, waits)
 
   start = requests.partition_point(other => other.at < @at - matching.max_overtake)
   end = requests.partition_point(other => other.at <= @at + waits.hub)
@@ -830,15 +831,15 @@ fn Request.last_obeyed_instead(
 }
 
 // Whether the device obeyed an order for another state that was sent in this one's wait.
-fn Request.is_replaced(self, obeyed: [Bool], reports: [Report], waits: Waits) -> Bool {
-  proved require matching.in_order(reports) and obeyed.size == reports.size
+fn Request.is_replaced(self, obeyed_flags: [Bool], reports: [Report], waits: Waits) -> Bool {
+  proved require matching.in_order(reports) and obeyed_flags.size == reports.size
   proved require has_real_order(@command(), reports, waits)
-  claim result == @gave_way(obeyed, reports, waits)
+  claim result == @gave_way(obeyed_flags, reports, waits)
 
   own = @order else return false
   (_, end) = @ask_of_device(waits).window(reports)
   for position in own + 1..end {
-    if obeyed[position] and reports[position].event is :sent(goal) {
+    if obeyed_flags[position] and reports[position].event is :sent(goal) {
       if goal.target == @goal.target and goal.state != @goal.state { return true }
     }
   }
@@ -849,7 +850,7 @@ fn Request.is_replaced(self, obeyed: [Bool], reports: [Report], waits: Waits) ->
 // `other_state` is what the device reported in place of the state that was asked for. This also
 // returns whether the outcome rests on a report that might not have been about this command.
 fn Request.explain_silence(self, other_state: Stray?, has_excuse: Bool) -> (Outcome, Bool) {
-  if @wrong_order is some(order) {
+  if @stray_order is some(order) {
     return (:failed(:wrong_order(order.state)), order.is_ambiguous)
   }
 

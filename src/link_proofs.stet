@@ -53,7 +53,7 @@ spec fn hub_watchers(requests: [Request], reports: [Report], position: Int, wait
 
 // Whether the request's labels are right, given all the requests that compete for the hub's orders.
 spec fn Request.is_judged(self, all: [Request], reports: [Report], waits: Waits) -> Bool {
-  @is_ambiguous == (any position in 0..reports.size {
+  @had_rival == (any position in 0..reports.size {
     reports[position].event is :sent(_)
       and could_own(@command(), reports, position, waits)
       and hub_claimants(all, reports, position, waits) > 1
@@ -63,7 +63,7 @@ spec fn Request.is_judged(self, all: [Request], reports: [Report], waits: Waits)
         @order == position or hub_claimants(all, reports, position, waits) > 1
       }
     })
-    and if @wrong_order is some(stray) {
+    and if @stray_order is some(stray) {
       @order is none
         and was_watching(@command(), reports, stray.position, waits)
         and reports[stray.position].event is :sent(given)
@@ -129,8 +129,8 @@ spec fn are_unanswered(requests: [Request]) -> Bool {
       request.phrase is not none
         and request.order is none
         and request.ordered is none
-        and request.wrong_order is none
-        and not request.is_in_doubt()
+        and request.stray_order is none
+        and not request.has_doubtful_order()
     }
 }
 
@@ -158,8 +158,8 @@ spec fn Request.extends(self, before: Request, reports: [Report], waits: Waits) 
     and @goal == before.goal
     and @phrase == before.phrase
     and @is_correction == before.is_correction
-    and @wrong_order == before.wrong_order
-    and @is_ambiguous == before.is_ambiguous
+    and @stray_order == before.stray_order
+    and @had_rival == before.had_rival
     and @timely_order() == before.order
     and has_real_order(@command(), reports, waits)
 }
@@ -291,7 +291,7 @@ spec fn adds_timers(all: [Request], spoken: [Request], owners: [Size?]) -> Bool 
   (every request in spoken { all.has(request) }) and every request in all {
     spoken.has(request)
       or (request.phrase is none
-        and not request.is_in_doubt()
+        and not request.has_doubtful_order()
         and request.order is some(position)
         and position < owners.size
         and owners[position] is none)
@@ -349,9 +349,9 @@ spec fn is_labeled(
   reports: [Report],
   waits: Waits,
 ) -> Bool {
-  has_rival = request.is_in_doubt() or states.is_ambiguous.get(i) == true
+  has_rival = request.has_doubtful_order() or states.is_ambiguous.get(i) == true
   match command.outcome {
-    :failed(:wrong_order(state)) => request.wrong_order is some(stray)
+    :failed(:wrong_order(state)) => request.stray_order is some(stray)
       and stray.state == state
       and command.is_ambiguous == (has_rival or stray.is_ambiguous)
     :failed(:wrong_state(_)) => any position in 0..reports.size {
@@ -468,10 +468,10 @@ spec fn is_last_state(reports: [Report], last: Int, target: Text) -> Bool {
     }
 }
 
-// Whether each request in `obeying` owns that report, or one that it only repeats.
-spec fn traces_obedience(obeying: [Size?], owners: [Size?], reports: [Report]) -> Bool {
-  obeying.size <= owners.size and every position in 0..obeying.size {
-    if obeying[position] is some(request) and owners[position] != request {
+// Whether each request in `in_effect` owns that report, or one that it only repeats.
+spec fn traces_obedience(in_effect: [Size?], owners: [Size?], reports: [Report]) -> Bool {
+  in_effect.size <= owners.size and every position in 0..in_effect.size {
+    if in_effect[position] is some(request) and owners[position] != request {
       owners[position] is none and any first in 0..position {
         owners[first] == request and keeps_to(reports, first, position)
       }
@@ -480,18 +480,18 @@ spec fn traces_obedience(obeying: [Size?], owners: [Size?], reports: [Report]) -
 }
 
 // Whether each other state that the device reported in the request's wait obeys a later request.
-spec fn Request.keeps_state(
+spec fn Request.keeps_excuse(
   self,
   requests: [Request],
-  obeying: [Size?],
+  in_effect: [Size?],
   reports: [Report],
   waits: Waits,
 ) -> Bool {
   every position in 0..reports.size {
     if contradicts(reports[position], @command(), waits) {
       not is_early(reports[position].at, @command())
-        and position < obeying.size
-        and obeying[position] is some(other)
+        and position < in_effect.size
+        and in_effect[position] is some(other)
         and other < requests.size
         and was_given_after(requests[other].command(), @command())
     }
@@ -503,15 +503,15 @@ proof fn later_requests_are_commands(
   commands: [Command],
   requests: [Request],
   owners: [Size?],
-  obeying: [Size?],
+  in_effect: [Size?],
   reports: [Report],
   waits: Waits,
 ) {
-  require requests.size == commands.size, traces_obedience(obeying, owners, reports)
+  require requests.size == commands.size, traces_obedience(in_effect, owners, reports)
   require every i, command in commands {
     requests[i].became(command)
       and if command.outcome is :already_so {
-        requests[i].keeps_state(requests, obeying, reports, waits)
+        requests[i].keeps_excuse(requests, in_effect, reports, waits)
       } else {
         true
       }
@@ -530,27 +530,27 @@ proof fn later_requests_are_commands(
   }
 }
 
-// Whether `obeyed` marks just the orders of the requests that were answered.
-spec fn marks_obeyed(
-  obeyed: [Bool],
+// Whether `obeyed_flags` marks just the orders of the requests that were answered.
+spec fn flags_obeyed(
+  obeyed_flags: [Bool],
   requests: [Request],
   answers: [Size?],
   reports: [Report],
 ) -> Bool {
-  obeyed.size == reports.size
+  obeyed_flags.size == reports.size
     and requests.size <= answers.size
     and every position in 0..reports.size {
-      obeyed[position] == any i in 0..requests.size {
+      obeyed_flags[position] == any i in 0..requests.size {
         answers[i] is not none and has_order(requests[i].command(), position)
       }
     }
 }
 
 // Whether a marked order for another state was sent in the request's wait.
-spec fn Request.gave_way(self, obeyed: [Bool], reports: [Report], waits: Waits) -> Bool {
-  @order is some(own) and any position in 0..min(reports.size, obeyed.size) {
+spec fn Request.gave_way(self, obeyed_flags: [Bool], reports: [Report], waits: Waits) -> Bool {
+  @order is some(own) and any position in 0..min(reports.size, obeyed_flags.size) {
     position > own
-      and obeyed[position]
+      and obeyed_flags[position]
       and reports[position].at <= deadline(@command(), waits)
       and reports[position].event is :sent(goal)
       and goal.target == @goal.target
@@ -563,11 +563,11 @@ proof fn obeyed_orders_are_commands(
   commands: [Command],
   requests: [Request],
   answers: [Size?],
-  obeyed: [Bool],
+  obeyed_flags: [Bool],
   reports: [Report],
   waits: Waits,
 ) {
-  require requests.size == commands.size, marks_obeyed(obeyed, requests, answers, reports)
+  require requests.size == commands.size, flags_obeyed(obeyed_flags, requests, answers, reports)
   require every i, command in commands {
     requests[i].became(command)
       and confirmation(command) == answers[i]
@@ -575,12 +575,13 @@ proof fn obeyed_orders_are_commands(
   }
 
   claim every i, command in commands {
-    requests[i].gave_way(obeyed, reports, waits) == was_replaced(command, commands, reports, waits)
+    requests[i].gave_way(obeyed_flags, reports, waits)
+      == was_replaced(command, commands, reports, waits)
   }
 }
 
 // Whether `last` is the last answer to an order that was sent in place of this request.
-spec fn Request.is_last_instead(
+spec fn Request.is_wrong_order_confirmation(
   self,
   last: Size?,
   state: Text,
@@ -607,10 +608,10 @@ spec fn Request.passed_on_wrong_order(
   answers: [Size?],
   waits: Waits,
 ) -> Bool {
-  stray = @wrong_order else return command.wrong_order is none
+  stray = @stray_order else return command.wrong_order is none
   command.wrong_order is some(wrong)
     and wrong.state == stray.state
-    and @is_last_instead(wrong.last_confirmation, wrong.state, requests, answers, waits)
+    and @is_wrong_order_confirmation(wrong.last_confirmation, wrong.state, requests, answers, waits)
 }
 
 // The answers to those orders are the confirmations of their commands.

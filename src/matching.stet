@@ -481,7 +481,12 @@ pub fn Ask.window(self, reports: [Report]) -> (Size, Size) {
 
 // For an ask that got no answer, returns the last state that the same stage gave for the same
 // target in its place, leaving out the reports that answered other asks or are harmless.
-pub fn Matching.spare(self, ask: Ask, reports: [Report], is_harmless: fn(Size) -> Bool) -> Stray? {
+pub fn Matching.last_stray(
+  self,
+  ask: Ask,
+  reports: [Report],
+  is_harmless: fn(Size) -> Bool,
+) -> Stray? {
   proved require in_order(reports)
     and @owners.size == reports.size
     and @watchers.size == reports.size

@@ -11,14 +11,15 @@ data Request {
   order: Size? = none,
   is_late: Bool = false,
   repeats: List<Size> = [],
-  wrong_order: Stray? = none,  // what the hub sent in place of this one
-  is_ambiguous: Bool = false,  // whether it had a rival in the hub's time
+  stray_order: Stray? = none,  // what the hub sent in place of this one
+  had_rival: Bool = false,     // whether another request could have had the same timely order
   lost_order: Bool = false,    // whether a later request adopted an order that this one lacked
 }
 
-// A late or repeated order might have been a timer's.
-fn Request.is_in_doubt(self) -> Bool {
-  @is_ambiguous or @lost_order or @is_late or not @repeats.is_empty()
+// Whether the hub's stage gives a reason to label the command. A late or repeated order is one,
+// since it might have been a timer's.
+fn Request.has_doubtful_order(self) -> Bool {
+  @had_rival or @lost_order or @is_late or not @repeats.is_empty()
 }
 
 // Returns a request for each phrase that was understood, and for each order that follows none.
@@ -119,7 +120,7 @@ fn give_orders(edit requests: List<Request>, reports: [Report], waits: Waits) ->
   asks = requests.map(request => request.ask_of_hub(waits))
   timely = matching.pair(asks, reports)
   for i, edit request in requests {
-    request.is_ambiguous = timely.is_ambiguous[i]
+    request.had_rival = timely.is_ambiguous[i]
     if timely.answers[i] is some(position) {
       request.ordered = reports[position].at
       request.order = position
@@ -133,12 +134,12 @@ fn give_orders(edit requests: List<Request>, reports: [Report], waits: Waits) ->
   spec adopters = requests
   for i, edit request in requests {
     if request.order is none {
-      request.wrong_order = orders.spare(asks[i], reports, _ => false)
+      request.stray_order = orders.last_stray(asks[i], reports, _ => false)
     }
   }
 
   prove every i in 0..requests.size {
-    requests[i] == Request { ..adopters[i], wrong_order: requests[i].wrong_order }
+    requests[i] == Request { ..adopters[i], stray_order: requests[i].stray_order }
   }
 
   prove every i in 0..requests.size {
@@ -213,17 +214,17 @@ fn Request.adopt(
   claim @took_orders(reports.size, index, owners, old owners, timely, reports, waits)
 
   (start, _) = @ask_of_device(waits).window(reports)
-  var obeyed: Moment? = none
+  var first_reported: Moment? = none
   for position in start..reports.size {
     invariant @extends(old self, reports, waits)
     invariant @took_orders(position, index, owners, old owners, timely, reports, waits)
     invariant every earlier in start..position {
       if reports[earlier].event == :reported(@goal) {
-        obeyed is some(at) and at <= reports[earlier].at
+        first_reported is some(at) and at <= reports[earlier].at
       }
     }
 
-    invariant if obeyed is some(at) {
+    invariant if first_reported is some(at) {
       any earlier in start..position {
         reports[earlier].event == :reported(@goal) and at == reports[earlier].at
       }
@@ -231,8 +232,11 @@ fn Request.adopt(
 
     report = reports[position]
     if report.at > @deadline(waits) { break }
-    if obeyed is some(at) and report.at > at + matching.max_overtake { break }
-    if obeyed is none and report.event is :reported(goal) and goal == @goal { obeyed = report.at }
+    if first_reported is some(at) and report.at > at + matching.max_overtake { break }
+    if first_reported is none and report.event is :reported(goal) and goal == @goal {
+      first_reported = report.at
+    }
+
     is_spare = timely[position] is none and report.event is :sent(goal) and goal == @goal
     if not is_spare { continue }
 
