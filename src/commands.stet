@@ -554,94 +554,12 @@ pub fn link(reports: [Report], waits: Waits, now: Moment) -> List<Command> {
   claim every i in 0..result.size, j in i..result.size { result[i].at <= result[j].at }
 
   requests = link_orders(reports, waits)
-  asks = requests.map(request => request.ask_of_device(waits))
-  states = matching.pair(asks, reports)
-  obeyed_flags = flag_obeyed_orders(requests, states.answers, reports)
-  in_effect = requests_in_effect(states.owners, reports)
-  var commands = List<Command>(), known = KnownStates {}
-  for i, request in requests {
-    invariant every done in 0..i {
-      is_labeled(commands[done], requests[done], states, done, reports, waits)
-    }
-
-    invariant every done in 0..i {
-      is_settled(
-        commands[done],
-        asks[done],
-        states.answers[done],
-        states.is_ambiguous[done],
-        reports,
-        waits,
-        now,
-      )
-    }
-
-    invariant every done in 0..i {
-      requests[done].passed_on_wrong_order(commands[done], requests, states.answers, waits)
-    }
-
-    // The later commands aren't built yet, so an excuse is stated in terms of their requests.
-    invariant every done in 0..i {
-      if commands[done].outcome is :already_so {
-        requests[done].keeps_excuse(requests, in_effect, reports, waits)
-      }
-    }
-
-    invariant every done in 0..i {
-      if commands[done].outcome is :failed(:no_response) | :replaced {
-        (commands[done].outcome is :replaced)
-          == requests[done].gave_way(obeyed_flags, reports, waits)
-      }
-    }
-
-    known.catch_up(reports, request.at)
-    var command = Command {
-      at: request.at,
-      goal: request.goal,
-      phrase: request.phrase,
-      is_correction: request.is_correction,
-      ordered: request.ordered,
-      order: request.order,
-      is_late: request.is_late,
-      repeats: request.repeats,
-      wrong_order: request.stray_order.map(stray => Frozen.of(WrongOrder {
-        state: stray.state,
-        last_confirmation: request.wrong_order_confirmation(
-          stray.state, requests, states.answers, waits,
-        ),
-      })),
-      outcome: :waiting,
-      is_ambiguous: request.has_doubtful_order() or states.is_ambiguous[i],
-    }
-
-    if states.answers[i] is some(position) {
-      command.outcome = :confirmed(position, reports[position].at)
-      if request.came_after(reports[position].at) or command.wrong_order is not none {
-        command.is_ambiguous = true
-      }
-    } else if not request.has_time_left(waits, now) {
-      has_excuse = known.holds(request.goal, request.at)
-        and not request.loses_excuse(requests, in_effect, reports, waits)
-
-      // A device that obeyed a later order instead may go on saying so.
-      is_replaced = request.is_replaced(obeyed_flags, reports, waits)
-      other_state = states.last_stray(asks[i], reports, position => {
-        is_replaced and in_effect[position] is some(other) and requests[other].supersedes(request)
-      })
-
-      (outcome, is_in_doubt) = request.explain_silence(other_state, has_excuse)
-      command.outcome = if is_replaced and outcome is :failed(:no_response) {
-        :replaced
-      } else {
-        outcome
-      }
-
-      if is_in_doubt { command.is_ambiguous = true }
-    }
-
-    commands.push(command)
-  }
-
+  responses = match_responses(requests, reports, waits)
+  commands = conclude_all(requests, responses, reports, waits, now)
+  spec asks = responses.asks
+  spec states = responses.states
+  spec obeyed_flags = responses.obeyed_flags
+  spec in_effect = responses.in_effect
   prove every said: Report {
     commands.count(command => was_spoken_as(command, said)) == phrase_count(requests, said)
   } by {

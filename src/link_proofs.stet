@@ -340,6 +340,62 @@ proof fn commands_keep_orders(
   }
 }
 
+// Whether these are the responses to those requests, and the requests are as `link_orders` left
+// them.
+spec fn Responses.are_about(self, requests: [Request], reports: [Report], waits: Waits) -> Bool {
+  matching.in_order(reports)
+    and (every i in 0..requests.size, j in i..requests.size { requests[i].at <= requests[j].at })
+    and (every request in requests { has_real_order(request.command(), reports, waits) })
+    and (every request in requests { request.stray_order is none or request.order is none })
+    and @asks.size == requests.size
+    and (every i, request in requests { @asks[i] == request.ask_of_device(waits) })
+    and matching.is_sound(@asks, reports, @states.answers, @states.owners)
+    and @states.is_ambiguous.size == requests.size
+    and @states.watchers.size == reports.size
+    and @obeyed_flags.size == reports.size
+    and @in_effect.size == reports.size
+    and every i in 0..requests.size, position in 0..reports.size {
+      if matching.was_awaited(@asks[i], @states.answers[i], reports, position) {
+        @states.owners[position] is not none
+      }
+    }
+}
+
+// Whether the command is what the request at `i` turned out to be. That's stated in terms of the
+// other requests, since the later commands aren't built yet.
+spec fn is_concluded(
+  command: Command,
+  i: Size,
+  requests: [Request],
+  responses: Responses,
+  reports: [Report],
+  waits: Waits,
+  now: Moment,
+) -> Bool {
+  states = responses.states
+  (some(request), some(ask), some(answer), some(had_rival)) = (
+    requests.get(i),
+    responses.asks.get(i),
+    states.answers.get(i),
+    states.is_ambiguous.get(i),
+  ) else return false
+  request.became(command)
+    and is_labeled(command, request, states, i, reports, waits)
+    and is_settled(command, ask, answer, had_rival, reports, waits, now)
+    and has_fitting_outcome(command, waits, now)
+    and request.passed_on_wrong_order(command, requests, states.answers, waits)
+    and match command.outcome {
+      :already_so => request.keeps_excuse(requests, responses.in_effect, reports, waits)
+        and any position in 0..reports.size {
+          is_latest_state(reports, position, command.goal, command.at)
+            and command.at - reports[position].at <= 1h
+        }
+      :failed(:no_response) | :replaced =>
+        (command.outcome is :replaced) == request.gave_way(responses.obeyed_flags, reports, waits)
+      else => true
+    }
+}
+
 // Whether a command has the labels that the two stages gave it, and no other.
 spec fn is_labeled(
   command: Command,
@@ -631,6 +687,13 @@ proof fn wrong_orders_are_commands(
   claim every command in commands {
     if command.wrong_order is some(wrong) { has_last_confirmation(wrong, command, commands, waits) }
   }
+}
+
+// Whether just the reports before `until` were read.
+spec fn KnownStates.is_as_of(self, until: Moment, reports: [Report]) -> Bool {
+  @has_read(reports)
+    and (@next == 0 or reports[@next - 1].at < until)
+    and (@next == reports.size or reports[@next].at >= until)
 }
 
 // Whether each state that's known is its device's last one, among the reports that were read.

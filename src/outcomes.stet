@@ -1,5 +1,138 @@
-// The second stage of linking, which follows each request as far as its device's report.
+// The second stage of linking, which follows each request as far as its device's report, and says
+// how it ended.
 part of commands
+
+// What the devices' reports say about all the requests.
+data Responses {
+  asks: List<Ask>,           // for each request
+  states: Matching,          // of those asks with the reports
+  obeyed_flags: List<Bool>,  // as `flag_obeyed_orders` returns them
+  in_effect: List<Size?>,    // as `requests_in_effect` returns them
+}
+
+fn match_responses(requests: [Request], reports: [Report], waits: Waits) -> Responses {
+  proved require matching.in_order(reports)
+  proved require every i in 0..requests.size, j in i..requests.size {
+    requests[i].at <= requests[j].at
+  }
+
+  asks = requests.map(request => request.ask_of_device(waits))
+  states = matching.pair(asks, reports)
+  obeyed_flags = flag_obeyed_orders(requests, states.answers, reports)
+  in_effect = requests_in_effect(states.owners, reports)
+  Responses { asks, states, obeyed_flags, in_effect }
+}
+
+// Returns the command that each request turned out to be.
+fn conclude_all(
+  requests: [Request],
+  responses: Responses,
+  reports: [Report],
+  waits: Waits,
+  now: Moment,
+) -> List<Command> {
+  proved require responses.are_about(requests, reports, waits)
+  claim result.size == requests.size and every i, command in result {
+    is_concluded(command, i, requests, responses, reports, waits, now)
+  }
+
+  var commands = List<Command>(), known = KnownStates {}
+  for i, request in requests {
+    known.catch_up(reports, request.at)
+    commands.push(conclude(i, requests, responses, known, reports, waits, now))
+  }
+
+  commands
+}
+
+// Returns the command for the request at `i`. It's labeled if either stage matched it in doubt, or
+// if its verdict is in doubt.
+fn conclude(
+  i: Size,
+  requests: [Request],
+  responses: Responses,
+  known: KnownStates,
+  reports: [Report],
+  waits: Waits,
+  now: Moment,
+) -> Command {
+  proved require responses.are_about(requests, reports, waits) and i < requests.size
+  proved require known.is_as_of(requests[i].at, reports)
+  claim is_concluded(result, i, requests, responses, reports, waits, now)
+
+  request = requests[i]
+  states = responses.states
+  verdict = judge(i, requests, responses, known, reports, waits, now)
+  Command {
+    at: request.at,
+    goal: request.goal,
+    phrase: request.phrase,
+    is_correction: request.is_correction,
+    ordered: request.ordered,
+    order: request.order,
+    is_late: request.is_late,
+    repeats: request.repeats,
+    wrong_order: request.stray_order.map(stray => Frozen.of(WrongOrder {
+      state: stray.state,
+      last_confirmation: request.wrong_order_confirmation(
+        stray.state, requests, states.answers, waits,
+      ),
+    })),
+    outcome: verdict.outcome,
+    is_ambiguous: request.has_doubtful_order() or states.is_ambiguous[i] or verdict.is_in_doubt,
+  }
+}
+
+// An outcome is in doubt if it rests on a report that might not have been about this command.
+data Verdict { outcome: Outcome, is_in_doubt: Bool = false }
+
+// Says how the request at `i` ended. The first of these verdicts that applies is the one.
+fn judge(
+  i: Size,
+  requests: [Request],
+  responses: Responses,
+  known: KnownStates,
+  reports: [Report],
+  waits: Waits,
+  now: Moment,
+) -> Verdict {
+  proved require responses.are_about(requests, reports, waits) and i < requests.size
+
+  request = requests[i]
+  if responses.states.answers[i] is some(position) {
+    at = reports[position].at
+    is_in_doubt = request.came_after(at) or request.stray_order is not none
+    return Verdict { outcome: :confirmed(position, at), is_in_doubt }
+  }
+
+  if request.has_time_left(waits, now) { return Verdict { outcome: :waiting } }
+  if request.stray_order is some(stray) {
+    return Verdict { outcome: :failed(:wrong_order(stray.state)), is_in_doubt: stray.is_ambiguous }
+  }
+
+  if known.holds(request.goal, request.at)
+      and not request.loses_excuse(requests, responses.in_effect, reports, waits) {
+    return Verdict { outcome: :already_so }
+  }
+
+  if request.ordered is none { return Verdict { outcome: :failed(:not_sent) } }
+
+  // A device that obeyed a later order instead may go on saying so, and that's no wrong state.
+  is_replaced = request.is_replaced(responses.obeyed_flags, reports, waits)
+  stray_state = responses.states.last_stray(responses.asks[i], reports, position => {
+    is_replaced
+      and responses.in_effect[position] is some(other)
+      and requests[other].supersedes(request)
+  })
+
+  if stray_state is some(stray) {
+    is_in_doubt = stray.is_ambiguous or request.came_after(stray.at)
+    return Verdict { outcome: :failed(:wrong_state(stray.state)), is_in_doubt }
+  }
+
+  if is_replaced { return Verdict { outcome: :replaced } }
+  Verdict { outcome: :failed(:no_response) }
+}
 
 // A command with no order still asks, since the network may have lost only the hub's report.
 fn Request.ask_of_device(self, waits: Waits) -> Ask {
@@ -154,26 +287,12 @@ fn Request.is_replaced(self, obeyed_flags: [Bool], reports: [Report], waits: Wai
   false
 }
 
-// `other_state` is what the device reported in place of the state that was asked for. This also
-// returns whether the outcome rests on a report that might not have been about this command.
-fn Request.explain_silence(self, other_state: Stray?, has_excuse: Bool) -> (Outcome, Bool) {
-  if @stray_order is some(order) {
-    return (:failed(:wrong_order(order.state)), order.is_ambiguous)
-  }
-
-  if has_excuse { return (:already_so, false) }
-  if @ordered is none { return (:failed(:not_sent), false) }
-  other = other_state else return (:failed(:no_response), false)
-  (:failed(:wrong_state(other.state)), other.is_ambiguous or @came_after(other.at))
-}
-
 // Each device's latest state, among the reports before `next`.
 type KnownStates { latest: Map<Text, (Text, Moment)> = Map(), next: Size = 0 }
 
 fn KnownStates.catch_up(edit self, reports: [Report], until: Moment) {
   proved require @has_read(reports) and (@next == 0 or reports[@next - 1].at < until)
-  claim @has_read(reports) and (@next == 0 or reports[@next - 1].at < until)
-  claim @next == reports.size or reports[@next].at >= until
+  claim @is_as_of(until, reports)
 
   while @next < reports.size and reports[@next].at < until {
     report = reports[@next]
