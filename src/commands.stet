@@ -556,58 +556,21 @@ pub fn link(reports: [Report], waits: Waits, now: Moment) -> List<Command> {
   requests = link_orders(reports, waits)
   responses = match_responses(requests, reports, waits)
   commands = conclude_all(requests, responses, reports, waits, now)
-  spec asks = responses.asks
+
+  // These carry what each stage knows of its requests over to the commands.
   spec states = responses.states
-  spec obeyed_flags = responses.obeyed_flags
-  spec in_effect = responses.in_effect
-  prove every said: Report {
-    commands.count(command => was_spoken_as(command, said)) == phrase_count(requests, said)
-  } by {
-    // The prover finds this by itself, but takes most of a minute.
-    count_alike(
-      commands,
-      command => was_spoken_as(command, said),
-      requests,
-      request => was_spoken_as(request.command(), said),
-    )
-  }
-
-  // The prover finds this by itself, but only in its longer search.
-  prove every i in 0..commands.size, position in 0..reports.size {
-    if was_awaited(commands[i], reports, position, waits) {
-      matching.was_awaited(asks[i], states.answers[i], reports, position)
-        and states.owners[position] is some(rival)
-        and rival < commands.size
-        and confirmation(commands[rival]) == position
-        and commands[rival].is_ambiguous
-    }
-  }
-
-  proof turns_are_the_asks(commands, asks, reports, waits)
+  proof commands_keep_phrases(commands, requests)
   proof commands_keep_orders(commands, requests, reports, waits)
-  proof obeyed_orders_are_commands(commands, requests, states.answers, obeyed_flags, reports, waits)
+  proof turns_are_the_asks(commands, responses.asks, reports, waits)
+  proof confirmations_are_answers(commands, responses.asks, states, reports, waits, now)
+  proof obeyed_orders_are_commands(
+    commands, requests, states.answers, responses.obeyed_flags, reports, waits,
+  )
   proof wrong_orders_are_commands(commands, requests, states.answers, waits)
-  proof later_requests_are_commands(commands, requests, states.owners, in_effect, reports, waits)
-  proof commands_compete_as_asks(commands, requests, asks, states, reports, waits)
-  prove every i, command in commands {
-    if requests[i].had_rival or states.is_ambiguous[i] {
-      any position in 0..reports.size {
-        could_own(command, reports, position, waits)
-          and claimant_count(commands, reports, position, waits) > 1
-      }
-    }
-  }
-
-  prove every i, command in commands {
-    if command.outcome is :failed(:wrong_order(_) | :wrong_state(_)) {
-      has_rival = requests[i].has_doubtful_order() or states.is_ambiguous[i]
-      any position in 0..reports.size {
-        is_blamed_on(command, reports, position, waits)
-          and command.is_ambiguous
-            == (has_rival or not is_sure_blame(command, commands, reports, position, waits))
-      }
-    }
-  }
-
+  proof later_requests_are_commands(
+    commands, requests, states.owners, responses.in_effect, reports, waits,
+  )
+  proof commands_compete_as_asks(commands, requests, responses.asks, states, reports, waits)
+  proof labels_have_reasons(commands, requests, responses.asks, states, reports, waits)
   commands
 }

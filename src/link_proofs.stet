@@ -314,6 +314,23 @@ proof fn timers_adopt_nothing(
   claim every request in all { request.adopted_fairly(all, reports, waits) }
 }
 
+// The commands have the phrases that their requests had.
+proof fn commands_keep_phrases(commands: [Command], requests: [Request]) {
+  require requests.size == commands.size
+  require every i, command in commands { requests[i].became(command) }
+  claim every said: Report {
+    commands.count(command => was_spoken_as(command, said)) == phrase_count(requests, said)
+  } by {
+    // The prover finds this by itself, but takes most of a minute.
+    count_alike(
+      commands,
+      command => was_spoken_as(command, said),
+      requests,
+      request => was_spoken_as(request.command(), said),
+    )
+  }
+}
+
 // The commands have the orders that their requests had.
 proof fn commands_keep_orders(
   commands: [Command],
@@ -446,6 +463,46 @@ spec fn is_settled(
     }
 }
 
+// A report confirms the one command that the matcher gave it to, and any other that awaited it is
+// that command's rival.
+proof fn confirmations_are_answers(
+  commands: [Command],
+  asks: [Ask],
+  states: Matching,
+  reports: [Report],
+  waits: Waits,
+  now: Moment,
+) {
+  require asks.size == commands.size,
+    states.is_ambiguous.size == commands.size,
+    matching.is_sound(asks, reports, states.answers, states.owners)
+  require every i, command in commands {
+    is_settled(command, asks[i], states.answers[i], states.is_ambiguous[i], reports, waits, now)
+  }
+
+  require every i in 0..asks.size, position in 0..reports.size {
+    if matching.was_awaited(asks[i], states.answers[i], reports, position) {
+      states.is_ambiguous[i]
+        and states.owners[position] is some(rival)
+        and states.is_ambiguous[rival]
+    }
+  }
+
+  claim every i in 0..commands.size, j in 0..i {
+    confirmation(commands[i]) is none or confirmation(commands[i]) != confirmation(commands[j])
+  }
+
+  claim every i in 0..commands.size, position in 0..reports.size {
+    if was_awaited(commands[i], reports, position, waits) {
+      matching.was_awaited(asks[i], states.answers[i], reports, position)
+        and states.owners[position] is some(rival)
+        and rival < commands.size
+        and confirmation(commands[rival]) == position
+        and commands[rival].is_ambiguous
+    }
+  }
+}
+
 // The commands that are waiting for each report are those that its stage counted.
 proof fn commands_compete_as_asks(
   commands: [Command],
@@ -495,6 +552,65 @@ proof fn commands_compete_as_asks(
           == matching.watcher_count(asks, states.answers, reports, position)
     }
   }
+}
+
+// A rival in either stage is another command that could own a report, and a wrong order or state
+// is in doubt unless it can only be about that command.
+proof fn labels_have_reasons(
+  commands: [Command],
+  requests: [Request],
+  asks: [Ask],
+  states: Matching,
+  reports: [Report],
+  waits: Waits,
+) {
+  require requests.size == commands.size,
+    asks.size == commands.size,
+    states.is_ambiguous.size == commands.size,
+    states.watchers.size == reports.size,
+    matching.is_sound(asks, reports, states.answers, states.owners)
+  require every i, command in commands {
+    requests[i].became(command)
+      and confirmation(command) == states.answers[i]
+      and asks[i] == requests[i].ask_of_device(waits)
+      and requests[i].is_judged(requests, reports, waits)
+      and is_labeled(command, requests[i], states, i, reports, waits)
+  }
+
+  require every i in 0..asks.size {
+    states.is_ambiguous[i] == any position in 0..reports.size {
+      matching.could_take(asks[i], states.answers[i], reports, position)
+        and matching.taker_count(asks, states.answers, reports, position) > 1
+    }
+  }
+
+  require every position in 0..reports.size {
+    if states.owners[position] is none {
+      states.watchers[position] == matching.watcher_count(asks, states.answers, reports, position)
+    }
+  }
+
+  claim every i, command in commands {
+    if requests[i].had_rival or states.is_ambiguous[i] {
+      any position in 0..reports.size {
+        could_own(command, reports, position, waits)
+          and claimant_count(commands, reports, position, waits) > 1
+      }
+    }
+  }
+
+  claim every i, command in commands {
+    if command.outcome is :failed(:wrong_order(_) | :wrong_state(_)) {
+      has_rival = requests[i].has_doubtful_order() or states.is_ambiguous[i]
+      any position in 0..reports.size {
+        is_blamed_on(command, reports, position, waits)
+          and command.is_ambiguous
+            == (has_rival or not is_sure_blame(command, commands, reports, position, waits))
+      }
+    }
+  }
+
+  commands_compete_as_asks(commands, requests, asks, states, reports, waits)
 }
 
 // Orders that were obeyed in turn are asks that were answered in turn.
