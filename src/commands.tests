@@ -223,6 +223,12 @@ test "a repeat replaces an order if it's sent during that order's wait, and obey
   expect outcomes("{down}; 6 {up}; 7 sent bed down")[1] == :failed(:no_response)
 }
 
+test "a device that obeys a repeat of an earlier order loses its excuse, but isn't blamed" {
+  earlier = "0 state lamp on; 8 heard lamp off; 8 sent lamp off"
+  rest = "10 heard lamp on; 10 sent lamp on; 11 sent lamp off; 14 state lamp off"
+  expect outcomes("{earlier}; {rest}; 16 state lamp off")[1] == :replaced
+}
+
 test "whatever is reported, marking commands as corrections changes no link" (
   steps: List<Step>,
   seconds_later: u8,
@@ -285,6 +291,14 @@ fn expect_fair_links(reports: [Report]) {
     was_sent: command.ordered is not none,
     answer: if command.outcome is :confirmed(_, at) { at } else { none },
   })
+
+  // The matcher relies on this.
+  for i, wait in for_device {
+    if wait.was_sent { continue }
+    expect for_device[..i].all(
+      earlier => earlier.expected != wait.expected or earlier.end <= wait.end
+    )
+  }
 
   expect_fair_shares(for_hub, reports)
   expect_fair_shares(for_device, reports)

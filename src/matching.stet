@@ -152,7 +152,8 @@ pub spec fn asks_in_order(asks: [Ask]) -> Bool {
 }
 
 // Answers as many asks as it can. That relies on there being no ask without priority whose deadline
-// is before that of an earlier, like one.
+// is before that of an earlier, like one. Every ask of the hub has priority, and
+// `Request.ask_of_device` says why that holds for the asks of a device.
 pub fn pair(asks: [Ask], reports: [Report]) -> Matching {
   proved require in_order(reports) and asks_in_order(asks)
   claim is_sound(asks, reports, result.answers, result.owners)

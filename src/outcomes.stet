@@ -135,6 +135,11 @@ fn judge(
 }
 
 // A command with no order still asks, since the network may have lost only the hub's report.
+//
+// Its deadline is never before that of an earlier, like request, as `matching.pair` needs. That
+// one's deadline could only be later if its order was sent after these words. But such an order
+// would fit this request too, and whether it's timely or late, the latest request is served first.
+// So this one wouldn't be without an order.
 fn Request.ask_of_device(self, waits: Waits) -> Ask {
   Ask {
     expected: :reported(@goal),
@@ -208,11 +213,16 @@ fn Request.loses_excuse(
   false
 }
 
+// Whether this was first given after the other. The excuse goes by this, and so passes over
+// repeats. An earlier order was already on its way when the other was given, however often it's
+// repeated. So if the device obeys it, the other may have had something to change after all.
 fn Request.follows(self, other: Request) -> Bool {
   if @order is some(own) and other.order is some(theirs) { own > theirs } else { @at > other.at }
 }
 
-// Whether this followed the other, or its order was repeated after the other's.
+// Whether this followed the other, or its order was repeated after the other's. "Replaced" goes by
+// this, since it only asks whether the device obeyed something that it was told later. To a device,
+// a repeat is as new as any order.
 fn Request.supersedes(self, other: Request) -> Bool {
   @follows(other) or (@repeats.last() is some(own) and other.order is some(theirs) and own > theirs)
 }
