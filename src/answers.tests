@@ -1,20 +1,11 @@
 import time
 import zone { Zone }
-import ./commands { Command, Waits }
+import ./asking { answer_about, ask, entries_for, on_day }
+import ./commands { Waits }
 import ./mishearings
 import ./questions { Topic }
 import ./reports { Report }
-import ./stories { Step, reports_of, second, story }
-
-fn answer_on(day: time.Day, topic: Topic, text: Str, local: Zone = Zone.new_utc()) -> List<Text> {
-  date = time.Date { year: 1970, month: 1, day }
-  period = Period { first: date, last: date }
-  settings = Settings { waits: Waits {}, retry_gap: 30s, zone: local }
-  diary = Diary(story(text), period, settings, second(999_999.0))
-  copy answer(Question { topic, period }, diary, settings)[1..]
-}
-
-fn ask(topic: Topic, text: Str) -> List<Text> { answer_on(1, topic, text) }
+import ./stories { Step, commands_of, reports_of, second, soon_after, story, tasks_of }
 
 const struggle = """
   0 garbled lamb on;
@@ -50,16 +41,16 @@ test "the diary tells each attempt's story, and labels the ambiguous ones" {
 test "a task that crosses midnight is whole, on the local day that it began" {
   paris = zone.parse_posix("CET-1") else panic("not a zone")
   text = "82790 heard lamp on; 82815 heard lamp on; 82816 state lamp on"
-  expect answer_on(1, :diary, text, paris)[0]
+  expect answer_about(:diary, story(text), on_day(1), local: paris)[0]
     == "1970-01-01 23:59:50, lamp on: done in 26.0 seconds, 2 attempts."
-  expect answer_on(2, :diary, text, paris) == ["Nothing to report."]
+  expect answer_about(:diary, story(text), on_day(2), local: paris) == ["Nothing to report."]
 }
 
 test "what begins at the stroke of midnight belongs to the new day alone" {
   text = "86400 heard lamp on; 86400 sent lamp on; 86401 state lamp on"
-  expect answer_on(1, each(Topic.all), text) == ["Nothing to report."]
-  expect answer_on(2, :summary, text)[0] == "1 task, with 1 attempt."
-  expect answer_on(2, :devices, text) == ["lamp: obeyed 1 order of 1, typically in 1.0 seconds."]
+  expect ask(each(Topic.all), text, day: 1) == ["Nothing to report."]
+  expect ask(:summary, text, day: 2)[0] == "1 task, with 1 attempt."
+  expect ask(:devices, text, day: 2) == ["lamp: obeyed 1 order of 1, typically in 1.0 seconds."]
 }
 
 test "an answer begins with the days that it covers" {
@@ -70,16 +61,16 @@ test "an answer begins with the days that it covers" {
 }
 
 test "a command that still has time is blamed in no answer" {
-  text = "999990 heard lamp on; 999991 sent lamp on"
-  expect answer_on(12, :diary, text) == [
-    "1970-01-12 13:46:30, lamp on: still waiting, 1 attempt.",
+  (text, now) = ("0 heard lamp on; 1 sent lamp on", second(9.0))
+  expect ask(:diary, text, now: now) == [
+    "1970-01-01 00:00:00, lamp on: still waiting, 1 attempt.",
     `  1. "lamp on", taken as lamp on: still waiting.`,
   ]
-  expect answer_on(12, :summary, text) == ["1 task, with 1 attempt.", "Still waiting: 1 task."]
-  expect answer_on(12, :failures, text) == ["Nothing to report."]
-  expect answer_on(12, :times, text)
+  expect ask(:summary, text, now: now) == ["1 task, with 1 attempt.", "Still waiting: 1 task."]
+  expect ask(:failures, text, now: now) == ["Nothing to report."]
+  expect ask(:times, text, now: now)
     == ["lamp on: 0 tasks done of 1, in 1 attempt. Still waiting: 1 task."]
-  expect answer_on(12, :devices, text)
+  expect ask(:devices, text, now: now)
     == ["lamp: obeyed 0 orders of 1.", "  1 time, it was already in that state or still has time."]
 }
 
@@ -163,8 +154,8 @@ test "a task that lost its report to a rival is labeled in the times" {
 }
 
 test "a task that hasn't failed isn't ranked as the slowest" {
-  text = "999900 heard fan on; 999909 state fan on; 999990 heard lamp on"
-  expect answer_on(12, :times, text).map(line => line.cut(':').0) == ["fan on", "lamp on"]
+  (text, now) = ("0 heard fan on; 9 state fan on; 90 heard lamp on", second(99.0))
+  expect ask(:times, text, now: now).map(line => line.cut(':').0) == ["fan on", "lamp on"]
 }
 
 test "phrases that were garbled or reversed are counted, with what he said next" {
@@ -214,11 +205,6 @@ test "a misheard name may be corrected after midnight" {
 
 test "a plain repetition isn't a confusion" {
   expect ask(:phrases, "0 heard fan on; 3 heard fan on") == ["Nothing to report."]
-}
-
-// The diary's lines, without the time of a task that began at 0.
-fn entries_for(text: Str) -> List<Text> {
-  ask(:diary, text).map(line => line.replace("1970-01-01 00:00:00, ", ""))
 }
 
 fn lamp_on_once(ending: Str, fate: Str) -> List<Text> {
@@ -334,16 +320,12 @@ test "whatever is reported, the answers tell of each try, failure and doubt once
   seconds_later: u8,
 ) {
   reports = reports_of(steps)
-  now = (reports.last()?.at else Moment.epoch()) + Duration.from_seconds(seconds_later % 32)
-  day = time.Date { year: 1970, month: 1, day: 1 }
-  period = Period { first: day, last: time.Date { ..day, month: 12 } }
-  settings = Settings { waits: Waits {}, retry_gap: 30s, zone: Zone.new_utc() }
-  diary = Diary(reports, period, settings, now)
-  [summary_lines, failures, phrases, devices, times, told] = Topic.all.map(
-    topic => copy answer(Question { topic, period }, diary, settings)[1..]
-  ) else panic("a new topic")
+  now = soon_after(reports, seconds_later)
+  period = Period { ..on_day(1), last: time.Date { year: 1970, month: 12, day: 1 } }
+  [summary_lines, failures, phrases, devices, times, told] =
+    Topic.all.map(topic => answer_about(topic, reports, period, now)) else panic("a new topic")
 
-  linked = commands.link(reports, Waits {}, now)
+  linked = commands_of(reports, now: now)
   misheard = mishearings.find(reports)
   spoken = linked.filter(command => {
     command.phrase is some(phrase) and misheard.all(mistake => mistake.phrase != phrase)
@@ -394,9 +376,9 @@ test "whatever is reported, each answer that counts says how much is in doubt or
   seconds_later: u8,
 ) {
   reports = reports_of(steps)
-  now = (reports.last()?.at else Moment.epoch()) + Duration.from_seconds(seconds_later % 32)
-  linked = commands.link(reports, Waits {}, now)
-  tasks = struggles.find_tasks(reports, linked, 30s)
+  now = soon_after(reports, seconds_later)
+  linked = commands_of(reports, now: now)
+  tasks = tasks_of(reports, now: now)
 
   orders = linked.filter(command => command.ordered is not none)
   expect total_ambiguous(rankings.devices(orders, Map()))
@@ -416,9 +398,8 @@ test "whatever is reported, each answer that counts says how much is in doubt or
 // An order that belongs to no phrase is a command of its own, so those are the hub's wrong orders.
 test "whatever is reported, a success says truly what the hub did" (steps: List<Step>) {
   reports = reports_of(steps)
-  linked = commands.link(reports, Waits {}, second(999_999.0))
-  told = struggles.find_tasks(reports, linked, 30s)
-    .flat_map(task => entries.describe(task, Zone.new_utc()))
+  linked = commands_of(reports)
+  told = tasks_of(reports).flat_map(task => entries.describe(task, Zone.new_utc()))
   misheard = mishearings.find(reports)
   for command in linked {
     phrase = command.phrase else continue
@@ -474,9 +455,9 @@ test "a command that he corrects failed at the recognizer, whatever its device d
 }
 
 test "it's called misheard at once, though its device still has time" {
-  text = "999993 heard fan on; 999993.1 sent fan on; {obeyed(999_997, "correction", "lamp on")}"
-  expect answer_on(12, :diary, text) == [
-    "1970-01-12 13:46:33, lamp on: done in 5.0 seconds, 2 attempts.",
+  (text, now) = (ordered(0, "fan on") + obeyed(4, "correction", "lamp on"), second(6.0))
+  expect ask(:diary, text, now: now) == [
+    "1970-01-01 00:00:00, lamp on: done in 5.0 seconds, 2 attempts.",
     fan_misheard,
     "  2. {lamp_corrected}",
   ]
@@ -560,8 +541,8 @@ test "a phrase that wasn't understood goes with the misheard attempt after it" {
 test "a misheard attempt sets its task's day" {
   text = obeyed(86_398, "heard", "fan on") + obeyed(86_402, "correction", "lamp on")
   expect ask(:diary, text)[0] == "1970-01-01 23:59:58, lamp on: done in 5.0 seconds, 2 attempts."
-  expect answer_on(2, :diary, text) == ["Nothing to report."]
-  expect answer_on(2, :devices, text) == ["lamp: obeyed 1 order of 1, typically in 0.9 seconds."]
+  expect ask(:diary, text, day: 2) == ["Nothing to report."]
+  expect ask(:devices, text, day: 2) == ["lamp: obeyed 1 order of 1, typically in 0.9 seconds."]
 }
 
 const fan_taken_back = """
@@ -629,15 +610,10 @@ test "whatever is reported, `devices` says the same without the marks of correct
   steps: List<Step>,
   seconds_later: u8,
 ) {
-  unmarked = steps.map(step => Step { ..step, is_correction: false })
-  now = Moment.epoch()
-    + steps.sum(step => step.pause.time)
-    + Duration.from_seconds(seconds_later % 32)
-  day = time.Date { year: 1970, month: 1, day: 1 }
-  question = Question { topic: :devices, period: Period { first: day, last: day } }
-  settings = Settings { waits: Waits {}, retry_gap: 30s, zone: Zone.new_utc() }
-  expect answer(question, Diary(reports_of(steps), question.period, settings, now), settings)
-    == answer(question, Diary(reports_of(unmarked), question.period, settings, now), settings)
+  marked = reports_of(steps)
+  plain = reports_of(steps.map(step => Step { ..step, is_correction: false }))
+  now = soon_after(plain, seconds_later)
+  expect answer_about(:devices, marked, now: now) == answer_about(:devices, plain, now: now)
 }
 
 // As `obeyed`, where the device's report has a signal.
@@ -687,17 +663,17 @@ test "a reading belongs to the day of its report, and not that of its order" {
     86459.5 heard lamp off; 86459.6 sent lamp off; 86460.5 state lamp off with -65
     """
   entry = "lamp: obeyed 1 order of 1, typically in 0.9 seconds."
-  expect answer_on(1, :devices, text) == [entry]
-  expect answer_on(2, :devices, text)
+  expect ask(:devices, text, day: 1) == [entry]
+  expect ask(:devices, text, day: 2)
     == [entry, "  Signal: typically -85 dBm, and at worst -85 dBm, from 2 readings. That's weak."]
 }
 
 test "a reading at the stroke of midnight belongs to the new day alone" {
   text =
     "0 sent lamp on; 0 state lamp on with 0; 86400 sent lamp off; 86400 state lamp off with -120"
-  expect answer_on(1, :devices, text)[1..]
+  expect ask(:devices, text, day: 1)[1..]
     == ["  Signal: typically 0 dBm, and at worst 0 dBm, from 1 reading."]
-  expect answer_on(2, :devices, text)[1..]
+  expect ask(:devices, text, day: 2)[1..]
     == ["  Signal: typically -120 dBm, and at worst -120 dBm, from 1 reading. That's weak."]
 }
 
@@ -721,22 +697,11 @@ test "whatever is reported around midnight, signals only add each listed device'
   offset = 24h - Duration.from_seconds(seconds_before % 64)
   reports = reports_of(steps).map(report => Report { ..report, at: report.at + offset })
   plain = reports.map(report => Report { ..report, signal: none })
-  settings = Settings { waits: Waits {}, retry_gap: 30s, zone: Zone.new_utc() }
-  for day in [1, 2] {
-    date = time.Date { year: 1970, month: 1, day }
-    period = Period { first: date, last: date }
-    own = reports.filter(report => Zone.new_utc().to_local(report.at).date == date)
+  for period in [on_day(1), on_day(2)] {
+    own = reports.filter(report => Zone.new_utc().to_local(report.at).date == period.first)
     for topic in Topic.all {
-      [given, before] = [reports, plain].map(these => {
-        answer(
-          Question { topic, period },
-          Diary(these, period, settings, second(999_999.0)),
-          settings,
-        )
-      }) else panic("two answers")
-
       var expected = List<Text>(), ending = List<Text>()
-      for line in before {
+      for line in answer_about(topic, plain, period) {
         if topic is :devices and line.cut_text(": obeyed") is (target, some(_)) {
           expected.append(ending)
           ending = signal_lines(target, own)
@@ -745,7 +710,7 @@ test "whatever is reported around midnight, signals only add each listed device'
         expected.push(line)
       }
 
-      expect given == expected + ending
+      expect answer_about(topic, reports, period) == expected + ending
     }
   }
 }
@@ -786,7 +751,7 @@ test "nor is it done if he took the mistake back after he corrected it" {
 }
 
 test "a mistake from before midnight undoes a success after it" {
-  expect answer_on(2, :diary, slow_mistake(86_397))
+  expect ask(:diary, slow_mistake(86_397), day: 2)
     == ["1970-01-02 00:00:01, fan off: not done, 1 attempt.", fan_off_undone]
 }
 
@@ -978,28 +943,22 @@ test "of several wrong orders for one try, only the last can undo a success" {
   ]
 }
 
-// The diary's lines, where a device has a minute to report.
-fn patient_entries(text: Str) -> List<Text> {
-  reports = story(text)
-  linked = commands.link(reports, Waits { device: 60s }, second(999_999.0))
-  struggles.find_tasks(reports, linked, 30s)
-    .flat_map(task => entries.describe(task, Zone.new_utc()))
-}
-
 test "a task isn't done if the device then obeys a command from an earlier task" {
   tries = ordered(0, "blinds open") + ordered(35, "blinds shut")
-  expect patient_entries("{tries} 40 state blinds shut; 50 state blinds open") == [
-    "1970-01-01 00:00:00, blinds open: done in 50.0 seconds, 1 attempt.",
-    try_line(1, "blinds open", "confirmed."),
-    "1970-01-01 00:00:35, blinds shut: not done, 1 attempt.",
-    try_line(1, "blinds shut", "confirmed."),
-  ]
-  expect patient_entries("{tries} 40 state blinds open; 50 state blinds shut") == [
-    "1970-01-01 00:00:00, blinds open: done in 40.0 seconds, 1 attempt.",
-    try_line(1, "blinds open", "confirmed."),
-    "1970-01-01 00:00:35, blinds shut: done in 15.0 seconds, 1 attempt.",
-    try_line(1, "blinds shut", "confirmed."),
-  ]
+  expect entries_for("{tries} 40 state blinds shut; 50 state blinds open", Waits { device: 60s })
+    == [
+      "blinds open: done in 50.0 seconds, 1 attempt.",
+      try_line(1, "blinds open", "confirmed."),
+      "1970-01-01 00:00:35, blinds shut: not done, 1 attempt.",
+      try_line(1, "blinds shut", "confirmed."),
+    ]
+  expect entries_for("{tries} 40 state blinds open; 50 state blinds shut", Waits { device: 60s })
+    == [
+      "blinds open: done in 40.0 seconds, 1 attempt.",
+      try_line(1, "blinds open", "confirmed."),
+      "1970-01-01 00:00:35, blinds shut: done in 15.0 seconds, 1 attempt.",
+      try_line(1, "blinds shut", "confirmed."),
+    ]
 }
 
 test "that command may be from the day before" {
@@ -1007,5 +966,5 @@ test "that command may be from the day before" {
     86390 heard blinds open; 86408 sent blinds open; {obeyed(86_421, "heard", "blinds shut")}
     86425 state blinds open
     """
-  expect answer_on(2, :diary, text)[0] == "1970-01-02 00:00:21, blinds shut: not done, 1 attempt."
+  expect ask(:diary, text, day: 2)[0] == "1970-01-02 00:00:21, blinds shut: not done, 1 attempt."
 }

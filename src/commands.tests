@@ -1,10 +1,12 @@
-import ./stories { Step, reports_of, second, selections, story }
-
-fn linked(text: Str, now: F64 = 9_999.0) -> List<Command> {
-  link(story(text), Waits {}, second(now))
+import ./stories {
+  Step, after_every_wait, commands_of, reports_of, second, selections, soon_after, story,
 }
 
-fn outcomes(text: Str, now: F64 = 9_999.0) -> List<Outcome> {
+fn linked(text: Str, now: Moment = after_every_wait) -> List<Command> {
+  commands_of(story(text), now: now)
+}
+
+fn outcomes(text: Str, now: Moment = after_every_wait) -> List<Outcome> {
   linked(text, now).map(command => command.outcome)
 }
 
@@ -53,9 +55,9 @@ test "the device's time runs from the hub's order" {
 }
 
 test "nothing is blamed while there's still time" {
-  expect outcomes("0 heard lamp on; 1 sent lamp on", now: 21.0) == [:waiting]
-  expect outcomes("0 heard lamp on; 1 sent lamp on", now: 21.5) == [:failed(:no_response)]
-  expect outcomes("0 heard lamp on; 1 sent lamp off", now: 20.0) == [:waiting, :waiting]
+  expect outcomes("0 heard lamp on; 1 sent lamp on", now: second(21.0)) == [:waiting]
+  expect outcomes("0 heard lamp on; 1 sent lamp on", now: second(21.5)) == [:failed(:no_response)]
+  expect outcomes("0 heard lamp on; 1 sent lamp off", now: second(20.0)) == [:waiting, :waiting]
 }
 
 test "the hub has its time even if that's longer than a device's" {
@@ -202,7 +204,8 @@ test "an order is replaced by one that's sent up to the end of its wait, and obe
   expect outcomes("0 sent bed up; 20 sent bed down; 39 state bed down")[0] == :replaced
   expect outcomes("0 sent bed up; 20.001 sent bed down; 21 state bed down")[0]
     == :failed(:no_response)
-  expect outcomes("0 sent bed up; 2 sent bed down; 6 state bed down", now: 20.0)[0] == :waiting
+  expect outcomes("0 sent bed up; 2 sent bed down; 6 state bed down", now: second(20.0))[0]
+    == :waiting
 }
 
 test "an order isn't replaced by an earlier one, another device's, or one that wasn't reported" {
@@ -235,7 +238,7 @@ test "whatever is reported, marking commands as corrections changes no link" (
 ) {
   marked = reports_of(steps)
   plain = reports_of(steps.map(step => Step { ..step, is_correction: false }))
-  now = (plain.last()?.at else Moment.epoch()) + Duration.from_seconds(seconds_later % 32)
+  now = soon_after(plain, seconds_later)
   expect link(marked, Waits {}, now).map(command => Command { ..command, is_correction: false })
     == link(plain, Waits {}, now)
 }
@@ -276,7 +279,7 @@ fn expect_fair_shares(waits: [Wait], reports: [Report]) {
 }
 
 fn expect_fair_links(reports: [Report]) {
-  all = link(reports, Waits {}, second(999_999.0))
+  all = commands_of(reports)
   for_hub = all.filter(command => command.phrase is not none).map(command => Wait {
     expected: :sent(command.goal),
     start: command.at - 500ms,
@@ -371,7 +374,7 @@ fn is_mere_repeat(position: Int, command: Command, all: [Command], reports: [Rep
 }
 
 fn expect_harmless_repeats(reports: [Report]) {
-  all = link(reports, Waits {}, second(999_999.0))
+  all = commands_of(reports)
   positions = List.filled_by(reports.size, position => position)
   for i, command in all {
     strays = positions.filter(position => {
@@ -387,7 +390,7 @@ fn expect_harmless_repeats(reports: [Report]) {
     if repeats.is_empty() { continue }
 
     rest = positions.filter(position => not repeats.has(position)).map(kept => reports[kept])
-    without = link(rest, Waits {}, second(999_999.0))[i]
+    without = commands_of(rest)[i]
     if without.outcome is :replaced | :already_so or command.outcome is :replaced | :already_so {
       expect command.outcome == without.outcome and command.is_ambiguous == without.is_ambiguous
     }

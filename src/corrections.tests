@@ -1,12 +1,9 @@
-import ./commands { Waits }
 import ./mishearings
-import ./stories { Kind, Step, reports_of, second, story }
-import ./struggles
+import ./stories { Kind, Step, reports_of, story, tasks_of }
 
 // Each misheard phrase and what he meant, in order of time, with a "?" if it's ambiguous.
 fn misheard(text: Str) -> List<Text> {
-  reports = story(text)
-  struggles.find_tasks(reports, commands.link(reports, Waits {}, second(9_999.0)), 30s)
+  tasks_of(story(text))
     .flat_map(task => task.attempts)
     .sorted_by(attempt => attempt.at)
     .filter_map(attempt => {
@@ -71,11 +68,7 @@ test "phrases at the same moment count in the diary's order" {
 fn expect_plain_model(steps: [Step]) {
   reports = reports_of(steps)
   expected = mishearings.find(reports)
-  for task in struggles.find_tasks(
-    reports,
-    commands.link(reports, Waits {}, second(999_999.0)),
-    30s,
-  ) {
+  for task in tasks_of(reports) {
     for attempt in task.attempts {
       mistake = expected.first_where(mistake => mistake.phrase == attempt.phrase) else {
         expect attempt.mishearing is none

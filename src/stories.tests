@@ -2,7 +2,12 @@
 // Each begins with its time in seconds. The phrase for a command is its target and its state.
 // "4 correction lamp on" is a correction, whose phrase is "no i said lamp on".
 // "1 state lamp on with -71" has a signal.
+import ./commands { Command, Waits }
 import ./reports { Event, Goal, Report, Signal }
+import ./struggles { Ending, Task }
+
+// No story comes near this time, so by then nothing is still waiting.
+pub const after_every_wait = Moment.epoch() + 24h * 365
 
 pub fn second(seconds: F64) -> Moment {
   Moment.epoch() + (Duration.from_float_seconds(seconds) else panic("not a time"))
@@ -15,6 +20,32 @@ pub fn story(text: Str) -> List<Report> {
     at = second(time.to_float() else panic("no time"))
     Report { at, event: event(what), signal: given.map(number => signal(number)) }
   })
+}
+
+pub fn commands_of(
+  reports: [Report],
+  waits: Waits = Waits {},
+  now: Moment = after_every_wait,
+) -> List<Command> {
+  commands.link(reports, waits, now)
+}
+
+pub fn tasks_of(
+  reports: [Report],
+  waits: Waits = Waits {},
+  now: Moment = after_every_wait,
+) -> List<Task> {
+  struggles.find_tasks(reports, commands_of(reports, waits, now), struggles.default_retry_gap)
+}
+
+// How each of the story's tasks ended.
+pub fn endings(text: Str, now: Moment = after_every_wait) -> List<Ending> {
+  tasks_of(story(text), now: now).map(task => task.ending())
+}
+
+// A time after the last report, at which some commands may still be waiting.
+pub fn soon_after(reports: [Report], seconds: u8) -> Moment {
+  (reports.last()?.at else Moment.epoch()) + Duration.from_seconds(seconds % 32)
 }
 
 // Every story that can be made by leaving out some of these lines.

@@ -1,17 +1,9 @@
-import ./commands { Waits }
-import ./stories { Pause, Step, reports_of, second, story }
-
-fn tasks_in(text: Str, now: F64 = 9_999.0) -> List<Task> {
-  reports = story(text)
-  find_tasks(reports, commands.link(reports, Waits {}, second(now)), default_retry_gap)
-}
+import ./stories { Pause, Step, commands_of, endings, reports_of, second, story, tasks_of }
 
 fn phrases(text: Str) -> Text {
-  tasks_in(text).map(task => task.attempts.map(attempt => attempt.phrase).join(", ")).join(" | ")
-}
-
-fn endings(text: Str, now: F64 = 9_999.0) -> List<Ending> {
-  tasks_in(text, now).map(task => task.ending())
+  tasks_of(story(text))
+    .map(task => task.attempts.map(attempt => attempt.phrase).join(", "))
+    .join(" | ")
 }
 
 test "three tries at the same thing are one task with three attempts" {
@@ -75,14 +67,14 @@ test "an undone success doesn't count when he later finds the device in that sta
 
 test "a task whose success was undone waits while another try at it has time" {
   text = "0 heard lamp on; 2 heard lamp off; 4 heard lamp on; 6 state lamp on; 8 state lamp off"
-  expect endings(text, now: 20.0) == [:waiting]
-  expect endings(text, now: 20.5) == [:not_done]
+  expect endings(text, now: second(20.0)) == [:waiting]
+  expect endings(text, now: second(20.5)) == [:not_done]
 }
 
 test "a wrong order undoes a success even while its own try has time" {
   text = "0 heard lamp on; 0 sent lamp off; 6 heard lamp on; 7 state lamp on; 9 state lamp off"
-  expect endings(text, now: 20.0) == [:waiting]
-  expect endings(text, now: 20.5) == [:not_done]
+  expect endings(text, now: second(20.0)) == [:waiting]
+  expect endings(text, now: second(20.5)) == [:not_done]
 }
 
 test "a wrong order that the hub sent twice undoes a success, whichever the device obeyed" {
@@ -108,7 +100,7 @@ test "a task is done when a slow device first reports" {
 }
 
 test "a task may be waiting, or have nothing to do" {
-  expect endings("0 heard lamp on", now: 3.0) == [:waiting]
+  expect endings("0 heard lamp on", now: second(3.0)) == [:waiting]
   expect endings("0 state lamp on; 9 heard lamp on") == [:already_so]
 }
 
@@ -116,7 +108,8 @@ test "phrases that weren't understood join the command that follows, as a labele
   text = "0 garbled lamb; 20 garbled ramp; 40 heard lamp on; 41 state lamp on"
   expect phrases(text) == "lamb, ramp, lamp on"
   expect endings(text) == [:done(41s)]
-  expect tasks_in(text)[0].attempts.map(attempt => attempt.is_ambiguous()) == [true, true, false]
+  expect tasks_of(story(text))[0].attempts.map(attempt => attempt.is_ambiguous())
+    == [true, true, false]
 }
 
 test "a phrase that wasn't understood continues a failure, and not a success" {
@@ -154,8 +147,7 @@ fn plain_target(all: [Attempt], i: Int) -> Text? {
 }
 
 fn expect_plain_guesses(steps: [Step]) {
-  reports = reports_of(steps)
-  all = find_tasks(reports, commands.link(reports, Waits {}, second(999_999.0)), 30s)
+  all = tasks_of(reports_of(steps))
     .flat_map(task => task.attempts)
     .sorted_by(attempt => (attempt.at, attempt.command is not none, attempt.phrase.to_int() else 0))
   for i, attempt in all { expect attempt.target == plain_target(all, i) }
@@ -198,8 +190,8 @@ test "whatever is reported, each phrase is in one task, and a done task has its 
   steps: List<Step>,
 ) {
   reports = reports_of(steps)
-  linked = commands.link(reports, Waits {}, second(999_999.0))
-  found = find_tasks(reports, linked, default_retry_gap)
+  linked = commands_of(reports)
+  found = tasks_of(reports)
 
   var spoken = List<Text>()
   for i, step in steps {
@@ -247,7 +239,7 @@ test "a misheard attempt only undoes a success if the task's own device obeys it
 test "a misheard attempt doesn't keep a task waiting" {
   undone =
     "0 heard lamp off; 1 heard fan on; 2 correction lamp on; 4 state lamp on; 6 state lamp off"
-  expect endings(undone, now: 7.0) == [:not_done]
+  expect endings(undone, now: second(7.0)) == [:not_done]
 }
 
 // "fan on" is misheard, so it's in the lamp's task, which comes first.
@@ -282,8 +274,8 @@ test "of commands at the same moment, the one that was saved first was spoken be
 
 test "a task that was undone so waits while another try at it has time" {
   text = "{fan_for_lamp}; 4 heard fan off; 6 heard fan off; 7 state fan off; 8 state fan on"
-  expect endings(text, now: 24.0)[1] == :waiting
-  expect endings(text, now: 24.5)[1] == :not_done
+  expect endings(text, now: second(24.0))[1] == :waiting
+  expect endings(text, now: second(24.5))[1] == :not_done
 }
 
 test "a misheard command undoes a success, though one for the task's own state lands later still" {

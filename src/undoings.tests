@@ -2,7 +2,9 @@ import ./commands { Command, Outcome, Waits }
 import ./corrections { Mishearing }
 import ./mishearings
 import ./reports { Goal, Report }
-import ./stories { Step, reports_of, second, selections, story }
+import ./stories {
+  Step, after_every_wait, commands_of, reports_of, second, selections, story, tasks_of,
+}
 import ./struggles { Task }
 
 // The orders for that device that nobody spoke, in the hub's time for a command that had none. The
@@ -39,10 +41,10 @@ fn lasting_successes(task: Task, linked: [Command], misheard: [Text?]) -> List<M
 }
 
 // Each phrase has to be unlike the others.
-fn expect_plain_model(reports: [Report], waits: Waits = Waits {}, now: Moment = second(999_999.0)) {
-  linked = commands.link(reports, waits, now)
+fn expect_plain_model(reports: [Report], waits: Waits = Waits {}, now: Moment = after_every_wait) {
+  linked = commands_of(reports, waits, now)
   misheard = mishearings.find(reports).map(mistake => some(mistake.phrase))
-  for task in struggles.find_tasks(reports, linked, 30s) {
+  for task in tasks_of(reports, waits, now) {
     times = lasting_successes(task, linked, misheard).map(at => max(at - task.began(), 0s))
     if task.ending() is :done(took) { expect times.has(took) } else { expect times.is_empty() }
   }
@@ -70,7 +72,7 @@ test "so are they for any of these reports, at once and when every wait is over"
     "46 heard lamp on",
     "47 state lamp on",
   ]
-  now = second(each(48.0, 999.0))
+  now = each(second(48.0), after_every_wait)
   for chosen in selections(lines) {
     expect_plain_model(numbered(story(chosen)), Waits { device: 60s }, now)
   }
