@@ -1,11 +1,16 @@
 import time
 import zone { Zone }
-import ./asking { answer_about, ask, entries_for, on_day }
+import ./asking {
+  answer_about, ask, correction_line, doubtful_silence, doubtful_success, entries_for, guess_line,
+  lamp_on_once, on_day, success, try_line, was_already_so, was_misheard, was_replaced,
+}
 import ./commands { Waits }
 import ./mishearings
 import ./questions { Topic }
 import ./reports { Report }
-import ./stories { Step, commands_of, reports_of, second, soon_after, story, tasks_of }
+import ./stories {
+  Step, commands_of, corrected, obeyed, ordered, reports_of, second, soon_after, story, tasks_of,
+}
 
 const struggle = """
   0 garbled lamb on;
@@ -64,7 +69,7 @@ test "a command that still has time is blamed in no answer" {
   (text, now) = ("0 heard lamp on; 1 sent lamp on", second(9.0))
   expect ask(:diary, text, now: now) == [
     "1970-01-01 00:00:00, lamp on: still waiting, 1 attempt.",
-    `  1. "lamp on", taken as lamp on: still waiting.`,
+    try_line(1, "lamp on", "still waiting."),
   ]
   expect ask(:summary, text, now: now) == ["1 task, with 1 attempt.", "Still waiting: 1 task."]
   expect ask(:failures, text, now: now) == ["Nothing to report."]
@@ -125,8 +130,7 @@ test "tasks are ranked by how long they take, from the first try" {
 }
 
 test "of two times in the middle, the longer is typical" {
-  text =
-    "{obeyed(0, "heard", "lamp on")} 50 state lamp off; {ordered(100, "lamp on")} 103 state lamp on"
+  text = "{obeyed(0, "lamp on")} 50 state lamp off; {ordered(100, "lamp on")} 103 state lamp on"
   expect ask(:times, text) == [
     "lamp on: 2 tasks done of 2, in 2 attempts. Typically 3.0 seconds, and at worst 3.0 seconds.",
   ]
@@ -207,15 +211,11 @@ test "a plain repetition isn't a confusion" {
   expect ask(:phrases, "0 heard fan on; 3 heard fan on") == ["Nothing to report."]
 }
 
-fn lamp_on_once(ending: Str, fate: Str) -> List<Text> {
-  ["lamp on: {ending}, 1 attempt.", "  1. \"lamp on\", taken as lamp on: {fate}"]
-}
-
 test "an order that the hub repeats counts once, and is his" {
   (rest, took) =
     each(("1.1 sent lamp on; 2 state lamp on", "2.0"), ("1 state lamp on; 1.1 sent lamp on", "1.0"))
-  text = "0 heard lamp on; 0.1 sent lamp on; {rest}"
-  expect entries_for(text) == lamp_on_once("done in {took} seconds", "confirmed. Ambiguous match.")
+  text = "{ordered(0, "lamp on")} {rest}"
+  expect entries_for(text) == lamp_on_once("done in {took} seconds", doubtful_success)
   expect ask(:devices, text) == ["lamp: obeyed 1 order (1 ambiguous) of 1."]
   expect ask(:failures, text) == ["Nothing to report."]
 }
@@ -227,8 +227,7 @@ test "an order that the hub sends late is his, and the device's time runs from i
     "done in {reported}.0 seconds",
     "confirmed, though the hub was late. Ambiguous match.",
   )
-  expect entries_for(text)
-    == lamp_on_once("not done", "the device didn't respond. Ambiguous match.")
+  expect entries_for(text) == lamp_on_once("not done", doubtful_silence)
 }
 
 test "an order that comes after the wait for the device is a timer's" {
@@ -237,8 +236,8 @@ test "an order that comes after the wait for the device is a timer's" {
 }
 
 const slow_lamp = """
-  0 heard lamp on; 0.1 sent lamp on; 2 heard lamp off; 2.1 sent lamp off;
-  4 heard lamp on; 4.1 sent lamp on; 6 state lamp on; 8 state lamp off;
+  {ordered(0, "lamp on")} {ordered(2, "lamp off")}
+  {ordered(4, "lamp on")} 6 state lamp on; 8 state lamp off;
   """
 
 test "a task isn't done if one of its own tries undoes its success" {
@@ -251,14 +250,14 @@ test "a later success finishes it after all" {
     == "lamp on: done in 10.0 seconds, 3 attempts."
 }
 
-const taken_back = "0 heard bed up; 0.1 sent bed up; 2 heard bed down; 2.1 sent bed down"
+const taken_back = ordered(0, "bed up") + ordered(2, "bed down")
 
 test "a device isn't blamed for an order that a later one replaced" {
-  text = "{taken_back}; 6 state bed down"
+  text = "{taken_back} 6 state bed down"
   expect entries_for(text) == [
     "bed down: done in 6.0 seconds, 2 attempts.",
-    `  1. "bed up", taken as bed up: replaced by a later order.`,
-    `  2. "bed down", taken as bed down: confirmed.`,
+    try_line(1, "bed up", was_replaced),
+    try_line(2, "bed down", success),
   ]
   expect ask(:failures, text) == ["Nothing to report."]
   expect ask(:summary, text) == ["1 task, with 2 attempts.", "Done after more tries: 1 task."]
@@ -270,25 +269,22 @@ test "a device isn't blamed for an order that a later one replaced" {
 
 test "a device that obeys neither order is blamed for both" {
   expect entries_for(taken_back)[1..] == [
-    `  1. "bed up", taken as bed up: the device didn't respond.`,
-    `  2. "bed down", taken as bed down: the device didn't respond.`,
+    try_line(1, "bed up", "the device didn't respond."),
+    try_line(2, "bed down", "the device didn't respond."),
   ]
 }
 
 test "a task isn't done if a timer's order replaces his last try" {
-  expect entries_for("0 heard lamp on; 0.1 sent lamp on; 9 sent lamp off; 10 state lamp off")
-    == lamp_on_once("not done", "replaced by a later order.")
+  expect entries_for("{ordered(0, "lamp on")} 9 sent lamp off; 10 state lamp off")
+    == lamp_on_once("not done", was_replaced)
 }
 
 test "a device isn't blamed for an order that a repeat of an earlier one replaced" {
-  text = """
-    0 heard bed down; 0.1 sent bed down; 2 heard bed up; 2.1 sent bed up;
-    3 sent bed down; 6 state bed down
-    """
+  text = "{ordered(0, "bed down")} {ordered(2, "bed up")} 3 sent bed down; 6 state bed down"
   expect entries_for(text) == [
     "bed up: not done, 2 attempts.",
-    `  1. "bed down", taken as bed down: confirmed. Ambiguous match.`,
-    `  2. "bed up", taken as bed up: replaced by a later order.`,
+    try_line(1, "bed down", doubtful_success),
+    try_line(2, "bed up", was_replaced),
   ]
   expect ask(:failures, text) == ["Nothing to report."]
 }
@@ -423,14 +419,7 @@ test "whatever is reported, a success says truly what the hub did" (steps: List<
   }
 }
 
-// A command, its order a tenth of a second later, and its device's report a second after the words.
-fn obeyed(at: Int, kind: Str, goal: Str) -> Text {
-  "{at} {kind} {goal}; {at}.1 sent {goal}; {at + 1} state {goal};"
-}
-
-const fan_misheard = `  1. "fan on", taken as fan on: the recognizer misheard.`
 const fan_for_lamp = `"fan on" was taken as fan on, but you meant lamp on`
-const lamp_corrected = `"no i said lamp on", taken as lamp on: confirmed.`
 
 test "a command that he corrects failed at the recognizer, whatever its device did" {
   (early, late, fan) = each(
@@ -439,9 +428,12 @@ test "a command that he corrects failed at the recognizer, whatever its device d
     ("", "", "fan: obeyed 0 orders of 1.\n  1 time, the device didn't respond."),
   )
 
-  text = "0 heard fan on; 0.1 sent fan on; {early}; {obeyed(4, "correction", "lamp on")} {late}"
-  expect entries_for(text)
-    == ["lamp on: done in 5.0 seconds, 2 attempts.", fan_misheard, "  2. {lamp_corrected}"]
+  text = "{ordered(0, "fan on")} {early}; {corrected(4, "lamp on")} {late}"
+  expect entries_for(text) == [
+    "lamp on: done in 5.0 seconds, 2 attempts.",
+    try_line(1, "fan on", was_misheard),
+    correction_line(2, "lamp on", success),
+  ]
   expect ask(:summary, text) == [
     "1 task, with 2 attempts.",
     "Done after more tries: 1 task.",
@@ -455,108 +447,105 @@ test "a command that he corrects failed at the recognizer, whatever its device d
 }
 
 test "it's called misheard at once, though its device still has time" {
-  (text, now) = (ordered(0, "fan on") + obeyed(4, "correction", "lamp on"), second(6.0))
+  (text, now) = (ordered(0, "fan on") + corrected(4, "lamp on"), second(6.0))
   expect ask(:diary, text, now: now) == [
     "1970-01-01 00:00:00, lamp on: done in 5.0 seconds, 2 attempts.",
-    fan_misheard,
-    "  2. {lamp_corrected}",
+    try_line(1, "fan on", was_misheard),
+    correction_line(2, "lamp on", success),
   ]
 }
 
 test "it counts against what he meant, even if he then asks for something else" {
-  text = "0 heard fan on; {obeyed(4, "correction", "lamp on")} {obeyed(8, "heard", "lamp off")}"
+  text = "0 heard fan on; {corrected(4, "lamp on")} {obeyed(8, "lamp off")}"
   expect ask(:failures, text)
     == ["lamp on: 1 of 2 attempts failed.", "  1 time, the recognizer misheard."]
 }
 
 test "a correction that's misheard and corrected means what he finally meant" {
-  corrections = obeyed(4, "correction", "tv on") + obeyed(8, "correction", "lamp on")
-  tv_misheard = `  2. "no i said tv on", taken as tv on: the recognizer misheard.`
-  expect entries_for(obeyed(0, "heard", "fan on") + corrections) == [
+  corrections = corrected(4, "tv on") + corrected(8, "lamp on")
+  tv_misheard = correction_line(2, "tv on", was_misheard)
+  expect entries_for(obeyed(0, "fan on") + corrections) == [
     "lamp on: done in 9.0 seconds, 3 attempts.",
-    fan_misheard,
+    try_line(1, "fan on", was_misheard),
     tv_misheard,
-    "  3. {lamp_corrected}",
+    correction_line(3, "lamp on", success),
   ]
-  expect entries_for("0 heard lamp on; 0.1 sent lamp on; {corrections}") == [
+  expect entries_for("{ordered(0, "lamp on")} {corrections}") == [
     "lamp on: done in 9.0 seconds, 3 attempts.",
-    `  1. "lamp on", taken as lamp on: the device didn't respond. Ambiguous match.`,
+    try_line(1, "lamp on", doubtful_silence),
     tv_misheard,
-    "  3. {lamp_corrected} Ambiguous match.",
+    correction_line(3, "lamp on", doubtful_success),
   ]
 
   tv_for_lamp = `"no i said tv on" was taken as tv on, but you meant lamp on, 1 time.`
-  expect ask(:phrases, obeyed(0, "heard", "fan on") + corrections)
+  expect ask(:phrases, obeyed(0, "fan on") + corrections)
     == ["{fan_for_lamp}, 1 time.", tv_for_lamp]
-  expect ask(:phrases, "0 heard lamp on; 0.1 sent lamp on; {corrections}") == [tv_for_lamp]
+  expect ask(:phrases, "{ordered(0, "lamp on")} {corrections}") == [tv_for_lamp]
 }
 
 test "a misheard state is corrected, unless the device obeys the mistake last" {
   attempts: List<Text> = [
-    `  1. "lamp off", taken as lamp off: the recognizer misheard.`,
-    "  2. {lamp_corrected}",
+    try_line(1, "lamp off", was_misheard),
+    correction_line(2, "lamp on", success),
   ]
-  expect entries_for(obeyed(0, "heard", "lamp off") + obeyed(2, "correction", "lamp on"))
+  expect entries_for(obeyed(0, "lamp off") + corrected(2, "lamp on"))
     == ["lamp on: done in 3.0 seconds, 2 attempts."] + attempts
 
   slow = """
-    0 heard lamp off; 0.1 sent lamp off; 2 correction lamp on; 2.1 sent lamp on;
+    {ordered(0, "lamp off")} {ordered(2, "lamp on", "correction")}
     4 state lamp on; 6 state lamp off
     """
   expect entries_for(slow) == ["lamp on: not done, 2 attempts."] + attempts
 }
 
 test "a correction reaches back as far as the retry gap, and no further" {
-  fan = obeyed(0, "heard", "fan on")
-  expect entries_for(fan + obeyed(30, "correction", "lamp on"))
-    == ["lamp on: done in 31.0 seconds, 2 attempts.", fan_misheard, "  2. {lamp_corrected}"]
-  expect ask(:summary, fan + obeyed(31, "correction", "lamp on"))
+  fan = obeyed(0, "fan on")
+  expect entries_for(fan + corrected(30, "lamp on")) == [
+    "lamp on: done in 31.0 seconds, 2 attempts.",
+    try_line(1, "fan on", was_misheard),
+    correction_line(2, "lamp on", success),
+  ]
+  expect ask(:summary, fan + corrected(31, "lamp on"))
     == ["2 tasks, with 2 attempts.", "Done at the first try: 2 tasks."]
 }
 
-const lamb =
-  `  1. "lamb": the recognizer didn't understand. Ambiguous: only timing puts it in this task.`
-
 test "nothing is corrected if the phrase before wasn't understood" {
-  text = "{obeyed(0, "heard", "fan on")} 2 garbled lamb; {obeyed(4, "correction", "lamp on")}"
+  text = "{obeyed(0, "fan on")} 2 garbled lamb; {corrected(4, "lamp on")}"
   expect entries_for(text) == [
     "fan on: done in 1.0 seconds, 1 attempt.",
-    `  1. "fan on", taken as fan on: confirmed.`,
+    try_line(1, "fan on", success),
     "1970-01-01 00:00:02, lamp on: done in 3.0 seconds, 2 attempts.",
-    lamb,
-    "  2. {lamp_corrected}",
+    guess_line(1, "lamb"),
+    correction_line(2, "lamp on", success),
   ]
 }
 
 test "a phrase that wasn't understood goes with the misheard attempt after it" {
-  text = "0 garbled lamb; {obeyed(2, "heard", "fan on")} {obeyed(4, "correction", "lamp on")}"
+  text = "0 garbled lamb; {obeyed(2, "fan on")} {corrected(4, "lamp on")}"
   expect entries_for(text) == [
     "lamp on: done in 5.0 seconds, 3 attempts.",
-    lamb,
-    `  2. "fan on", taken as fan on: the recognizer misheard.`,
-    "  3. {lamp_corrected}",
+    guess_line(1, "lamb"),
+    try_line(2, "fan on", was_misheard),
+    correction_line(3, "lamp on", success),
   ]
 }
 
 test "a misheard attempt sets its task's day" {
-  text = obeyed(86_398, "heard", "fan on") + obeyed(86_402, "correction", "lamp on")
+  text = obeyed(86_398, "fan on") + corrected(86_402, "lamp on")
   expect ask(:diary, text)[0] == "1970-01-01 23:59:58, lamp on: done in 5.0 seconds, 2 attempts."
   expect ask(:diary, text, day: 2) == ["Nothing to report."]
   expect ask(:devices, text, day: 2) == ["lamp: obeyed 1 order of 1, typically in 0.9 seconds."]
 }
 
-const fan_taken_back = """
-  0 heard fan on; 0.1 sent fan on; 1 state fan on; 4 heard fan off; 4.1 sent fan off; 5 state fan off;
-  8 correction lamp on; 8.1 sent lamp on; 9 state lamp on
-  """
+const fan_taken_back = obeyed(0, "fan on") + obeyed(4, "fan off") + corrected(8, "lamp on")
 
 test "he may take the mistake back before he corrects it" {
   expect entries_for(fan_taken_back) == [
     "lamp on: done in 9.0 seconds, 2 attempts.",
-    "{fan_misheard} Ambiguous match.",
-    "  2. {lamp_corrected}",
+    try_line(1, "fan on", "{was_misheard} Ambiguous match."),
+    correction_line(2, "lamp on", success),
     "1970-01-01 00:00:04, fan off: done in 1.0 seconds, 1 attempt.",
-    `  1. "fan off", taken as fan off: confirmed.`,
+    try_line(1, "fan off", success),
   ]
   expect ask(:phrases, fan_taken_back) == ["{fan_for_lamp}, 1 time (1 ambiguous)."]
   expect ask(:summary, fan_taken_back).has("Failed at the recognizer: 1 attempt (1 ambiguous).")
@@ -564,19 +553,19 @@ test "he may take the mistake back before he corrects it" {
 }
 
 test "a misheard attempt is ambiguous if he might have been correcting an earlier command" {
-  text = obeyed(0, "heard", "door open") + obeyed(4, "heard", "fan on")
-  expect entries_for(text + obeyed(8, "correction", "lamp on")) == [
+  text = obeyed(0, "door open") + obeyed(4, "fan on")
+  expect entries_for(text + corrected(8, "lamp on")) == [
     "door open: done in 1.0 seconds, 1 attempt.",
-    `  1. "door open", taken as door open: confirmed.`,
+    try_line(1, "door open", success),
     "1970-01-01 00:00:04, lamp on: done in 5.0 seconds, 2 attempts.",
-    "{fan_misheard} Ambiguous match.",
-    "  2. {lamp_corrected}",
+    try_line(1, "fan on", "{was_misheard} Ambiguous match."),
+    correction_line(2, "lamp on", success),
   ]
 }
 
 test "each mistake has a line for what he meant, ranked with the guesses" {
   text = """
-    {fan_taken_back}; 100 heard fan on; 104 correction lamp on; 200 heard fan on; 204 correction lamp on;
+    {fan_taken_back} 100 heard fan on; 104 correction lamp on; 200 heard fan on; 204 correction lamp on;
     300 heard fan on; 304 correction tv on; 400 garbled hm; 500 garbled hm
     """
   expect ask(:phrases, text) == [
@@ -616,30 +605,23 @@ test "whatever is reported, `devices` says the same without the marks of correct
   expect answer_about(:devices, marked, now: now) == answer_about(:devices, plain, now: now)
 }
 
-// As `obeyed`, where the device's report has a signal.
-fn obeyed_with(signal: Int, at: Int, goal: Str) -> Text {
-  "{obeyed(at, "heard", goal).trim_suffix(";")} with {signal};"
-}
-
 test "a device's entry ends with its signal, and no other answer changes" {
-  text = obeyed_with(-60, 0, "lamp on")
-    + obeyed_with(-88, 60, "lamp off")
-    + obeyed_with(-71, 120, "lamp on")
+  text = obeyed(0, "lamp on", signal: -60)
+    + obeyed(60, "lamp off", signal: -88)
+    + obeyed(120, "lamp on", signal: -71)
   expect ask(:devices, text) == [
     "lamp: obeyed 3 orders of 3, typically in 0.9 seconds.",
     "  Signal: typically -71 dBm, and at worst -88 dBm, from 3 readings.",
   ]
 
-  plain = obeyed(0, "heard", "lamp on")
-    + obeyed(60, "heard", "lamp off")
-    + obeyed(120, "heard", "lamp on")
+  plain = obeyed(0, "lamp on") + obeyed(60, "lamp off") + obeyed(120, "lamp on")
   for topic in Topic.all {
     if topic is not :devices { expect ask(topic, text) == ask(topic, plain) }
   }
 }
 
 test "a reading that confirms nothing counts, and of two in the middle the weaker is typical" {
-  text = "0 heard lamp on; 0.1 sent lamp on; 60 state lamp off with -79"
+  text = "{ordered(0, "lamp on")} 60 state lamp off with -79"
   ignored: List<Text> = ["lamp: obeyed 0 orders of 1.", "  1 time, the device didn't respond."]
   expect ask(:devices, "{text}; 120 state lamp dim with -80")
     == ignored
@@ -649,7 +631,8 @@ test "a reading that confirms nothing counts, and of two in the middle the weake
 }
 
 test "a device with no reading has no line for its signal, and one with no order isn't listed" {
-  text = "{obeyed(0, "heard", "fan on")} {obeyed_with(-55, 60, "blinds open")} 120 state door open with -90"
+  text =
+    "{obeyed(0, "fan on")} {obeyed(60, "blinds open", signal: -55)} 120 state door open with -90"
   expect ask(:devices, text) == [
     "blinds: obeyed 1 order of 1, typically in 0.9 seconds.",
     "  Signal: typically -55 dBm, and at worst -55 dBm, from 1 reading.",
@@ -715,63 +698,46 @@ test "whatever is reported around midnight, signals only add each listed device'
   }
 }
 
-const fan_off_undone = `  1. "fan off", taken as fan off: confirmed.`
-
 test "a task that took a mistake back isn't done if the device obeys the mistake last" {
-  text = """
-    0 heard fan on; 0.1 sent fan on; 2 heard fan off; 2.1 sent fan off; 3 state fan off;
-    6 state fan on; {obeyed(7, "correction", "lamp on")}
-    """
+  text = "{ordered(0, "fan on")} {obeyed(2, "fan off")} 6 state fan on; {corrected(7, "lamp on")}"
   lamp: List<Text> = [
     "lamp on: done in 8.0 seconds, 2 attempts.",
-    "{fan_misheard} Ambiguous match.",
-    "  2. {lamp_corrected}",
+    try_line(1, "fan on", "{was_misheard} Ambiguous match."),
+    correction_line(2, "lamp on", success),
   ]
   expect entries_for(text)
-    == lamp + ["1970-01-01 00:00:02, fan off: not done, 1 attempt.", fan_off_undone]
+    == lamp
+      + ["1970-01-01 00:00:02, fan off: not done, 1 attempt.", try_line(1, "fan off", success)]
   expect ask(:summary, text).has("Not done: 1 task.")
-  expect entries_for(text + obeyed(10, "heard", "fan off"))[..4]
+  expect entries_for(text + obeyed(10, "fan off"))[..4]
     == lamp + ["1970-01-01 00:00:02, fan off: done in 9.0 seconds, 2 attempts."]
 }
 
 // "fan on" is misheard at `at`, and lands after he has corrected it and switched the fan off.
 fn slow_mistake(at: Int) -> Text {
-  commands = obeyed(at + 2, "correction", "lamp on") + obeyed(at + 4, "heard", "fan off")
-  "{at} heard fan on; {at}.1 sent fan on; {commands} {at + 8} state fan on"
+  commands = corrected(at + 2, "lamp on") + obeyed(at + 4, "fan off")
+  "{ordered(at, "fan on")} {commands} {at + 8} state fan on"
 }
 
 test "nor is it done if he took the mistake back after he corrected it" {
   expect entries_for(slow_mistake(0)) == [
     "lamp on: done in 3.0 seconds, 2 attempts.",
-    fan_misheard,
-    "  2. {lamp_corrected}",
+    try_line(1, "fan on", was_misheard),
+    correction_line(2, "lamp on", success),
     "1970-01-01 00:00:04, fan off: not done, 1 attempt.",
-    fan_off_undone,
+    try_line(1, "fan off", success),
   ]
 }
 
 test "a mistake from before midnight undoes a success after it" {
   expect ask(:diary, slow_mistake(86_397), day: 2)
-    == ["1970-01-02 00:00:01, fan off: not done, 1 attempt.", fan_off_undone]
+    == ["1970-01-02 00:00:01, fan off: not done, 1 attempt.", try_line(1, "fan off", success)]
 }
 
 test "a task stays done after a command that was misheard later" {
-  text = obeyed(0, "heard", "fan off")
-    + obeyed(40, "heard", "fan on")
-    + obeyed(44, "correction", "lamp on")
+  text = obeyed(0, "fan off") + obeyed(40, "fan on") + corrected(44, "lamp on")
   expect entries_for(text)[0] == "fan off: done in 1.0 seconds, 1 attempt."
 }
-
-// A command, and its order a tenth of a second later.
-fn ordered(at: Int, goal: Str) -> Text { "{at} heard {goal}; {at}.1 sent {goal};" }
-
-// The line for an attempt whose phrase is its goal.
-fn try_line(number: Int, goal: Str, fate: Str) -> Text {
-  "  {number}. \"{goal}\", taken as {goal}: {fate}"
-}
-
-const doubtful_success = "confirmed. Ambiguous match."
-const doubtful_silence = "the device didn't respond. Ambiguous match."
 
 test "slow blinds that obey each try in turn aren't blamed" {
   tries = ordered(0, "blinds open") + ordered(5, "blinds shut") + ordered(10, "blinds open")
@@ -779,7 +745,7 @@ test "slow blinds that obey each try in turn aren't blamed" {
   expect entries_for(text) == [
     "blinds open: done in 22.0 seconds, 3 attempts.",
     try_line(1, "blinds open", doubtful_success),
-    try_line(2, "blinds shut", "confirmed."),
+    try_line(2, "blinds shut", success),
     try_line(3, "blinds open", doubtful_success),
   ]
   expect ask(:failures, text) == ["Nothing to report."]
@@ -834,12 +800,11 @@ test "a slow hub that sends each try in turn isn't blamed" {
 test "retries that weren't understood stay in the task of a slow device" {
   text =
     "{ordered(0, "blinds open")} 5 garbled blind soap; 10 garbled blind soap; 15 state blinds open"
-  guess = "the recognizer didn't understand. Ambiguous: only timing puts it in this task."
   task: List<Text> = [
     "blinds open: done in 15.0 seconds, 3 attempts.",
-    try_line(1, "blinds open", "confirmed."),
-    "  2. \"blind soap\": {guess}",
-    "  3. \"blind soap\": {guess}",
+    try_line(1, "blinds open", success),
+    guess_line(2, "blind soap"),
+    guess_line(3, "blind soap"),
   ]
   expect entries_for(text) == task
   expect ask(:failures, text)[0] == "blinds open: 2 of 3 attempts failed."
@@ -849,9 +814,6 @@ test "retries that weren't understood stay in the task of a slow device" {
       `  1. "thank you": the recognizer didn't understand.`,
     ]
 }
-
-const replaced = "replaced by a later order."
-const already_so = "not confirmed, but it was already in that state."
 
 // What became of "lamp on", which he said at 100.
 fn fate_of_lamp_on(before: Str, after: Str) -> Text {
@@ -864,17 +826,17 @@ fn fate_of_lamp_on(before: Str, after: Str) -> Text {
 test "a device that repeats its state isn't blamed for an order that he took back" {
   repeats = "104 state lamp off; 110 state lamp off"
   after = "{ordered(103, "lamp off")} {repeats}"
-  expect fate_of_lamp_on("", "{after}; 116 state lamp off") == replaced
+  expect fate_of_lamp_on("", "{after}; 116 state lamp off") == was_replaced
   expect ask(:failures, "{ordered(100, "lamp on")} {after}; 116 state lamp off")
     == ["Nothing to report."]
-  expect fate_of_lamp_on("0 state lamp on", "{after}; 116 state lamp off") == already_so
+  expect fate_of_lamp_on("0 state lamp on", "{after}; 116 state lamp off") == was_already_so
   expect fate_of_lamp_on("", "{after}; 116 state lamp dim") == "the device reported dim instead."
   expect fate_of_lamp_on("", "{repeats}; 116 state lamp off") == "the device reported off instead."
 }
 
 test "the later order may be a timer's, or a repeat of an earlier one" {
   (before, later) = each(("", "103 sent lamp off"), (ordered(98, "lamp off"), "101 sent lamp off"))
-  expect fate_of_lamp_on(before, "{later}; 104 state lamp off; 110 state lamp off") == replaced
+  expect fate_of_lamp_on(before, "{later}; 104 state lamp off; 110 state lamp off") == was_replaced
 }
 
 test "a repeat counts against the order after another state, or if it repeats an earlier order's" {
@@ -894,25 +856,25 @@ test "a repeat doesn't hide a wrong state from before the later order" {
 
 test "if the hub didn't report the later order, a repeat leaves only the excuse standing" {
   after = "103 heard lamp off; 104 state lamp off; 110 state lamp off"
-  expect fate_of_lamp_on("0 state lamp on", after) == already_so
+  expect fate_of_lamp_on("0 state lamp on", after) == was_already_so
   expect fate_of_lamp_on("", after) == "the device reported off instead."
 }
 
 const wrong_order = "0 heard lamp on; 0.1 sent lamp off;"
 
 test "a task isn't done if the device then obeys the hub's wrong order" {
-  text = "{wrong_order} {obeyed(6, "heard", "lamp on")} 9 state lamp off"
+  text = "{wrong_order} {obeyed(6, "lamp on")} 9 state lamp off"
   expect entries_for(text) == [
     "lamp on: not done, 2 attempts.",
     try_line(1, "lamp on", "the hub sent off instead. Ambiguous match."),
     try_line(2, "lamp on", doubtful_success),
   ]
-  expect entries_for("{text}; {obeyed(12, "heard", "lamp on")}")[0]
+  expect entries_for("{text}; {obeyed(12, "lamp on")}")[0]
     == "lamp on: done in 13.0 seconds, 3 attempts."
 }
 
 test "it stays done if the wrong order lands first, whatever a timer does then" {
-  text = "{wrong_order} 1 state lamp off; {obeyed(6, "heard", "lamp on")}"
+  text = "{wrong_order} 1 state lamp off; {obeyed(6, "lamp on")}"
   expect entries_for("{text} 12 sent lamp off; 13 state lamp off")[0]
     == "lamp on: done in 7.0 seconds, 2 attempts."
 }
@@ -923,11 +885,11 @@ test "a success that names a wrong order is undone by it too" {
 }
 
 test "a try that the diary's very first report confirmed doesn't undo a later success" {
-  text = "0 state lamp off; 0.2 heard lamp off; 0.3 sent lamp off; {obeyed(2, "heard", "lamp on")}"
+  text = "0 state lamp off; 0.2 heard lamp off; 0.3 sent lamp off; {obeyed(2, "lamp on")}"
   expect entries_for(text) == [
     "lamp on: done in 2.8 seconds, 2 attempts.",
     try_line(1, "lamp off", doubtful_success),
-    try_line(2, "lamp on", "confirmed."),
+    try_line(2, "lamp on", success),
   ]
 }
 
@@ -935,7 +897,7 @@ test "of several wrong orders for one try, only the last can undo a success" {
   (early, late, ending) = each(("off", "dim", "not done"), ("dim", "off", "done in 7.0 seconds"))
   text = """
     {wrong_order} 0.2 sent lamp dim; 1 state lamp {early};
-    {obeyed(6, "heard", "lamp on")} 9 state lamp {late}
+    {obeyed(6, "lamp on")} 9 state lamp {late}
     """
   expect entries_for(text)[..2] == [
     "lamp on: {ending}, 2 attempts.",
@@ -948,22 +910,22 @@ test "a task isn't done if the device then obeys a command from an earlier task"
   expect entries_for("{tries} 40 state blinds shut; 50 state blinds open", Waits { device: 60s })
     == [
       "blinds open: done in 50.0 seconds, 1 attempt.",
-      try_line(1, "blinds open", "confirmed."),
+      try_line(1, "blinds open", success),
       "1970-01-01 00:00:35, blinds shut: not done, 1 attempt.",
-      try_line(1, "blinds shut", "confirmed."),
+      try_line(1, "blinds shut", success),
     ]
   expect entries_for("{tries} 40 state blinds open; 50 state blinds shut", Waits { device: 60s })
     == [
       "blinds open: done in 40.0 seconds, 1 attempt.",
-      try_line(1, "blinds open", "confirmed."),
+      try_line(1, "blinds open", success),
       "1970-01-01 00:00:35, blinds shut: done in 15.0 seconds, 1 attempt.",
-      try_line(1, "blinds shut", "confirmed."),
+      try_line(1, "blinds shut", success),
     ]
 }
 
 test "that command may be from the day before" {
   text = """
-    86390 heard blinds open; 86408 sent blinds open; {obeyed(86_421, "heard", "blinds shut")}
+    86390 heard blinds open; 86408 sent blinds open; {obeyed(86_421, "blinds shut")}
     86425 state blinds open
     """
   expect ask(:diary, text, day: 2)[0] == "1970-01-02 00:00:21, blinds shut: not done, 1 attempt."

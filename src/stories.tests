@@ -18,9 +18,23 @@ pub fn story(text: Str) -> List<Report> {
     (time, rest) = line.trim().cut(' ')
     (what, given) = (rest else "").cut_text(" with ")
     at = second(time.to_float() else panic("no time"))
-    Report { at, event: event(what), signal: given.map(number => signal(number)) }
+    Report { at, event: event(what), signal: given.map(number => parse_signal(number)) }
   })
 }
+
+// A command, and its order a tenth of a second later.
+pub fn ordered(at: Int, goal: Str, kind: Str = "heard") -> Text {
+  "{at} {kind} {goal}; {at}.1 sent {goal};"
+}
+
+// As `ordered`, and the device's report a second after the words.
+pub fn obeyed(at: Int, goal: Str, kind: Str = "heard", signal: Signal? = none) -> Text {
+  reading = signal.map(dbm => " with {dbm}") else ""
+  "{ordered(at, goal, kind)} {at + 1} state {goal}{reading};"
+}
+
+// A correction that's obeyed.
+pub fn corrected(at: Int, goal: Str) -> Text { obeyed(at, goal, "correction") }
 
 pub fn commands_of(
   reports: [Report],
@@ -55,7 +69,7 @@ pub fn selections(lines: [Text]) -> List<Text> {
   texts
 }
 
-fn signal(text: Str) -> Signal { text.to_int() else panic("not a signal") }
+fn parse_signal(text: Str) -> Signal { text.to_int() else panic("not a signal") }
 
 fn event(text: Str) -> Event {
   match text.words().list() {
