@@ -174,7 +174,7 @@ test "phrases that were garbled or reversed are counted, with what he said next"
   ]
 }
 
-test "a command that's taken back and given to another device was a misheard name" {
+test "a command that's taken back and given to another device is guessed to be a misheard name" {
   trouble = `"fan on" was taken as fan on and quickly changed, 1 time.`
   expect ask(:phrases, "0 heard fan on; 3 heard fan off; 6 heard lamp on")
     == [trouble + ` You may have meant "lamp on".`]
@@ -182,19 +182,19 @@ test "a command that's taken back and given to another device was a misheard nam
     == [trouble + ` You may have meant "fan off".`]
 }
 
-test "a command for another device is no correction if it asks for another state" {
+test "a misheard name isn't guessed if the command for another device asks for another state" {
   expect ask(:phrases, "0 heard fan on; 3 heard fan off; 6 heard lamp {each("off", "dim")}")
     == [`"fan on" was taken as fan on and quickly changed, 1 time. You may have meant "fan off".`]
 }
 
-test "nor is it one if he went back to the first command" {
+test "a misheard name isn't guessed if he went back to the first command" {
   expect ask(:phrases, "0 heard fan on; 3 heard fan off; 5 heard fan on; 6 heard lamp on") == [
     `"fan off" was taken as fan off and quickly changed, 1 time. You may have meant "fan on".`,
     `"fan on" was taken as fan on and quickly changed, 1 time. You may have meant "fan off".`,
   ]
 }
 
-test "the time to correct a name runs from taking the command back to the next thing he says" {
+test "the gap for guessing a misheard name runs from taking it back to the next thing he says" {
   text = "0 heard fan on; 3 heard fan off; 33 garbled lamb; 40 heard lamp on"
   expect ask(:phrases, text) == [
     `"fan on" was taken as fan on and quickly changed, 1 time. You may have meant "lamp on".`,
@@ -202,7 +202,7 @@ test "the time to correct a name runs from taking the command back to the next t
   ]
 }
 
-test "a misheard name may be corrected after midnight" {
+test "a misheard name may be guessed from a command after midnight" {
   expect ask(:phrases, "86395 heard fan on; 86398 heard fan off; 86403 heard lamp on")
     == [`"fan on" was taken as fan on and quickly changed, 1 time. You may have meant "lamp on".`]
 }
@@ -245,7 +245,7 @@ test "a task isn't done if one of its own tries undoes its success" {
   expect ask(:summary, slow_lamp).has("Not done: 1 task (1 ambiguous).")
 }
 
-test "a later success finishes it after all" {
+test "a later success finishes a task whose first success was undone" {
   expect entries_for("{slow_lamp} 10 state lamp on")[0]
     == "lamp on: done in 10.0 seconds, 3 attempts."
 }
@@ -446,7 +446,7 @@ test "a command that he corrects failed at the recognizer, whatever its device d
     == "{fan}\nlamp: obeyed 1 order of 1, typically in 0.9 seconds."
 }
 
-test "it's called misheard at once, though its device still has time" {
+test "a command that he corrects is called misheard at once, though its device still has time" {
   (text, now) = (ordered(0, "fan on") + corrected(4, "lamp on"), second(6.0))
   expect ask(:diary, text, now: now) == [
     "1970-01-01 00:00:00, lamp on: done in 5.0 seconds, 2 attempts.",
@@ -455,7 +455,7 @@ test "it's called misheard at once, though its device still has time" {
   ]
 }
 
-test "it counts against what he meant, even if he then asks for something else" {
+test "a misheard attempt counts against what he meant, even if he then asks for something else" {
   text = "0 heard fan on; {corrected(4, "lamp on")} {obeyed(8, "lamp off")}"
   expect ask(:failures, text)
     == ["lamp on: 1 of 2 attempts failed.", "  1 time, the recognizer misheard."]
@@ -509,7 +509,7 @@ test "a correction reaches back as far as the retry gap, and no further" {
     == ["2 tasks, with 2 attempts.", "Done at the first try: 2 tasks."]
 }
 
-test "nothing is corrected if the phrase before wasn't understood" {
+test "nothing is corrected if the phrase before the correction wasn't understood" {
   text = "{obeyed(0, "fan on")} 2 garbled lamb; {corrected(4, "lamp on")}"
   expect entries_for(text) == [
     "fan on: done in 1.0 seconds, 1 attempt.",
@@ -719,7 +719,7 @@ fn slow_mistake(at: Int) -> Text {
   "{ordered(at, "fan on")} {commands} {at + 8} state fan on"
 }
 
-test "nor is it done if he took the mistake back after he corrected it" {
+test "a task that took a mistake back after its correction isn't done if the mistake lands last" {
   expect entries_for(slow_mistake(0)) == [
     "lamp on: done in 3.0 seconds, 2 attempts.",
     try_line(1, "fan on", was_misheard),
@@ -834,12 +834,12 @@ test "a device that repeats its state isn't blamed for an order that he took bac
   expect fate_of_lamp_on("", "{repeats}; 116 state lamp off") == "the device reported off instead."
 }
 
-test "the later order may be a timer's, or a repeat of an earlier one" {
+test "a device may repeat the state of a timer's order, or of a repeated one, without blame" {
   (before, later) = each(("", "103 sent lamp off"), (ordered(98, "lamp off"), "101 sent lamp off"))
   expect fate_of_lamp_on(before, "{later}; 104 state lamp off; 110 state lamp off") == was_replaced
 }
 
-test "a repeat counts against the order after another state, or if it repeats an earlier order's" {
+test "a repeated state counts against an order after another state, or if it's an earlier order's" {
   off_instead = "the device reported off instead."
   expect fate_of_lamp_on(
     each("", "0 state lamp on"),
@@ -849,12 +849,12 @@ test "a repeat counts against the order after another state, or if it repeats an
     == off_instead
 }
 
-test "a repeat doesn't hide a wrong state from before the later order" {
+test "a repeated state doesn't hide a wrong state from before the order that it obeys" {
   after = "102 state lamp dim; {ordered(103, "lamp off")} 104 state lamp off; 110 state lamp off"
   expect fate_of_lamp_on("", after) == "the device reported dim instead."
 }
 
-test "if the hub didn't report the later order, a repeat leaves only the excuse standing" {
+test "if the hub didn't report a later order, a repeat of its state leaves only the excuse standing" {
   after = "103 heard lamp off; 104 state lamp off; 110 state lamp off"
   expect fate_of_lamp_on("0 state lamp on", after) == was_already_so
   expect fate_of_lamp_on("", after) == "the device reported off instead."
@@ -873,13 +873,13 @@ test "a task isn't done if the device then obeys the hub's wrong order" {
     == "lamp on: done in 13.0 seconds, 3 attempts."
 }
 
-test "it stays done if the wrong order lands first, whatever a timer does then" {
+test "a task stays done if the hub's wrong order lands first, whatever a timer does then" {
   text = "{wrong_order} 1 state lamp off; {obeyed(6, "lamp on")}"
   expect entries_for("{text} 12 sent lamp off; 13 state lamp off")[0]
     == "lamp on: done in 7.0 seconds, 2 attempts."
 }
 
-test "a success that names a wrong order is undone by it too" {
+test "a success that names a wrong order is undone if the device then obeys that order" {
   expect entries_for("{wrong_order} 2 state lamp on; 9 state lamp off")
     == lamp_on_once("not done", "confirmed, though the hub sent off instead. Ambiguous match.")
 }
@@ -923,7 +923,7 @@ test "a task isn't done if the device then obeys a command from an earlier task"
     ]
 }
 
-test "that command may be from the day before" {
+test "a command from the day before can undo a success" {
   text = """
     86390 heard blinds open; 86408 sent blinds open; {obeyed(86_421, "blinds shut")}
     86425 state blinds open

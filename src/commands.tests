@@ -66,7 +66,7 @@ test "the hub has its time even if that's longer than a device's" {
   expect link(reports, Waits { hub: 1m }, second(60.5))[0].outcome == :failed(:not_sent)
 }
 
-test "a device that was in that state within the hour neither succeeds nor is blamed" {
+test "a device that was in the requested state within the hour neither succeeds nor is blamed" {
   expect outcomes("0 state lamp on; 3600 heard lamp on; 3600 sent lamp on") == [:already_so]
   expect outcomes("0 state lamp on; 3601 heard lamp on; 3601 sent lamp on")
     == [:failed(:no_response)]
@@ -74,7 +74,7 @@ test "a device that was in that state within the hour neither succeeds nor is bl
     == [:failed(:no_response)]
 }
 
-test "a device that an earlier command then takes out of that state has no excuse" {
+test "a device has no excuse if an earlier command then takes it out of the requested state" {
   misheard = "0 state lamp on; 10 heard lamp off"
   expect outcomes(
     "{misheard}; 10 sent lamp off; 12 heard lamp on; 12 sent lamp on; 13 state lamp off"
@@ -83,13 +83,13 @@ test "a device that an earlier command then takes out of that state has no excus
     == :failed(:not_sent)
 }
 
-test "nor has one that left that state before its order was sent" {
+test "a device has no excuse if it left the requested state before its order was sent" {
   cause = each("heard", "sent")
   text = "0 state fan on; 10 heard fan on; 11 {cause} fan off; 12 state fan off; 13 sent fan on"
   expect outcomes(text)[0] == :failed(:no_response)
 }
 
-test "a device keeps its excuse if it only left that state to obey a later command" {
+test "a device keeps its excuse if it only left the requested state to obey a later command" {
   misheard = "0 state lamp on; 10 heard lamp on; 10 sent lamp on"
   expect outcomes("{misheard}; 12 heard lamp off; 12 sent lamp off; 13 state lamp off")
     == [:already_so, :confirmed(5, second(13.0))]
@@ -188,7 +188,7 @@ test "an order that a phrase accounts for isn't a repeat or a late one" {
   expect orders_in(text) == "his 1; his; his 4" and labels(text) == [false, false, false]
 }
 
-test "the latest command gets such an order, and an earlier one that lacked it is labeled too" {
+test "the latest command gets a late or repeated order, and one that lacked it is labeled too" {
   late = "0 heard lamp on; 2 heard lamp on; 9 sent lamp on"
   expect orders_in(late) == "his; his 2" and labels(late) == [true, true]
   repeated = "0 heard lamp on; 0 sent lamp on; 2 heard lamp on; 2 sent lamp on; 3 sent lamp on"
@@ -317,7 +317,7 @@ test "whatever is reported, as many like tries as possible get a report, in orde
 }
 
 // An order that overtakes its words, or comes late, can put one wait wholly inside another.
-test "so they do for any of these reports, where waits end out of order" {
+test "as many like tries as possible get a report, even where waits end out of order" {
   lines: List<Text> = [
     "0.6 sent", "1 heard", "1.05 heard", "2 heard", "8 state", "12 heard", "15 state", "20.7 state",
     "20.8 sent", "21.5 heard", "21.8 state", "35 state",
@@ -405,7 +405,7 @@ test "whatever is reported, an order is excused or replaced as it would be witho
 }
 
 // Generated reports seldom repeat a state while an earlier order waits.
-test "so it is for any of these reports around an order" {
+test "mere repeats cost an order nothing, for any choice of the reports around it" {
   lines: List<Text> = [
     "0 state lamp on", "8 heard lamp off", "9 state lamp off", "10 heard lamp on",
     "10 sent lamp on", "12 heard lamp off", "12 sent lamp off", "14 state lamp off",

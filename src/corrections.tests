@@ -89,7 +89,7 @@ test "whatever is reported, the attempts that were misheard are those of a plain
 }
 
 // Generated reports seldom have so many quick phrases in a row.
-test "so are they for any three phrases and a correction" {
+test "misheard attempts match a plain model for any three phrases and a correction" {
   var phrases = List<Step>()
   for (kind, is_correction) in [(Kind.garbled, false), (Kind.heard, false), (Kind.heard, true)] {
     for is_lamp in [true, false] {

@@ -20,7 +20,7 @@ pub data Diary {
   tasks: List<Task>,
   orders: List<Command>,
   readings: Readings,
-  later_tasks: List<Task>,  // The first after the period may correct the last one in it.
+  later_tasks: List<Task>,  // `phrases` guesses from the first of these what he meant before it.
 }
 
 // Returns the period's first moment, and the first one after it.

@@ -99,7 +99,7 @@ test "tries are one task up to the pause that its flag says, and 30 seconds with
   })
 }
 
-test "the retry gap's flag also says how soon a misheard name is corrected" {
+test "the retry gap's flag also limits the guess that a name was misheard" {
   with_server(["--retry-gap", "1m"], () => {
     for i, state in ["on", "off"] {
       fields =

@@ -15,7 +15,7 @@ test "a question names its days" {
   expect days("summary 2026-02-28") == "2026-02-28 2026-02-28"
 }
 
-test "anything else isn't a question" {
+test "a line with no topic, or with days that can't be read, isn't a question" {
   line =
     each("", "hello", "summary 0 days", "summary 2026-02-30", "summary 9223372036854775807 days")
   expect days(line) is none

@@ -50,7 +50,7 @@ pub type Ending = done(took: Duration) | waiting | already_so | not_done
 
 pub fn Task.began(self) -> Moment { @attempts[0].at }
 
-// What he wanted is what he asked for last, since a reversal corrects what came before it.
+// What he wanted is what he asked for last, since a reversal takes back what came before it.
 pub fn Task.goal(self) -> Goal? {
   claim result == last_wish(@attempts)?.goal
 

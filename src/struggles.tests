@@ -34,7 +34,7 @@ test "a success that was reversed doesn't finish the task" {
   ) == [:not_done]
 }
 
-test "asking again after a success only undoes it if the device has changed since" {
+test "a success still counts after he asks again, unless the device has changed since" {
   expect endings("0 heard lamp on; 1 state lamp on; 5 heard lamp on") == [:done(1s)]
   expect endings("0 heard lamp on; 1 state lamp on; 2 state lamp off; 5 heard lamp on")
     == [:not_done]
@@ -124,7 +124,7 @@ test "a phrase that wasn't understood joins a command up to the retry gap away, 
   expect phrases("0 heard lamp on; 30.5 garbled lamb") == "lamp on | lamb"
 }
 
-test "between two commands, it joins the one that follows" {
+test "a phrase that wasn't understood, between two commands, joins the one that follows" {
   expect phrases("0 heard fan on; 1 garbled lamb; 20 heard lamp on") == "fan on | lamb, lamp on"
 }
 
@@ -160,7 +160,7 @@ test "whatever is reported, a phrase that wasn't understood goes where a plain m
 }
 
 // Generated reports seldom confirm a command in the middle of such phrases.
-test "so it does for any run of three, whenever the command before them is confirmed" {
+test "any three phrases that weren't understood go where a plain model puts them, after a command" {
   heard = Step { pause: :tie, kind: :heard, is_lamp: true, is_on: true, is_correction: false }
   report = each(0..4)
   for first in Pause.all {
@@ -251,28 +251,28 @@ test "an earlier misheard command undoes another task's success, if it's obeyed 
   expect endings("{text}; 5 state fan on; 5 state fan off") == [:done(3s), :done(1s)]
 }
 
-test "it undoes nothing if it asked for the same state, or another device, or wasn't obeyed" {
+test "an earlier command undoes nothing if it's for the same state or another device, or isn't obeyed" {
   expect endings("{fan_for_lamp}; 4 heard fan on; 5 state fan on; 8 state fan on")[1] is :done(_)
   expect endings("{fan_for_lamp}; 4 heard tv off; 5 state tv off; 8 state fan on")[1] == :done(1s)
   expect endings("{fan_for_lamp}; 4 heard fan off; 5 state fan off; 21 state fan on")[1]
     == :done(1s)
 }
 
-test "it only has to come before the task's last command, and not before the one that succeeded" {
+test "a command that undoes a success only has to be spoken before the task's last command" {
   text = "0 heard fan off; 1 state fan off; 2 garbled hm; 3 heard fan on; 4 correction lamp on"
   expect endings("{text}; 6 state fan on")[0] == :done(1s)
   expect endings("{text}; 6 state fan on; 7 state fan off; 9 heard fan off")[0] == :not_done
   expect endings("{text}; 7 state fan off; 9 heard fan off")[0] == :done(1s)
 }
 
-test "of commands at the same moment, the one that was saved first was spoken before the other" {
+test "of commands at the same moment, only the one that was saved first can undo the other" {
   (wish, mistake) = ("0 heard fan off", "0 heard fan on; 0 correction lamp on")
   rest = "1 state fan off; 2 state fan on"
   expect endings("{mistake}; {wish}; {rest}") == [:not_done, :not_done]
   expect endings("{wish}; 0 heard tv on; {mistake}; {rest}")[0] == :done(1s)
 }
 
-test "a task that was undone so waits while another try at it has time" {
+test "a task that an earlier command undid waits while another try at it has time" {
   text = "{fan_for_lamp}; 4 heard fan off; 6 heard fan off; 7 state fan off; 8 state fan on"
   expect endings(text, now: second(24.0))[1] == :waiting
   expect endings(text, now: second(24.5))[1] == :not_done

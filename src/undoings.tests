@@ -58,7 +58,7 @@ test "whatever is reported, the tasks that are done are those of a plain model" 
 }
 
 // Generated reports seldom have a wrong order or an earlier task's command that's obeyed late.
-test "so are they for any of these reports, at once and when every wait is over" {
+test "done tasks match a plain model when wrong orders and earlier commands are obeyed late" {
   lines: List<Text> = [
     "0 heard lamp off",
     "35 heard lamp on",
@@ -79,7 +79,7 @@ test "so are they for any of these reports, at once and when every wait is over"
 }
 
 // Generated reports seldom have several mistakes that wait for one device.
-test "so are they for any two mistakes and a wish, in whatever order they're spoken and obeyed" {
+test "done tasks match a plain model for two mistakes and a wish, spoken and obeyed in any order" {
   states: List<Text> = ["on", "off", "dim"]
   var triples = List<List<Text>>()
   for first in states {

@@ -86,13 +86,13 @@ const other_reports: List<Text> = [
   `"kind":"state","phrase":"no","target":"lamp","state":"on"`,
 ]
 
-test "no other report may be marked as a correction" {
+test "only a command that was understood may be marked as a correction" {
   expect parse_fields(
     "{each(other_reports)},\"correction\":{each("true", "null", "1")}"
   ) fails Malformed { .. }
 }
 
-test "a mark of false is the same as none, on any report" {
+test "a mark of correction that's false is the same as none, on any report" {
   fields = each(other_reports + [command])
   expect parse_fields("{fields},\"correction\":false") == parse_fields(fields)
 }
@@ -112,7 +112,7 @@ test "a signal that isn't a whole number from -120 to 0 is refused" {
   expect parse_fields("{lamp_is_on},\"signal\":{each(bad_signals)}") fails Malformed { .. }
 }
 
-test "a signal is ignored on other kinds of report, whatever it is" {
+test "a signal is ignored on any report but a device's, whatever it is" {
   fields = each(other_reports[..2] + [command, "{command},\"correction\":true"])
   signal = each(bad_signals + ["-50", `"poor"`, `{"a":1,"a":2}`, `-50,"signal":-60`])
   expect parse_fields("{fields},\"signal\":{signal}") == parse_fields(fields)
