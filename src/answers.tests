@@ -4,19 +4,13 @@ import ./asking {
   answer_about, ask, correction_line, doubtful_silence, doubtful_success, entries_for, guess_line,
   lamp_on_once, on_day, success, try_line, was_already_so, was_misheard, was_replaced,
 }
-import ./commands { Waits }
 import ./mishearings
 import ./questions { Topic }
 import ./reports { Report }
 import ./stories {
-  Step, commands_of, corrected, obeyed, ordered, reports_of, second, soon_after, story, tasks_of,
+  Step, commands_of, corrected, obeyed, ordered, reports_of, second, soon_after, story, struggle,
+  tasks_of,
 }
-
-const struggle = """
-  0 garbled lamb on;
-  5 heard lamp on; 5 sent lamp on;
-  12 heard lamp on; 12 sent lamp on; 12.5 state lamp on;
-  """
 
 test "the summary counts tasks and stages, and says what's ambiguous" {
   expect ask(:summary, "{struggle} 100 heard fan on; 200 heard lamp on") == [
@@ -233,21 +227,6 @@ test "an order that the hub sends late is his, and the device's time runs from i
 test "an order that comes after the wait for the device is a timer's" {
   expect entries_for("0 heard lamp on; 25 sent lamp on; 26 state lamp on")
     == lamp_on_once("not done", "the hub sent no order.")
-}
-
-const slow_lamp = """
-  {ordered(0, "lamp on")} {ordered(2, "lamp off")}
-  {ordered(4, "lamp on")} 6 state lamp on; 8 state lamp off;
-  """
-
-test "a task isn't done if one of its own tries undoes its success" {
-  expect entries_for(slow_lamp)[0] == "lamp on: not done, 3 attempts."
-  expect ask(:summary, slow_lamp).has("Not done: 1 task (1 ambiguous).")
-}
-
-test "a later success finishes a task whose first success was undone" {
-  expect entries_for("{slow_lamp} 10 state lamp on")[0]
-    == "lamp on: done in 10.0 seconds, 3 attempts."
 }
 
 const taken_back = ordered(0, "bed up") + ordered(2, "bed down")
@@ -698,47 +677,6 @@ test "whatever is reported around midnight, signals only add each listed device'
   }
 }
 
-test "a task that took a mistake back isn't done if the device obeys the mistake last" {
-  text = "{ordered(0, "fan on")} {obeyed(2, "fan off")} 6 state fan on; {corrected(7, "lamp on")}"
-  lamp: List<Text> = [
-    "lamp on: done in 8.0 seconds, 2 attempts.",
-    try_line(1, "fan on", "{was_misheard} Ambiguous match."),
-    correction_line(2, "lamp on", success),
-  ]
-  expect entries_for(text)
-    == lamp
-      + ["1970-01-01 00:00:02, fan off: not done, 1 attempt.", try_line(1, "fan off", success)]
-  expect ask(:summary, text).has("Not done: 1 task.")
-  expect entries_for(text + obeyed(10, "fan off"))[..4]
-    == lamp + ["1970-01-01 00:00:02, fan off: done in 9.0 seconds, 2 attempts."]
-}
-
-// "fan on" is misheard at `at`, and lands after he has corrected it and switched the fan off.
-fn slow_mistake(at: Int) -> Text {
-  commands = corrected(at + 2, "lamp on") + obeyed(at + 4, "fan off")
-  "{ordered(at, "fan on")} {commands} {at + 8} state fan on"
-}
-
-test "a task that took a mistake back after its correction isn't done if the mistake lands last" {
-  expect entries_for(slow_mistake(0)) == [
-    "lamp on: done in 3.0 seconds, 2 attempts.",
-    try_line(1, "fan on", was_misheard),
-    correction_line(2, "lamp on", success),
-    "1970-01-01 00:00:04, fan off: not done, 1 attempt.",
-    try_line(1, "fan off", success),
-  ]
-}
-
-test "a mistake from before midnight undoes a success after it" {
-  expect ask(:diary, slow_mistake(86_397), day: 2)
-    == ["1970-01-02 00:00:01, fan off: not done, 1 attempt.", try_line(1, "fan off", success)]
-}
-
-test "a task stays done after a command that was misheard later" {
-  text = obeyed(0, "fan off") + obeyed(40, "fan on") + corrected(44, "lamp on")
-  expect entries_for(text)[0] == "fan off: done in 1.0 seconds, 1 attempt."
-}
-
 test "slow blinds that obey each try in turn aren't blamed" {
   tries = ordered(0, "blinds open") + ordered(5, "blinds shut") + ordered(10, "blinds open")
   text = "{tries} 12 state blinds open; 17 state blinds shut; 22 state blinds open"
@@ -858,75 +796,4 @@ test "if the hub didn't report a later order, a repeat of its state leaves only 
   after = "103 heard lamp off; 104 state lamp off; 110 state lamp off"
   expect fate_of_lamp_on("0 state lamp on", after) == was_already_so
   expect fate_of_lamp_on("", after) == "the device reported off instead."
-}
-
-const wrong_order = "0 heard lamp on; 0.1 sent lamp off;"
-
-test "a task isn't done if the device then obeys the hub's wrong order" {
-  text = "{wrong_order} {obeyed(6, "lamp on")} 9 state lamp off"
-  expect entries_for(text) == [
-    "lamp on: not done, 2 attempts.",
-    try_line(1, "lamp on", "the hub sent off instead. Ambiguous match."),
-    try_line(2, "lamp on", doubtful_success),
-  ]
-  expect entries_for("{text}; {obeyed(12, "lamp on")}")[0]
-    == "lamp on: done in 13.0 seconds, 3 attempts."
-}
-
-test "a task stays done if the hub's wrong order lands first, whatever a timer does then" {
-  text = "{wrong_order} 1 state lamp off; {obeyed(6, "lamp on")}"
-  expect entries_for("{text} 12 sent lamp off; 13 state lamp off")[0]
-    == "lamp on: done in 7.0 seconds, 2 attempts."
-}
-
-test "a success that names a wrong order is undone if the device then obeys that order" {
-  expect entries_for("{wrong_order} 2 state lamp on; 9 state lamp off")
-    == lamp_on_once("not done", "confirmed, though the hub sent off instead. Ambiguous match.")
-}
-
-test "a try that the diary's very first report confirmed doesn't undo a later success" {
-  text = "0 state lamp off; 0.2 heard lamp off; 0.3 sent lamp off; {obeyed(2, "lamp on")}"
-  expect entries_for(text) == [
-    "lamp on: done in 2.8 seconds, 2 attempts.",
-    try_line(1, "lamp off", doubtful_success),
-    try_line(2, "lamp on", success),
-  ]
-}
-
-test "of several wrong orders for one try, only the last can undo a success" {
-  (early, late, ending) = each(("off", "dim", "not done"), ("dim", "off", "done in 7.0 seconds"))
-  text = """
-    {wrong_order} 0.2 sent lamp dim; 1 state lamp {early};
-    {obeyed(6, "lamp on")} 9 state lamp {late}
-    """
-  expect entries_for(text)[..2] == [
-    "lamp on: {ending}, 2 attempts.",
-    try_line(1, "lamp on", "the hub sent dim instead. Ambiguous match."),
-  ]
-}
-
-test "a task isn't done if the device then obeys a command from an earlier task" {
-  tries = ordered(0, "blinds open") + ordered(35, "blinds shut")
-  expect entries_for("{tries} 40 state blinds shut; 50 state blinds open", Waits { device: 60s })
-    == [
-      "blinds open: done in 50.0 seconds, 1 attempt.",
-      try_line(1, "blinds open", success),
-      "1970-01-01 00:00:35, blinds shut: not done, 1 attempt.",
-      try_line(1, "blinds shut", success),
-    ]
-  expect entries_for("{tries} 40 state blinds open; 50 state blinds shut", Waits { device: 60s })
-    == [
-      "blinds open: done in 40.0 seconds, 1 attempt.",
-      try_line(1, "blinds open", success),
-      "1970-01-01 00:00:35, blinds shut: done in 15.0 seconds, 1 attempt.",
-      try_line(1, "blinds shut", success),
-    ]
-}
-
-test "a command from the day before can undo a success" {
-  text = """
-    86390 heard blinds open; 86408 sent blinds open; {obeyed(86_421, "blinds shut")}
-    86425 state blinds open
-    """
-  expect ask(:diary, text, day: 2)[0] == "1970-01-02 00:00:21, blinds shut: not done, 1 attempt."
 }

@@ -36,6 +36,13 @@ pub fn obeyed(at: Int, goal: Str, kind: Str = "heard", signal: Signal? = none) -
 // A correction that's obeyed.
 pub fn corrected(at: Int, goal: Str) -> Text { obeyed(at, goal, "correction") }
 
+// A phrase that isn't understood, an order that's ignored, and then one that's obeyed.
+pub const struggle = """
+  0 garbled lamb on;
+  5 heard lamp on; 5 sent lamp on;
+  12 heard lamp on; 12 sent lamp on; 12.5 state lamp on;
+  """
+
 pub fn commands_of(
   reports: [Report],
   waits: Waits = Waits {},

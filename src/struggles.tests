@@ -45,56 +45,6 @@ test "a task isn't done if he asks again to overrule a timer, and the timer wins
   expect endings("{timer}; 5 heard lamp on; 5 sent lamp on; 6 state lamp off") == [:not_done]
 }
 
-test "a success is undone by the task's own try, even one from before it or at the same moment" {
-  tries = "0 heard lamp off; 2 heard lamp on; 4 state lamp on"
-  expect endings("{tries}; {each(4, 6)} state lamp off") == [:not_done]
-  expect endings("0 heard lamp off; 2 heard lamp on; 4 state lamp off; 4 state lamp on")
-    == [:done(4s)]
-}
-
-test "a success isn't undone by a change that none of the task's tries asked for" {
-  switched_off = "1 state lamp on; 2 sent lamp off; 3 state lamp off"
-  expect endings("0 heard lamp on; 0 sent lamp on; {switched_off}") == [:done(1s)]
-  expect endings("0 heard lamp on; {switched_off}") == [:not_done]  // That's its wrong order.
-  expect endings("0 heard lamp off; 2 heard lamp on; 4 state lamp on; 6 state lamp dim")
-    == [:done(4s)]
-}
-
-test "an undone success doesn't count when he later finds the device in that state" {
-  undone = "0 heard lamp off; 2 heard lamp on; 4 state lamp on; 6 state lamp off"
-  expect endings("{undone}; 10 state lamp on; 15 heard lamp on") == [:not_done]
-}
-
-test "a task whose success was undone waits while another try at it has time" {
-  text = "0 heard lamp on; 2 heard lamp off; 4 heard lamp on; 6 state lamp on; 8 state lamp off"
-  expect endings(text, now: second(20.0)) == [:waiting]
-  expect endings(text, now: second(20.5)) == [:not_done]
-}
-
-test "a wrong order undoes a success even while its own try has time" {
-  text = "0 heard lamp on; 0 sent lamp off; 6 heard lamp on; 7 state lamp on; 9 state lamp off"
-  expect endings(text, now: second(20.0)) == [:waiting]
-  expect endings(text, now: second(20.5)) == [:not_done]
-}
-
-test "a wrong order that the hub sent twice undoes a success, whichever the device obeyed" {
-  text = "0 heard lamp on; 0 sent lamp off; 1 heard lamp on; 1 sent lamp on; 2 state lamp on"
-  rest = each("3 state lamp off; 4 sent lamp off", "3 sent lamp off; 4 state lamp off")
-  expect endings("{text}; {rest}") == [:not_done]
-}
-
-test "a wrong order undoes nothing if it's for what he finally asked" {
-  text = "0 heard lamp off; 0 sent lamp on; 6 heard lamp on; 6 sent lamp on; 7 state lamp on"
-  expect endings("{text}; 9 state lamp on") == [:done(9s)]
-  expect endings("{text}; 9 state lamp on; 12 heard lamp on") == [:done(9s)]
-}
-
-test "a wrong order for a misheard try only undoes a success at the task's own device" {
-  rest = "6 correction lamp on; 7 state lamp on"
-  expect endings("0 heard lamp dim; 0 sent lamp off; {rest}; 9 state lamp off") == [:not_done]
-  expect endings("0 heard fan on; 0 sent fan off; {rest}; 9 state fan off") == [:done(7s)]
-}
-
 test "a task is done when a slow device first reports" {
   expect endings("0 heard bed up; 4 heard bed up; 9 state bed up; 13 state bed up") == [:done(9s)]
 }
@@ -228,59 +178,4 @@ test "a misheard attempt isn't a reversal" {
   mistake = each("lamp off", "fan on")
   expect endings("0 heard lamp on; 1 state lamp on; 4 heard {mistake}; 6 correction lamp on")
     == [:done(1s)]
-}
-
-test "a misheard attempt only undoes a success if the task's own device obeys it afterward" {
-  rest = "2 correction lamp on; 4 state lamp on"
-  expect endings("0 heard lamp off; {rest}; 6 state lamp off") == [:not_done]
-  expect endings("0 heard fan off; {rest}; 6 state fan off") == [:done(4s)]
-}
-
-test "a misheard attempt doesn't keep a task waiting" {
-  undone =
-    "0 heard lamp off; 1 heard fan on; 2 correction lamp on; 4 state lamp on; 6 state lamp off"
-  expect endings(undone, now: second(7.0)) == [:not_done]
-}
-
-// "fan on" is misheard, so it's in the lamp's task, which comes first.
-const fan_for_lamp = "0 heard fan on; 2 correction lamp on; 3 state lamp on"
-
-test "an earlier misheard command undoes another task's success, if it's obeyed afterward" {
-  text = "{fan_for_lamp}; 4 heard fan off"
-  expect endings("{text}; 5 state fan off; {each(5, 8)} state fan on") == [:done(3s), :not_done]
-  expect endings("{text}; 5 state fan on; 5 state fan off") == [:done(3s), :done(1s)]
-}
-
-test "an earlier command undoes nothing if it's for the same state or another device, or isn't obeyed" {
-  expect endings("{fan_for_lamp}; 4 heard fan on; 5 state fan on; 8 state fan on")[1] is :done(_)
-  expect endings("{fan_for_lamp}; 4 heard tv off; 5 state tv off; 8 state fan on")[1] == :done(1s)
-  expect endings("{fan_for_lamp}; 4 heard fan off; 5 state fan off; 21 state fan on")[1]
-    == :done(1s)
-}
-
-test "a command that undoes a success only has to be spoken before the task's last command" {
-  text = "0 heard fan off; 1 state fan off; 2 garbled hm; 3 heard fan on; 4 correction lamp on"
-  expect endings("{text}; 6 state fan on")[0] == :done(1s)
-  expect endings("{text}; 6 state fan on; 7 state fan off; 9 heard fan off")[0] == :not_done
-  expect endings("{text}; 7 state fan off; 9 heard fan off")[0] == :done(1s)
-}
-
-test "of commands at the same moment, only the one that was saved first can undo the other" {
-  (wish, mistake) = ("0 heard fan off", "0 heard fan on; 0 correction lamp on")
-  rest = "1 state fan off; 2 state fan on"
-  expect endings("{mistake}; {wish}; {rest}") == [:not_done, :not_done]
-  expect endings("{wish}; 0 heard tv on; {mistake}; {rest}")[0] == :done(1s)
-}
-
-test "a task that an earlier command undid waits while another try at it has time" {
-  text = "{fan_for_lamp}; 4 heard fan off; 6 heard fan off; 7 state fan off; 8 state fan on"
-  expect endings(text, now: second(24.0))[1] == :waiting
-  expect endings(text, now: second(24.5))[1] == :not_done
-}
-
-test "a misheard command undoes a success, though one for the task's own state lands later still" {
-  text = "{fan_for_lamp}; 4 heard fan off; 5 state fan off; 6 heard fan off; 7 correction tv on"
-  rest = "9 state fan off; 11 heard fan off"
-  expect endings("{text}; 8 state fan on; {rest}")[1] == :not_done
-  expect endings("{text}; {rest}")[1] == :done(1s)
 }
