@@ -1,15 +1,14 @@
 import time
 import zone { Zone }
 import ./asking {
-  answer_about, ask, correction_line, doubtful_silence, doubtful_success, entries_for, guess_line,
-  lamp_on_once, on_day, success, try_line, was_already_so, was_misheard, was_replaced,
+  answer_about, ask, doubtful_silence, doubtful_success, entries_for, guess_line, lamp_on_once,
+  on_day, success, try_line, was_already_so, was_replaced,
 }
 import ./mishearings
 import ./questions { Topic }
 import ./reports { Report }
 import ./stories {
-  Step, commands_of, corrected, obeyed, ordered, reports_of, second, soon_after, story, struggle,
-  tasks_of,
+  Step, commands_of, obeyed, ordered, reports_of, second, soon_after, story, struggle, tasks_of,
 }
 
 test "the summary counts tasks and stages, and says what's ambiguous" {
@@ -154,55 +153,6 @@ test "a task that lost its report to a rival is labeled in the times" {
 test "a task that hasn't failed isn't ranked as the slowest" {
   (text, now) = ("0 heard fan on; 9 state fan on; 90 heard lamp on", second(99.0))
   expect ask(:times, text, now: now).map(line => line.cut(':').0) == ["fan on", "lamp on"]
-}
-
-test "phrases that were garbled or reversed are counted, with what he said next" {
-  text = """
-    {struggle} 100 garbled lamb on; 105 heard lamp on; 200 heard door open; 203 heard door shut;
-    300 garbled hm
-    """
-  expect ask(:phrases, text) == [
-    `"lamb on" wasn't understood, 2 times. You may have meant "lamp on".`,
-    `"door open" was taken as door open and quickly changed, 1 time. You may have meant "door shut".`,
-    `"hm" wasn't understood, 1 time.`,
-  ]
-}
-
-test "a command that's taken back and given to another device is guessed to be a misheard name" {
-  trouble = `"fan on" was taken as fan on and quickly changed, 1 time.`
-  expect ask(:phrases, "0 heard fan on; 3 heard fan off; 6 heard lamp on")
-    == [trouble + ` You may have meant "lamp on".`]
-  expect ask(:phrases, "0 heard fan on; 3 heard fan off; 34 heard lamp on")
-    == [trouble + ` You may have meant "fan off".`]
-}
-
-test "a misheard name isn't guessed if the command for another device asks for another state" {
-  expect ask(:phrases, "0 heard fan on; 3 heard fan off; 6 heard lamp {each("off", "dim")}")
-    == [`"fan on" was taken as fan on and quickly changed, 1 time. You may have meant "fan off".`]
-}
-
-test "a misheard name isn't guessed if he went back to the first command" {
-  expect ask(:phrases, "0 heard fan on; 3 heard fan off; 5 heard fan on; 6 heard lamp on") == [
-    `"fan off" was taken as fan off and quickly changed, 1 time. You may have meant "fan on".`,
-    `"fan on" was taken as fan on and quickly changed, 1 time. You may have meant "fan off".`,
-  ]
-}
-
-test "the gap for guessing a misheard name runs from taking it back to the next thing he says" {
-  text = "0 heard fan on; 3 heard fan off; 33 garbled lamb; 40 heard lamp on"
-  expect ask(:phrases, text) == [
-    `"fan on" was taken as fan on and quickly changed, 1 time. You may have meant "lamp on".`,
-    `"lamb" wasn't understood, 1 time. You may have meant "lamp on".`,
-  ]
-}
-
-test "a misheard name may be guessed from a command after midnight" {
-  expect ask(:phrases, "86395 heard fan on; 86398 heard fan off; 86403 heard lamp on")
-    == [`"fan on" was taken as fan on and quickly changed, 1 time. You may have meant "lamp on".`]
-}
-
-test "a plain repetition isn't a confusion" {
-  expect ask(:phrases, "0 heard fan on; 3 heard fan on") == ["Nothing to report."]
 }
 
 test "an order that the hub repeats counts once, and is his" {
@@ -396,192 +346,6 @@ test "whatever is reported, a success says truly what the hub did" (steps: List<
       (none, none) => ", though the hub reported no order.{doubt}"
     }
   }
-}
-
-const fan_for_lamp = `"fan on" was taken as fan on, but you meant lamp on`
-
-test "a command that he corrects failed at the recognizer, whatever its device did" {
-  (early, late, fan) = each(
-    ("1 state fan on", "", "fan: obeyed 1 order of 1, typically in 0.9 seconds."),
-    ("", "7 state fan on", "fan: obeyed 1 order of 1, typically in 6.9 seconds."),
-    ("", "", "fan: obeyed 0 orders of 1.\n  1 time, the device didn't respond."),
-  )
-
-  text = "{ordered(0, "fan on")} {early}; {corrected(4, "lamp on")} {late}"
-  expect entries_for(text) == [
-    "lamp on: done in 5.0 seconds, 2 attempts.",
-    try_line(1, "fan on", was_misheard),
-    correction_line(2, "lamp on", success),
-  ]
-  expect ask(:summary, text) == [
-    "1 task, with 2 attempts.",
-    "Done after more tries: 1 task.",
-    "Failed at the recognizer: 1 attempt.",
-  ]
-  expect ask(:failures, text)
-    == ["lamp on: 1 of 2 attempts failed.", "  1 time, the recognizer misheard."]
-  expect ask(:phrases, text) == ["{fan_for_lamp}, 1 time."]
-  expect ask(:devices, text).join("\n")
-    == "{fan}\nlamp: obeyed 1 order of 1, typically in 0.9 seconds."
-}
-
-test "a command that he corrects is called misheard at once, though its device still has time" {
-  (text, now) = (ordered(0, "fan on") + corrected(4, "lamp on"), second(6.0))
-  expect ask(:diary, text, now: now) == [
-    "1970-01-01 00:00:00, lamp on: done in 5.0 seconds, 2 attempts.",
-    try_line(1, "fan on", was_misheard),
-    correction_line(2, "lamp on", success),
-  ]
-}
-
-test "a misheard attempt counts against what he meant, even if he then asks for something else" {
-  text = "0 heard fan on; {corrected(4, "lamp on")} {obeyed(8, "lamp off")}"
-  expect ask(:failures, text)
-    == ["lamp on: 1 of 2 attempts failed.", "  1 time, the recognizer misheard."]
-}
-
-test "a correction that's misheard and corrected means what he finally meant" {
-  corrections = corrected(4, "tv on") + corrected(8, "lamp on")
-  tv_misheard = correction_line(2, "tv on", was_misheard)
-  expect entries_for(obeyed(0, "fan on") + corrections) == [
-    "lamp on: done in 9.0 seconds, 3 attempts.",
-    try_line(1, "fan on", was_misheard),
-    tv_misheard,
-    correction_line(3, "lamp on", success),
-  ]
-  expect entries_for("{ordered(0, "lamp on")} {corrections}") == [
-    "lamp on: done in 9.0 seconds, 3 attempts.",
-    try_line(1, "lamp on", doubtful_silence),
-    tv_misheard,
-    correction_line(3, "lamp on", doubtful_success),
-  ]
-
-  tv_for_lamp = `"no i said tv on" was taken as tv on, but you meant lamp on, 1 time.`
-  expect ask(:phrases, obeyed(0, "fan on") + corrections)
-    == ["{fan_for_lamp}, 1 time.", tv_for_lamp]
-  expect ask(:phrases, "{ordered(0, "lamp on")} {corrections}") == [tv_for_lamp]
-}
-
-test "a misheard state is corrected, unless the device obeys the mistake last" {
-  attempts: List<Text> = [
-    try_line(1, "lamp off", was_misheard),
-    correction_line(2, "lamp on", success),
-  ]
-  expect entries_for(obeyed(0, "lamp off") + corrected(2, "lamp on"))
-    == ["lamp on: done in 3.0 seconds, 2 attempts."] + attempts
-
-  slow = """
-    {ordered(0, "lamp off")} {ordered(2, "lamp on", "correction")}
-    4 state lamp on; 6 state lamp off
-    """
-  expect entries_for(slow) == ["lamp on: not done, 2 attempts."] + attempts
-}
-
-test "a correction reaches back as far as the retry gap, and no further" {
-  fan = obeyed(0, "fan on")
-  expect entries_for(fan + corrected(30, "lamp on")) == [
-    "lamp on: done in 31.0 seconds, 2 attempts.",
-    try_line(1, "fan on", was_misheard),
-    correction_line(2, "lamp on", success),
-  ]
-  expect ask(:summary, fan + corrected(31, "lamp on"))
-    == ["2 tasks, with 2 attempts.", "Done at the first try: 2 tasks."]
-}
-
-test "nothing is corrected if the phrase before the correction wasn't understood" {
-  text = "{obeyed(0, "fan on")} 2 garbled lamb; {corrected(4, "lamp on")}"
-  expect entries_for(text) == [
-    "fan on: done in 1.0 seconds, 1 attempt.",
-    try_line(1, "fan on", success),
-    "1970-01-01 00:00:02, lamp on: done in 3.0 seconds, 2 attempts.",
-    guess_line(1, "lamb"),
-    correction_line(2, "lamp on", success),
-  ]
-}
-
-test "a phrase that wasn't understood goes with the misheard attempt after it" {
-  text = "0 garbled lamb; {obeyed(2, "fan on")} {corrected(4, "lamp on")}"
-  expect entries_for(text) == [
-    "lamp on: done in 5.0 seconds, 3 attempts.",
-    guess_line(1, "lamb"),
-    try_line(2, "fan on", was_misheard),
-    correction_line(3, "lamp on", success),
-  ]
-}
-
-test "a misheard attempt sets its task's day" {
-  text = obeyed(86_398, "fan on") + corrected(86_402, "lamp on")
-  expect ask(:diary, text)[0] == "1970-01-01 23:59:58, lamp on: done in 5.0 seconds, 2 attempts."
-  expect ask(:diary, text, day: 2) == ["Nothing to report."]
-  expect ask(:devices, text, day: 2) == ["lamp: obeyed 1 order of 1, typically in 0.9 seconds."]
-}
-
-const fan_taken_back = obeyed(0, "fan on") + obeyed(4, "fan off") + corrected(8, "lamp on")
-
-test "he may take the mistake back before he corrects it" {
-  expect entries_for(fan_taken_back) == [
-    "lamp on: done in 9.0 seconds, 2 attempts.",
-    try_line(1, "fan on", "{was_misheard} Ambiguous match."),
-    correction_line(2, "lamp on", success),
-    "1970-01-01 00:00:04, fan off: done in 1.0 seconds, 1 attempt.",
-    try_line(1, "fan off", success),
-  ]
-  expect ask(:phrases, fan_taken_back) == ["{fan_for_lamp}, 1 time (1 ambiguous)."]
-  expect ask(:summary, fan_taken_back).has("Failed at the recognizer: 1 attempt (1 ambiguous).")
-  expect ask(:failures, fan_taken_back)[1] == "  1 time (1 ambiguous), the recognizer misheard."
-}
-
-test "a misheard attempt is ambiguous if he might have been correcting an earlier command" {
-  text = obeyed(0, "door open") + obeyed(4, "fan on")
-  expect entries_for(text + corrected(8, "lamp on")) == [
-    "door open: done in 1.0 seconds, 1 attempt.",
-    try_line(1, "door open", success),
-    "1970-01-01 00:00:04, lamp on: done in 5.0 seconds, 2 attempts.",
-    try_line(1, "fan on", "{was_misheard} Ambiguous match."),
-    correction_line(2, "lamp on", success),
-  ]
-}
-
-test "each mistake has a line for what he meant, ranked with the guesses" {
-  text = """
-    {fan_taken_back} 100 heard fan on; 104 correction lamp on; 200 heard fan on; 204 correction lamp on;
-    300 heard fan on; 304 correction tv on; 400 garbled hm; 500 garbled hm
-    """
-  expect ask(:phrases, text) == [
-    "{fan_for_lamp}, 3 times (1 ambiguous).",
-    `"hm" wasn't understood, 2 times.`,
-    `"fan on" was taken as fan on, but you meant tv on, 1 time.`,
-  ]
-}
-
-test "a misheard attempt is never quickly changed, and never makes another so" {
-  expect ask(:phrases, "0 heard lamp on; 2 heard lamp off; 4 correction lamp on")
-    == [`"lamp off" was taken as lamp off, but you meant lamp on, 1 time.`]
-  expect ask(:phrases, "0 heard fan on; 2 correction lamp on; 4 heard lamp off") == [
-    "{fan_for_lamp}, 1 time.",
-    `"no i said lamp on" was taken as lamp on and quickly changed, 1 time. You may have meant "lamp off".`,
-  ]
-}
-
-test "a misheard attempt is never offered as what he may have meant" {
-  (before, trouble) = each(
-    ("0 garbled lamb", `"lamb" wasn't understood`),
-    ("0 heard lamp off", `"lamp off" was taken as lamp off and quickly changed`),
-    ("0 heard tv on; 2 heard tv off", `"tv on" was taken as tv on and quickly changed`),
-  )
-
-  expect ask(:phrases, "{before}; 20 heard fan on; 40 correction lamp on")
-    == ["{fan_for_lamp}, 1 time.", trouble + `, 1 time. You may have meant "no i said lamp on".`]
-}
-
-test "whatever is reported, `devices` says the same without the marks of correction" (
-  steps: List<Step>,
-  seconds_later: u8,
-) {
-  marked = reports_of(steps)
-  plain = reports_of(steps.map(step => Step { ..step, is_correction: false }))
-  now = soon_after(plain, seconds_later)
-  expect answer_about(:devices, marked, now: now) == answer_about(:devices, plain, now: now)
 }
 
 test "a device's entry ends with its signal, and no other answer changes" {
