@@ -159,6 +159,14 @@ def check_settings():
             assert outsider.connect_ex(("127.0.0.2", PORT)) != 0, "it listens on other addresses"
 
 
+def check_second_server():
+    """Checks that a data folder that's in use is refused, and that its server carries on."""
+    with running("--data", "in-use"):
+        second = subprocess.run(command(PORT + 2, "--data", "in-use"), timeout=30)
+        assert second.returncode == 3, second.returncode
+        deliver([(time.time(), {"from": "hub", "seq": 0, "kind": "sent", **LAMP_ON})])
+
+
 def running_on_diary_before(feature):
     """Runs the server on a diary that was saved before reports had that feature."""
     path = pathlib.Path(__file__).with_name(f"diary-before-{feature}.tar.gz")
@@ -277,6 +285,7 @@ def assert_limits():
 
 
 check_settings()
+check_second_server()
 check_diary_before_boots()
 check_diary_before_corrections()
 check_diary_before_signals()
