@@ -74,6 +74,13 @@ test "a device that was in the requested state within the hour neither succeeds 
     == [:failed(:no_response)]
 }
 
+test "a wrong order comes before the excuse, and the excuse before a missing or replaced order" {
+  text = "0 state lamp on; 10 heard lamp on"
+  expect outcomes("{text}; 10 sent lamp off")[0] == :failed(:wrong_order("off"))
+  expect outcomes(text) == [:already_so]
+  expect outcomes("{text}; 10 sent lamp on; 12 sent lamp off; 13 state lamp off")[0] == :already_so
+}
+
 test "a device has no excuse if an earlier command then takes it out of the requested state" {
   misheard = "0 state lamp on; 10 heard lamp off"
   expect outcomes(
