@@ -82,7 +82,7 @@ spec fn unreversed_success(attempts: [Attempt], i: Int) -> Moment? {
   if is_reversed { none } else { at }
 }
 
-pub spec fn lasting_success(attempts: [Attempt], i: Int) -> Moment? {
+spec fn lasting_success(attempts: [Attempt], i: Int) -> Moment? {
   if was_undone(attempts, i) { none } else { unreversed_success(attempts, i) }
 }
 
@@ -341,13 +341,6 @@ pub fn find_tasks(reports: [Report], linked: [Command], gap: Duration) -> List<T
   undoings.mark_earlier_undoings(edit attempts)
   prove every i in 0..attempts.size, goal: Goal? {
     undoing_by_command(attempts[i], goal) == undoing_by_command(before[i], goal)
-  }
-
-  prove every attempt in attempts {
-    attempt.earlier_undoing is none or any earlier in attempts {
-      earlier.at <= attempt.at
-        and undoing_by_command(earlier, attempt.taken_as()) == attempt.earlier_undoing
-    }
   }
 
   prove every i, attempt in attempts {

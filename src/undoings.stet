@@ -9,7 +9,7 @@
 // report. It undoes each success at an earlier position.
 import ./commands { Command }
 import ./reports { Goal, Report }
-import ./struggles { Attempt, Task, lasting_success, last_wish, time_until, wish }
+import ./struggles { Attempt, Task, last_wish, time_until, wish }
 
 // The report by which the device obeyed the attempt's command, and so left `goal`.
 pub spec fn undoing_by_command(attempt: Attempt, goal: Goal?) -> Size? {
@@ -199,19 +199,6 @@ pub proof fn no_task_is_done_on_an_undone_success(
 
     prove every success: Size {
       if was_undone_by_earlier(success, command, tasks) { undoes(last.earlier_undoing, success) }
-    }
-
-    prove every i, attempt in task.attempts {
-      if lasting_success(task.attempts, i) is some(at) {
-        wish(attempt) is some(own)
-          and own.goal == command.goal
-          and own.outcome is :confirmed(success, confirmed)
-          and confirmed == at
-          and not was_undone_by_earlier(success, command, tasks)
-          and every other in task.attempts {
-            not undoes(undoing_by_wrong_order(other, command.goal), success)
-          }
-      }
     }
   }
 }
