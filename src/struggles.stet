@@ -205,8 +205,7 @@ fn Task.confirmations_since_reversal(self, goal: Goal, undoing: Size? = none) ->
   for attempt in reverse @attempts {
     if attempt.is_wish() and attempt.goal() != goal { break }
     :confirmed(success, at) = attempt.outcome() else continue
-    is_undone = undoing is some(position) and position > success
-    if not is_undone { confirmations.push(at) }
+    if undoings.outlasts(success, undoing) { confirmations.push(at) }
   }
 
   confirmations

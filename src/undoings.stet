@@ -77,11 +77,17 @@ pub fn last_undoing(attempts: [Attempt], goal: Goal) -> Size? {
   last
 }
 
+// Whether the success at that position still stands, given the task's last undoing.
+pub fn outlasts(success: Size, undoing: Size?) -> Bool {
+  position = undoing else return true
+  success >= position
+}
+
 fn later_of(first: Size?, second: Size?) -> Size? {
   if first is some(a) and second is some(b) { max(a, b) } else { first else second }
 }
 
-// Whether `last` is `undoing`, or comes after it. It needn't be anything if that's none.
+// Whether `last` is at `undoing` or after it, if there's an undoing at all.
 pub spec fn covers(last: Size?, undoing: Size?) -> Bool {
   position = undoing else return true
   last is some(own) and own >= position
